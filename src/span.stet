@@ -1,0 +1,43 @@
+// Positions in a recording.
+
+// A number of whole seconds from the start of a recording.
+pub type Second = Int where it >= 0
+
+// The seconds from `start` up to `end`, which isn't included. So two spans that meet don't overlap.
+pub data Span { start: Second, end: Second } where start < end
+
+pub fn Span.has(self, second: Int) -> Bool { @start <= second < @end }
+
+Span is Shown {
+  fn text(self) -> Text { "{format_position(@start)}-{format_position(@end)}" }
+}
+
+// Reads a span such as 1:30-4:05.
+pub fn Span.parse(text: Str) -> Span? {
+  (before, after) = text.cut('-')
+  start = try parse_position(before)
+  end = try parse_position(try after)
+  if start < end { Span { start, end } } else { none }
+}
+
+// Writes M:SS, or H:MM:SS from the first hour on.
+pub fn format_position(position: Second) -> Text {
+  (minutes, seconds) = (position / 60, (position % 60).zero_pad(2))
+  if minutes < 60 { return "{minutes}:{seconds}" }
+  "{minutes / 60}:{(minutes % 60).zero_pad(2)}:{seconds}"
+}
+
+// Reads M:SS or H:MM:SS. The first number can be of any size, as in 90:00.
+pub fn parse_position(text: Str) -> Second? {
+  parts = text.split(':').list()
+  if not 2 <= parts.size <= 3 { return none }
+
+  var total = try Int.of(try parts[0].parse_digits(10))
+  for part in parts[1..] {
+    sixtieths = try part.parse_digits(10)
+    if part.size != 2 or sixtieths >= 60 { return none }
+    total = try (try total.checked_mul(60)).checked_add(Int(sixtieths))
+  }
+
+  Second.of(total)
+}
