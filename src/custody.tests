@@ -44,3 +44,58 @@ test "a stranger can't permit or withdraw" {
   expect custody.permit("Sam", "radio", march(2), none) fails :not_a_custodian("Sam")
   expect custody.withdraw("Sam", ["teaching"], march(2)) fails :not_a_custodian("Sam")
 }
+
+test "one vacant place closes the passage until it's filled" {
+  var custody = open_for_teaching(["Lei", "Tari"])
+  custody.vacate("Lei")
+  expect custody.obstacles("teaching", march(2)) == [:vacant("Lei")]
+  expect custody.permit("Lei", "radio", march(2), none) fails :not_a_custodian("Lei")
+
+  custody.pass_on("Lei", ["Sera"], :carry_on)
+  expect custody.obstacles("teaching", march(2)) == []
+}
+
+test "a successor is asked again where permissions lapse" {
+  var custody = open_for_teaching(["Lei"])
+  custody.pass_on("Lei", ["Sera"], :lapse)
+  expect custody.obstacles("teaching", march(2)) == [:no_permission("Sera")]
+}
+
+test "a withdrawal is handed down until a successor changes it" (inheritance: Inheritance) {
+  var custody = open_for_teaching(["Lei"])
+  custody.withdraw("Lei", ["teaching"], march(2))
+  custody.pass_on("Lei", ["Sera"], inheritance)
+  custody.pass_on("Sera", ["Tari", "Vira"], inheritance)
+  custody.permit("Tari", "teaching", march(3), none)
+  expect custody.obstacles("teaching", march(3)) == [:withdrawn("Vira", "Lei", march(2))]
+
+  custody.permit("Vira", "teaching", march(3), none)
+  expect custody.obstacles("teaching", march(3)) == []
+}
+
+test "a custodian who inherits a second place takes the stricter wish of the two" {
+  var custody = open_for_teaching(["Lei", "Tari"])
+  custody.withdraw("Lei", ["teaching"], march(2))
+  custody.permit("Lei", "study", march(2), march(5))
+  custody.permit("Tari", "study", march(2), march(9))
+  custody.permit("Tari", "radio", march(2), none)
+  custody.pass_on("Lei", ["Tari"], :carry_on)
+  expect custody.obstacles("teaching", march(3)) == [:withdrawn("Tari", "Lei", march(2))]
+  expect custody.obstacles("study", march(5)) == []
+  expect custody.obstacles("study", march(6)) == [:expired("Tari", march(5))]
+  expect custody.obstacles("radio", march(3)) == [:no_permission("Tari")]
+}
+
+test "a custodian who shares a place keeps their own permissions" {
+  var custody = open_for_teaching(["Lei"])
+  custody.pass_on("Lei", ["Lei", "Sera"], :lapse)
+  expect custody.obstacles("teaching", march(2)) == [:no_permission("Sera")]
+}
+
+test "a succession needs a place and an heir, and fills only that place" {
+  var custody = open_for_teaching(["Lei", "Tari"])
+  custody.vacate("Tari")
+  expect custody.pass_on("Sam", ["Sera"], :lapse) fails :not_a_custodian("Sam")
+  expect custody.pass_on("Lei", [], :lapse) fails :nobody_named
+  expect custody.pass_on("Lei", ["Tari"], :lapse) fails :own_place_is_vacant("Tari")
+}

@@ -1,12 +1,19 @@
 // The reasons for which the library refuses an entry or a question.
 
-pub type Refusal = not_a_custodian(person: Text) | ends_before_it_starts
+pub type Refusal =
+  | not_a_custodian(person: Text)
+  | ends_before_it_starts
+  | nobody_named
+  | own_place_is_vacant(person: Text)
 
 Refusal is Shown {
   fn text(self) -> Text {
     match self {
       :not_a_custodian(person) => "{person} isn't a custodian of this passage on that day"
       :ends_before_it_starts => "the last day is before the entry's own date"
+      :nobody_named => "at least one person has to be named"
+      :own_place_is_vacant(person) =>
+        "{person} left another place in this passage, whose succession has to come first"
     }
   }
 }
