@@ -11,8 +11,13 @@ pub data Seat { wishes: Wishes = Wishes {}, is_vacant: Bool = false }
 pub type Inheritance = carry_on | lapse
 
 pub type Custody {
-  pub readonly seats: Map<Text, Seat>,  // by the custodian's name
+  pub readonly seats: Map<Text, Seat>,      // by the custodian's name
+  pub readonly claimants: List<Text> = [],  // who has disputed the custodianship, if anyone
 }
+  // Only a settlement ends a dispute.
+  claim every method except [settle] {
+    if (old self).is_disputed() { @is_disputed() }
+  }
   // Only a custodian's own choice gives consent or lifts a withdrawal. No change of custodians
   // does.
   claim every method except [permit] {
@@ -32,6 +37,7 @@ pub type Custody {
 pub type Obstacle =
   | no_custodian
   | vacant(former: Text)
+  | disputed(claimants: List<Text>)
   | no_permission(custodian: Text)
   | expired(custodian: Text, last_day: Date)
   | withdrawn(custodian: Text, by: Text, on: Date)
@@ -45,8 +51,13 @@ pub spec fn Custody.is_withdrawn(self, purpose: Str) -> Bool {
   any _, seat in @seats { seat.wishes.has_withdrawn(purpose) }
 }
 
+// The custodianship is neither vacant nor disputed.
+pub spec fn Custody.is_settled(self) -> Bool {
+  not @seats.is_empty() and @claimants.is_empty() and every _, seat in @seats { not seat.is_vacant }
+}
+
 pub spec fn Custody.is_open(self, purpose: Str, day: Date) -> Bool {
-  @has_consent(purpose, day) and every _, seat in @seats { not seat.is_vacant }
+  @is_settled() and @has_consent(purpose, day)
 }
 
 // A passage starts with nothing permitted.
@@ -61,6 +72,8 @@ pub fn Custody.new(custodians: [Text]) -> Custody {
 pub fn Custody.is_held_by(self, person: Str) -> Bool {
   @seats.get(person) is some(seat) and not seat.is_vacant
 }
+
+pub fn Custody.is_disputed(self) -> Bool { not @claimants.is_empty() }
 
 // Replaces whatever this custodian's wish for the purpose was.
 pub fn Custody.permit(edit self, custodian: Str, purpose: Str, on: Date, last_day: Date?) {
@@ -117,6 +130,7 @@ pub fn Custody.pass_on(edit self, from: Str, heirs: [Text], inheritance: Inherit
   }
 
   if not @seats.has(from) { fail Refusal.not_a_custodian(from) }
+  if @is_disputed() { fail Refusal.in_dispute }
   if heirs.is_empty() { fail Refusal.nobody_named }
   for heir in heirs {
     // Otherwise this would fill two places, though the family had decided on only one.
@@ -185,6 +199,54 @@ fn inherited_wishes(
   if heir == from { own.wishes } else { own.wishes.joined(legacy) }
 }
 
+// Opens a dispute over who the custodians are, or adds claimants to the one that's open.
+pub fn Custody.dispute(edit self, claimants: [Text]) {
+  claim fails == claimants.is_empty()
+  claim if succeeds { @is_disputed() }
+
+  if claimants.is_empty() { fail Refusal.nobody_named }
+  for claimant in claimants { @claimants.push_unique(claimant) }
+}
+
+// Names the custodians of a passage that's disputed, or that has never had any. If they aren't
+// those it had, the earlier permissions were given by the wrong people, so only withdrawals stay.
+pub fn Custody.settle(edit self, custodians: [Text]) {
+  claim if fails { identical(self, old self) }
+  claim if succeeds {
+    not @is_disputed() and every name in custodians { @is_held_by(name) }
+  }
+
+  claim if succeeds {
+    every name, _ in @seats { custodians.has(name) }
+  }
+
+  if not @is_disputed() and not @seats.is_empty() { fail Refusal.nothing_to_settle }
+  if custodians.is_empty() { fail Refusal.nobody_named }
+  if not @is_held_by_exactly(custodians) {
+    seat = Seat { wishes: all_withdrawals(@seats) }
+    seats = Map.of(custodians, name => (name, seat))
+    prove seats.has(custodians[0])
+    @seats = seats
+  }
+
+  @claimants.clear()
+}
+
+fn Custody.is_held_by_exactly(self, people: [Text]) -> Bool {
+  people.all(person => @is_held_by(person)) and @seats.all((name, _) => people.has(name))
+}
+
+fn all_withdrawals(seats: Map<Text, Seat>) -> Wishes {
+  claim every _, seat in seats { result.is_as_strict_as(seat.wishes) }
+  claim every purpose: Text {
+    every day: Date { not result.allows(purpose, day) }
+  }
+
+  var wishes = Wishes {}
+  for _, seat in seats { wishes = wishes.joined(seat.wishes) }
+  wishes
+}
+
 pub fn Custody.wish(self, custodian: Str, purpose: Str) -> read Wish? {
   (try @seats.get(custodian)).wishes.by_purpose.get(purpose)
 }
@@ -193,10 +255,22 @@ pub fn Custody.wish(self, custodian: Str, purpose: Str) -> read Wish? {
 pub fn Custody.obstacles(self, purpose: Str, day: Date) -> List<Obstacle> {
   claim result.is_empty() == @is_open(purpose, day)
 
-  if @seats.is_empty() { return [:no_custodian] }
-  @seats.filter_map((name, seat) => {
-    if seat.is_vacant { :vacant(name) } else { objection(name, seat.wishes, purpose, day) }
+  // Nobody's wishes are reported until it's known whose they should be.
+  unsettled = @custodianship_obstacles()
+  if not unsettled.is_empty() { return unsettled }
+  @seats.filter_map((name, seat) => objection(name, seat.wishes, purpose, day))
+}
+
+fn Custody.custodianship_obstacles(self) -> List<Obstacle> {
+  claim result.is_empty() == @is_settled()
+
+  var found: List<Obstacle> = @seats.filter_map((name, seat) => {
+    if seat.is_vacant { :vacant(name) } else { none }
   })
+
+  if @seats.is_empty() { found.push(:no_custodian) }
+  if @is_disputed() { found.push(:disputed(@claimants)) }
+  found
 }
 
 fn objection(custodian: Str, wishes: Wishes, purpose: Str, day: Date) -> Obstacle? {

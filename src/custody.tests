@@ -99,3 +99,35 @@ test "a succession needs a place and an heir, and fills only that place" {
   expect custody.pass_on("Lei", [], :lapse) fails :nobody_named
   expect custody.pass_on("Lei", ["Tari"], :lapse) fails :own_place_is_vacant("Tari")
 }
+
+test "a dispute closes the passage, and a settlement for its custodians reopens it" {
+  var custody = open_for_teaching(["Lei"])
+  custody.dispute(["Sam"])
+  custody.dispute(["Vira", "Sam"])
+  custody.permit("Lei", "teaching", march(2), none)
+  expect custody.obstacles("teaching", march(2)) == [:disputed(["Sam", "Vira"])]
+  expect custody.pass_on("Lei", ["Sam"], :carry_on) fails :in_dispute
+
+  custody.settle(["Lei"])
+  expect custody.obstacles("teaching", march(2)) == []
+}
+
+test "whoever wins a dispute inherits the withdrawals, and none of the permissions" {
+  var custody = open_for_teaching(["Lei", "Tari"])
+  custody.withdraw("Tari", ["radio"], march(2))
+  custody.dispute(["Sam"])
+  custody.settle(["Sam"])
+  expect custody.obstacles("teaching", march(3)) == [:no_permission("Sam")]
+  expect custody.obstacles("radio", march(3)) == [:withdrawn("Sam", "Tari", march(2))]
+  expect custody.permit("Lei", "teaching", march(3), none) fails :not_a_custodian("Lei")
+}
+
+test "a settlement names a passage's first custodians, but can't unseat undisputed ones" {
+  var custody = Custody.new([])
+  expect custody.settle([]) fails :nobody_named
+  expect custody.dispute([]) fails :nobody_named
+
+  custody.settle(["Lei"])
+  expect custody.obstacles("teaching", march(1)) == [:no_permission("Lei")]
+  expect custody.settle(["Sam"]) fails :nothing_to_settle
+}

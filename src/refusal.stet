@@ -5,6 +5,8 @@ pub type Refusal =
   | ends_before_it_starts
   | nobody_named
   | own_place_is_vacant(person: Text)
+  | in_dispute
+  | nothing_to_settle
 
 Refusal is Shown {
   fn text(self) -> Text {
@@ -14,6 +16,8 @@ Refusal is Shown {
       :nobody_named => "at least one person has to be named"
       :own_place_is_vacant(person) =>
         "{person} left another place in this passage, whose succession has to come first"
+      :in_dispute => "the passage is disputed, so only a settlement can change its custodians"
+      :nothing_to_settle => "the passage has custodians, and isn't disputed on that day"
     }
   }
 }
