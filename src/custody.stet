@@ -10,10 +10,19 @@ pub data Seat { wishes: Wishes = Wishes {}, is_vacant: Bool = false }
 // What becomes of a custodian's permissions when a successor takes over. Each community chooses.
 pub type Inheritance = carry_on | lapse
 
+// A time when the passage is closed for every purpose, such as a mourning period.
+pub data Closure { term: Text, first_day: Date, last_day: Date? }
+
 pub type Custody {
   pub readonly seats: Map<Text, Seat>,      // by the custodian's name
   pub readonly claimants: List<Text> = [],  // who has disputed the custodianship, if anyone
+  pub readonly closures: List<Closure> = [],
 }
+  // A closure outlasts any change of custodians.
+  claim every method except [reopen] {
+    every closure in old @closures { @closures.has(closure) }
+  }
+
   // Only a settlement ends a dispute.
   claim every method except [settle] {
     if (old self).is_disputed() { @is_disputed() }
@@ -38,6 +47,7 @@ pub type Obstacle =
   | no_custodian
   | vacant(former: Text)
   | disputed(claimants: List<Text>)
+  | closure(Closure)
   | no_permission(custodian: Text)
   | expired(custodian: Text, last_day: Date)
   | withdrawn(custodian: Text, by: Text, on: Date)
@@ -57,7 +67,9 @@ pub spec fn Custody.is_settled(self) -> Bool {
 }
 
 pub spec fn Custody.is_open(self, purpose: Str, day: Date) -> Bool {
-  @is_settled() and @has_consent(purpose, day)
+  @is_settled() and @has_consent(purpose, day) and every closure in @closures {
+    day < closure.first_day or (closure.last_day is some(last) and last < day)
+  }
 }
 
 // A passage starts with nothing permitted.
@@ -247,6 +259,39 @@ fn all_withdrawals(seats: Map<Text, Seat>) -> Wishes {
   wishes
 }
 
+// This needs no custodian, since a mourning period often begins when there's none.
+pub fn Custody.close(edit self, take closure: Closure) {
+  claim succeeds == lasts_through((old closure).last_day, (old closure).first_day)
+  claim if succeeds { @closures.has(old closure) }
+
+  if not lasts_through(closure.last_day, closure.first_day) { fail Refusal.ends_before_it_starts }
+  @closures.push(closure)
+}
+
+// Lifts the closures that go by this term. All of the custodians have to agree.
+pub fn Custody.reopen(edit self, term: Str, custodians: [Text], on: Date) {
+  claim if fails { identical(self, old self) }
+  claim if succeeds {
+    @is_settled() and every name, _ in @seats { custodians.has(name) }
+  }
+
+  claim every closure in old @closures { closure.term == term or @closures.has(closure) }
+
+  if not @closures.any(closure => closure.term == term and closure.is_in_force(on)) {
+    fail Refusal.not_closed(term)
+  }
+
+  if @is_disputed() or @seats.is_empty() or not @is_held_by_exactly(custodians) {
+    fail Refusal.needs_every_custodian
+  }
+
+  @closures.retain(closure => closure.term != term)
+}
+
+fn Closure.is_in_force(self, day: Date) -> Bool {
+  @first_day <= day and lasts_through(@last_day, day)
+}
+
 pub fn Custody.wish(self, custodian: Str, purpose: Str) -> read Wish? {
   (try @seats.get(custodian)).wishes.by_purpose.get(purpose)
 }
@@ -255,10 +300,14 @@ pub fn Custody.wish(self, custodian: Str, purpose: Str) -> read Wish? {
 pub fn Custody.obstacles(self, purpose: Str, day: Date) -> List<Obstacle> {
   claim result.is_empty() == @is_open(purpose, day)
 
+  closures: List<Obstacle> = @closures.filter_map(closure => {
+    if closure.is_in_force(day) { :closure(closure) } else { none }
+  })
+
   // Nobody's wishes are reported until it's known whose they should be.
   unsettled = @custodianship_obstacles()
-  if not unsettled.is_empty() { return unsettled }
-  @seats.filter_map((name, seat) => objection(name, seat.wishes, purpose, day))
+  if not unsettled.is_empty() { return unsettled + closures }
+  closures + @seats.filter_map((name, seat) => objection(name, seat.wishes, purpose, day))
 }
 
 fn Custody.custodianship_obstacles(self) -> List<Obstacle> {

@@ -131,3 +131,43 @@ test "a settlement names a passage's first custodians, but can't unseat undisput
   expect custody.obstacles("teaching", march(1)) == [:no_permission("Lei")]
   expect custody.settle(["Sam"]) fails :nothing_to_settle
 }
+
+const mourning = Closure { term: "mourning", first_day: march(5), last_day: march(9) }
+
+test "a closure holds from its first day through its last, whatever is permitted meanwhile" {
+  var custody = open_for_teaching(["Lei"])
+  custody.close(mourning)
+  custody.permit("Lei", "teaching", march(6), none)
+  expect custody.obstacles("teaching", march(each(5, 9))) == [:closure(mourning)]
+  expect custody.obstacles("teaching", march(each(4, 10))) == []
+  expect custody.close(Closure { ..mourning, last_day: march(4) }) fails :ends_before_it_starts
+}
+
+test "a successor inherits a closure, and may lift it" {
+  var custody = open_for_teaching(["Lei"])
+  custody.vacate("Lei")
+  custody.close(mourning)
+  expect custody.obstacles("teaching", march(6)) == [:vacant("Lei"), :closure(mourning)]
+  expect custody.reopen("mourning", ["Lei"], march(6)) fails :needs_every_custodian
+
+  custody.pass_on("Lei", ["Sera"], :carry_on)
+  expect custody.obstacles("teaching", march(6)) == [:closure(mourning)]
+
+  custody.reopen("mourning", ["Sera"], march(7))
+  expect custody.obstacles("teaching", march(7)) == []
+}
+
+test "reopening takes every custodian and no dispute, and lifts only the closure that's named" {
+  repair = Closure { term: "repair", first_day: march(5), last_day: none }
+  var custody = open_for_teaching(["Lei", "Tari"])
+  custody.close(mourning)
+  custody.close(repair)
+  expect custody.reopen("repair", ["Lei"], march(6)) fails :needs_every_custodian
+  expect custody.reopen("mourning", ["Lei", "Tari"], march(10)) fails :not_closed("mourning")
+
+  custody.reopen("repair", ["Tari", "Lei"], march(6))
+  expect custody.obstacles("teaching", march(6)) == [:closure(mourning)]
+
+  custody.dispute(["Sam"])
+  expect custody.reopen("mourning", ["Lei", "Tari"], march(7)) fails :needs_every_custodian
+}

@@ -7,6 +7,8 @@ pub type Refusal =
   | own_place_is_vacant(person: Text)
   | in_dispute
   | nothing_to_settle
+  | not_closed(term: Text)
+  | needs_every_custodian
 
 Refusal is Shown {
   fn text(self) -> Text {
@@ -18,6 +20,9 @@ Refusal is Shown {
         "{person} left another place in this passage, whose succession has to come first"
       :in_dispute => "the passage is disputed, so only a settlement can change its custodians"
       :nothing_to_settle => "the passage has custodians, and isn't disputed on that day"
+      :not_closed(term) => "the passage isn't closed for {term} on that day"
+      :needs_every_custodian =>
+        "a closure is lifted only by all of the passage's custodians, with no vacancy or dispute"
     }
   }
 }
