@@ -52,6 +52,9 @@ pub type Obstacle =
   | expired(custodian: Text, last_day: Date)
   | withdrawn(custodian: Text, by: Text, on: Date)
 
+// Whom to ask about a closed passage.
+pub type Referral = community | custodians(List<Text>)
+
 // The passage has custodians, and every one of them permits this purpose on this day.
 pub spec fn Custody.has_consent(self, purpose: Str, day: Date) -> Bool {
   not @seats.is_empty() and every _, seat in @seats { seat.wishes.allows(purpose, day) }
@@ -308,6 +311,26 @@ pub fn Custody.obstacles(self, purpose: Str, day: Date) -> List<Obstacle> {
   unsettled = @custodianship_obstacles()
   if not unsettled.is_empty() { return unsettled + closures }
   closures + @seats.filter_map((name, seat) => objection(name, seat.wishes, purpose, day))
+}
+
+// Returns the custodians whose agreement a closed passage lacks. While there's a vacancy or a
+// dispute, nobody can speak for the passage, so the question goes to its community.
+pub fn Custody.referral(self, purpose: Str, day: Date) -> Referral {
+  claim (result is :community) == not @is_settled()
+  claim if result is :custodians(names) {
+    names.is_empty() == @is_open(purpose, day) and every name in names { @is_held_by(name) }
+  }
+
+  // Nobody whose permission is missing is left out.
+  claim if result is :custodians(names) {
+    every name, seat in @seats { seat.wishes.allows(purpose, day) or names.has(name) }
+  }
+
+  if not @custodianship_obstacles().is_empty() { return :community }
+  if @closures.any(closure => closure.is_in_force(day)) { return :custodians(@seats.keys()) }
+  :custodians(@seats.keys().filter(name => {
+    objection(name, @seats[name].wishes, purpose, day) is not none
+  }))
 }
 
 fn Custody.custodianship_obstacles(self) -> List<Obstacle> {

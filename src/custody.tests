@@ -171,3 +171,20 @@ test "reopening takes every custodian and no dispute, and lifts only the closure
   custody.dispute(["Sam"])
   expect custody.reopen("mourning", ["Lei", "Tari"], march(7)) fails :needs_every_custodian
 }
+
+test "those to ask are the custodians who haven't agreed, or all of them during a closure" {
+  var custody = open_for_teaching(["Lei", "Tari"])
+  custody.withdraw("Tari", ["teaching"], march(2))
+  custody.close(mourning)
+  expect custody.referral("teaching", march(4)) == :custodians(["Tari"])
+  expect custody.referral("teaching", march(5)) == :custodians(["Lei", "Tari"])
+}
+
+test "the community is asked while the custodianship is unknown, vacant or disputed" {
+  var vacant = open_for_teaching(["Lei", "Tari"]), disputed = open_for_teaching(["Lei"])
+  vacant.vacate("Lei")
+  disputed.dispute(["Sam"])
+  for custody in [Custody.new([]), vacant, disputed] {
+    expect custody.referral("teaching", march(2)) == :community
+  }
+}
