@@ -1,4 +1,7 @@
 // The reasons for which the library refuses an entry or a question.
+import ./span { Second, format_position }
+
+pub type Kind = community | purpose | closure | person | recording | passage
 
 pub type Refusal =
   | not_a_custodian(person: Text)
@@ -9,6 +12,11 @@ pub type Refusal =
   | nothing_to_settle
   | not_closed(term: Text)
   | needs_every_custodian
+  | unknown(kind: Kind, name: Text)
+  | duplicate(kind: Kind, name: Text)
+  | unknown_term(community: Text, term: Text)
+  | past_the_end(recording: Text, length: Second)
+  | empty_recording
 
 Refusal is Shown {
   fn text(self) -> Text {
@@ -23,6 +31,11 @@ Refusal is Shown {
       :not_closed(term) => "the passage isn't closed for {term} on that day"
       :needs_every_custodian =>
         "a closure is lifted only by all of the passage's custodians, with no vacancy or dispute"
+      :unknown(kind, name) => "there's no {kind.name} named {name}"
+      :duplicate(kind, name) => "there's already a {kind.name} named {name}"
+      :unknown_term(community, term) => "{community} has no such term as {term}"
+      :past_the_end(recording, length) => "{recording} ends at {format_position(length)}"
+      :empty_recording => "a recording has to last at least a second"
     }
   }
 }

@@ -1,0 +1,118 @@
+// What doesn't change from day to day: communities and their terms, people, recordings and
+// passages. Every name has to be added before it's used, so a misspelled one is refused.
+import ./custody { Inheritance }
+import ./refusal { Refusal }
+import ./span { Span }
+
+pub type Days = Int where it >= 1
+
+// A community's own word for a kind of closure.
+pub data ClosureTerm {
+  meaning: Text,
+  usual_days: Days? = none,   // none if it lasts until the custodians lift it
+  is_mourning: Bool = false,  // whether a custodian's death begins it
+}
+
+pub data Community {
+  contact: Text,  // the council or office that speaks when no custodian can
+  inheritance: Inheritance,
+  purposes: Map<Text, Text> = Map(),  // each term's meaning
+  closures: Map<Text, ClosureTerm> = Map(),
+}
+
+pub data Recording { title: Text, community: Text, whole: Span, passages: List<Text> }
+
+// A passage follows its own community's terms, which needn't be those of its recording's.
+pub data Passage { recording: Text, span: Span, community: Text, first_custodians: List<Text> }
+
+// Each Map is keyed by name.
+pub type Catalog {
+  pub readonly communities: Map<Text, Community> = Map(),
+  pub readonly people: Map<Text, Text> = Map(),  // how to reach each person
+  pub readonly recordings: Map<Text, Recording> = Map(),
+  pub readonly passages: Map<Text, Passage> = Map(),
+}
+  // A recording lists all of its passages, and no others.
+  claim every name, passage in @passages {
+    @recordings.get(passage.recording) is some(recording) and recording.passages.has(name)
+  }
+  claim every name, recording in @recordings {
+    every listed in recording.passages {
+      @passages.get(listed) is some(passage) and passage.recording == name
+    }
+  }
+
+pub fn Catalog.new() -> Catalog { Catalog {} }
+
+pub fn Catalog.add_community(edit self, name: Str, contact: Str, inheritance: Inheritance) {
+  if @communities.has(name) { fail Refusal.duplicate(:community, name) }
+  @communities[name] = Community { contact, inheritance }
+}
+
+pub fn Catalog.add_purpose(edit self, community: Str, term: Str, meaning: Str) {
+  if @community(community).purposes.has(term) { fail Refusal.duplicate(:purpose, term) }
+  @communities[community].purposes[term] = meaning
+}
+
+pub fn Catalog.add_closure(edit self, community: Str, term: Str, take closure: ClosureTerm) {
+  if @community(community).closures.has(term) { fail Refusal.duplicate(:closure, term) }
+  @communities[community].closures[term] = closure
+}
+
+pub fn Catalog.add_person(edit self, name: Str, contact: Str) {
+  if @people.has(name) { fail Refusal.duplicate(:person, name) }
+  @people[name] = contact
+}
+
+pub fn Catalog.add_recording(edit self, name: Str, community: Str, seconds: Int, title: Str) {
+  if @recordings.has(name) { fail Refusal.duplicate(:recording, name) }
+  _ = @community(community)
+  if seconds <= 0 { fail Refusal.empty_recording }
+  whole = Span { start: 0, end: seconds }
+  @recordings[name] = Recording { title, community, whole, passages: [] }
+}
+
+pub fn Catalog.add_passage(edit self, name: Str, take passage: Passage) {
+  if @passages.has(name) { fail Refusal.duplicate(:passage, name) }
+  @check_within(passage.recording, passage.span)
+  _ = @community(passage.community)
+  for custodian in passage.first_custodians { @check_person(custodian) }
+
+  @recordings[passage.recording].passages.push(name)
+  @passages[name] = passage
+}
+
+pub fn Catalog.community(self, name: Str) -> read Community {
+  @communities.get(name) else fail Refusal.unknown(:community, name)
+}
+
+pub fn Catalog.recording(self, name: Str) -> read Recording {
+  @recordings.get(name) else fail Refusal.unknown(:recording, name)
+}
+
+pub fn Catalog.passage(self, name: Str) -> read Passage {
+  @passages.get(name) else fail Refusal.unknown(:passage, name)
+}
+
+pub fn Catalog.check_person(self, name: Str) {
+  if not @people.has(name) { fail Refusal.unknown(:person, name) }
+}
+
+pub fn Catalog.check_within(self, recording: Str, span: Span) {
+  length = @recording(recording).whole.end
+  if span.end > length { fail Refusal.past_the_end(recording, length) }
+}
+
+// Returns the recording's community, and then any others that have a passage in it.
+pub fn Catalog.communities_in(self, recording: Recording) -> List<Text> {
+  var names: List<Text> = [recording.community]
+  for passage in recording.passages { names.push_unique(@passages[passage].community) }
+  names
+}
+
+// A purpose can be asked about if any of the recording's communities has that term.
+pub fn Catalog.check_purpose(self, recording: Recording, purpose: Str) {
+  if not @communities_in(recording).any(name => @communities[name].purposes.has(purpose)) {
+    fail Refusal.unknown_term(recording.community, purpose)
+  }
+}
