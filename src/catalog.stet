@@ -1,6 +1,7 @@
 // What doesn't change from day to day: communities and their terms, people, recordings and
 // passages. Every name has to be added before it's used, so a misspelled one is refused.
-import ./custody { Inheritance }
+import time { Date }
+import ./custody { Closure, Inheritance }
 import ./refusal { Refusal }
 import ./span { Span }
 
@@ -11,6 +12,13 @@ pub data ClosureTerm {
   meaning: Text,
   usual_days: Days? = none,   // none if it lasts until the custodians lift it
   is_mourning: Bool = false,  // whether a custodian's death begins it
+}
+
+// Returns a closure of the usual length, in which `first_day` counts as the first of the days. One
+// that would end beyond the calendar has no last day.
+pub fn ClosureTerm.closure(self, term: Str, first_day: Date) -> Closure {
+  last_day = if @usual_days is some(days) { first_day.plus_days(days - 1) } else { none }
+  Closure { term, first_day, last_day }
 }
 
 pub data Community {

@@ -23,6 +23,13 @@ pub type Custody {
     every closure in old @closures { @closures.has(closure) }
   }
 
+  // Only a succession or a settlement makes someone a custodian.
+  claim every method except [pass_on, settle] {
+    every person: Text {
+      if @is_held_by(person) { (old self).is_held_by(person) }
+    }
+  }
+
   // Only a settlement ends a dispute.
   claim every method except [settle] {
     if (old self).is_disputed() { @is_disputed() }
@@ -137,6 +144,10 @@ pub fn Custody.pass_on(edit self, from: Str, heirs: [Text], inheritance: Inherit
     every heir in heirs { @is_held_by(heir) }
   }
 
+  claim every person: Text {
+    if @is_held_by(person) { heirs.has(person) or (old self).is_held_by(person) }
+  }
+
   // Each heir is bound by the restrictions of the one they succeed.
   claim if succeeds {
     every heir in heirs {
@@ -176,6 +187,8 @@ fn passed_on(
     name == from or (result.has(name) and result[name].wishes.is_as_strict_as(seat.wishes))
   }
 
+  claim every name, seat in result { heirs.has(name) or identical(seats.get(name), seat) }
+
   var next = copy seats
   next.retain((name, _) => name != from)
   for at, heir in heirs {
@@ -188,6 +201,8 @@ fn passed_on(
     invariant every name, seat in seats {
       name == from or (next.has(name) and next[name].wishes.is_as_strict_as(seat.wishes))
     }
+
+    invariant every name, seat in next { heirs.has(name) or identical(seats.get(name), seat) }
 
     next[heir] = Seat { wishes: inherited_wishes(seats, from, heir, inheritance) }
   }

@@ -17,6 +17,7 @@ pub type Refusal =
   | unknown_term(community: Text, term: Text)
   | past_the_end(recording: Text, length: Second)
   | empty_recording
+  | has_died(person: Text)
 
 Refusal is Shown {
   fn text(self) -> Text {
@@ -36,6 +37,7 @@ Refusal is Shown {
       :unknown_term(community, term) => "{community} has no such term as {term}"
       :past_the_end(recording, length) => "{recording} ends at {format_position(length)}"
       :empty_recording => "a recording has to last at least a second"
+      :has_died(person) => "{person} has died by then"
     }
   }
 }

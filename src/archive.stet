@@ -1,0 +1,148 @@
+// The state of the whole collection on one day, and the events that change it.
+import time { Date }
+import ./catalog { Catalog, ClosureTerm, Community }
+import ./custody { Closure, Custody }
+import ./refusal { Refusal }
+
+pub type Event =
+  | permit(passage: Text, purpose: Text, custodian: Text, last_day: Date?)
+  | withdraw(passage: Text, purpose: Text?, custodian: Text)  // none is every purpose
+  | close(passage: Text, term: Text, last_day: Date?)         // none is the term's usual length
+  | reopen(passage: Text, term: Text, custodians: List<Text>)
+  | death(person: Text)
+  | step_down(passage: Text, custodian: Text)
+  | succession(passage: Text, from: Text, heirs: List<Text>)
+  | dispute(passage: Text, claimants: List<Text>)
+  | settle(passage: Text, custodians: List<Text>)
+
+pub type Archive {
+  pub readonly catalog: Catalog,
+  pub readonly day: Date,
+  pub readonly custody: Map<Text, Custody>,  // by the passage's name
+  pub readonly dead: Set<Text> = Set(),
+}
+  claim every name, _ in @catalog.passages { @custody.has(name) }
+
+  // Someone who has died is the custodian of nothing.
+  claim every _, custody in @custody {
+    every person in @dead { not custody.is_held_by(person) }
+  }
+
+// Returns the collection before anything has happened.
+pub fn Archive.new(take catalog: Catalog, day: Date) -> Archive {
+  var custody = Map<Text, Custody>()
+  for name, passage in catalog.passages { custody[name] = Custody.new(passage.first_custodians) }
+  Archive { catalog, day, custody }
+}
+
+pub fn Archive.advance_to(edit self, day: Date) {
+  require day >= @day
+
+  @day = day
+}
+
+// Records something that happened on the archive's day, or fails with a Refusal.
+pub fn Archive.apply(edit self, event: Event) {
+  // A passage gains consent for a purpose only when one of its custodians permits that purpose.
+  claim every name, was in old @custody {
+    every use: Text {
+      every day: Date {
+        if @custody[name].has_consent(use, day) and not was.has_consent(use, day) {
+          event is :permit(passage, purpose, custodian, _)
+            and passage == name
+            and purpose == use
+            and was.is_held_by(custodian)
+        }
+      }
+    }
+  }
+
+  claim if succeeds and event is :death(person) { @dead.has(person) }
+
+  match event {
+    :permit(passage, purpose, custodian, last_day) => {
+      @check_purpose(passage, purpose)
+      @custody[passage].permit(custodian, purpose, @day, last_day)
+    }
+    :withdraw(passage, purpose, custodian) => {
+      purposes = @withdrawn_purposes(passage, purpose)
+      @custody[passage].withdraw(custodian, purposes, @day)
+    }
+    :close(passage, term, last_day) => {
+      usual = @closure_term(passage, term).closure(term, @day)
+      @custody[passage].close(Closure { ..usual, last_day: last_day else usual.last_day })
+    }
+    :reopen(passage, term, custodians) => {
+      _ = @closure_term(passage, term)
+      @custody[passage].reopen(term, custodians, @day)
+    }
+    :death(person) => @record_death(person)
+    :step_down(passage, custodian) => {
+      _ = @catalog.passage(passage)
+      @custody[passage].vacate(custodian)
+    }
+    :succession(passage, from, heirs) => {
+      inheritance = @community_of(passage).inheritance
+      @check_living(heirs)
+      @custody[passage].pass_on(from, heirs, inheritance)
+    }
+    :dispute(passage, claimants) => {
+      _ = @catalog.passage(passage)
+      @check_living(claimants)
+      @custody[passage].dispute(claimants)
+    }
+    :settle(passage, custodians) => {
+      _ = @catalog.passage(passage)
+      @check_living(custodians)
+      @custody[passage].settle(custodians)
+    }
+  }
+}
+
+// One entry reaches every passage in which the person has a place, so none stays open by oversight.
+fn Archive.record_death(edit self, person: Str) {
+  @check_living([person])
+  for passage, edit custody in @custody {
+    if not custody.seats.has(person) { continue }
+    if custody.is_held_by(person) { custody.vacate(person) }
+
+    community = @catalog.communities[@catalog.passages[passage].community]
+    for name, term in community.closures {
+      if term.is_mourning { custody.close(term.closure(name, @day)) }
+    }
+  }
+
+  @dead.add(person)
+}
+
+fn Archive.community_of(self, passage: Str) -> read Community {
+  @catalog.community(@catalog.passage(passage).community)
+}
+
+fn Archive.check_purpose(self, passage: Str, purpose: Str) {
+  if not @community_of(passage).purposes.has(purpose) {
+    fail Refusal.unknown_term(@catalog.passage(passage).community, purpose)
+  }
+}
+
+fn Archive.withdrawn_purposes(self, passage: Str, purpose: Text?) -> List<Text> {
+  named = purpose else return @community_of(passage).purposes.keys()
+  @check_purpose(passage, named)
+  [named]
+}
+
+fn Archive.closure_term(self, passage: Str, term: Str) -> read ClosureTerm {
+  @community_of(passage).closures.get(term)
+    else fail Refusal.unknown_term(@catalog.passage(passage).community, term)
+}
+
+fn Archive.check_living(self, people: [Text]) {
+  claim if succeeds {
+    every person in people { not @dead.has(person) }
+  }
+
+  for person in people {
+    @catalog.check_person(person)
+    if @dead.has(person) { fail Refusal.has_died(person) }
+  }
+}
