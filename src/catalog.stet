@@ -6,6 +6,7 @@ import ./refusal { Refusal }
 import ./span { Span }
 
 pub type Days = Int where it >= 1
+pub type Length = Int where it >= 1
 
 // A community's own word for a kind of closure.
 pub data ClosureTerm {
@@ -28,7 +29,9 @@ pub data Community {
   closures: Map<Text, ClosureTerm> = Map(),
 }
 
-pub data Recording { title: Text, community: Text, whole: Span, passages: List<Text> }
+pub data Recording { title: Text, community: Text, seconds: Length, passages: List<Text> }
+
+pub fn Recording.whole(self) -> Span { Span { start: 0, end: @seconds } }
 
 // A passage follows its own community's terms, which needn't be those of its recording's.
 pub data Passage { recording: Text, span: Span, community: Text, first_custodians: List<Text> }
@@ -76,8 +79,7 @@ pub fn Catalog.add_recording(edit self, name: Str, community: Str, seconds: Int,
   if @recordings.has(name) { fail Refusal.duplicate(:recording, name) }
   _ = @community(community)
   if seconds <= 0 { fail Refusal.empty_recording }
-  whole = Span { start: 0, end: seconds }
-  @recordings[name] = Recording { title, community, whole, passages: [] }
+  @recordings[name] = Recording { title, community, seconds, passages: [] }
 }
 
 pub fn Catalog.add_passage(edit self, name: Str, take passage: Passage) {
@@ -107,7 +109,7 @@ pub fn Catalog.check_person(self, name: Str) {
 }
 
 pub fn Catalog.check_within(self, recording: Str, span: Span) {
-  length = @recording(recording).whole.end
+  length = @recording(recording).seconds
   if span.end > length { fail Refusal.past_the_end(recording, length) }
 }
 

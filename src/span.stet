@@ -8,6 +8,8 @@ pub data Span { start: Second, end: Second } where start < end
 
 pub fn Span.has(self, second: Int) -> Bool { @start <= second < @end }
 
+pub fn Span.overlaps(self, other: Span) -> Bool { @start < other.end and other.start < @end }
+
 Span is Shown {
   fn text(self) -> Text { "{format_position(@start)}-{format_position(@end)}" }
 }

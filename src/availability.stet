@@ -1,0 +1,110 @@
+// Which stretches of a recording may be used for a purpose, and whom to ask about the rest.
+import ./archive { Archive }
+import ./custody { Obstacle }
+import ./span { Span }
+import ./stretches { Ruling, Stretch, covers_exactly, divide, is_usable }
+
+pub type Contact = custodian(Text) | community(Text)
+
+pub data ClosedPassage { name: Text, obstacles: List<Obstacle>, ask: List<Contact> }
+
+pub data Availability {
+  stretches: List<Stretch>,
+  closed_passages: List<ClosedPassage>,
+  ask: List<Contact>,  // everyone to ask about any of the closed stretches, once each
+}
+
+// The second is in a passage of the recording, and every passage that it's in is open.
+pub spec fn may_use(archive: Archive, recording: Str, purpose: Str, second: Int) -> Bool {
+  (any _, passage in archive.catalog.passages {
+    passage.recording == recording and passage.span.start <= second < passage.span.end
+  })
+    and every name, passage in archive.catalog.passages {
+      if passage.recording == recording and passage.span.start <= second < passage.span.end {
+        archive.custody.get(name) is some(custody) and custody.is_open(purpose, archive.day)
+      }
+    }
+}
+
+// Answers for the whole of a recording, on the archive's day. Fails with a Refusal if there's no
+// such recording, or none of its communities has such a purpose.
+pub fn availability(archive: Archive, recording: Str, purpose: Str) -> Availability {
+  claim if succeeds {
+    covers_exactly(result.stretches, 0, archive.catalog.recordings[recording].seconds)
+  }
+
+  claim if succeeds {
+    every stretch in result.stretches {
+      every second in stretch.span.start..stretch.span.end {
+        (stretch.access is :open) == may_use(archive, recording, purpose, second)
+      }
+    }
+  }
+
+  entry = archive.catalog.recording(recording)
+  archive.catalog.check_purpose(entry, purpose)
+  excerpt_availability(archive, recording, entry.whole(), purpose)
+}
+
+// Answers for part of a recording that's in the catalog.
+pub fn excerpt_availability(
+  archive: Archive,
+  recording: Str,
+  excerpt: Span,
+  purpose: Str,
+) -> Availability {
+  require archive.catalog.recordings.has(recording)
+  claim covers_exactly(result.stretches, excerpt.start, excerpt.end)
+  claim every stretch in result.stretches {
+    every second in stretch.span.start..stretch.span.end {
+      (stretch.access is :open) == may_use(archive, recording, purpose, second)
+    }
+  }
+
+  rulings = rulings_for(archive, recording, purpose)
+  stretches = divide(excerpt, rulings)
+  closed_passages = rulings
+    .filter(ruling => not ruling.is_open and ruling.span.overlaps(excerpt))
+    .map(ruling => closed_passage(archive, ruling.passage, purpose))
+
+  var ask = List<Contact>()
+  for contact in closed_passages.flat_map(passage => passage.ask) { ask.push_unique(contact) }
+  if stretches.any(stretch => stretch.access is :unassigned) {
+    ask.push_unique(:community(archive.catalog.recordings[recording].community))
+  }
+
+  Availability { stretches, closed_passages, ask }
+}
+
+fn rulings_for(archive: Archive, recording: Str, purpose: Str) -> List<Ruling> {
+  require archive.catalog.recordings.has(recording)
+  claim every second: Int {
+    is_usable(result, second) == may_use(archive, recording, purpose, second)
+  }
+
+  archive.catalog.recordings[recording].passages.map(name => Ruling {
+    passage: name,
+    span: archive.catalog.passages[name].span,
+    is_open: archive.custody[name].obstacles(purpose, archive.day).is_empty(),
+  })
+}
+
+fn closed_passage(archive: Archive, name: Str, purpose: Str) -> ClosedPassage {
+  require archive.catalog.passages.has(name)
+
+  // There's always someone to ask. It's never a person who has died, or one side of a dispute.
+  claim archive.custody[name].is_open(purpose, archive.day) or not result.ask.is_empty()
+  claim every contact in result.ask {
+    if contact is :custodian(person) {
+      not archive.dead.has(person) and not archive.custody[name].is_disputed()
+    }
+  }
+
+  custody = archive.custody[name]
+  ask: List<Contact> = match custody.referral(purpose, archive.day) {
+    :community => [:community(archive.catalog.passages[name].community)]
+    :custodians(names) => names.map(person => Contact.custodian(person))
+  }
+
+  ClosedPassage { name, obstacles: custody.obstacles(purpose, archive.day), ask }
+}

@@ -1,0 +1,50 @@
+import ./dates { march }
+import ./sample { open_archive }
+
+fn outline(found: Availability) -> List<Text> {
+  found.stretches.map(stretch => match stretch.access {
+    :open => "{stretch.span} open"
+    :closed(passages) => "{stretch.span} {passages.join("+")}"
+    :unassigned => "{stretch.span} unassigned"
+  })
+}
+
+test "what's in no passage is closed, and the recording's community is asked about it" {
+  found = availability(open_archive(), "tape", "teaching")
+  expect outline(found) == ["0:00-1:30 open", "1:30-1:40 unassigned"]
+  expect found.closed_passages == [] and found.ask == [:community("Hill")]
+}
+
+test "a withdrawal from a song closes the part of a story that it overlaps" {
+  var archive = open_archive()
+  archive.apply(:withdraw("song", "teaching", "Tari"))
+  found = availability(archive, "tape", "teaching")
+  expect outline(found)
+    == ["0:00-0:40 open", "0:40-1:10 song", "1:10-1:30 open", "1:30-1:40 unassigned"]
+  expect found.closed_passages == [
+    ClosedPassage {
+      name: "song",
+      obstacles: [:withdrawn("Tari", "Tari", march(1))],
+      ask: [:custodian("Tari")],
+    },
+  ]
+}
+
+test "each person is named once, and a disputed passage goes to its own community" {
+  var archive = open_archive()
+  archive.apply(:dispute("chant", ["Sera"]))
+  expect availability(archive, "tape", "radio").ask
+    == [:custodian("Lei"), :custodian("Tari"), :community("Bay"), :community("Hill")]
+}
+
+test "an excerpt isn't affected by a passage that only meets it" {
+  var archive = open_archive()
+  archive.apply(:withdraw("song", none, "Tari"))
+  found = excerpt_availability(archive, "tape", Span { start: 0, end: 40 }, "teaching")
+  expect outline(found) == ["0:00-0:40 open"] and found.closed_passages == [] and found.ask == []
+}
+
+test "a misspelled recording or purpose is refused" {
+  expect availability(open_archive(), "tap", "radio") fails :unknown(:recording, "tap")
+  expect availability(open_archive(), "tape", "raido") fails :unknown_term("Hill", "raido")
+}
