@@ -3,6 +3,7 @@ import time { Date }
 import ./catalog { Catalog, ClosureTerm, Community }
 import ./custody { Closure, Custody }
 import ./refusal { Refusal }
+import ./span { Span }
 
 pub type Event =
   | permit(passage: Text, purpose: Text, custodian: Text, last_day: Date?)
@@ -14,14 +15,21 @@ pub type Event =
   | succession(passage: Text, from: Text, heirs: List<Text>)
   | dispute(passage: Text, claimants: List<Text>)
   | settle(passage: Text, custodians: List<Text>)
+  | lend(label: Text, recording: Text, excerpt: Span?, purpose: Text, borrower: Text)
+  | take_back(label: Text)
+
+// A copy that's out.
+pub data Loan { recording: Text, excerpt: Span, purpose: Text, borrower: Text, lent_on: Date }
 
 pub type Archive {
   pub readonly catalog: Catalog,
   pub readonly day: Date,
   pub readonly custody: Map<Text, Custody>,  // by the passage's name
   pub readonly dead: Set<Text> = Set(),
+  pub readonly loans: Map<Text, Loan> = Map(),  // by the copy's label
 }
   claim every name, _ in @catalog.passages { @custody.has(name) }
+  claim every _, loan in @loans { @catalog.recordings.has(loan.recording) }
 
   // Someone who has died is the custodian of nothing.
   claim every _, custody in @custody {
@@ -58,6 +66,12 @@ pub fn Archive.apply(edit self, event: Event) {
   }
 
   claim if succeeds and event is :death(person) { @dead.has(person) }
+
+  // A copy that's lent is on the books until it comes back.
+  claim if succeeds and event is :lend(label, _, _, _, _) { @loans.has(label) }
+  claim every label, loan in old @loans {
+    @loans.get(label) == loan or (event is :take_back(returned) and returned == label)
+  }
 
   match event {
     :permit(passage, purpose, custodian, last_day) => {
@@ -96,23 +110,64 @@ pub fn Archive.apply(edit self, event: Event) {
       @check_living(custodians)
       @custody[passage].settle(custodians)
     }
+    :lend(label, recording, excerpt, purpose, borrower) => {
+      whole = @catalog.recording(recording).whole()
+      @lend(label, Loan {
+        recording,
+        excerpt: excerpt else whole,
+        purpose,
+        borrower,
+        lent_on: @day,
+      })
+    }
+    :take_back(label) => if @loans.swap_remove(label) is none { fail Refusal.not_out(label) }
   }
+}
+
+// A copy of something closed isn't refused. It's out either way, and has to reach the recall list.
+fn Archive.lend(edit self, label: Str, take loan: Loan) {
+  if @loans.has(label) { fail Refusal.already_out(label) }
+  @catalog.check_within(loan.recording, loan.excerpt)
+  @catalog.check_purpose(@catalog.recording(loan.recording), loan.purpose)
+  @loans[label] = loan
 }
 
 // One entry reaches every passage in which the person has a place, so none stays open by oversight.
 fn Archive.record_death(edit self, person: Str) {
+  claim every name, was in old @custody {
+    every use: Text {
+      every day: Date {
+        if @custody[name].has_consent(use, day) { was.has_consent(use, day) }
+      }
+    }
+  }
+
   @check_living([person])
   for passage, edit custody in @custody {
-    if not custody.seats.has(person) { continue }
-    if custody.is_held_by(person) { custody.vacate(person) }
-
-    community = @catalog.communities[@catalog.passages[passage].community]
-    for name, term in community.closures {
-      if term.is_mourning { custody.close(term.closure(name, @day)) }
+    if custody.seats.has(person) {
+      mourn(edit custody, person, @catalog.communities[@catalog.passages[passage].community], @day)
     }
   }
 
   @dead.add(person)
+}
+
+fn mourn(edit custody: Custody, person: Str, community: Community, day: Date) {
+  claim if succeeds { not custody.is_held_by(person) }
+  claim every other: Text {
+    if custody.is_held_by(other) { (old custody).is_held_by(other) }
+  }
+
+  claim every use: Text {
+    every on: Date {
+      if custody.has_consent(use, on) { (old custody).has_consent(use, on) }
+    }
+  }
+
+  if custody.is_held_by(person) { custody.vacate(person) }
+  for name, term in community.closures {
+    if term.is_mourning { custody.close(term.closure(name, day)) }
+  }
 }
 
 fn Archive.community_of(self, passage: Str) -> read Community {

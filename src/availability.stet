@@ -61,6 +61,9 @@ pub fn excerpt_availability(
     }
   }
 
+  claim result.stretches.all(stretch => stretch.access is :open)
+    == every second in excerpt.start..excerpt.end { may_use(archive, recording, purpose, second) }
+
   rulings = rulings_for(archive, recording, purpose)
   stretches = divide(excerpt, rulings)
   closed_passages = rulings

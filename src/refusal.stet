@@ -18,6 +18,8 @@ pub type Refusal =
   | past_the_end(recording: Text, length: Second)
   | empty_recording
   | has_died(person: Text)
+  | already_out(label: Text)
+  | not_out(label: Text)
 
 Refusal is Shown {
   fn text(self) -> Text {
@@ -38,6 +40,8 @@ Refusal is Shown {
       :past_the_end(recording, length) => "{recording} ends at {format_position(length)}"
       :empty_recording => "a recording has to last at least a second"
       :has_died(person) => "{person} has died by then"
+      :already_out(label) => "the copy {label} is already out on that day"
+      :not_out(label) => "the copy {label} isn't out on that day"
     }
   }
 }

@@ -36,6 +36,9 @@ pub fn divide(whole: Span, rulings: [Ruling]) -> List<Stretch> {
     }
   }
 
+  claim result.all(stretch => stretch.access is :open)
+    == every second in whole.start..whole.end { is_usable(rulings, second) }
+
   var stretches = List<Stretch>(), at = whole.start
   while at < whole.end {
     invariant at <= whole.end and covers_exactly(stretches, whole.start, at)
@@ -44,6 +47,9 @@ pub fn divide(whole: Span, rulings: [Ruling]) -> List<Stretch> {
         (stretch.access is :open) == is_usable(rulings, second)
       }
     }
+
+    invariant stretches.all(stretch => stretch.access is :open)
+      == every second in whole.start..at { is_usable(rulings, second) }
 
     end = next_edge(rulings, at, whole.end)
     access = access_at(rulings, at)
