@@ -1,9 +1,11 @@
 // Reads a register: the text in which staff keep the catalog and its history, one line for each
 // thing. README.md describes the format.
 import scan
+import time { Date }
+import ./archive { Event }
 import ./catalog { Catalog, ClosureTerm, Days, Passage }
 import ./custody { Inheritance }
-import ./history { History }
+import ./history { Entry, History }
 import ./refusal { Refusal }
 import ./span { Span, parse_position }
 
@@ -40,14 +42,28 @@ table Declaration | form: Str {
   passage         | "passage NAME RECORDING FROM-TO COMMUNITY [CUSTODIAN...]"
 }
 
+table Happening | keyword: Str | form: Str {
+  permit        | "permit"     | "PASSAGE PURPOSE by CUSTODIAN [through DATE]"
+  withdraw      | "withdraw"   | "PASSAGE [PURPOSE] by CUSTODIAN"
+  close         | "close"      | "PASSAGE TERM [through DATE]"
+  reopen        | "reopen"     | "PASSAGE TERM by CUSTODIAN..."
+  death         | "death"      | "PERSON"
+  step_down     | "step-down"  | "PASSAGE by CUSTODIAN"
+  succession    | "succession" | "PASSAGE from CUSTODIAN to PERSON..."
+  dispute       | "dispute"    | "PASSAGE by PERSON..."
+  settle        | "settle"     | "PASSAGE on PERSON..."
+  lend          | "lend"       | "COPY RECORDING [FROM-TO] for PURPOSE to BORROWER"
+  take_back     | "return"     | "COPY"
+}
+
 const spaces = ascii_set(" \t")
 const word_ends = ascii_set(" \t\"")
 
 // Fails at the first mistake, so that no answer is ever given from part of a register.
 pub fn read_register(text: Str) -> History fails Mistake {
-  var catalog = Catalog.new()
+  var catalog = Catalog.new(), entries = List<Entry>(), entry_lines = List<Int>()
   for index, line in text.trim_prefix("\u{feff}").lines() {
-    read_line(edit catalog, line) catch e {
+    found = read_line(edit catalog, line) catch e {
       problem: Problem = match e {
         Problem(problem) => problem
         Refusal(refusal) => :refused(refusal)
@@ -55,15 +71,30 @@ pub fn read_register(text: Str) -> History fails Mistake {
 
       fail Mistake { line: index + 1, problem }
     }
+
+    if found is some(entry) {
+      entries.push(entry)
+      entry_lines.push(index + 1)
+    }
   }
 
-  History.new(catalog, []) catch _ { panic("there are no entries") }
+  History.new(catalog, entries) catch bad {
+    fail Mistake { line: entry_lines[bad.index], problem: :refused(bad.refusal) }
+  }
 }
 
-fn read_line(edit catalog: Catalog, line: Str) {
+// Adds a declaration to the catalog, or returns the entry on a line that begins with a date.
+fn read_line(edit catalog: Catalog, line: Str) -> Entry? {
   words = split_words(line)
-  first = words.first() else return
-  declare(edit catalog, first, words[1..])
+  first = try words.first()
+  if not first[0].is_digit() {
+    declare(edit catalog, first, words[1..])
+    return none
+  }
+
+  on = read_date(first)
+  keyword = words.get(1) else fail Problem.expected("what happened, after the date")
+  Entry { on, event: read_event(keyword, words[2..]) }
 }
 
 // Splits at spaces, except between double quotes, and stops at a word that begins with #. This
@@ -113,6 +144,33 @@ fn declare(edit catalog: Catalog, keyword: Str, words: [Str]) {
   }
 }
 
+fn read_event(keyword: Str, words: [Str]) -> Event {
+  kind = Happening.all.first_where(kind => kind.keyword == keyword)
+    else fail Problem.unknown_keyword(keyword)
+  match (kind, words) {
+    (:permit, [passage, purpose, "by", custodian]) => :permit(passage, purpose, custodian, none)
+    (:permit, [passage, purpose, "by", custodian, "through", last_day]) =>
+      :permit(passage, purpose, custodian, read_date(last_day))
+    (:withdraw, [passage, "by", custodian]) => :withdraw(passage, none, custodian)
+    (:withdraw, [passage, purpose, "by", custodian]) => :withdraw(passage, purpose, custodian)
+    (:close, [passage, term]) => :close(passage, term, none)
+    (:close, [passage, term, "through", last_day]) => :close(passage, term, read_date(last_day))
+    (:reopen, [passage, term, "by", _, ..]) => :reopen(passage, term, names(words[3..]))
+    (:death, [person]) => :death(person)
+    (:step_down, [passage, "by", custodian]) => :step_down(passage, custodian)
+    (:succession, [passage, "from", custodian, "to", _, ..]) =>
+      :succession(passage, custodian, names(words[4..]))
+    (:dispute, [passage, "by", _, ..]) => :dispute(passage, names(words[2..]))
+    (:settle, [passage, "on", _, ..]) => :settle(passage, names(words[2..]))
+    (:lend, [label, recording, "for", purpose, "to", borrower]) =>
+      :lend(label, recording, none, purpose, borrower)
+    (:lend, [label, recording, excerpt, "for", purpose, "to", borrower]) =>
+      :lend(label, recording, read_span(excerpt), purpose, borrower)
+    (:take_back, [label]) => :take_back(label)
+    else => fail Problem.expected("DATE {kind.keyword} {kind.form}")
+  }
+}
+
 fn names(words: [Str]) -> List<Text> { words.map(word => "{word}") }
 
 fn read_inheritance(word: Str) -> Inheritance {
@@ -126,6 +184,10 @@ fn read_inheritance(word: Str) -> Inheritance {
 fn read_days(word: Str) -> Days {
   if word.to_int() is some(number) and number >= 1 { return number }
   fail Problem.bad_value(word, "a number of days, from 1 up")
+}
+
+fn read_date(word: Str) -> Date {
+  Date.parse(word) else fail Problem.bad_value(word, "a date like 2026-03-01")
 }
 
 fn read_span(word: Str) -> Span {

@@ -1,3 +1,4 @@
+import ./dates { march }
 import ./sample { sample_catalog }
 
 const declarations = """
@@ -58,4 +59,43 @@ test complaint {
   "passage x tape 1:00-1:41 Bay"           => "line 21: tape ends at 1:40"
   "passage x tape 1:00-1:40 Bay Sam"       => "line 21: there's no person named Sam"
   "passage x tape 1:00-1:40 Bay"           => "nothing"
+}
+
+fn event_in(line: Str) -> Event? {
+  var catalog = Catalog.new()
+  (try read_line(edit catalog, "2026-03-01 {line}")).event
+}
+
+test event_in {
+  "permit song radio by Lei"                    => :permit("song", "radio", "Lei", none)
+  "permit song radio by Lei through 2026-03-09" => :permit("song", "radio", "Lei", march(9))
+  "withdraw song radio by Lei"                  => :withdraw("song", "radio", "Lei")
+  "withdraw song by Lei"                        => :withdraw("song", none, "Lei")
+  "close song tabu"                             => :close("song", "tabu", none)
+  "close song tabu through 2026-03-09"          => :close("song", "tabu", march(9))
+  "reopen song tabu by Lei Tari"                => :reopen("song", "tabu", ["Lei", "Tari"])
+  "death Lei"                                   => :death("Lei")
+  "step-down song by Lei"                       => :step_down("song", "Lei")
+  "succession song from Lei to Sera Vira"       => :succession("song", "Lei", ["Sera", "Vira"])
+  "dispute song by Sera Vira"                   => :dispute("song", ["Sera", "Vira"])
+  "settle song on Sera"                         => :settle("song", ["Sera"])
+  "lend c1 tape for radio to Sam"               => :lend("c1", "tape", none, "radio", "Sam")
+  "lend c1 tape 0:05-0:09 for radio to Sam"     => :lend("c1", "tape", Span { start: 5, end: 9 }, "radio", "Sam")
+  "return c1"                                   => :take_back("c1")
+}
+
+test "an entry that can't be read is refused, and never read in part" {
+  expect complaint("2026-02-30 death Lei") == "line 21: 2026-02-30 isn't a date like 2026-03-01"
+  expect complaint("2026-03-01") == "line 21: expected: what happened, after the date"
+  expect complaint("2026-03-01 died Lei") == "line 21: died isn't a kind of line"
+  expect complaint("2026-03-01 death Lei Tari") == "line 21: expected: DATE death PERSON"
+  expect complaint("2026-03-01 permit song radio by Lei until 2026-03-09")
+    == "line 21: expected: DATE permit PASSAGE PURPOSE by CUSTODIAN [through DATE]"
+}
+
+test "an entry that can't have happened is reported at its own line" {
+  expect complaint("2026-03-09 permit song radio by Lei\n\n2026-03-01 death Lei")
+    == "line 21: Lei isn't a custodian of this passage on that day"
+  expect complaint("2026-03-09 death Lei\n\n2026-03-01 return c1")
+    == "line 23: the copy c1 isn't out on that day"
 }
