@@ -11,7 +11,14 @@ pub data ClosedPassage { name: Text, obstacles: List<Obstacle>, ask: List<Contac
 pub data Availability {
   stretches: List<Stretch>,
   closed_passages: List<ClosedPassage>,
-  ask: List<Contact>,  // everyone to ask about any of the closed stretches, once each
+  ask_about_unassigned: Contact?,  // none if every stretch is in a passage
+}
+
+// Returns everyone to ask about any of the closed stretches, once each.
+pub fn Availability.whom_to_ask(self) -> List<Contact> {
+  var everyone = Set.of(@closed_passages.flat_map(passage => passage.ask))
+  if @ask_about_unassigned is some(contact) { everyone.add(contact) }
+  everyone.keys()
 }
 
 // The second is in a passage of the recording, and every passage that it's in is open.
@@ -70,13 +77,13 @@ pub fn excerpt_availability(
     .filter(ruling => not ruling.is_open and ruling.span.overlaps(excerpt))
     .map(ruling => closed_passage(archive, ruling.passage, purpose))
 
-  var ask = List<Contact>()
-  for contact in closed_passages.flat_map(passage => passage.ask) { ask.push_unique(contact) }
-  if stretches.any(stretch => stretch.access is :unassigned) {
-    ask.push_unique(:community(archive.catalog.recordings[recording].community))
+  ask_about_unassigned: Contact? = if stretches.any(stretch => stretch.access is :unassigned) {
+    :community(archive.catalog.recordings[recording].community)
+  } else {
+    none
   }
 
-  Availability { stretches, closed_passages, ask }
+  Availability { stretches, closed_passages, ask_about_unassigned }
 }
 
 fn rulings_for(archive: Archive, recording: Str, purpose: Str) -> List<Ruling> {

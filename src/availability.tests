@@ -12,7 +12,7 @@ fn outline(found: Availability) -> List<Text> {
 test "what's in no passage is closed, and the recording's community is asked about it" {
   found = availability(open_archive(), "tape", "teaching")
   expect outline(found) == ["0:00-1:30 open", "1:30-1:40 unassigned"]
-  expect found.closed_passages == [] and found.ask == [:community("Hill")]
+  expect found.closed_passages == [] and found.whom_to_ask() == [:community("Hill")]
 }
 
 test "a withdrawal from a song closes the part of a story that it overlaps" {
@@ -33,7 +33,7 @@ test "a withdrawal from a song closes the part of a story that it overlaps" {
 test "each person is named once, and a disputed passage goes to its own community" {
   var archive = open_archive()
   archive.apply(:dispute("chant", ["Sera"]))
-  expect availability(archive, "tape", "radio").ask
+  expect availability(archive, "tape", "radio").whom_to_ask()
     == [:custodian("Lei"), :custodian("Tari"), :community("Bay"), :community("Hill")]
 }
 
@@ -41,7 +41,9 @@ test "an excerpt isn't affected by a passage that only meets it" {
   var archive = open_archive()
   archive.apply(:withdraw("song", none, "Tari"))
   found = excerpt_availability(archive, "tape", Span { start: 0, end: 40 }, "teaching")
-  expect outline(found) == ["0:00-0:40 open"] and found.closed_passages == [] and found.ask == []
+  expect outline(found) == ["0:00-0:40 open"]
+    and found.closed_passages == []
+    and found.whom_to_ask() == []
 }
 
 test "a misspelled recording or purpose is refused" {

@@ -196,7 +196,7 @@ fn expect_same(archive: Archive, model: Model) {
     })
 
     expect seconds == List.filled_by(100, second => model.is_open(second, purpose))
-    expect Set.of(found.ask) == model.whom_to_ask(purpose)
+    expect Set.of(found.whom_to_ask()) == model.whom_to_ask(purpose)
   }
 
   due = model.lent.filter(lent => {

@@ -1,0 +1,103 @@
+// Puts the library's answers into words for staff.
+import printf
+import ./archive { Archive }
+import ./availability { Availability, Contact, availability }
+import ./catalog { Catalog }
+import ./custody { Obstacle }
+import ./history { History }
+import ./stretches { Access }
+
+pub fn summary(history: History) -> Text {
+  recordings = history.catalog.recordings.size.with_noun("recording", "recordings")
+  passages = history.catalog.passages.size.with_noun("passage", "passages")
+  entries = history.entries.size.with_noun("entry", "entries")
+  "The register is in order: {recordings}, {passages} and {entries}.\n"
+}
+
+pub fn availability_report(archive: Archive, name: Str, purpose: Str) -> Text {
+  found = availability(archive, name, purpose)
+  catalog = archive.catalog
+  recording = catalog.recording(name)
+
+  var lines: List<Text> = ["{name} ({recording.title}) for {purpose} on {archive.day}"]
+  for community in catalog.communities_in(recording) {
+    lines.push(match catalog.communities[community].purposes.get(purpose) {
+      some(meaning) => "  For {community}, {purpose} means: {meaning}"
+      none => "  {community} has no such term as {purpose}"
+    })
+  }
+
+  lines += [""] + stretch_lines(found)
+  if not found.closed_passages.is_empty() {
+    lines += ["", "Why passages are closed"] + indented(reason_lines(catalog, found))
+  }
+
+  if not found.whom_to_ask().is_empty() {
+    lines += ["", "Whom to ask"] + indented(contact_lines(catalog, found))
+  }
+
+  page(lines)
+}
+
+fn stretch_lines(found: Availability) -> List<Text> {
+  width = found.stretches.map(stretch => "{stretch.span}".size).max()
+    else panic("the stretches cover at least a second")
+  found.stretches.map(
+    stretch => "{stretch.span}".pad_end(width) + "  " + access_text(stretch.access)
+  )
+}
+
+fn access_text(access: Access) -> Text {
+  match access {
+    :open => "open"
+    :closed(passages) => "closed: {passages.join(", ")}"
+    :unassigned => "closed: in no passage"
+  }
+}
+
+fn reason_lines(catalog: Catalog, found: Availability) -> List<Text> {
+  found.closed_passages.flat_map(passage => {
+    passage.obstacles.map(obstacle => "{passage.name}: {reason(catalog, passage.name, obstacle)}")
+  })
+}
+
+fn reason(catalog: Catalog, passage: Str, obstacle: Obstacle) -> Text {
+  match obstacle {
+    :no_custodian => "no custodian is known"
+    :vacant(former) => "nobody has yet succeeded {former}"
+    :disputed(claimants) => "its custodianship is disputed by {claimants.join(", ")}"
+    :closure(closure) => {
+      term = catalog.communities[catalog.passages[passage].community].closures[closure.term]
+      end = if closure.last_day is some(last) { "through {last}" } else { "until it's lifted" }
+      "{closure.term} from {closure.first_day} {end} ({term.meaning})"
+    }
+    :no_permission(custodian) => "{custodian} hasn't given permission"
+    :expired(custodian, last_day) => "the permission of {custodian} ran through {last_day}"
+    :withdrawn(custodian, by, on) if custodian == by => "{by} withdrew permission on {on}"
+    :withdrawn(custodian, by, on) =>
+      "{by} withdrew permission on {on}, and {custodian} inherits that"
+  }
+}
+
+fn contact_lines(catalog: Catalog, found: Availability) -> List<Text> {
+  found.whom_to_ask().map(contact => {
+    var topics =
+      found.closed_passages.filter(passage => passage.ask.has(contact)).map(passage => passage.name)
+    if found.ask_about_unassigned == contact { topics.push("what's in no passage") }
+    "{address(catalog, contact)}, about {topics.join(", ")}"
+  })
+}
+
+fn address(catalog: Catalog, contact: Contact) -> Text {
+  match contact {
+    :custodian(name) => "{name} ({catalog.people[name]})"
+    :community(name) => "{name} ({catalog.communities[name].contact})"
+  }
+}
+
+fn indented(lines: [Text]) -> List<Text> { lines.map(line => "  {line}") }
+
+// A control character in a name could otherwise redraw a line, and make "closed" read "open".
+fn page(lines: [Text]) -> Text {
+  lines.map(line => printf.replace_control_chars(line) + "\n").join("")
+}
