@@ -14,6 +14,7 @@ type Command =
   | check(register: cli.File)  // look for mistakes in the register
   // list open and closed stretches
   | available(register: cli.File, recording: Text, purpose: Text, Day)
+  | recall(register: cli.File, Day)  // list the copies that have to come back
 
 data Day {
   on: Date?,  // answer for this day, and not today
@@ -34,6 +35,7 @@ fn answer(command: Command) -> Text {
     :check(register) => report.summary(load(register))
     :available(register, recording, purpose, day) =>
       report.availability_report(load(register).on(day.date()), recording, purpose)
+    :recall(register, day) => report.recall_report(load(register).on(day.date()))
   }
 }
 

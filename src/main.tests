@@ -74,6 +74,33 @@ test "an inherited withdrawal, an expired permission and a dispute" with scenari
   )
 }
 
+test "a withdrawal recalls the copy lent for that purpose, from that day on" with scenarios {
+  expect_output("recall register --on 2025-09-19", "0 copies to recall on 2025-09-19, of 2 out")
+  expect_output(
+    "recall register --on 2025-09-20",
+    """
+      1 copy to recall on 2025-09-20, of 2 out
+
+      Recall cd-7 from Island Radio
+        It holds tape-14 0:30-15:00, lent for redio on 2025-06-10
+        0:30-12:00   closed: eel-story
+        12:00-15:00  open
+        eel-story: Lei Moli withdrew permission on 2025-09-20
+        Ask Lei Moli (upper village, beside the church), about eel-story
+      """,
+  )
+}
+
+test "a death recalls every copy that's out, and names the community to ask" with scenarios {
+  with_tool(() => {
+    lines = run_command("recall register --on 2026-01-12").stdout.lines().map(line => "{line}")
+    expect lines.filter(line => line.starts_with("Recall"))
+      == ["Recall usb-1 from Hilltop School", "Recall cd-7 from Island Radio"]
+    expect lines.has("  eel-story: nobody has yet succeeded Lei Moli")
+    expect lines.has("  Ask Highlands (the council of chiefs, at the nakamal), about eel-story")
+  })
+}
+
 test "the day is today unless another is given" with scenarios {
   with_tool(() => {
     expect run_command("available register tape-14 skul").stdout.contains("on 2027-03-01\n")

@@ -5,6 +5,7 @@ import ./availability { Availability, Contact, availability }
 import ./catalog { Catalog }
 import ./custody { Obstacle }
 import ./history { History }
+import ./recall { recalls }
 import ./stretches { Access }
 
 pub fn summary(history: History) -> Text {
@@ -34,6 +35,26 @@ pub fn availability_report(archive: Archive, name: Str, purpose: Str) -> Text {
 
   if not found.whom_to_ask().is_empty() {
     lines += ["", "Whom to ask"] + indented(contact_lines(catalog, found))
+  }
+
+  page(lines)
+}
+
+pub fn recall_report(archive: Archive) -> Text {
+  due = recalls(archive)
+  count = due.size.with_noun("copy", "copies")
+  var lines: List<Text> = [
+    "{count} to recall on {archive.day}, of {archive.loans.size.with_commas()} out",
+  ]
+  for recall in due {
+    (loan, found) = (recall.loan, recall.availability)
+    lines += [
+      "",
+      "Recall {recall.label} from {loan.borrower}",
+      "  It holds {loan.recording} {loan.excerpt}, lent for {loan.purpose} on {loan.lent_on}",
+    ]
+    lines += indented(stretch_lines(found) + reason_lines(archive.catalog, found))
+    lines += contact_lines(archive.catalog, found).map(contact => "  Ask {contact}")
   }
 
   page(lines)
