@@ -65,7 +65,13 @@ pub fn Archive.apply(edit self, event: Event) {
     }
   }
 
+  // A death, a withdrawal and a dispute each take effect at once.
   claim if succeeds and event is :death(person) { @dead.has(person) }
+  claim if succeeds and event is :withdraw(passage, some(purpose), _) {
+    @custody[passage].is_withdrawn(purpose)
+  }
+
+  claim if succeeds and event is :dispute(passage, _) { @custody[passage].is_disputed() }
 
   // A copy that's lent is on the books until it comes back.
   claim if succeeds and event is :lend(label, _, _, _, _) { @loans.has(label) }

@@ -53,6 +53,9 @@ pub type Catalog {
     }
   }
 
+  claim every _, recording in @recordings { @communities.has(recording.community) }
+  claim every _, passage in @passages { @communities.has(passage.community) }
+
 pub fn Catalog.new() -> Catalog { Catalog {} }
 
 pub fn Catalog.add_community(edit self, name: Str, contact: Str, inheritance: Inheritance) {

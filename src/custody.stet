@@ -30,12 +30,17 @@ pub type Custody {
     }
   }
 
+  // A vacancy isn't forgotten. Only a succession or a settlement ends it.
+  claim every method except [pass_on, settle] {
+    if @is_settled() { (old self).is_settled() }
+  }
+
   // Only a settlement ends a dispute.
   claim every method except [settle] {
     if (old self).is_disputed() { @is_disputed() }
   }
-  // Only a custodian's own choice gives consent or lifts a withdrawal. No change of custodians
-  // does.
+
+  // Only a custodian's own choice gives consent or lifts a withdrawal.
   claim every method except [permit] {
     every purpose: Text {
       every day: Date {
@@ -92,10 +97,16 @@ pub fn Custody.new(custodians: [Text]) -> Custody {
 }
 
 pub fn Custody.is_held_by(self, person: Str) -> Bool {
+  claim result == any name, seat in @seats { name == person and not seat.is_vacant }
+
   @seats.get(person) is some(seat) and not seat.is_vacant
 }
 
-pub fn Custody.is_disputed(self) -> Bool { not @claimants.is_empty() }
+pub fn Custody.is_disputed(self) -> Bool {
+  claim result == (@claimants.size > 0)
+
+  not @claimants.is_empty()
+}
 
 // Replaces whatever this custodian's wish for the purpose was.
 pub fn Custody.permit(edit self, custodian: Str, purpose: Str, on: Date, last_day: Date?) {
@@ -146,6 +157,11 @@ pub fn Custody.pass_on(edit self, from: Str, heirs: [Text], inheritance: Inherit
 
   claim every person: Text {
     if @is_held_by(person) { heirs.has(person) or (old self).is_held_by(person) }
+  }
+
+  // Any other place stays, vacant or not, as it was.
+  claim every name, seat in old @seats {
+    name == from or (@seats.get(name) is some(now) and now.is_vacant == seat.is_vacant)
   }
 
   // Each heir is bound by the restrictions of the one they succeed.
@@ -242,6 +258,7 @@ pub fn Custody.dispute(edit self, claimants: [Text]) {
 // those it had, the earlier permissions were given by the wrong people, so only withdrawals stay.
 pub fn Custody.settle(edit self, custodians: [Text]) {
   claim if fails { identical(self, old self) }
+  claim succeeds == (custodians.size > 0 and ((old self).is_disputed() or (old @seats).is_empty()))
   claim if succeeds {
     not @is_disputed() and every name in custodians { @is_held_by(name) }
   }

@@ -15,6 +15,8 @@ pub spec fn Wishes.allows(self, purpose: Str, day: Date) -> Bool {
 
 // Something with no last day lasts for ever.
 pub fn lasts_through(last_day: Date?, day: Date) -> Bool {
+  claim result == not (last_day is some(last) and last < day)
+
   if last_day is some(last) { day <= last } else { true }
 }
 
