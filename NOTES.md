@@ -21,3 +21,28 @@ Each has an answer for now. Where one answer was safer for the families, that's 
 5. Every copy that's out and holds something closed is on the recall list, and no other copy is.
 6. For everything that's closed there's somebody to ask, and it's never someone who has died or one
    side of a dispute.
+
+## Other rules that a user would notice
+- An entry takes effect on its own date, and `through` includes its last day. A closure of N days
+  counts its first day. Entries of one day take effect in the order of their lines.
+- A span includes its start and not its end, so passages that only meet don't overlap.
+- One mistake anywhere in the register stops every answer, since the line might be a withdrawal.
+- Names are compared exactly. Passages' names are unique across the whole register.
+- Declarations have no date, so editing a community's terms changes the answers for past days too.
+- A purpose is matched by its word. If a passage's community has no such term, it's closed for it.
+- An heir who is already a custodian of the passage keeps the stricter of the two wishes on each
+  purpose. Where the earlier custodian's permission is missing or has lapsed, the heir is asked again.
+- An heir whose own place in the passage is vacant has to have that one filled first.
+- During a dispute, the sitting custodians can still permit and withdraw, but a succession or a
+  reopening is refused. One settlement answers all of the claimants.
+- A settlement that confirms the sitting custodians changes nothing else. Any other ends all of the
+  passage's permissions, and binds each custodian by every withdrawal.
+- Mourning begins in the passages where the person has a place, even one that they left vacant. For
+  a passage that they had already handed on, staff enter a `close`.
+- A `close` names no custodian, and never shortens a closure that's in force. A `reopen` lifts every
+  closure of that term, and is refused if none is in force.
+- While a passage is vacant or disputed, its community is the one to ask, and custodians' wishes
+  aren't shown. Otherwise, during a closure, all of its custodians are the ones to ask.
+- Lending something that's closed is accepted, and the copy goes straight on the recall list. So a
+  copy of a whole recording is recalled if any of it is in no passage.
+- A copy's label can be used again once it's returned. Recalls are listed oldest loan first.
