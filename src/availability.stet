@@ -33,6 +33,17 @@ pub spec fn may_use(archive: Archive, recording: Str, purpose: Str, second: Int)
     }
 }
 
+// There's someone to ask, and it's never a person who has died, or one side of a dispute.
+pub spec fn has_someone_to_ask(archive: Archive, passage: ClosedPassage) -> Bool {
+  not passage.ask.is_empty() and every contact in passage.ask {
+    if contact is :custodian(person) {
+      not archive.dead.has(person)
+        and archive.custody.get(passage.name) is some(custody)
+        and not custody.is_disputed()
+    }
+  }
+}
+
 // Answers for the whole of a recording, on the archive's day. Fails with a Refusal if there's no
 // such recording, or none of its communities has such a purpose.
 pub fn availability(archive: Archive, recording: Str, purpose: Str) -> Availability {
@@ -46,6 +57,10 @@ pub fn availability(archive: Archive, recording: Str, purpose: Str) -> Availabil
         (stretch.access is :open) == may_use(archive, recording, purpose, second)
       }
     }
+  }
+
+  claim if succeeds {
+    every passage in result.closed_passages { has_someone_to_ask(archive, passage) }
   }
 
   entry = archive.catalog.recording(recording)
@@ -70,6 +85,8 @@ pub fn excerpt_availability(
 
   claim result.stretches.all(stretch => stretch.access is :open)
     == every second in excerpt.start..excerpt.end { may_use(archive, recording, purpose, second) }
+
+  claim every passage in result.closed_passages { has_someone_to_ask(archive, passage) }
 
   rulings = rulings_for(archive, recording, purpose)
   stretches = divide(excerpt, rulings)
@@ -101,14 +118,7 @@ fn rulings_for(archive: Archive, recording: Str, purpose: Str) -> List<Ruling> {
 
 fn closed_passage(archive: Archive, name: Str, purpose: Str) -> ClosedPassage {
   require archive.catalog.passages.has(name)
-
-  // There's always someone to ask. It's never a person who has died, or one side of a dispute.
-  claim archive.custody[name].is_open(purpose, archive.day) or not result.ask.is_empty()
-  claim every contact in result.ask {
-    if contact is :custodian(person) {
-      not archive.dead.has(person) and not archive.custody[name].is_disputed()
-    }
-  }
+  claim archive.custody[name].is_open(purpose, archive.day) or has_someone_to_ask(archive, result)
 
   custody = archive.custody[name]
   ask: List<Contact> = match custody.referral(purpose, archive.day) {
