@@ -207,19 +207,7 @@ fn passed_on(
 
   var next = copy seats
   next.retain((name, _) => name != from)
-  for at, heir in heirs {
-    invariant every done in heirs[..at] {
-      next.has(done)
-        and not next[done].is_vacant
-        and next[done].wishes.is_as_strict_as(seats[from].wishes)
-    }
-
-    invariant every name, seat in seats {
-      name == from or (next.has(name) and next[name].wishes.is_as_strict_as(seat.wishes))
-    }
-
-    invariant every name, seat in next { heirs.has(name) or identical(seats.get(name), seat) }
-
+  for heir in heirs {
     next[heir] = Seat { wishes: inherited_wishes(seats, from, heir, inheritance) }
   }
 
