@@ -29,11 +29,21 @@ pub type Archive {
   pub readonly loans: Map<Text, Loan> = Map(),  // by the copy's label
 }
   claim every name, _ in @catalog.passages { @custody.has(name) }
+  claim every name, _ in @custody { @catalog.passages.has(name) }
   claim every _, loan in @loans { @catalog.recordings.has(loan.recording) }
 
   // Someone who has died is the custodian of nothing.
   claim every _, custody in @custody {
     every person in @dead { not custody.is_held_by(person) }
+  }
+
+  // A passage is closed for any purpose that its own community has no term for.
+  claim every name, custody in @custody {
+    every use: Text {
+      every day: Date {
+        if custody.has_consent(use, day) { @catalog.terms_for(name).purposes.has(use) }
+      }
+    }
   }
 
 // Returns the collection before anything has happened.
@@ -72,6 +82,14 @@ pub fn Archive.apply(edit self, event: Event) {
   }
 
   claim if succeeds and event is :dispute(passage, _) { @custody[passage].is_disputed() }
+
+  // A withdrawal that names no purpose covers each of the passage's, and leaves no use of it open.
+  claim if succeeds and event is :withdraw(passage, none, _) {
+    (every use, _ in @catalog.terms_for(passage).purposes { @custody[passage].is_withdrawn(use) })
+      and every use: Text {
+        every day: Date { not @custody[passage].is_open(use, day) }
+      }
+  }
 
   // A copy that's lent is on the books until it comes back.
   claim if succeeds and event is :lend(label, _, _, _, _) { @loans.has(label) }

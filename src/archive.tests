@@ -1,6 +1,6 @@
 import ./custody { Obstacle }
 import ./dates { march }
-import ./sample { open_archive }
+import ./sample { open_archive, sample_catalog }
 
 fn Archive.obstacles(self, passage: Str, purpose: Str = "teaching") -> List<Obstacle> {
   @custody[passage].obstacles(purpose, @day)
@@ -62,6 +62,17 @@ test "a withdrawal that names no purpose covers them all" {
   archive.apply(:withdraw("story", none, "Lei"))
   expect archive.obstacles("story", each("teaching", "radio"))
     == [:withdrawn("Lei", "Lei", march(1))]
+}
+
+test "a withdrawal of every purpose covers the passage's own terms, and not its recording's" {
+  var catalog = sample_catalog()
+  catalog.add_purpose("Bay", "dance", "danced to at a feast")
+  var archive = Archive.new(catalog, march(1))
+  archive.apply(:permit("chant", "dance", "Vira", none))
+  archive.apply(:withdraw("chant", none, "Vira"))
+  expect archive.obstacles("chant", each("teaching", "dance"))
+    == [:withdrawn("Vira", "Vira", march(1))]
+  expect archive.obstacles("chant", "radio") == [:no_permission("Vira")]
 }
 
 test "someone who has died can't inherit, claim or be given a passage" {

@@ -56,6 +56,15 @@ pub type Catalog {
   claim every _, recording in @recordings { @communities.has(recording.community) }
   claim every _, passage in @passages { @communities.has(passage.community) }
 
+// The community whose terms a passage follows. A name that isn't a passage's has no terms.
+pub spec fn Catalog.terms_for(self, name: Str) -> Community {
+  if @passages.get(name) is some(passage) and @communities.get(passage.community) is some(own) {
+    return own
+  }
+
+  Community { contact: "", inheritance: :lapse }
+}
+
 pub fn Catalog.new() -> Catalog { Catalog {} }
 
 pub fn Catalog.add_community(edit self, name: Str, contact: Str, inheritance: Inheritance) {
