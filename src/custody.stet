@@ -54,6 +54,13 @@ pub type Custody {
     }
   }
 
+  // Nor does anything else loosen the wishes of someone who keeps a place.
+  claim every method except [permit] {
+    every name, was in old @seats {
+      if @seats.get(name) is some(now) { now.wishes.is_as_strict_as(was.wishes) }
+    }
+  }
+
 // Why a passage is closed.
 pub type Obstacle =
   | no_custodian
@@ -87,8 +94,35 @@ pub spec fn Custody.is_open(self, purpose: Str, day: Date) -> Bool {
   }
 }
 
+// These people are its custodians, and no other place is held or vacant.
+pub spec fn Custody.belongs_to(self, people: [Text]) -> Bool {
+  (every person in people { @seats.has(person) })
+    and every name, seat in @seats { people.has(name) and not seat.is_vacant }
+}
+
+// Each of the custodians is bound by every withdrawal that the passage had before, and has yet to
+// permit anything.
+pub spec fn Custody.starts_afresh_from(self, before: Custody) -> Bool {
+  every _, seat in @seats {
+    every use: Text {
+      seat.wishes.has_withdrawn(use) == before.is_withdrawn(use)
+        and every day: Date { not seat.wishes.allows(use, day) }
+    }
+  }
+}
+
+// The heir keeps every withdrawal, and keeps the permissions exactly if they carry on.
+pub spec fn inherits(heir: Seat, from: Seat, inheritance: Inheritance) -> Bool {
+  every use: Text {
+    heir.wishes.has_withdrawn(use) == from.wishes.has_withdrawn(use) and every day: Date {
+      heir.wishes.allows(use, day) == (inheritance is :carry_on and from.wishes.allows(use, day))
+    }
+  }
+}
+
 // A passage starts with nothing permitted.
 pub fn Custody.new(custodians: [Text]) -> Custody {
+  claim result.belongs_to(custodians)
   claim every purpose: Text {
     every day: Date { not result.has_consent(purpose, day) }
   }
@@ -171,6 +205,15 @@ pub fn Custody.pass_on(edit self, from: Str, heirs: [Text], inheritance: Inherit
     }
   }
 
+  // A newcomer has the same wishes, less the permissions if those lapse.
+  claim if succeeds {
+    every heir in heirs {
+      (old @seats).has(heir) or inherits(@seats[heir], (old @seats)[from], inheritance)
+    }
+  }
+
+  claim if succeeds { @seats.has(from) == heirs.has(from) }
+
   if not @seats.has(from) { fail Refusal.not_a_custodian(from) }
   if @is_disputed() { fail Refusal.in_dispute }
   if heirs.is_empty() { fail Refusal.nobody_named }
@@ -204,6 +247,11 @@ fn passed_on(
   }
 
   claim every name, seat in result { heirs.has(name) or identical(seats.get(name), seat) }
+  claim every heir in heirs {
+    seats.has(heir) or inherits(result[heir], seats[from], inheritance)
+  }
+
+  claim result.has(from) == heirs.has(from)
 
   var next = copy seats
   next.retain((name, _) => name != from)
@@ -223,6 +271,7 @@ fn inherited_wishes(
   require seats.has(from)
   claim result.is_as_strict_as(seats[from].wishes)
   claim if seats.get(heir) is some(own) { result.is_as_strict_as(own.wishes) }
+  claim seats.has(heir) or inherits(Seat { wishes: result }, seats[from], inheritance)
 
   legacy = match inheritance {
     :carry_on => seats[from].wishes
@@ -237,6 +286,9 @@ fn inherited_wishes(
 pub fn Custody.dispute(edit self, claimants: [Text]) {
   claim fails == claimants.is_empty()
   claim if succeeds { @is_disputed() }
+  claim every person: Text {
+    @claimants.has(person) == ((old @claimants).has(person) or claimants.has(person))
+  }
 
   if claimants.is_empty() { fail Refusal.nobody_named }
   for claimant in claimants { @claimants.push_unique(claimant) }
@@ -255,6 +307,14 @@ pub fn Custody.settle(edit self, custodians: [Text]) {
     every name, _ in @seats { custodians.has(name) }
   }
 
+  claim if succeeds {
+    if (old self).belongs_to(custodians) {
+      identical(@seats, old @seats)
+    } else {
+      @starts_afresh_from(old self)
+    }
+  }
+
   if not @is_disputed() and not @seats.is_empty() { fail Refusal.nothing_to_settle }
   if custodians.is_empty() { fail Refusal.nobody_named }
   if not @is_held_by_exactly(custodians) {
@@ -268,17 +328,31 @@ pub fn Custody.settle(edit self, custodians: [Text]) {
 }
 
 fn Custody.is_held_by_exactly(self, people: [Text]) -> Bool {
+  claim result == @belongs_to(people)
+
   people.all(person => @is_held_by(person)) and @seats.all((name, _) => people.has(name))
 }
 
 fn all_withdrawals(seats: Map<Text, Seat>) -> Wishes {
   claim every _, seat in seats { result.is_as_strict_as(seat.wishes) }
   claim every purpose: Text {
+    result.has_withdrawn(purpose) == any _, seat in seats { seat.wishes.has_withdrawn(purpose) }
+  }
+
+  claim every purpose: Text {
     every day: Date { not result.allows(purpose, day) }
   }
 
   var wishes = Wishes {}
-  for _, seat in seats { wishes = wishes.joined(seat.wishes) }
+  for _, seat in seats {
+    invariant every purpose: Text {
+      wishes.has_withdrawn(purpose)
+        == any name, done in seats { not _rest.has(name) and done.wishes.has_withdrawn(purpose) }
+    }
+
+    wishes = wishes.joined(seat.wishes)
+  }
+
   wishes
 }
 

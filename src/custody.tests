@@ -122,6 +122,18 @@ test "whoever wins a dispute inherits the withdrawals, and none of the permissio
   expect custody.permit("Lei", "teaching", march(3), none) fails :not_a_custodian("Lei")
 }
 
+test "a settlement on several people binds each of them by every withdrawal" {
+  var custody = open_for_teaching(["Lei", "Tari"])
+  custody.withdraw("Lei", ["film"], march(2))
+  custody.withdraw("Tari", ["radio"], march(3))
+  custody.dispute(["Sam"])
+  custody.settle(["Sam", "Tari", "Vira"])
+  custody.permit("Sam", "radio", march(4), none)
+  expect custody.obstacles("radio", march(4))
+    == [:withdrawn("Tari", "Tari", march(3)), :withdrawn("Vira", "Tari", march(3))]
+  expect custody.wish(each("Sam", "Tari", "Vira"), "film") == :withdrawn("Lei", march(2))
+}
+
 test "a settlement names a passage's first custodians, but can't unseat undisputed ones" {
   var custody = Custody.new([])
   expect custody.settle([]) fails :nobody_named
