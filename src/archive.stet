@@ -46,6 +46,19 @@ pub type Archive {
     }
   }
 
+// The person's place is vacant, each of the community's mourning terms began on that day for its
+// usual length, and the passage has lost none of its restrictions.
+pub spec fn mourns(now: Custody, was: Custody, person: Str, terms: Community, day: Date) -> Bool {
+  opaque
+
+  now.seats.get(person) is some(seat)
+    and seat.is_vacant
+    and (every name, term in terms.closures {
+      if term.is_mourning { now.closures.has(term.closure(name, day)) }
+    })
+    and now.keeps_restrictions_of(was)
+}
+
 // Returns the collection before anything has happened.
 pub fn Archive.new(take catalog: Catalog, day: Date) -> Archive {
   var custody = Map<Text, Custody>()
@@ -89,6 +102,17 @@ pub fn Archive.apply(edit self, event: Event) {
       and every use: Text {
         every day: Date { not @custody[passage].is_open(use, day) }
       }
+  }
+
+  // A death reaches every passage in which the person had a place, and no other.
+  claim if succeeds and event is :death(person) {
+    every name, was in old @custody {
+      if was.seats.has(person) {
+        mourns(@custody[name], was, person, @catalog.terms_for(name), @day)
+      } else {
+        identical(@custody[name], was)
+      }
+    }
   }
 
   // A copy that's lent is on the books until it comes back.
@@ -166,8 +190,30 @@ fn Archive.record_death(edit self, person: Str) {
     }
   }
 
+  claim if fails { identical(self, old self) }
+  claim if succeeds { @dead.has(person) }
+  claim if succeeds {
+    every name, was in old @custody {
+      if was.seats.has(person) {
+        mourns(@custody[name], was, person, @catalog.terms_for(name), @day)
+      } else {
+        identical(@custody[name], was)
+      }
+    }
+  }
+
   @check_living([person])
+  spec before = @custody
   for passage, edit custody in @custody {
+    invariant every name, was in before {
+      @custody.get(name) is some(now)
+        and if was.seats.has(person) and not _rest.has(name) {
+          mourns(now, was, person, @catalog.terms_for(name), @day)
+        } else {
+          identical(now, was)
+        }
+    }
+
     if custody.seats.has(person) {
       mourn(edit custody, person, @catalog.communities[@catalog.passages[passage].community], @day)
     }
@@ -177,7 +223,9 @@ fn Archive.record_death(edit self, person: Str) {
 }
 
 fn mourn(edit custody: Custody, person: Str, community: Community, day: Date) {
-  claim if succeeds { not custody.is_held_by(person) }
+  proved require custody.seats.has(person)
+  claim succeeds and mourns(custody, old custody, person, community, day)
+  claim not custody.is_held_by(person)
   claim every other: Text {
     if custody.is_held_by(other) { (old custody).is_held_by(other) }
   }
@@ -205,6 +253,17 @@ fn Archive.check_purpose(self, passage: Str, purpose: Str) {
 }
 
 fn Archive.withdrawn_purposes(self, passage: Str, purpose: Text?) -> List<Text> {
+  claim if succeeds {
+    every use: Text {
+      result.has(use)
+        == if purpose is some(named) {
+          use == named
+        } else {
+          @catalog.terms_for(passage).purposes.has(use)
+        }
+    }
+  }
+
   named = purpose else return @community_of(passage).purposes.keys()
   @check_purpose(passage, named)
   [named]

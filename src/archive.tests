@@ -22,6 +22,20 @@ test "a death vacates all of that person's passages, and begins their mourning" 
   expect archive.obstacles("song") == [:vacant("Lei")]
 }
 
+test "a death begins every mourning term, each for its own length, and no other closure" {
+  var catalog = sample_catalog()
+  catalog.add_closure("Hill", "krae", ClosureTerm { meaning: "weeping", is_mourning: true })
+  silence = ClosureTerm { meaning: "silence", usual_days: 1, is_mourning: true }
+  catalog.add_closure("Hill", "kwaet", silence)
+  var archive = Archive.new(catalog, march(1))
+  archive.apply(:death("Lei"))
+  expect archive.custody[each("story", "song")].closures == [
+    Closure { term: "sori", first_day: march(1), last_day: march(5) },
+    Closure { term: "krae", first_day: march(1), last_day: none },
+    Closure { term: "kwaet", first_day: march(1), last_day: march(1) },
+  ]
+}
+
 test "someone who stepped down is mourned until their place is filled" {
   var archive = open_archive()
   archive.apply(:step_down("story", "Lei"))

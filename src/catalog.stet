@@ -18,6 +18,13 @@ pub data ClosureTerm {
 // Returns a closure of the usual length, in which `first_day` counts as the first of the days. One
 // that would end beyond the calendar has no last day.
 pub fn ClosureTerm.closure(self, term: Str, first_day: Date) -> Closure {
+  claim result.term == term and result.first_day == first_day
+  claim if result.last_day is some(last) {
+    @usual_days is some(days) and last.day_number() - first_day.day_number() + 1 == days
+  } else if @usual_days is some(days) {
+    first_day.day_number() + days - 1 > Date { year: 9999, month: 12, day: 31 }.day_number()
+  }
+
   last_day = if @usual_days is some(days) { first_day.plus_days(days - 1) } else { none }
   Closure { term, first_day, last_day }
 }

@@ -111,6 +111,18 @@ pub spec fn Custody.starts_afresh_from(self, before: Custody) -> Bool {
   }
 }
 
+// It has the same places, wishes and claimants, and every vacancy and closure that it had before.
+pub spec fn Custody.keeps_restrictions_of(self, before: Custody) -> Bool {
+  @claimants == before.claimants
+    and (every closure in before.closures { @closures.has(closure) })
+    and (every name, _ in @seats { before.seats.has(name) })
+    and every name, was in before.seats {
+      @seats.get(name) is some(now)
+        and identical(now.wishes, was.wishes)
+        and (now.is_vacant or not was.is_vacant)
+    }
+}
+
 // The heir keeps every withdrawal, and keeps the permissions exactly if they carry on.
 pub spec fn inherits(heir: Seat, from: Seat, inheritance: Inheritance) -> Bool {
   every use: Text {
@@ -165,6 +177,12 @@ pub fn Custody.withdraw(edit self, custodian: Str, purposes: [Text], on: Date) {
   claim succeeds == (old self).is_held_by(custodian)
   claim if succeeds {
     every purpose in purposes { @wish(custodian, purpose) is some(:withdrawn(_, _)) }
+  }
+
+  claim if succeeds {
+    every purpose in purposes {
+      @is_withdrawn(purpose) and every day: Date { not @has_consent(purpose, day) }
+    }
   }
 
   if not @is_held_by(custodian) { fail Refusal.not_a_custodian(custodian) }
