@@ -3,6 +3,7 @@ import time { Date }
 import ./catalog { Catalog, ClosureTerm, Community }
 import ./custody { Closure, Custody }
 import ./refusal { Refusal }
+import ./restriction { Restriction }
 import ./span { Span }
 
 pub type Event =
@@ -56,7 +57,7 @@ pub spec fn mourns(now: Custody, was: Custody, person: Str, terms: Community, da
     and (every name, term in terms.closures {
       if term.is_mourning { now.closures.has(term.closure(name, day)) }
     })
-    and now.keeps_restrictions_of(was)
+    and every restriction: Restriction { not restriction.is_lifted(was, now) }
 }
 
 // Returns the collection before anything has happened.
@@ -68,12 +69,33 @@ pub fn Archive.new(take catalog: Catalog, day: Date) -> Archive {
 
 pub fn Archive.advance_to(edit self, day: Date) {
   require day >= @day
+  claim identical(self, Archive { ..old self, day })
 
   @day = day
 }
 
 // Records something that happened on the archive's day, or fails with a Refusal.
 pub fn Archive.apply(edit self, event: Event) {
+  claim if fails { identical(self, old self) }
+  claim identical(@catalog, old @catalog) and @day == old @day
+
+  // A restriction begins with its event, and lasts until one that may end it.
+  claim if succeeds {
+    every name, now in @custody {
+      every restriction: Restriction {
+        if restriction.begins_with(event, name, @catalog.terms_for(name), @day) {
+          restriction.holds_in(now)
+        }
+      }
+    }
+  }
+
+  claim every name, was in old @custody {
+    every restriction: Restriction {
+      if restriction.is_lifted(was, @custody[name]) { restriction.may_end_with(event, name) }
+    }
+  }
+
   // A passage gains consent for a purpose only when one of its custodians permits that purpose.
   claim every name, was in old @custody {
     every use: Text {
@@ -192,6 +214,10 @@ fn Archive.record_death(edit self, person: Str) {
 
   claim if fails { identical(self, old self) }
   claim if succeeds { @dead.has(person) }
+  claim every name, was in old @custody {
+    every restriction: Restriction { not restriction.is_lifted(was, @custody[name]) }
+  }
+
   claim if succeeds {
     every name, was in old @custody {
       if was.seats.has(person) {

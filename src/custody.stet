@@ -1,6 +1,7 @@
 // Who speaks for one passage, and what they've decided.
 import time { Date }
 import ./refusal { Refusal }
+import ./restriction { Restriction }
 import ./wishes { Wish, Wishes, lasts_through }
 
 // One custodian's place. A vacant one keeps its last custodian's name and wishes, for the
@@ -61,6 +62,11 @@ pub type Custody {
     }
   }
 
+  // These four say which restrictions they may lift, and no other method lifts any.
+  claim every method except [permit, pass_on, settle, reopen] {
+    every restriction: Restriction { not restriction.is_lifted(old self, self) }
+  }
+
 // Why a passage is closed.
 pub type Obstacle =
   | no_custodian
@@ -111,18 +117,6 @@ pub spec fn Custody.starts_afresh_from(self, before: Custody) -> Bool {
   }
 }
 
-// It has the same places, wishes and claimants, and every vacancy and closure that it had before.
-pub spec fn Custody.keeps_restrictions_of(self, before: Custody) -> Bool {
-  @claimants == before.claimants
-    and (every closure in before.closures { @closures.has(closure) })
-    and (every name, _ in @seats { before.seats.has(name) })
-    and every name, was in before.seats {
-      @seats.get(name) is some(now)
-        and identical(now.wishes, was.wishes)
-        and (now.is_vacant or not was.is_vacant)
-    }
-}
-
 // The heir keeps every withdrawal, and keeps the permissions exactly if they carry on.
 pub spec fn inherits(heir: Seat, from: Seat, inheritance: Inheritance) -> Bool {
   every use: Text {
@@ -167,6 +161,16 @@ pub fn Custody.permit(edit self, custodian: Str, purpose: Str, on: Date, last_da
     }
   }
 
+  claim every restriction: Restriction {
+    if restriction.is_lifted(old self, self) {
+      match restriction {
+        :withdrawal(use) | :no_consent(use, _) => use == purpose
+        :own_withdrawal(person, use) => person == custodian and use == purpose
+        else => false
+      }
+    }
+  }
+
   if not @is_held_by(custodian) { fail Refusal.not_a_custodian(custodian) }
   if not lasts_through(last_day, on) { fail Refusal.ends_before_it_starts }
   @seats[custodian].wishes.by_purpose[purpose] = :permitted(last_day)
@@ -175,13 +179,17 @@ pub fn Custody.permit(edit self, custodian: Str, purpose: Str, on: Date, last_da
 // A purpose can be withdrawn even if it was never permitted, which records a refusal.
 pub fn Custody.withdraw(edit self, custodian: Str, purposes: [Text], on: Date) {
   claim succeeds == (old self).is_held_by(custodian)
+  claim if fails { identical(self, old self) }
   claim if succeeds {
     every purpose in purposes { @wish(custodian, purpose) is some(:withdrawn(_, _)) }
   }
 
   claim if succeeds {
     every purpose in purposes {
-      @is_withdrawn(purpose) and every day: Date { not @has_consent(purpose, day) }
+      Restriction.withdrawal(purpose).holds_in(self)
+        and Restriction.own_withdrawal(custodian, purpose).holds_in(self)
+        and @is_withdrawn(purpose)
+        and every day: Date { not @has_consent(purpose, day) }
     }
   }
 
@@ -231,6 +239,15 @@ pub fn Custody.pass_on(edit self, from: Str, heirs: [Text], inheritance: Inherit
   }
 
   claim if succeeds { @seats.has(from) == heirs.has(from) }
+  claim every restriction: Restriction {
+    if restriction.is_lifted(old self, self) {
+      match restriction {
+        :vacancy(former) => former == from
+        :own_withdrawal(person, _) => person == from and not heirs.has(from)
+        else => false
+      }
+    }
+  }
 
   if not @seats.has(from) { fail Refusal.not_a_custodian(from) }
   if @is_disputed() { fail Refusal.in_dispute }
@@ -303,6 +320,7 @@ fn inherited_wishes(
 // Opens a dispute over who the custodians are, or adds claimants to the one that's open.
 pub fn Custody.dispute(edit self, claimants: [Text]) {
   claim fails == claimants.is_empty()
+  claim if fails { identical(self, old self) }
   claim if succeeds { @is_disputed() }
   claim every person: Text {
     @claimants.has(person) == ((old @claimants).has(person) or claimants.has(person))
@@ -330,6 +348,16 @@ pub fn Custody.settle(edit self, custodians: [Text]) {
       identical(@seats, old @seats)
     } else {
       @starts_afresh_from(old self)
+    }
+  }
+
+  claim every restriction: Restriction {
+    if restriction.is_lifted(old self, self) {
+      match restriction {
+        :no_custodian | :vacancy(_) | :dispute => true
+        :own_withdrawal(person, _) => not custodians.has(person)
+        else => false
+      }
     }
   }
 
@@ -391,6 +419,11 @@ pub fn Custody.reopen(edit self, term: Str, custodians: [Text], on: Date) {
   }
 
   claim every closure in old @closures { closure.term == term or @closures.has(closure) }
+  claim every restriction: Restriction {
+    if restriction.is_lifted(old self, self) {
+      restriction is :closure(closure) and closure.term == term
+    }
+  }
 
   if not @closures.any(closure => closure.term == term and closure.is_in_force(on)) {
     fail Refusal.not_closed(term)

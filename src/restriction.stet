@@ -1,0 +1,97 @@
+// The words in which Archive.apply and History.on claim that a restriction lasts: what begins each
+// kind, and what may end it. Only proofs use them.
+import time { Date }
+import ./archive { Event }
+import ./catalog { Community }
+import ./custody { Closure, Custody }
+
+// Something that keeps one passage closed.
+pub spec type Restriction =
+  | no_custodian
+  | vacancy(former: Text)
+  | dispute
+  | closure(Closure)
+  | withdrawal(purpose: Text)                       // binding anyone who has a place
+  | own_withdrawal(custodian: Text, purpose: Text)  // binding this person
+  | no_consent(purpose: Text, day: Date)
+
+pub spec fn Restriction.holds_in(self, custody: Custody) -> Bool {
+  opaque
+
+  match self {
+    :no_custodian => custody.seats.is_empty()
+    :vacancy(former) => custody.seats.get(former) is some(seat) and seat.is_vacant
+    :dispute => not custody.claimants.is_empty()
+    :closure(closure) => custody.closures.has(closure)
+    :withdrawal(purpose) => custody.is_withdrawn(purpose)
+    :own_withdrawal(custodian, purpose) =>
+      custody.seats.get(custodian) is some(seat) and seat.wishes.has_withdrawn(purpose)
+    :no_consent(purpose, day) => not custody.has_consent(purpose, day)
+  }
+}
+
+pub spec fn Restriction.is_lifted(self, was: Custody, now: Custody) -> Bool {
+  @holds_in(was) and not @holds_in(now)
+}
+
+// Whether the event puts this restriction on the passage `name`, whose community has these terms.
+// A death's restrictions depend on who has which place, so Archive.apply claims them apart.
+pub spec fn Restriction.begins_with(
+  self,
+  event: Event,
+  name: Str,
+  terms: Community,
+  day: Date,
+) -> Bool {
+  match (event, self) {
+    (:step_down(passage, custodian), :vacancy(former)) => passage == name and custodian == former
+    (:dispute(passage, _), :dispute) => passage == name
+    (:close(passage, term, some(last)), :closure(closure)) => passage == name
+      and closure == Closure { term, first_day: day, last_day: last }
+    (:close(passage, term, none), :closure(closure)) => passage == name
+      and terms.closures.get(term) is some(usual)
+      and closure == usual.closure(term, day)
+    (:withdraw(passage, purpose, _), :withdrawal(use)) =>
+      passage == name and covers(purpose, use, terms)
+    (:withdraw(passage, purpose, custodian), :own_withdrawal(person, use)) =>
+      passage == name and custodian == person and covers(purpose, use, terms)
+    else => false
+  }
+}
+
+spec fn covers(withdrawn: Text?, use: Str, terms: Community) -> Bool {
+  if withdrawn is some(purpose) { purpose == use } else { terms.purposes.has(use) }
+}
+
+// The only events that may lift this restriction from the passage `name`. A person's own withdrawal
+// can also leave with their place, and then it binds whoever comes next.
+pub spec fn Restriction.may_end_with(self, event: Event, name: Str) -> Bool {
+  match (event, self) {
+    (:settle(passage, _), :no_custodian | :vacancy(_) | :dispute) => passage == name
+    (:succession(passage, from, _), :vacancy(former)) => passage == name and from == former
+    (:reopen(passage, term, _), :closure(closure)) => passage == name and term == closure.term
+    (:permit(passage, purpose, _, _), :withdrawal(use) | :no_consent(use, _)) =>
+      passage == name and purpose == use
+    (:permit(passage, purpose, custodian, _), :own_withdrawal(person, use)) =>
+      passage == name and custodian == person and purpose == use
+    (:succession(passage, from, heirs), :own_withdrawal(person, _)) =>
+      passage == name and from == person and not heirs.has(person)
+    (:settle(passage, custodians), :own_withdrawal(person, _)) =>
+      passage == name and not custodians.has(person)
+    else => false
+  }
+}
+
+// A passage is never open while a restriction on that purpose and day holds.
+pub proof fn restriction_closes(restriction: Restriction, custody: Custody, use: Text, day: Date) {
+  require restriction.holds_in(custody)
+  require match restriction {
+    :no_custodian | :vacancy(_) | :dispute => true
+    :closure(closure) =>
+      closure.first_day <= day and not (closure.last_day is some(last) and last < day)
+    :withdrawal(purpose) | :own_withdrawal(_, purpose) => purpose == use
+    :no_consent(purpose, on) => purpose == use and on == day
+  }
+
+  claim not custody.is_open(use, day)
+}
