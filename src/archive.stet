@@ -1,7 +1,7 @@
 // The state of the whole collection on one day, and the events that change it.
 import time { Date }
 import ./catalog { Catalog, ClosureTerm, Community }
-import ./custody { Closure, Custody }
+import ./custody { Closure, Custody, has_passed_on, is_settled_on }
 import ./refusal { Refusal }
 import ./restriction { Restriction }
 import ./span { Span }
@@ -110,6 +110,8 @@ pub fn Archive.apply(edit self, event: Event) {
     }
   }
 
+  claim every person in old @dead { @dead.has(person) }
+
   // A death, a withdrawal and a dispute each take effect at once.
   claim if succeeds and event is :death(person) { @dead.has(person) }
   claim if succeeds and event is :withdraw(passage, some(purpose), _) {
@@ -126,6 +128,25 @@ pub fn Archive.apply(edit self, event: Event) {
       }
   }
 
+  // A succession, a settlement and a reopening follow the rules for the passage that they name.
+  claim if succeeds and event is :succession(passage, from, heirs) {
+    inheritance = @catalog.terms_for(passage).inheritance
+    has_passed_on(@custody[passage], (old @custody)[passage], from, heirs, inheritance)
+  }
+
+  claim if succeeds and event is :settle(passage, custodians) {
+    is_settled_on(@custody[passage], (old @custody)[passage], custodians)
+  }
+
+  claim if succeeds and event is :reopen(passage, _, custodians) {
+    (old @custody)[passage].belongs_to(custodians) and not (old @custody)[passage].is_disputed()
+  }
+
+  // A permission ends when its entry says.
+  claim if succeeds and event is :permit(passage, purpose, custodian, last_day) {
+    @custody[passage].wish(custodian, purpose) == :permitted(last_day)
+  }
+
   // A death reaches every passage in which the person had a place, and no other.
   claim if succeeds and event is :death(person) {
     every name, was in old @custody {
@@ -138,7 +159,17 @@ pub fn Archive.apply(edit self, event: Event) {
   }
 
   // A copy that's lent is on the books until it comes back.
-  claim if succeeds and event is :lend(label, _, _, _, _) { @loans.has(label) }
+  claim if succeeds and event is :lend(label, recording, excerpt, purpose, borrower) {
+    whole = Span { start: 0, end: @catalog.recordings[recording].seconds }
+    @loans.get(label)
+      == Loan { recording, excerpt: excerpt else whole, purpose, borrower, lent_on: @day }
+  }
+
+  claim if succeeds and event is :take_back(label) { not @loans.has(label) }
+  claim every label, _ in @loans {
+    (old @loans).has(label) or (event is :lend(lent, _, _, _, _) and lent == label)
+  }
+
   claim every label, loan in old @loans {
     @loans.get(label) == loan or (event is :take_back(returned) and returned == label)
   }
@@ -214,6 +245,7 @@ fn Archive.record_death(edit self, person: Str) {
 
   claim if fails { identical(self, old self) }
   claim if succeeds { @dead.has(person) }
+  claim every other in old @dead { @dead.has(other) }
   claim every name, was in old @custody {
     every restriction: Restriction { not restriction.is_lifted(was, @custody[name]) }
   }

@@ -108,7 +108,7 @@ pub spec fn Custody.belongs_to(self, people: [Text]) -> Bool {
 
 // Each of the custodians is bound by every withdrawal that the passage had before, and has yet to
 // permit anything.
-pub spec fn Custody.starts_afresh_from(self, before: Custody) -> Bool {
+spec fn Custody.starts_afresh_from(self, before: Custody) -> Bool {
   every _, seat in @seats {
     every use: Text {
       seat.wishes.has_withdrawn(use) == before.is_withdrawn(use)
@@ -118,12 +118,46 @@ pub spec fn Custody.starts_afresh_from(self, before: Custody) -> Bool {
 }
 
 // The heir keeps every withdrawal, and keeps the permissions exactly if they carry on.
-pub spec fn inherits(heir: Seat, from: Seat, inheritance: Inheritance) -> Bool {
+spec fn inherits(heir: Seat, from: Seat, inheritance: Inheritance) -> Bool {
   every use: Text {
     heir.wishes.has_withdrawn(use) == from.wishes.has_withdrawn(use) and every day: Date {
       heir.wishes.allows(use, day) == (inheritance is :carry_on and from.wishes.allows(use, day))
     }
   }
+}
+
+// The heirs have the place of `from`, and each is bound by its restrictions. A newcomer has the
+// same wishes, less the permissions if those lapse.
+pub spec fn has_passed_on(
+  now: Custody,
+  was: Custody,
+  from: Str,
+  heirs: [Text],
+  inheritance: Inheritance,
+) -> Bool {
+  opaque
+
+  was.seats.get(from) is some(left)
+    and now.seats.has(from) == heirs.has(from)
+    and every heir in heirs {
+      now.seats.get(heir) is some(seat)
+        and not seat.is_vacant
+        and seat.wishes.is_as_strict_as(left.wishes)
+        and (was.seats.has(heir) or inherits(seat, left, inheritance))
+    }
+}
+
+// These people are the custodians. Unless they were already, they start afresh.
+pub spec fn is_settled_on(now: Custody, was: Custody, custodians: [Text]) -> Bool {
+  opaque
+
+  now.belongs_to(custodians)
+    and now.claimants.is_empty()
+    and if was.belongs_to(custodians) {
+      identical(now.seats, was.seats)
+    } else {
+      now.starts_afresh_from(was)
+    }
 }
 
 // A passage starts with nothing permitted.
@@ -231,14 +265,7 @@ pub fn Custody.pass_on(edit self, from: Str, heirs: [Text], inheritance: Inherit
     }
   }
 
-  // A newcomer has the same wishes, less the permissions if those lapse.
-  claim if succeeds {
-    every heir in heirs {
-      (old @seats).has(heir) or inherits(@seats[heir], (old @seats)[from], inheritance)
-    }
-  }
-
-  claim if succeeds { @seats.has(from) == heirs.has(from) }
+  claim if succeeds { has_passed_on(self, old self, from, heirs, inheritance) }
   claim every restriction: Restriction {
     if restriction.is_lifted(old self, self) {
       match restriction {
@@ -343,14 +370,7 @@ pub fn Custody.settle(edit self, custodians: [Text]) {
     every name, _ in @seats { custodians.has(name) }
   }
 
-  claim if succeeds {
-    if (old self).belongs_to(custodians) {
-      identical(@seats, old @seats)
-    } else {
-      @starts_afresh_from(old self)
-    }
-  }
-
+  claim if succeeds { is_settled_on(self, old self, custodians) }
   claim every restriction: Restriction {
     if restriction.is_lifted(old self, self) {
       match restriction {
