@@ -62,6 +62,14 @@ pub spec fn mourns(now: Custody, was: Custody, person: Str, terms: Community, da
 
 // Returns the collection before anything has happened.
 pub fn Archive.new(take catalog: Catalog, day: Date) -> Archive {
+  claim identical(result.catalog, old catalog) and result.day == day
+  claim result.dead.is_empty() and result.loans.is_empty()
+  claim every name, custody in result.custody {
+    custody.belongs_to(result.catalog.passages[name].first_custodians) and every use: Text {
+      every on: Date { not custody.has_consent(use, on) }
+    }
+  }
+
   var custody = Map<Text, Custody>()
   for name, passage in catalog.passages { custody[name] = Custody.new(passage.first_custodians) }
   Archive { catalog, day, custody }

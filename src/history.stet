@@ -1,8 +1,9 @@
 // A catalog and its dated entries, from which the state on any day can be worked out.
 import time { Date }
 import ./archive { Archive, Event }
-import ./catalog { Catalog }
+import ./catalog { Catalog, Community }
 import ./refusal { Refusal }
+import ./restriction { Restriction }
 
 pub data Entry { on: Date, event: Event }
 
@@ -13,11 +14,61 @@ pub type History {
   pub readonly catalog: Catalog,
   pub readonly entries: List<Entry>,  // in the order in which they took effect
 }
+  claim every later in 0..@entries.size {
+    every earlier in 0..later { @entries[earlier].on <= @entries[later].on }
+  }
+
+// Whether these entries, in order, leave the restriction on the passage `name`: one of them began
+// it, and none since may have ended it. A passage has no consent to start with.
+pub spec fn is_left_by(
+  entries: [Entry],
+  restriction: Restriction,
+  name: Str,
+  terms: Community,
+) -> Bool {
+  last = entries.last() else return restriction is :no_consent(_, _)
+  restriction.begins_with(last.event, name, terms, last.on)
+    or (is_left_by(entries[..entries.size - 1], restriction, name, terms)
+      and not restriction.may_end_with(last.event, name))
+}
+
+// The copy was lent, and hasn't come back since.
+pub spec fn is_out_after(entries: [Entry], label: Str) -> Bool {
+  last = entries.last() else return false
+  match last.event {
+    :lend(lent, _, _, _, _) if lent == label => true
+    :take_back(returned) if returned == label => false
+    else => is_out_after(entries[..entries.size - 1], label)
+  }
+}
+
+// The archive has each restriction and death that these entries leave, and just the copies that
+// they leave out.
+pub spec fn reflects(archive: Archive, entries: [Entry]) -> Bool {
+  opaque
+
+  (every name, custody in archive.custody {
+    every restriction: Restriction {
+      if is_left_by(entries, restriction, name, archive.catalog.terms_for(name)) {
+        restriction.holds_in(custody)
+      }
+    }
+  })
+    and (every entry in entries {
+      if entry.event is :death(person) { archive.dead.has(person) }
+    })
+    and every label: Text { archive.loans.has(label) == is_out_after(entries, label) }
+}
 
 // Entries may come in any order, since news can reach the center late. Those of one day take effect
 // in the order given. Fails with the earliest entry that can't have happened, since an answer that
 // skipped it might leave out a withdrawal.
 pub fn History.new(take catalog: Catalog, entries: [Entry]) -> History fails BadEntry {
+  claim if succeeds {
+    identical(result.catalog, old catalog)
+      and result.entries == entries.sorted_by(entry => entry.on)
+  }
+
   order = List.filled_by(entries.size, index => index).sorted_by(index => entries[index].on)
   if order.first() is some(first) {
     var archive = Archive.new(catalog, entries[first].on)
@@ -27,21 +78,58 @@ pub fn History.new(take catalog: Catalog, entries: [Entry]) -> History fails Bad
     }
   }
 
-  History { catalog, entries: order.map(index => entries[index]) }
+  in_order = order.map(index => entries[index])
+  proof {
+    keeps_ties_by_indexes(in_order, entries, order, (a, b) => a.on < b.on)
+    stable_sorts_agree(
+      in_order,
+      entries.sorted_by(entry => entry.on),
+      entries,
+      (a, b) => a.on < b.on,
+    )
+  }
+
+  History { catalog, entries: in_order }
 }
 
 // Returns the state once all of the entries up to and including that day have taken effect.
 pub fn History.on(self, day: Date) -> Archive {
-  claim result.day == day
+  claim result.day == day and identical(result.catalog, @catalog)
+  claim reflects(result, @entries.filter(entry => entry.on <= day))
 
   first_day = if @entries.first() is some(first) and first.on < day { first.on } else { day }
   var archive = Archive.new(@catalog, first_day)
-  for entry in @entries {
-    if entry.on > day { break }
+  for at, entry in @entries {
+    invariant identical(archive.catalog, @catalog)
+    invariant every done in @entries[..at] { done.on <= day }
+    invariant reflects(archive, @entries[..at])
+
+    if entry.on > day {
+      proof past_is_a_prefix(@entries, at, day)
+      break
+    }
+
     archive.advance_to(entry.on)
     archive.apply(entry.event) catch _ { panic("History.new has accepted each entry") }
   }
 
+  prove reflects(archive, @entries.filter(entry => entry.on <= day)) by {
+    if every entry in @entries { entry.on <= day } {
+      past_is_a_prefix(@entries, @entries.size, day)
+    }
+  }
+
   archive.advance_to(day)
   archive
+}
+
+proof fn past_is_a_prefix(entries: [Entry], size: Int, day: Date) {
+  require 0 <= size <= entries.size
+  require every entry in entries[..size] { entry.on <= day }
+  require every entry in entries[size..] { entry.on > day }
+  claim identical(entries.filter(entry => entry.on <= day), entries[..size])
+
+  filter_join(entries[..size], entries[size..], entry => entry.on <= day)
+  filter_all(entries[..size], entry => entry.on <= day)
+  filter_none(entries[size..], entry => entry.on <= day)
 }
