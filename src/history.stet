@@ -18,6 +18,21 @@ pub type History {
     every earlier in 0..later { @entries[earlier].on <= @entries[later].on }
   }
 
+// The state once each of these entries has been applied on its own day, if none is refused.
+pub spec fn replayed(start: Archive, entries: [Entry]) -> Archive? {
+  last = entries.last() else return start
+  after_entry(try replayed(start, entries[..entries.size - 1]), last)
+}
+
+// Only `replayed` calls this, since a claim can't edit an archive itself.
+fn after_entry(archive: Archive, entry: Entry) -> Archive? {
+  if entry.on < archive.day { return none }
+  var next = copy archive
+  next.advance_to(entry.on)
+  next.apply(entry.event) catch _ { return none }
+  next
+}
+
 // Whether these entries, in order, leave the restriction on the passage `name`: one of them began
 // it, and none since may have ended it. A passage has no consent to start with.
 pub spec fn is_left_by(
@@ -95,7 +110,15 @@ pub fn History.new(take catalog: Catalog, entries: [Entry]) -> History fails Bad
 // Returns the state once all of the entries up to and including that day have taken effect.
 pub fn History.on(self, day: Date) -> Archive {
   claim result.day == day and identical(result.catalog, @catalog)
-  claim reflects(result, @entries.filter(entry => entry.on <= day))
+  spec past = @entries.filter(entry => entry.on <= day)
+  claim reflects(result, past)
+
+  // It's made by those entries, and by nothing else.
+  spec start = Archive.new(@catalog, past.first()?.on else day)
+  claim replayed(start, past) is some(last)
+    and identical(result.custody, last.custody)
+    and identical(result.dead, last.dead)
+    and identical(result.loans, last.loans)
 
   first_day = if @entries.first() is some(first) and first.on < day { first.on } else { day }
   var archive = Archive.new(@catalog, first_day)
@@ -103,6 +126,7 @@ pub fn History.on(self, day: Date) -> Archive {
     invariant identical(archive.catalog, @catalog)
     invariant every done in @entries[..at] { done.on <= day }
     invariant reflects(archive, @entries[..at])
+    invariant identical(replayed(Archive.new(@catalog, first_day), @entries[..at]), archive)
 
     if entry.on > day {
       proof past_is_a_prefix(@entries, at, day)
@@ -113,7 +137,8 @@ pub fn History.on(self, day: Date) -> Archive {
     archive.apply(entry.event) catch _ { panic("History.new has accepted each entry") }
   }
 
-  prove reflects(archive, @entries.filter(entry => entry.on <= day)) by {
+  prove reflects(archive, past)
+      and identical(replayed(Archive.new(@catalog, first_day), past), archive) by {
     if every entry in @entries { entry.on <= day } {
       past_is_a_prefix(@entries, @entries.size, day)
     }
