@@ -2,7 +2,7 @@
 import ./archive { Archive }
 import ./custody { Obstacle }
 import ./span { Span }
-import ./stretches { Ruling, Stretch, covers_exactly, divide, is_usable }
+import ./stretches { Ruling, Stretch, covers_exactly, divide, is_assigned, is_usable }
 
 pub type Contact = custodian(Text) | community(Text)
 
@@ -16,6 +16,12 @@ pub data Availability {
 
 // Returns everyone to ask about any of the closed stretches, once each.
 pub fn Availability.whom_to_ask(self) -> List<Contact> {
+  claim every contact: Contact {
+    result.has(contact)
+      == (@ask_about_unassigned == contact
+        or any passage in @closed_passages { passage.ask.has(contact) })
+  }
+
   var everyone = Set.of(@closed_passages.flat_map(passage => passage.ask))
   if @ask_about_unassigned is some(contact) { everyone.add(contact) }
   everyone.keys()
@@ -44,6 +50,103 @@ pub spec fn has_someone_to_ask(archive: Archive, passage: ClosedPassage) -> Bool
   }
 }
 
+// The passage is in this recording, shares a second with the excerpt, and is closed.
+pub spec fn closes_part_of(
+  archive: Archive,
+  name: Str,
+  recording: Str,
+  excerpt: Span,
+  purpose: Str,
+) -> Bool {
+  archive.catalog.passages.get(name) is some(passage)
+    and passage.recording == recording
+    and max(passage.span.start, excerpt.start) < min(passage.span.end, excerpt.end)
+    and archive.custody.get(name) is some(custody)
+    and not custody.is_open(purpose, archive.day)
+}
+
+// While nobody can speak for the passage, its own community is asked. Otherwise only its custodians
+// are, and none whose permission is missing is left out.
+pub spec fn asks_the_right_people(archive: Archive, listed: ClosedPassage, purpose: Str) -> Bool {
+  archive.catalog.passages.get(listed.name) is some(passage)
+    and archive.custody.get(listed.name) is some(custody)
+    and if custody.is_settled() {
+      (every contact in listed.ask { contact is :custodian(person) and custody.is_held_by(person) })
+        and every person, seat in custody.seats {
+          seat.wishes.allows(purpose, archive.day) or listed.ask.has(:custodian(person))
+        }
+    } else {
+      listed.ask == [:community(passage.community)]
+    }
+}
+
+pub spec fn is_in_a_passage(archive: Archive, recording: Str, second: Int) -> Bool {
+  any _, passage in archive.catalog.passages {
+    passage.recording == recording and passage.span.start <= second < passage.span.end
+  }
+}
+
+// The answer lists each closed passage in the excerpt and no other, with a reason and whom to ask.
+// It names the recording's community exactly if some second is in no passage.
+pub spec fn says_whom_to_ask(
+  found: Availability,
+  archive: Archive,
+  recording: Str,
+  excerpt: Span,
+  purpose: Str,
+) -> Bool {
+  opaque
+
+  (every name: Text {
+    closes_part_of(archive, name, recording, excerpt, purpose)
+      == any listed in found.closed_passages { listed.name == name }
+  })
+    and (every listed in found.closed_passages {
+      not listed.obstacles.is_empty()
+        and has_someone_to_ask(archive, listed)
+        and asks_the_right_people(archive, listed, purpose)
+    })
+    and if every second in excerpt.start..excerpt.end {
+      is_in_a_passage(archive, recording, second)
+    } {
+      found.ask_about_unassigned is none
+    } else {
+      archive.catalog.recordings.get(recording) is some(entry)
+        and found.ask_about_unassigned == :community(entry.community)
+    }
+}
+
+// Such an answer names somebody to ask exactly if a second of the excerpt may not be used.
+pub proof fn anything_closed_has_a_contact(
+  found: Availability,
+  archive: Archive,
+  recording: Str,
+  excerpt: Span,
+  purpose: Str,
+) {
+  require says_whom_to_ask(found, archive, recording, excerpt, purpose)
+  claim found.whom_to_ask().is_empty()
+    == every second in excerpt.start..excerpt.end { may_use(archive, recording, purpose, second) }
+
+  unfold says_whom_to_ask(found, archive, recording, excerpt, purpose)
+  if found.closed_passages.first() is some(listed) {
+    prove closes_part_of(archive, listed.name, recording, excerpt, purpose)
+    first = max(archive.catalog.passages[listed.name].span.start, excerpt.start)
+    prove not may_use(archive, recording, purpose, first)
+    prove found.whom_to_ask().has(listed.ask[0])
+  } else {
+    prove every name, _ in archive.catalog.passages {
+      not closes_part_of(archive, name, recording, excerpt, purpose)
+    }
+
+    prove every second in excerpt.start..excerpt.end {
+      may_use(archive, recording, purpose, second) == is_in_a_passage(archive, recording, second)
+    }
+
+    if found.ask_about_unassigned is some(contact) { prove found.whom_to_ask().has(contact) }
+  }
+}
+
 // Answers for the whole of a recording, on the archive's day. Fails with a Refusal if there's no
 // such recording, or none of its communities has such a purpose.
 pub fn availability(archive: Archive, recording: Str, purpose: Str) -> Availability {
@@ -63,9 +166,21 @@ pub fn availability(archive: Archive, recording: Str, purpose: Str) -> Availabil
     every passage in result.closed_passages { has_someone_to_ask(archive, passage) }
   }
 
+  claim if succeeds {
+    whole = Span { start: 0, end: archive.catalog.recordings[recording].seconds }
+    says_whom_to_ask(result, archive, recording, whole, purpose)
+  }
+
+  // Nobody is told that something is closed, and left with no one to ask.
+  claim if succeeds {
+    result.whom_to_ask().is_empty() == result.stretches.all(stretch => stretch.access is :open)
+  }
+
   entry = archive.catalog.recording(recording)
   archive.catalog.check_purpose(entry, purpose)
-  excerpt_availability(archive, recording, entry.whole(), purpose)
+  found = excerpt_availability(archive, recording, entry.whole(), purpose)
+  proof anything_closed_has_a_contact(found, archive, recording, entry.whole(), purpose)
+  found
 }
 
 // Answers for part of a recording that's in the catalog.
@@ -87,12 +202,23 @@ pub fn excerpt_availability(
     == every second in excerpt.start..excerpt.end { may_use(archive, recording, purpose, second) }
 
   claim every passage in result.closed_passages { has_someone_to_ask(archive, passage) }
+  claim says_whom_to_ask(result, archive, recording, excerpt, purpose)
 
   rulings = rulings_for(archive, recording, purpose)
   stretches = divide(excerpt, rulings)
-  closed_passages = rulings
-    .filter(ruling => not ruling.is_open and ruling.span.overlaps(excerpt))
-    .map(ruling => closed_passage(archive, ruling.passage, purpose))
+  closed = rulings.filter(ruling => not ruling.is_open and ruling.span.overlaps(excerpt))
+  closed_passages = closed.map(ruling => closed_passage(archive, ruling.passage, purpose))
+  prove every ruling in rulings {
+    closes_part_of(archive, ruling.passage, recording, excerpt, purpose)
+      == (not ruling.is_open and ruling.span.overlaps(excerpt))
+  }
+
+  prove every name: Text {
+    closes_part_of(archive, name, recording, excerpt, purpose)
+      == any ruling in closed { ruling.passage == name }
+  }
+
+  prove every i, ruling in closed { closed_passages[i].name == ruling.passage }
 
   ask_about_unassigned: Contact? = if stretches.any(stretch => stretch.access is :unassigned) {
     :community(archive.catalog.recordings[recording].community)
@@ -109,6 +235,21 @@ fn rulings_for(archive: Archive, recording: Str, purpose: Str) -> List<Ruling> {
     is_usable(result, second) == may_use(archive, recording, purpose, second)
   }
 
+  claim every second: Int {
+    is_assigned(result, second) == is_in_a_passage(archive, recording, second)
+  }
+
+  claim every name, passage in archive.catalog.passages {
+    passage.recording != recording or any ruling in result { ruling.passage == name }
+  }
+
+  claim every ruling in result {
+    archive.catalog.passages.get(ruling.passage) is some(passage)
+      and passage.recording == recording
+      and passage.span == ruling.span
+      and ruling.is_open == archive.custody[ruling.passage].is_open(purpose, archive.day)
+  }
+
   archive.catalog.recordings[recording].passages.map(name => Ruling {
     passage: name,
     span: archive.catalog.passages[name].span,
@@ -119,6 +260,8 @@ fn rulings_for(archive: Archive, recording: Str, purpose: Str) -> List<Ruling> {
 fn closed_passage(archive: Archive, name: Str, purpose: Str) -> ClosedPassage {
   require archive.catalog.passages.has(name)
   claim archive.custody[name].is_open(purpose, archive.day) or has_someone_to_ask(archive, result)
+  claim result.name == name and asks_the_right_people(archive, result, purpose)
+  claim result.obstacles.is_empty() == archive.custody[name].is_open(purpose, archive.day)
 
   custody = archive.custody[name]
   ask: List<Contact> = match custody.referral(purpose, archive.day) {

@@ -1,5 +1,5 @@
 import ./dates { march }
-import ./sample { open_archive }
+import ./sample { open_archive, sample_catalog }
 
 fn outline(found: Availability) -> List<Text> {
   found.stretches.map(stretch => match stretch.access {
@@ -13,6 +13,13 @@ test "what's in no passage is closed, and the recording's community is asked abo
   found = availability(open_archive(), "tape", "teaching")
   expect outline(found) == ["0:00-1:30 open", "1:30-1:40 unassigned"]
   expect found.closed_passages == [] and found.whom_to_ask() == [:community("Hill")]
+}
+
+test "a recording of the register's second community refers its gaps to that one" {
+  var catalog = sample_catalog()
+  catalog.add_recording("reel", "Bay", 10, "Talk")
+  found = availability(Archive.new(catalog, march(1)), "reel", "teaching")
+  expect outline(found) == ["0:00-0:10 unassigned"] and found.whom_to_ask() == [:community("Bay")]
 }
 
 test "a withdrawal from a song closes the part of a story that it overlaps" {

@@ -27,6 +27,10 @@ pub spec fn is_usable(rulings: [Ruling], second: Int) -> Bool {
     }
 }
 
+pub spec fn is_assigned(rulings: [Ruling], second: Int) -> Bool {
+  any ruling in rulings { ruling.span.start <= second < ruling.span.end }
+}
+
 // Returns the stretches of `whole` in order. Each is as long as it can be.
 pub fn divide(whole: Span, rulings: [Ruling]) -> List<Stretch> {
   claim covers_exactly(result, whole.start, whole.end)
@@ -39,6 +43,9 @@ pub fn divide(whole: Span, rulings: [Ruling]) -> List<Stretch> {
   claim result.all(stretch => stretch.access is :open)
     == every second in whole.start..whole.end { is_usable(rulings, second) }
 
+  claim result.all(stretch => stretch.access is not :unassigned)
+    == every second in whole.start..whole.end { is_assigned(rulings, second) }
+
   var stretches = List<Stretch>(), at = whole.start
   while at < whole.end {
     invariant at <= whole.end and covers_exactly(stretches, whole.start, at)
@@ -50,6 +57,9 @@ pub fn divide(whole: Span, rulings: [Ruling]) -> List<Stretch> {
 
     invariant stretches.all(stretch => stretch.access is :open)
       == every second in whole.start..at { is_usable(rulings, second) }
+
+    invariant stretches.all(stretch => stretch.access is not :unassigned)
+      == every second in whole.start..at { is_assigned(rulings, second) }
 
     end = next_edge(rulings, at, whole.end)
     access = access_at(rulings, at)
@@ -84,6 +94,7 @@ fn next_edge(rulings: [Ruling], after: Int, limit: Int) -> Int {
 
 fn access_at(rulings: [Ruling], second: Int) -> Access {
   claim (result is :open) == is_usable(rulings, second)
+  claim (result is :unassigned) == not is_assigned(rulings, second)
 
   if not rulings.any(ruling => ruling.span.has(second)) { return :unassigned }
   closed = rulings.filter(ruling => ruling.span.has(second) and not ruling.is_open)
