@@ -114,6 +114,10 @@ fn split_words(line: Str) -> List<Str> {
 }
 
 fn declare(edit catalog: Catalog, keyword: Str, words: [Str]) {
+  claim if succeeds and keyword == "passage" {
+    lists_from(catalog.passages[words[0]].first_custodians, words, 4)
+  }
+
   kind = Declaration.from_name(keyword) else fail Problem.unknown_keyword(keyword)
   is_mourning = kind is :mourning
   match (kind, words) {
@@ -145,6 +149,16 @@ fn declare(edit catalog: Catalog, keyword: Str, words: [Str]) {
 }
 
 fn read_event(keyword: Str, words: [Str]) -> Event {
+  // A list of people is read to the end of its line.
+  claim if succeeds {
+    match result {
+      :dispute(_, people) | :settle(_, people) => lists_from(people, words, 2)
+      :reopen(_, _, people) => lists_from(people, words, 3)
+      :succession(_, _, people) => lists_from(people, words, 4)
+      else => true
+    }
+  }
+
   kind = Happening.all.first_where(kind => kind.keyword == keyword)
     else fail Problem.unknown_keyword(keyword)
   match (kind, words) {
@@ -169,6 +183,13 @@ fn read_event(keyword: Str, words: [Str]) -> Event {
     (:take_back, [label]) => :take_back(label)
     else => fail Problem.expected("DATE {kind.keyword} {kind.form}")
   }
+}
+
+// The people are the words from `first` on, with none left out.
+spec fn lists_from(people: [Text], words: [Str], first: Int) -> Bool {
+  first >= 0
+    and first + people.size == words.size
+    and every i, person in people { person == words[first + i] }
 }
 
 fn names(words: [Str]) -> List<Text> { words.map(word => "{word}") }

@@ -84,6 +84,19 @@ test event_in {
   "return c1"                                   => :take_back("c1")
 }
 
+test "a line keeps every name in its list, however long that is" {
+  people = List.filled_by(each(1, 2, 3, 40), i => "p{i}")
+  listed = people.join(" ")
+  expect event_in("succession song from Lei to {listed}") == :succession("song", "Lei", people)
+  expect event_in("dispute song by {listed}") == :dispute("song", people)
+  expect event_in("settle song on {listed}") == :settle("song", people)
+  expect event_in("reopen song tabu by {listed}") == :reopen("song", "tabu", people)
+
+  persons = people.map(person => "person {person} here\n").join("")
+  history = read_register("{declarations}\n{persons}passage x tape 0:00-0:01 Bay {listed}")
+  expect history.catalog.passages["x"].first_custodians == people
+}
+
 test "an entry that can't be read is refused, and never read in part" {
   expect complaint("2026-02-30 death Lei") == "line 21: 2026-02-30 isn't a date like 2026-03-01"
   expect complaint("2026-03-01") == "line 21: expected: what happened, after the date"
