@@ -12,6 +12,7 @@ import ./span { Span, parse_position }
 pub type Problem =
   | refused(Refusal)
   | bad_quotes
+  | break_in_comment
   | unknown_keyword(Text)
   | expected(form: Text)
   | bad_value(word: Text, wanted: Text)
@@ -23,6 +24,7 @@ Mistake is Shown {
     reason = match @problem {
       :refused(refusal) => "{refusal}"
       :bad_quotes => "quotes go around a whole word or phrase, which can't be blank"
+      :break_in_comment => "a comment has an unusual line break in it, which could hide an entry"
       :unknown_keyword(word) => "{word} isn't a kind of line"
       :expected(form) => "expected: {form}"
       :bad_value(word, wanted) => "{word} isn't {wanted}"
@@ -58,6 +60,10 @@ table Happening | keyword: Str | form: Str {
 
 const spaces = ascii_set(" \t")
 const word_ends = ascii_set(" \t\"")
+
+// An editor may start a new line at any of these, though a register's lines end only at LF or CR
+// LF.
+const other_line_breaks: List<Text> = ["\r", "\u{b}", "\u{c}", "\u{85}", "\u{2028}", "\u{2029}"]
 
 // Fails at the first mistake, so that no answer is ever given from part of a register.
 pub fn read_register(text: Str) -> History fails Mistake {
@@ -103,7 +109,14 @@ fn split_words(line: Str) -> List<Str> {
   var scanner = scan.new(line), words = List<Str>()
   loop {
     scanner.skip_while(spaces)
-    if scanner.is_at_end() or scanner.eat("#") { return words }
+    if scanner.is_at_end() { return words }
+    if scanner.eat("#") {
+      if other_line_breaks.any(mark => scanner.rest.contains(mark)) {
+        fail Problem.break_in_comment
+      }
+
+      return words
+    }
 
     is_quoted = scanner.eat("\"")
     word = if is_quoted { scanner.eat_until('"') } else { scanner.eat_until_one_of(word_ends) }

@@ -38,6 +38,17 @@ test "a file from a Windows editor reads the same" {
   expect read_register("\u{feff}" + declarations.replace("\n", "\r\n")).catalog == sample_catalog()
 }
 
+test "a comment can't hide an entry that an editor shows on a line of its own" {
+  mark = each("\r", "\u{b}", "\u{c}", "\u{85}", "\u{2028}", "\u{2029}")
+  expect complaint("# She changed her mind.{mark}2026-03-01 withdraw story by Lei")
+    == "line 21: a comment has an unusual line break in it, which could hide an entry"
+}
+
+test "a file whose lines end in CR alone isn't taken for one long comment" {
+  text = "# The register\n{declarations}".replace("\n", "\r")
+  expect read_register(text) fails Mistake { line: 1, problem: :break_in_comment }
+}
+
 test "a name may have an apostrophe, an accent or a #" {
   expect split_words(`person Ra'i "Léa #2" C#3 # a "comment`) == ["person", "Ra'i", "Léa #2", "C#3"]
 }
