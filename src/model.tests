@@ -1,62 +1,84 @@
-// Compares the library with a plain model of the rules, on random histories. The model has its own
-// copy of the sample catalog, counts days as numbers and looks at one second at a time.
+// A plain model of the rules, which makes up its own events. It has its own catalog, counts days as
+// numbers and looks at one second at a time. random_histories.tests compares the library with it.
 import random { Rng }
 import time { Date }
-import ./archive { Archive, Event }
-import ./availability { Contact, availability }
+import ./archive { Event, Loan }
+import ./availability { Contact }
+import ./custody { Closure, Obstacle }
 import ./dates { march }
-import ./history { Entry, History }
-import ./recall { recalls }
-import ./sample { sample_catalog }
 import ./span { Span }
+import ./stretches { Access }
 
-const people: List<Text> = ["Lei", "Tari", "Vira", "Sera"]
-const purposes: List<Text> = ["teaching", "radio"]
+pub const people: List<Text> = ["Lei", "Tari", "Vira", "Sera"]
+pub const purposes: List<Text> = ["teaching", "radio", "dance"]
+pub const terms: List<Text> = ["tabu", "sori", "krae"]
 const never_ends = 1000
 
-// A permission that's withdrawn or never given has the last day 0.
-data Place { name: Text, is_vacant: Bool = false, last_days: [Int; 2] = [0, 0] }
+pub data Term { name: Text, days: Int? = none, is_mourning: Bool = false }
 
-data Part {
+// A community.
+pub data Clan { name: Text, carries_on: Bool, purposes: List<Text>, terms: List<Term> }
+
+// A recording.
+pub data Tape { name: Text, clan: Clan, seconds: Int }
+
+// What a custodian has said about a purpose.
+pub type Word = nothing | yes(through: Int) | no(by: Text, on: Int)
+
+// `words` is in the order of `purposes`.
+pub data Place { name: Text, is_vacant: Bool = false, words: List<Word> }
+
+pub data Rest { term: Text, from: Int, through: Int }
+
+// A passage.
+pub data Part {
   name: Text,
+  tape: Text,
   start: Int,
   end: Int,
-  is_hill: Bool,
+  clan: Clan,
   places: List<Place>,
-  is_disputed: Bool = false,
-  tabu_through: Int = 0,
-  sori_through: Int = 0,
+  claimants: List<Text> = [],
+  rests: List<Rest> = [],
 }
 
-data Lent { label: Text, start: Int, end: Int, purpose: Int }
-data Model { parts: List<Part>, dead: List<Text> = [], lent: List<Lent> = [], day: Int = 1 }
+pub data Model {
+  clans: List<Clan>,
+  tapes: List<Tape>,
+  parts: List<Part>,
+  dead: List<Text> = [],
+  lent: List<(Text, Loan)> = [],
+  day: Int = 1,
+}
 
-fn fresh_places(names: [Text]) -> List<Place> { Set.of(names).keys().map(name => Place { name }) }
+pub fn date(day: Int) -> Date { march(1).plus_days(day - 1) else panic("a history is short") }
 
-fn new_model() -> Model {
-  Model {
-    parts: [
-      Part { name: "story", start: 0, end: 60, is_hill: true, places: fresh_places(["Lei"]) },
-      Part {
-        name: "song",
-        start: 40,
-        end: 70,
-        is_hill: true,
-        places: fresh_places(["Lei", "Tari"]),
-      },
-      Part { name: "chant", start: 70, end: 90, is_hill: false, places: fresh_places(["Vira"]) },
-    ],
-  }
+pub fn number_of(purpose: Str) -> Int { purposes.find(purpose) else panic("it's one of the three") }
+
+fn last_date(day: Int) -> Date? {
+  if day == never_ends { none } else { date(day) }
+}
+
+pub fn fresh_places(names: [Text]) -> List<Place> {
+  Set.of(names).keys().map(name => Place { name, words: purposes.map(_ => Word.nothing) })
+}
+
+fn Term.rest(self, day: Int) -> Rest {
+  Rest { term: @name, from: day, through: if @days is some(n) { day + n - 1 } else { never_ends } }
 }
 
 fn Part.has_voice(self) -> Bool {
-  not @is_disputed and @places.all(place => not place.is_vacant)
+  @places.size > 0 and @claimants.is_empty() and @places.all(place => not place.is_vacant)
 }
 
-fn Part.is_shut(self, day: Int) -> Bool { day <= max(@tabu_through, @sori_through) }
+fn Part.is_resting(self, day: Int) -> Bool { @rests.any(rest => day <= rest.through) }
 
-fn Part.is_open(self, purpose: Int, day: Int) -> Bool {
-  @has_voice() and not @is_shut(day) and @places.all(place => day <= place.last_days[purpose])
+fn Place.agrees(self, purpose: Int, day: Int) -> Bool {
+  @words[purpose] is :yes(through) and day <= through
+}
+
+pub fn Part.is_open(self, purpose: Int, day: Int) -> Bool {
+  @has_voice() and not @is_resting(day) and @places.all(place => place.agrees(purpose, day))
 }
 
 fn Part.is_held_by_just(self, names: [Text]) -> Bool {
@@ -64,171 +86,220 @@ fn Part.is_held_by_just(self, names: [Text]) -> Bool {
     and Set.of(@places.map(place => place.name)) == Set.of(names)
 }
 
-fn Model.is_open(self, second: Int, purpose: Int) -> Bool {
-  here = @parts.filter(part => part.start <= second < part.end)
-  here.size > 0 and here.all(part => part.is_open(purpose, @day))
-}
+pub fn Part.reasons(self, purpose: Int, day: Int) -> List<Obstacle> {
+  var found = List<Obstacle>()
+  if @places.is_empty() { found.push(:no_custodian) }
+  if not @claimants.is_empty() { found.push(:disputed(@claimants)) }
+  for rest in @rests.filter(rest => day <= rest.through) {
+    (first_day, last_day) = (date(rest.from), last_date(rest.through))
+    found.push(:closure(Closure { term: rest.term, first_day, last_day }))
+  }
 
-fn Model.whom_to_ask(self, purpose: Int) -> Set<Contact> {
-  var ask = Set.of([Contact.community("Hill")])  // The tape's end is in no passage.
-  for part in @parts {
-    if not part.has_voice() {
-      ask.add(:community(if part.is_hill { "Hill" } else { "Bay" }))
-      continue
-    }
-
-    for place in part.places {
-      if part.is_shut(@day) or place.last_days[purpose] < @day { ask.add(:custodian(place.name)) }
+  for place in @places {
+    if place.is_vacant { found.push(:vacant(place.name)) }
+    if not @has_voice() { continue }
+    match place.words[purpose] {
+      :nothing => found.push(:no_permission(place.name))
+      :yes(through) => if through < day { found.push(:expired(place.name, date(through))) }
+      :no(by, on) => found.push(:withdrawn(place.name, by, date(on)))
     }
   }
 
-  ask
+  found
 }
 
-fn date(day: Int) -> Date { march(1).plus_days(day - 1) else panic("a history is short") }
+pub fn Part.whom_to_ask(self, purpose: Int, day: Int) -> List<Contact> {
+  if not @has_voice() { return [:community(@clan.name)] }
+  @places
+    .filter(place => @is_resting(day) or not place.agrees(purpose, day))
+    .map(place => Contact.custodian(place.name))
+}
+
+pub fn Model.access(self, tape: Str, second: Int, purpose: Int) -> Access {
+  var is_assigned = false, closed = List<Text>()
+  for part in @parts {
+    if part.tape != tape or not part.start <= second < part.end { continue }
+    is_assigned = true
+    if not part.is_open(purpose, @day) { closed.push(part.name) }
+  }
+
+  if not is_assigned { :unassigned } else if closed.is_empty() { :open } else { :closed(closed) }
+}
+
+// Returns the copies to recall, oldest loan first, and those of one day by their labels.
+pub fn Model.due(self) -> List<(Text, Loan)> {
+  @lent
+    .filter(((_, loan)) => any second in loan.excerpt.start..loan.excerpt.end {
+      @access(loan.recording, second, number_of(loan.purpose)) is not :open
+    })
+    .sorted_by(((label, loan)) => "{loan.lent_on} {label}")
+}
+
+pub fn Model.tape(self, name: Str) -> read Tape {
+  @tapes.first_where(tape => tape.name == name) else panic("only the model's tapes are lent")
+}
+
+pub fn Model.knows_purpose(self, tape: Tape, purpose: Str) -> Bool {
+  tape.clan.purposes.has(purpose)
+    or @parts.any(part => part.tape == tape.name and part.clan.purposes.has(purpose))
+}
+
+// Of two withdrawals, the first is the one that's reported.
+fn stricter(first: Word, second: Word) -> Word {
+  if first is :no(_, _) { return first }
+  if second is :no(_, _) { return second }
+  if first is :yes(one) and second is :yes(other) { :yes(min(one, other)) } else { :nothing }
+}
 
 fn Part.pass_on(edit self, at: Int, heirs: [Text]) {
   leaving = @places.remove(at)
-  legacy = if @is_hill { leaving.last_days } else { [0, 0] }
+  legacy = leaving.words.map(word => if @clan.carries_on { word } else { stricter(word, :nothing) })
   for heir in Set.of(heirs) {
     if heir == leaving.name {
-      @places.push(Place { name: heir, last_days: leaving.last_days })
+      @places.push(Place { name: heir, words: leaving.words })
     } else if edit @places.first_where(place => place.name == heir) is some(own) {
-      own.last_days = [min(own.last_days[0], legacy[0]), min(own.last_days[1], legacy[1])]
+      for purpose, word in legacy { own.words[purpose] = stricter(own.words[purpose], word) }
     } else {
-      @places.push(Place { name: heir, last_days: legacy })
+      @places.push(Place { name: heir, words: legacy })
     }
   }
 }
 
-// Makes up an event, and returns it with whether it can happen. If it can, the model takes it.
-fn Model.step(edit self, edit rng: Rng) -> (Event, Bool) {
-  named = List.filled_by(1 + rng.below(2), _ => people[rng.below(people.size)])
-  are_living = named.all(name => not @dead.has(name))
-  (purpose, day) = (rng.below(2), @day)
-  kind = rng.below(40)
-  if kind == 0 { return (:death(named[0]), @record_death(named[0])) }
-  if kind < 8 { return @move_copy("copy {rng.below(3)}", purpose, edit rng) }
+fn Part.settle(edit self, names: [Text]) {
+  @claimants = []
+  if @is_held_by_just(names) { return }
 
-  edit part = @parts[rng.below(3)]
-  at = rng.below(part.places.size)
-  (person, is_holder) = (copy part.places[at].name, not part.places[at].is_vacant)
+  var next = fresh_places(names)
+  for edit place in next {
+    for former in @places {
+      for purpose, word in former.words {
+        place.words[purpose] = stricter(place.words[purpose], word)
+      }
+    }
+  }
+
+  @places = next
+}
+
+pub fn pick(names: [Text], edit rng: Rng) -> Text { names[rng.below(names.size)] }
+
+// Makes up an event, and returns it with whether it can happen. If it can, the model takes it.
+pub fn Model.step(edit self, edit rng: Rng) -> (Event, Bool) {
+  named = List.filled_by(1 + rng.below(3), _ => pick(people, edit rng))
+  are_living = named.all(name => not @dead.has(name))
+  day = @day
+  kind = rng.below(50)
+  if kind == 0 { return (:death(named[0]), @record_death(named[0])) }
+  if kind < 8 { return @move_copy("copy {rng.below(3)}", edit rng) }
+
+  edit part = @parts[rng.below(@parts.size)]
+  insiders = part.places.map(place => place.name)
+  person = pick(if insiders.is_empty() or rng.below(10) == 0 { people } else { insiders }, edit rng)
   match kind {
     8 => {
-      if is_holder { part.places[at].is_vacant = true }
-      (:step_down(part.name, person), is_holder)
-    }
-    9 => {
-      if are_living { part.is_disputed = true }
+      if are_living { part.claimants = Set.of(part.claimants + named).keys() }
       (:dispute(part.name, named), are_living)
     }
-    10..=12 => {
-      can = are_living and part.is_disputed
-      if can and not part.is_held_by_just(named) { part.places = fresh_places(named) }
-      if can { part.is_disputed = false }
-      (:settle(part.name, named), can)
+    9..=12 => {
+      chosen = if insiders.size > 0 and rng.below(3) == 0 { insiders } else { named }
+      can = chosen.all(name => not @dead.has(name))
+        and (part.claimants.size > 0 or insiders.is_empty())
+      if can { part.settle(chosen) }
+      (:settle(part.name, chosen), can)
     }
     13..=17 => {
-      can = are_living and not part.is_disputed and not part.places.any(place => {
+      at = insiders.find(person) else return (:succession(part.name, person, named), false)
+      can = are_living and part.claimants.is_empty() and not part.places.any(place => {
         place.is_vacant and place.name != person and named.has(place.name)
       })
 
       if can { part.pass_on(at, named) }
       (:succession(part.name, person, named), can)
     }
-    18 => {
-      part.tabu_through = max(part.tabu_through, if part.is_hill { never_ends } else { day + 2 })
-      (:close(part.name, "tabu", none), true)
+    18..=19 => part.close(day, edit rng)
+    20..=23 => {
+      asking = if insiders.is_empty() or rng.below(3) == 0 { named } else { insiders }
+      part.reopen(asking, day, edit rng)
     }
-    19..=21 => {
-      asking = if rng.below(2) == 0 { named } else { part.places.map(place => place.name) }
-      can = day <= part.tabu_through and not part.is_disputed and part.is_held_by_just(asking)
-      if can { part.tabu_through = 0 }
-      (:reopen(part.name, "tabu", asking), can)
-    }
-    22..=24 => {
-      can = is_holder and (part.is_hill or purpose == 0)
-      if can { part.places[at].last_days[purpose] = 0 }
-      (:withdraw(part.name, purposes[purpose], person), can)
-    }
-    else => {
-      last = if rng.below(3) == 0 { day - 1 + rng.below(8) } else { never_ends }
-      can = is_holder and (part.is_hill or purpose == 0) and last >= day
-      if can { part.places[at].last_days[purpose] = last }
-      last_day: Date? = if last == never_ends { none } else { date(last) }
-      (:permit(part.name, purposes[purpose], person, last_day), can)
-    }
+    else => part.speak(person, day, edit rng)
   }
+}
+
+fn Part.close(edit self, day: Int, edit rng: Rng) -> (Event, Bool) {
+  name = pick(terms, edit rng)
+  last: Int? = if rng.below(2) == 0 { day - 1 + rng.below(8) } else { none }
+  event = Event.close(@name, name, last.map(through => date(through)))
+  term = @clan.terms.first_where(term => term.name == name) else return (event, false)
+  rest = Rest { term: name, from: day, through: last else term.rest(day).through }
+  if rest.through >= day { @rests.push(rest) }
+  (event, rest.through >= day)
+}
+
+fn Part.reopen(edit self, asking: [Text], day: Int, edit rng: Rng) -> (Event, Bool) {
+  term = pick(if @rests.is_empty() { terms } else { @rests.map(rest => rest.term) }, edit rng)
+  can = @rests.any(rest => rest.term == term and day <= rest.through)
+    and @has_voice()
+    and @is_held_by_just(asking)
+  if can { @rests.retain(rest => rest.term != term) }
+  (:reopen(@name, term, asking), can)
+}
+
+// The person steps down, withdraws or permits, which only a sitting custodian can do.
+fn Part.speak(edit self, person: Str, day: Int, edit rng: Rng) -> (Event, Bool) {
+  at = @places.find_where(place => place.name == person and not place.is_vacant)
+  use = pick(if rng.below(4) == 0 { purposes } else { @clan.purposes }, edit rng)
+  kind = rng.below(26)
+  if kind == 0 {
+    if at is some(place) { @places[place].is_vacant = true }
+    return (:step_down(@name, person), at is not none)
+  }
+
+  last = if rng.below(3) == 0 { day - 1 + rng.below(8) } else { never_ends }
+  word: Word = if kind <= 4 { :no(person, day) } else { :yes(last) }
+  uses: List<Text> = if kind == 1 { @clan.purposes } else { [use] }
+  event: Event = match kind {
+    1 => :withdraw(@name, none, person)
+    2..=4 => :withdraw(@name, use, person)
+    else => :permit(@name, use, person, last_date(last))
+  }
+
+  place = at else return (event, false)
+  if not uses.all(one => @clan.purposes.has(one)) { return (event, false) }
+  if word is :yes(through) and through < day { return (event, false) }
+  for purpose, name in purposes {
+    if uses.has(name) { @places[place].words[purpose] = word }
+  }
+
+  (event, true)
 }
 
 fn Model.record_death(edit self, person: Str) -> Bool {
   if @dead.has(person) { return false }
   @dead.push(person)
   for edit part in @parts {
-    if edit part.places.first_where(place => place.name == person) is some(place) {
-      place.is_vacant = true
-      if part.is_hill { part.sori_through = @day + 4 }
-    }
+    at = part.places.find_where(place => place.name == person) else continue
+    part.places[at].is_vacant = true
+    part.rests += part.clan.terms.filter(term => term.is_mourning).map(term => term.rest(@day))
   }
 
   true
 }
 
-fn Model.move_copy(edit self, label: Str, purpose: Int, edit rng: Rng) -> (Event, Bool) {
-  is_out = @lent.any(lent => lent.label == label)
+fn Model.move_copy(edit self, label: Str, edit rng: Rng) -> (Event, Bool) {
+  is_out = @lent.any(((out, _)) => out == label)
   if rng.below(3) == 0 {
-    @lent.retain(lent => lent.label != label)
+    @lent.retain(((out, _)) => out != label)
     return (:take_back(label), is_out)
   }
 
-  start = rng.below(100)
-  end = start + 1 + rng.below(30)
-  can = not is_out and end <= 100
-  if can { @lent.push(Lent { label, start, end, purpose }) }
-  (:lend(label, "tape", Span { start, end }, purposes[purpose], "a school"), can)
-}
-
-fn expect_same(archive: Archive, model: Model) {
-  for purpose, name in purposes {
-    found = availability(archive, "tape", name)
-    seconds = found.stretches.flat_map(stretch => {
-      List.filled(stretch.span.end - stretch.span.start, stretch.access is :open)
-    })
-
-    expect seconds == List.filled_by(100, second => model.is_open(second, purpose))
-    expect Set.of(found.whom_to_ask()) == model.whom_to_ask(purpose)
-  }
-
-  due = model.lent.filter(lent => {
-    any second in lent.start..lent.end { not model.is_open(second, lent.purpose) }
-  })
-
-  expect recalls(archive).map(recall => recall.label).sorted()
-    == due.map(lent => lent.label).sorted()
-}
-
-test "a random history gives the model's answers on each of its days" (seed: u64) {
-  var rng = random.new(seed), model = new_model(), archive = Archive.new(sample_catalog(), date(1))
-  var days = List<Model>(), entries = List<Entry>()
-  for day in 1..=25 {
-    model.day = day
-    archive.advance_to(date(day))
-    var today = List<Entry>()
-    for _ in 0..rng.below(8) {
-      (event, can_happen) = model.step(edit rng)
-      if can_happen {
-        archive.apply(event)
-        today.push(Entry { on: date(day), event })
-      } else {
-        expect archive.apply(event) fails _
-      }
-    }
-
-    expect_same(archive, model)
-    days.push(model)
-    entries = today + entries  // The days are entered backward.
-  }
-
-  past = days[rng.below(days.size)]
-  expect_same(History.new(sample_catalog(), entries).on(date(past.day)), past)
+  tape = @tapes[rng.below(@tapes.size)]
+  (purpose, borrower) = (pick(purposes, edit rng), "school {rng.below(9)}")
+  start = rng.below(tape.seconds)
+  part = Span { start, end: start + 1 + rng.below(1 + tape.seconds / 3) }
+  asked: Span? = if rng.below(5) == 0 { none } else { part }
+  excerpt = asked else Span { start: 0, end: tape.seconds }
+  loan = Loan { recording: tape.name, excerpt, purpose, borrower, lent_on: date(@day) }
+  can = not is_out and excerpt.end <= tape.seconds and @knows_purpose(tape, purpose)
+  if can { @lent.push((label, loan)) }
+  (:lend(label, tape.name, asked, purpose, borrower), can)
 }
