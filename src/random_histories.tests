@@ -1,10 +1,12 @@
 // Compares the library with the plain model in model.tests, on random histories.
 import random { Rng }
-import ./archive { Archive }
+import ./archive { Archive, Event }
 import ./availability { Availability, Contact, availability }
-import ./catalog { Catalog }
+import ./catalog { Catalog, ClosureTerm, Passage }
 import ./history { Entry, History }
-import ./model { Clan, Model, Part, Tape, Term, date, fresh_places, number_of, purposes }
+import ./model {
+  Clan, Model, Part, Tape, Term, date, fresh_places, number_of, people, pick, purposes, terms,
+}
 import ./recall { recalls }
 import ./sample { sample_catalog }
 import ./span { Span }
@@ -38,6 +40,74 @@ fn sample_model() -> Model {
 
 fn on_tape(name: Str, start: Int, end: Int, clan: Clan, custodians: [Text]) -> Part {
   Part { name, tape: "tape", start, end, clan, places: fresh_places(custodians) }
+}
+
+// Three communities with terms of their own, and up to three short recordings that share up to five
+// passages. A recording may have no passage, and a passage may have no custodian.
+fn random_model(edit rng: Rng) -> Model {
+  clans = ["Hill", "Bay", "Cape"].map(name => random_clan(name, edit rng))
+  tapes = List.filled_by(1 + rng.below(3), i => {
+    Tape { name: "tape {i}", clan: clans[rng.below(3)], seconds: 1 + rng.below(12) }
+  })
+
+  parts = List.filled_by(1 + rng.below(5), i => {
+    tape = tapes[rng.below(tapes.size)]
+    start = if rng.below(2) == 0 { 0 } else { rng.below(tape.seconds) }
+    end = if rng.below(2) == 0 { tape.seconds } else { start + 1 + rng.below(tape.seconds - start) }
+    places = fresh_places(List.filled_by(rng.below(4), _ => pick(people, edit rng)))
+    Part { name: "part {i}", tape: tape.name, start, end, clan: clans[rng.below(3)], places }
+  })
+
+  Model { clans, tapes, parts }
+}
+
+fn random_clan(name: Str, edit rng: Rng) -> Clan {
+  own_terms = terms.filter(_ => rng.below(4) > 0).map(term => {
+    days: Int? = if rng.below(4) == 0 { none } else { 1 + rng.below(5) }
+    Term { name: term, days, is_mourning: rng.below(2) == 0 }
+  })
+
+  own_purposes = Set.of(List.filled_by(3, _ => pick(purposes, edit rng))).keys()
+  Clan { name, carries_on: rng.below(2) == 0, purposes: own_purposes, terms: own_terms }
+}
+
+fn catalog_of(model: Model) -> Catalog {
+  var catalog = Catalog.new()
+  for clan in model.clans {
+    catalog.add_community(
+      clan.name,
+      "{clan.name} council",
+      if clan.carries_on { :carry_on } else { :lapse },
+    )
+    for purpose in clan.purposes {
+      catalog.add_purpose(clan.name, purpose, "{clan.name} {purpose}")
+    }
+
+    for term in clan.terms {
+      meaning = "{clan.name} {term.name}"
+      catalog.add_closure(clan.name, term.name, ClosureTerm {
+        meaning,
+        usual_days: term.days,
+        is_mourning: term.is_mourning,
+      })
+    }
+  }
+
+  for person in people { catalog.add_person(person, "{person}'s house") }
+  for tape in model.tapes {
+    catalog.add_recording(tape.name, tape.clan.name, tape.seconds, "Songs")
+  }
+
+  for part in model.parts {
+    catalog.add_passage(part.name, Passage {
+      recording: part.tape,
+      span: Span { start: part.start, end: part.end },
+      community: part.clan.name,
+      first_custodians: part.places.map(place => place.name),
+    })
+  }
+
+  catalog
 }
 
 fn expect_answer(found: Availability, model: Model, tape: Tape, excerpt: Span, purpose: Int) {
@@ -122,4 +192,68 @@ test "a random history gives the model's answers on each of its days" (seed: u64
   (entries, days) = compare_each_day(sample_model(), sample_catalog(), edit rng)
   past = days[rng.below(days.size)]
   expect_same(History.new(sample_catalog(), entries).on(date(past.day)), past)
+}
+
+test "so does a random history of a random catalog" (seed: u64) {
+  var rng = random.new(seed)
+  model = random_model(edit rng)
+  (entries, days) = compare_each_day(model, catalog_of(model), edit rng)
+  past = days[rng.below(days.size)]
+  expect_same(History.new(catalog_of(model), entries).on(date(past.day)), past)
+}
+
+// The rare things that this event does, given the model before it.
+fn rarities(event: Event, model: Model) -> List<Text> {
+  var found = List<Text>()
+  for part in model.parts {
+    mourning = part.clan.terms.filter(term => term.is_mourning).map(term => term.name)
+    has_withdrawal = part.places.any(place => place.words.any(word => word is :no(_, _)))
+    is_foreign = part.clan.purposes != model.tape(part.tape).clan.purposes
+    match event {
+      :withdraw(name, none, _) if name == part.name and is_foreign =>
+        found.push("all withdrawn, on another's tape")
+      :close(name, _, some(_)) if name == part.name => found.push("closed with a last day")
+      :reopen(name, term, _) if name == part.name and mourning.has(term) =>
+        found.push("mourning lifted")
+      :death(person) if mourning.size > 1 and part.places.any(place => place.name == person) =>
+        found.push("mourned twice over")
+      :succession(name, _, heirs)
+        if name == part.name and has_withdrawal and Set.of(heirs).size == 3 =>
+          found.push("three heirs to a withdrawal")
+      :settle(name, _) if name == part.name and part.places.is_empty() =>
+        found.push("first custodians named")
+      :settle(name, chosen)
+        if name == part.name and has_withdrawal and Set.of(chosen).size > part.places.size =>
+          found.push("a withdrawal settled on more people")
+      else => {}
+    }
+  }
+
+  if model.lent.size > model.due().size { found.push("a copy that may be kept") }
+  found
+}
+
+// A comparison shows little if its histories never get anywhere.
+test "the random histories reach the rare cases" {
+  var seen = Set<Text>()
+  for seed in 0..40 {
+    var rng = random.new(u64(seed)), model = random_model(edit rng)
+    for step in 0..100 {
+      model.day = 1 + step / 4
+      before = model
+      (event, can_happen) = model.step(edit rng)
+      if can_happen { seen.extend(rarities(event, before)) }
+    }
+  }
+
+  expect seen.keys().sorted() == [
+    "a copy that may be kept",
+    "a withdrawal settled on more people",
+    "all withdrawn, on another's tape",
+    "closed with a last day",
+    "first custodians named",
+    "mourned twice over",
+    "mourning lifted",
+    "three heirs to a withdrawal",
+  ]
 }
