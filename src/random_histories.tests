@@ -44,7 +44,7 @@ fn on_tape(name: Str, start: Int, end: Int, clan: Clan, custodians: [Text]) -> P
 
 // Three communities with terms of their own, and up to three short recordings that share up to five
 // passages. A recording may have no passage, and a passage may have no custodian.
-fn random_model(edit rng: Rng) -> Model {
+pub fn random_model(edit rng: Rng) -> Model {
   clans = ["Hill", "Bay", "Cape"].map(name => random_clan(name, edit rng))
   tapes = List.filled_by(1 + rng.below(3), i => {
     Tape { name: "tape {i}", clan: clans[rng.below(3)], seconds: 1 + rng.below(12) }
@@ -71,7 +71,7 @@ fn random_clan(name: Str, edit rng: Rng) -> Clan {
   Clan { name, carries_on: rng.below(2) == 0, purposes: own_purposes, terms: own_terms }
 }
 
-fn catalog_of(model: Model) -> Catalog {
+pub fn catalog_of(model: Model) -> Catalog {
   var catalog = Catalog.new()
   for clan in model.clans {
     catalog.add_community(

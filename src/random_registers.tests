@@ -1,0 +1,188 @@
+// Writes the model's random histories as registers, and checks what's read and printed.
+import random { Rng }
+import time { Date }
+import ./archive { Event }
+import ./history { Entry }
+import ./model { Model, Tape, date, number_of, people, purposes }
+import ./random_histories { catalog_of, random_model }
+import ./register { Mistake, read_register }
+import ./report { availability_report, recall_report }
+
+fn position(second: Int) -> Text { "0:{second.zero_pad(2)}" }
+
+fn through(last_day: Date?) -> Text {
+  if last_day is some(last) { " through {last}" } else { "" }
+}
+
+fn declarations(model: Model) -> List<Text> {
+  var lines = people.map(person => "person {person} \"{person}'s house\"")
+  for clan in model.clans {
+    permissions = if clan.carries_on { "carry-on" } else { "lapse" }
+    lines.push("community {clan.name} ask \"{clan.name} council\" permissions {permissions}")
+    lines += clan.purposes.map(use => "purpose {clan.name} {use} \"{clan.name} {use}\"")
+    for term in clan.terms {
+      keyword = if term.is_mourning { "mourning" } else { "closure" }
+      length = if term.days is some(days) { days.with_noun("day", "days") } else { "" }
+      lines.push("{keyword} {clan.name} {term.name} \"{clan.name} {term.name}\" {length}")
+    }
+  }
+
+  for tape in model.tapes {
+    lines.push("recording \"{tape.name}\" {tape.clan.name} {position(tape.seconds)} Songs")
+  }
+
+  for part in model.parts {
+    span = "{position(part.start)}-{position(part.end)}"
+    custodians = part.places.map(place => place.name).join(" ")
+    lines.push("passage \"{part.name}\" \"{part.tape}\" {span} {part.clan.name} {custodians}")
+  }
+
+  lines
+}
+
+fn words_for(event: Event) -> Text {
+  match event {
+    :permit(part, use, person, last) => "permit \"{part}\" {use} by {person}{through(last)}"
+    :withdraw(part, use, person) => "withdraw \"{part}\" {use else ""} by {person}"
+    :close(part, term, last) => "close \"{part}\" {term}{through(last)}"
+    :reopen(part, term, names) => "reopen \"{part}\" {term} by {names.join(" ")}"
+    :death(person) => "death {person}"
+    :step_down(part, person) => "step-down \"{part}\" by {person}"
+    :succession(part, from, names) => "succession \"{part}\" from {from} to {names.join(" ")}"
+    :dispute(part, names) => "dispute \"{part}\" by {names.join(" ")}"
+    :settle(part, names) => "settle \"{part}\" on {names.join(" ")}"
+    :lend(label, tape, excerpt, use, borrower) => {
+      span = excerpt.map(it => "{position(it.start)}-{position(it.end)}") else ""
+      "lend \"{label}\" \"{tape}\" {span} for {use} to \"{borrower}\""
+    }
+    :take_back(label) => "return \"{label}\""
+  }
+}
+
+// Takes some steps, four to a day, and returns the entries that could happen.
+fn Model.live(edit self, steps: Int, edit rng: Rng) -> List<Entry> {
+  var entries = List<Entry>()
+  for step in 0..steps {
+    @day = 1 + step / 4
+    (event, can_happen) = @step(edit rng)
+    if can_happen { entries.push(Entry { on: date(@day), event }) }
+  }
+
+  entries
+}
+
+// The entries come before the declarations, with the latest day first.
+fn register_lines(start: Model, entries: [Entry]) -> List<Text> {
+  entries.sorted_by(entry => -entry.on.day).map(entry => "{entry.on} {words_for(entry.event)}")
+    + declarations(start)
+}
+
+test "a random register reads back as its catalog and entries" (seed: u64) {
+  var rng = random.new(seed), model = random_model(edit rng)
+  start = model
+  entries = model.live(100, edit rng)
+  history = read_register(register_lines(start, entries).join("\n"))
+  expect history.catalog == catalog_of(start)
+  expect history.entries == entries
+}
+
+test "an entry that can't have happened stops the reading, at its line" (seed: u64) {
+  var rng = random.new(seed), model = random_model(edit rng)
+  start = model
+  var lines = register_lines(start, model.live(rng.below(100), edit rng))
+  loop {
+    (event, can_happen) = model.step(edit rng)
+    lines.push("{date(model.day)} {words_for(event)}")
+    if not can_happen { break }
+  }
+
+  expect read_register(lines.join("\n")) fails Mistake { line, problem: :refused(_) }
+    and line == lines.size
+}
+
+// The lines that an answer about these seconds has to have, for its stretches and for whom to ask.
+fn expected_lines(
+  model: Model,
+  tape: Tape,
+  start: Int,
+  end: Int,
+  purpose: Int,
+) -> (List<Text>, Set<Text>) {
+  var stretches = List<Text>(), closed = Set<Text>(), has_gap = false, from = start
+  for second in start..end {
+    access = model.access(tape.name, second, purpose)
+    if second + 1 < end and model.access(tape.name, second + 1, purpose) == access { continue }
+    stretches.push(
+      "{position(from)}-{position(second + 1)}  " + match access {
+        :open => "open"
+        :closed(names) => "closed: {names.join(", ")}"
+        :unassigned => "closed: in no passage"
+      }
+    )
+
+    from = second + 1
+    if access is :closed(names) { closed.extend(names) }
+    if access is :unassigned { has_gap = true }
+  }
+
+  var topics = Map<Text, List<Text>>()
+  for part in model.parts.filter(part => closed.has(part.name)) {
+    for contact in part.whom_to_ask(purpose, model.day) {
+      address = match contact {
+        :custodian(name) => "{name} ({name}'s house)"
+        :community(name) => "{name} ({name} council)"
+      }
+
+      topics.get_or_insert(address, []).push(part.name)
+    }
+  }
+
+  council = "{tape.clan.name} ({tape.clan.name} council)"
+  if has_gap {
+    topics.get_or_insert(council, []).push("what's in no passage")
+  }
+
+  (stretches, Set.of(topics.map((address, about) => "{address}, about {about.join(", ")}")))
+}
+
+fn expect_printed(page: Str, model: Model, tape: Tape, start: Int, end: Int, purpose: Int) {
+  lines = page.lines().map(line => "{line.trim().trim_prefix("Ask ")}")
+  (stretches, contacts) = expected_lines(model, tape, start, end, purpose)
+  expect lines.filter(line => line.starts_with("0:")) == stretches
+  expect Set.of(lines.filter(line => line.contains(", about "))) == contacts
+
+  // Each reason has a line, and a closure's has the meaning that the passage's community gives it.
+  for part in model.parts {
+    is_here = part.tape == tape.name and part.start < end and start < part.end
+    reasons = if is_here { part.reasons(purpose, model.day) } else { [] }
+    printed = lines.filter(line => line.starts_with("{part.name}: "))
+    expect printed.size == reasons.size
+    for reason in reasons {
+      :closure(closure) = reason else continue
+      expect printed.any(line => line.ends_with("({part.clan.name} {closure.term})"))
+    }
+  }
+}
+
+test "what's printed for a random register is what the model says" (seed: u64) {
+  var rng = random.new(seed), model = random_model(edit rng)
+  start = model
+  text = register_lines(start, model.live(rng.below(100), edit rng)).join("\n")
+  archive = read_register(text).on(date(model.day))
+  for tape in model.tapes {
+    for purpose, name in purposes {
+      if not model.knows_purpose(tape, name) { continue }
+      page = availability_report(archive, tape.name, name)
+      expect_printed(page, model, tape, 0, tape.seconds, purpose)
+    }
+  }
+
+  recall_page = recall_report(archive)
+  sections = recall_page.split_text("\n\n").list()[1..]
+  expect sections.size == model.due().size
+  for at, (label, loan) in model.due() {
+    expect sections[at].starts_with("Recall {label} from {loan.borrower}\n")
+    (tape, excerpt) = (model.tape(loan.recording), loan.excerpt)
+    expect_printed(sections[at], model, tape, excerpt.start, excerpt.end, number_of(loan.purpose))
+  }
+}
