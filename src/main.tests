@@ -101,6 +101,29 @@ test "a death recalls every copy that's out, and names the community to ask" wit
   })
 }
 
+test "an unknown custodian, a closure with no end and several claimants" with scenarios {
+  with_tool(() => {
+    more = """
+      passage opening tape-14 0:00-0:30 Saltwater
+      2026-09-01 close yam-song tabu
+      2026-09-02 dispute canoe-song by Kalo Tari
+      """
+    write_file("register", concat([sample, more]))
+    page = run_command("available register tape-14 skul --on 2026-09-02").stdout
+    expect page.ends_with("""
+      Why passages are closed
+        yam-song: tabu from 2026-09-01 until it's lifted (set apart until the custodians say otherwise)
+        canoe-song: its custodianship is disputed by Kalo, Tari
+        opening: no custodian is known
+
+      Whom to ask
+        Tari (ask at the clinic), about yam-song
+        Saltwater (the fieldworker, at the co-op store), about canoe-song, opening
+
+      """)
+  })
+}
+
 test "the day is today unless another is given" with scenarios {
   with_tool(() => {
     expect run_command("available register tape-14 skul").stdout.contains("on 2027-03-01\n")

@@ -21,6 +21,21 @@ for zone in EAST-14 WEST+12; do
   grep -qE "on ($before|$(TZ=$zone date +%F))\$" out
 done
 
+# It doesn't guess the date in a zone that it doesn't know.
+code=0
+TZ=Nowhere/Land "$PROGRAM" recall register > out 2> err || code=$?
+[ "$code" = 2 ]
+[ ! -s out ]
+grep -qF "give a date with --on" err
+
+# A recall list that couldn't be written doesn't pass for an empty one.
+if [ -w /dev/full ]; then
+  code=0
+  "$PROGRAM" recall register --on 2020-01-01 > /dev/full 2> err || code=$?
+  [ "$code" = 3 ]
+  grep -qF "the output is incomplete" err
+fi
+
 echo '2020-01-02 return usb-1' >> register
 code=0
 "$PROGRAM" check register > out 2> err || code=$?
