@@ -62,6 +62,9 @@ pub type Catalog {
 
   claim every _, recording in @recordings { @communities.has(recording.community) }
   claim every _, passage in @passages { @communities.has(passage.community) }
+  claim every _, passage in @passages {
+    every custodian in passage.first_custodians { @people.has(custodian) }
+  }
 
 // The community whose terms a passage follows. A name that isn't a passage's has no terms.
 pub spec fn Catalog.terms_for(self, name: Str) -> Community {

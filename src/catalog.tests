@@ -47,6 +47,12 @@ test "a name that wasn't added is refused" {
   )
 }
 
+test "each of a passage's custodians has to be known" {
+  var catalog = small_catalog()
+  passage = Passage { ..song, first_custodians: ["Lei", "Sam"] }
+  expect catalog.add_passage("x", passage) fails :unknown(:person, "Sam")
+}
+
 test "a recording isn't empty, and its passages are inside it" {
   var catalog = small_catalog()
   expect catalog.add_recording("reel", "Hill", 0, "x") fails :empty_recording

@@ -158,9 +158,29 @@ fn expect_printed(page: Str, model: Model, tape: Tape, start: Int, end: Int, pur
     printed = lines.filter(line => line.starts_with("{part.name}: "))
     expect printed.size == reasons.size
     for reason in reasons {
-      :closure(closure) = reason else continue
-      expect printed.any(line => line.ends_with("({part.clan.name} {closure.term})"))
+      ending = match reason {
+        :closure(closure) => "({part.clan.name} {closure.term})"
+        :disputed(claimants) => "disputed by {claimants.join(", ")}"
+        :no_permission(custodian) => "{custodian} hasn't given permission"
+        else => continue
+      }
+
+      expect printed.any(line => line.ends_with(ending))
     }
+  }
+}
+
+// Each community that has a part in the tape says what it means by the purpose, and no other does.
+fn expect_meanings(page: Str, model: Model, tape: Tape, purpose: Str) {
+  for clan in model.clans {
+    line = if clan.purposes.has(purpose) {
+      "For {clan.name}, {purpose} means: {clan.name} {purpose}\n"
+    } else {
+      "{clan.name} has no such term as {purpose}\n"
+    }
+
+    has_part = model.parts.any(part => part.tape == tape.name and part.clan == clan)
+    expect page.contains(line) == (has_part or tape.clan == clan)
   }
 }
 
@@ -173,6 +193,7 @@ test "what's printed for a random register is what the model says" (seed: u64) {
     for purpose, name in purposes {
       if not model.knows_purpose(tape, name) { continue }
       page = availability_report(archive, tape.name, name)
+      expect_meanings(page, model, tape, name)
       expect_printed(page, model, tape, 0, tape.seconds, purpose)
     }
   }
