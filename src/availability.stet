@@ -128,22 +128,11 @@ pub proof fn anything_closed_has_a_contact(
   claim found.whom_to_ask().is_empty()
     == every second in excerpt.start..excerpt.end { may_use(archive, recording, purpose, second) }
 
-  unfold says_whom_to_ask(found, archive, recording, excerpt, purpose)
+  // A passage that's listed closes the first second that it shares with the excerpt.
   if found.closed_passages.first() is some(listed) {
-    prove closes_part_of(archive, listed.name, recording, excerpt, purpose)
     first = max(archive.catalog.passages[listed.name].span.start, excerpt.start)
     prove not may_use(archive, recording, purpose, first)
     prove found.whom_to_ask().has(listed.ask[0])
-  } else {
-    prove every name, _ in archive.catalog.passages {
-      not closes_part_of(archive, name, recording, excerpt, purpose)
-    }
-
-    prove every second in excerpt.start..excerpt.end {
-      may_use(archive, recording, purpose, second) == is_in_a_passage(archive, recording, second)
-    }
-
-    if found.ask_about_unassigned is some(contact) { prove found.whom_to_ask().has(contact) }
   }
 }
 

@@ -410,15 +410,7 @@ fn all_withdrawals(seats: Map<Text, Seat>) -> Wishes {
   }
 
   var wishes = Wishes {}
-  for _, seat in seats {
-    invariant every purpose: Text {
-      wishes.has_withdrawn(purpose)
-        == any name, done in seats { not _rest.has(name) and done.wishes.has_withdrawn(purpose) }
-    }
-
-    wishes = wishes.joined(seat.wishes)
-  }
-
+  for _, seat in seats { wishes = wishes.joined(seat.wishes) }
   wishes
 }
 

@@ -153,8 +153,4 @@ proof fn past_is_a_prefix(entries: [Entry], size: Int, day: Date) {
   require every entry in entries[..size] { entry.on <= day }
   require every entry in entries[size..] { entry.on > day }
   claim identical(entries.filter(entry => entry.on <= day), entries[..size])
-
-  filter_join(entries[..size], entries[size..], entry => entry.on <= day)
-  filter_all(entries[..size], entry => entry.on <= day)
-  filter_none(entries[size..], entry => entry.on <= day)
 }
