@@ -39,6 +39,8 @@ Each has an answer for now. Where one answer was safer for the families, that's 
   reopening is refused. One settlement answers all of the claimants.
 - A settlement that confirms the sitting custodians changes nothing else. Any other ends all of the
   passage's permissions, and binds each custodian by every withdrawal.
+- Where two withdrawals of one purpose come to one person, only one is shown: an heir's own, or after
+  a settlement, that of the place that was listed first.
 - Mourning begins in the passages where the person has a place, even one that they left vacant. For
   a passage that they had already handed on, staff enter a `close`.
 - A `close` names no custodian, and never shortens a closure that's in force. A `reopen` lifts every
@@ -47,4 +49,5 @@ Each has an answer for now. Where one answer was safer for the families, that's 
   aren't shown. Otherwise, during a closure, all of its custodians are the ones to ask.
 - Lending something that's closed is accepted, and the copy goes straight on the recall list. So a
   copy of a whole recording is recalled if any of it is in no passage.
-- A copy's label can be used again once it's returned. Recalls are listed oldest loan first.
+- A copy's label can be used again once it's returned. Recalls are listed oldest loan first, and
+  those of one day by their labels.

@@ -88,28 +88,63 @@ to `History.new` (history.stet). The rules for one passage are in custody.stet, 
 applies events to the whole collection.
 
 ## What's proved
-These hold for any state that the collection can be in.
+The proofs start from a catalog and a list of entries, and stop at the library's answer, before it's
+put into words. They cover every call that returns.
+
+**An answer,** in any state that the collection can be in:
 - The stretches cover the recording exactly, with no gap and no overlap.
 - A second is open exactly when it's in a passage, and every passage that it's in is open.
 - A passage is open exactly when it has custodians, no place is vacant, there's no dispute, no
   closure is in force, and every custodian has a permission for that purpose that hasn't run out.
-- No event but a custodian's `permit` can complete a passage's consent. A successor inherits every
-  withdrawal, and no permission beyond what the one before had given. A settlement keeps every
-  withdrawal too.
-- Only a succession or a settlement ends a vacancy, and only a settlement ends a dispute. A closure
-  survives both, and can be lifted early only by all of the custodians.
-- Someone who has died is the custodian of nothing.
-- A copy stays on the books until it's returned. It's on the recall list exactly when some second on
-  it is closed for the purpose that it was lent for.
-- Each passage that's listed as closed comes with someone to ask. A person is never named if they've
-  died, or while the passage is disputed.
+  It's never open for a purpose that its own community has no term for.
+- Every closed passage is listed, and no other is. Each comes with a reason and someone to ask, so an
+  answer names nobody only if the whole recording is open.
+- For a vacant or disputed passage, the one to ask is its own community. Otherwise it's sitting
+  custodians, among them everyone whose permission is missing. Nobody who has died is named. For a
+  stretch in no passage, it's the recording's community.
+- A copy that's out is on the recall list exactly when some second on it is closed for the purpose
+  that it was lent for. Its closed passages and whom to ask are listed by the same rules.
+
+**An entry,** as `Archive.apply` records it. restriction.stet sets out what begins and ends each
+restriction.
+- A step-down, a dispute, a closure and a withdrawal each take effect at once, in the passage that's
+  named. A withdrawal of every purpose leaves no use of that passage open.
+- A closure has the last day that its entry gives, or else its term's usual length. It's lifted early
+  only by a `reopen` of that term by all of the custodians, with no vacancy or dispute.
+- A vacancy ends only with a succession to that place or a settlement, and a dispute only with a
+  settlement.
+- No event but a custodian's `permit` can complete a passage's consent. While someone has a place,
+  only their own `permit` of that purpose lifts a withdrawal that binds them.
+- Each heir inherits every withdrawal, and has no permission beyond what the one before had given.
+  An heir who is new to the passage has those permissions exactly if its community says `carry-on`.
+- Unless a settlement confirms the sitting custodians, it binds each of those that it names by every
+  withdrawal, and ends every permission.
+- A death leaves vacant each place that the person had, and begins every one of those passages'
+  mourning terms, each for its usual length. Someone who has died is the custodian of nothing.
+- A loan is recorded as it was entered, and stays on the books until the copy is returned.
+- An entry that's refused changes nothing.
+
+**A history:**
+- It keeps every entry, in order of date, and those of one day in the order given.
+- The state on a day is what comes of applying the entries up to and including it, and no others.
+  So a restriction that one of them began is still there, unless a later one of them may end it.
+
+## What's checked as it runs
+- The limits in package.stet let the command read only the file that it's given and the time zones,
+  and write no file. The build refuses any use of files or the clock outside main.stet.
+- Indexes and lookups that aren't proved safe are guarded, and so is moving an archive's day
+  backward. A bug there, or an accepted entry that's refused on replay, stops the command with no
+  answer.
 
 ## What's only tested
-- Reading the register, replaying its entries by date, and printing the answers
-- That each entry is accepted or refused as it should be, and is recorded with the right passage,
-  dates and excerpt
-- That a death begins mourning, how long a closure lasts, and whether permissions carry on or lapse
-- Which closed passages and reasons are listed, and whom to ask about a stretch in no passage
+- Reading the register into a catalog and entries, apart from a proof that a line's list of people is
+  read whole
+- The command line, today's date, and everything that's printed
+- That each entry and question is accepted or refused as it should be
+- That an entry closes no more than it should, and that a `reopen` does lift its closure
+- Which reasons are given, which passages a closed stretch names, and the order of the recalls
+- That all of the custodians are asked during a closure, and otherwise none who has agreed
 
-The tests include random histories, compared day by day and second by second with a plain model. A
+The tests include random histories of random catalogs, compared day by day and second by second with
+a plain model. Others are written out as registers, read back, and checked against what's printed. A
 register of 52,000 passages and 260,000 entries is answered in about two seconds.
