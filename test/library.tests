@@ -1,0 +1,71 @@
+// Uses the library from outside src/, so it sees only what another program would.
+import time { Date }
+import custodians {
+  BadEntry, Catalog, Closure, ClosureTerm, Entry, History, Mistake, Passage, Span, availability,
+  read_register, recalls,
+}
+
+fn march(day: Int) -> Date { Date { year: 2026, month: 3, day } }
+
+// The example in README.md.
+fn describe(register: Str, day: Date) -> Text {
+  archive = read_register(register).on(day)
+  found = availability(archive, "tape-14", "skul")
+  open = found.stretches.filter(stretch => stretch.access is :open).map(stretch => stretch.span)
+  "open: {open}, ask: {found.whom_to_ask()}, recall: {recalls(archive).map(due => due.label)}"
+}
+
+const sample: [u8] = embed "../sample/register.txt"
+
+test "the library answers a question about the sample register" {
+  expect describe(sample.utf8_lossy(), march(1))
+    == `open: [12:00-20:00], ask: [custodian("Sera Moli"), community("Highlands")], recall: ["usb-1", "cd-7"]`
+}
+
+fn one_song() -> Catalog {
+  var catalog = Catalog.new()
+  catalog.add_community("Hill", "the council", :carry_on)
+  catalog.add_purpose("Hill", "radio", "broadcast")
+  catalog.add_closure("Hill", "tabu", ClosureTerm { meaning: "set apart", usual_days: 2 })
+  catalog.add_person("Lei", "at home")
+  catalog.add_recording("tape", "Hill", 60, "Songs")
+  catalog.add_passage("song", Passage {
+    recording: "tape",
+    span: Span { start: 0, end: 60 },
+    community: "Hill",
+    first_custodians: ["Lei"],
+  })
+
+  catalog
+}
+
+test "a caller can do without the text format" {
+  history = History.new(one_song(), [
+    Entry { on: march(1), event: :permit("song", "radio", "Lei", none) },
+    Entry { on: march(1), event: :lend("cd", "tape", none, "radio", "the station") },
+    Entry { on: march(2), event: :close("song", "tabu", none) },
+  ])
+  expect recalls(history.on(march(each(1, 4)))) == []
+
+  archive = history.on(march(3))
+  found = availability(archive, "tape", "radio")
+  expect found.closed_passages.flat_map(passage => passage.obstacles)
+    == [:closure(Closure { term: "tabu", first_day: march(2), last_day: march(3) })]
+  expect recalls(archive).map(due => (due.loan.borrower, due.availability))
+    == [("the station", found)]
+}
+
+test "a caller can tell each failure apart" {
+  var catalog = one_song()
+  expect catalog.add_person("Lei", "away") fails :duplicate(:person, "Lei")
+  expect History.new(catalog, [Entry { on: march(1), event: :take_back("cd") }]) fails BadEntry {
+    index: 0,
+    refusal: :not_out("cd"),
+  }
+
+  expect availability(History.new(catalog, []).on(march(1)), "reel", "radio") fails :unknown(
+    :recording,
+    "reel",
+  )
+  expect read_register("\nsong") fails Mistake { line: 2, problem: :unknown_keyword("song") }
+}
