@@ -67,13 +67,11 @@ wherever they are in the file, so late news can go at the end.
 | `return COPY` | It came back |
 
 ## The library
-It uses no files and no clock. From a module in src/:
+It uses no files and no clock. Add it to a Stet program with `stet add FOLDER center/custodians`:
 
 ```stet
 import time { Date }
-import ./availability { availability }
-import ./recall { recalls }
-import ./register { read_register }
+import center/custodians { availability, read_register, recalls }
 
 pub fn describe(register: Str, day: Date) -> Text {
   archive = read_register(register).on(day)
@@ -83,9 +81,9 @@ pub fn describe(register: Str, day: Date) -> Text {
 }
 ```
 
-To do without the text format, build a `Catalog` (catalog.stet), and pass it with a list of entries
-to `History.new` (history.stet). The rules for one passage are in custody.stet, and archive.stet
-applies events to the whole collection.
+To do without the text format, build a `Catalog`, and pass it with a list of entries to
+`History.new`. custodians.stet lists all that a caller can use. In src/, the rules for one passage are
+in custody.stet, and archive.stet applies events to the whole collection.
 
 ## What's proved
 The proofs start from a catalog and a list of entries, and stop at the library's answer, before it's

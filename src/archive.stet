@@ -22,10 +22,11 @@ pub type Event =
 // A copy that's out.
 pub data Loan { recording: Text, excerpt: Span, purpose: Text, borrower: Text, lent_on: Date }
 
+// Other programs get one only from History.on, and can't move it past a day's entries.
 pub type Archive {
   pub readonly catalog: Catalog,
   pub readonly day: Date,
-  pub readonly custody: Map<Text, Custody>,  // by the passage's name
+  internal readonly custody: Map<Text, Custody>,  // by the passage's name
   pub readonly dead: Set<Text> = Set(),
   pub readonly loans: Map<Text, Loan> = Map(),  // by the copy's label
 }
@@ -61,7 +62,7 @@ pub spec fn mourns(now: Custody, was: Custody, person: Str, terms: Community, da
 }
 
 // Returns the collection before anything has happened.
-pub fn Archive.new(take catalog: Catalog, day: Date) -> Archive {
+internal fn Archive.new(take catalog: Catalog, day: Date) -> Archive {
   claim identical(result.catalog, old catalog) and result.day == day
   claim result.dead.is_empty() and result.loans.is_empty()
   claim every name, custody in result.custody {
@@ -75,7 +76,7 @@ pub fn Archive.new(take catalog: Catalog, day: Date) -> Archive {
   Archive { catalog, day, custody }
 }
 
-pub fn Archive.advance_to(edit self, day: Date) {
+internal fn Archive.advance_to(edit self, day: Date) {
   require day >= @day
   claim identical(self, Archive { ..old self, day })
 
@@ -83,7 +84,7 @@ pub fn Archive.advance_to(edit self, day: Date) {
 }
 
 // Records something that happened on the archive's day, or fails with a Refusal.
-pub fn Archive.apply(edit self, event: Event) {
+internal fn Archive.apply(edit self, event: Event) {
   claim if fails { identical(self, old self) }
   claim identical(@catalog, old @catalog) and @day == old @day
 

@@ -77,34 +77,37 @@ pub spec fn Catalog.terms_for(self, name: Str) -> Community {
 
 pub fn Catalog.new() -> Catalog { Catalog {} }
 
-pub fn Catalog.add_community(edit self, name: Str, contact: Str, inheritance: Inheritance) {
+pub fn Catalog.add_community(edit self, name: Str, contact: Str, inheritance: Inheritance)
+    fails Refusal {
   if @communities.has(name) { fail Refusal.duplicate(:community, name) }
   @communities[name] = Community { contact, inheritance }
 }
 
-pub fn Catalog.add_purpose(edit self, community: Str, term: Str, meaning: Str) {
+pub fn Catalog.add_purpose(edit self, community: Str, term: Str, meaning: Str) fails Refusal {
   if @community(community).purposes.has(term) { fail Refusal.duplicate(:purpose, term) }
   @communities[community].purposes[term] = meaning
 }
 
-pub fn Catalog.add_closure(edit self, community: Str, term: Str, take closure: ClosureTerm) {
+pub fn Catalog.add_closure(edit self, community: Str, term: Str, take closure: ClosureTerm)
+    fails Refusal {
   if @community(community).closures.has(term) { fail Refusal.duplicate(:closure, term) }
   @communities[community].closures[term] = closure
 }
 
-pub fn Catalog.add_person(edit self, name: Str, contact: Str) {
+pub fn Catalog.add_person(edit self, name: Str, contact: Str) fails Refusal {
   if @people.has(name) { fail Refusal.duplicate(:person, name) }
   @people[name] = contact
 }
 
-pub fn Catalog.add_recording(edit self, name: Str, community: Str, seconds: Int, title: Str) {
+pub fn Catalog.add_recording(edit self, name: Str, community: Str, seconds: Int, title: Str)
+    fails Refusal {
   if @recordings.has(name) { fail Refusal.duplicate(:recording, name) }
   _ = @community(community)
   if seconds <= 0 { fail Refusal.empty_recording }
   @recordings[name] = Recording { title, community, seconds, passages: [] }
 }
 
-pub fn Catalog.add_passage(edit self, name: Str, take passage: Passage) {
+pub fn Catalog.add_passage(edit self, name: Str, take passage: Passage) fails Refusal {
   if @passages.has(name) { fail Refusal.duplicate(:passage, name) }
   @check_within(passage.recording, passage.span)
   _ = @community(passage.community)
@@ -114,36 +117,36 @@ pub fn Catalog.add_passage(edit self, name: Str, take passage: Passage) {
   @passages[name] = passage
 }
 
-pub fn Catalog.community(self, name: Str) -> read Community {
+internal fn Catalog.community(self, name: Str) -> read Community {
   @communities.get(name) else fail Refusal.unknown(:community, name)
 }
 
-pub fn Catalog.recording(self, name: Str) -> read Recording {
+internal fn Catalog.recording(self, name: Str) -> read Recording {
   @recordings.get(name) else fail Refusal.unknown(:recording, name)
 }
 
-pub fn Catalog.passage(self, name: Str) -> read Passage {
+internal fn Catalog.passage(self, name: Str) -> read Passage {
   @passages.get(name) else fail Refusal.unknown(:passage, name)
 }
 
-pub fn Catalog.check_person(self, name: Str) {
+internal fn Catalog.check_person(self, name: Str) {
   if not @people.has(name) { fail Refusal.unknown(:person, name) }
 }
 
-pub fn Catalog.check_within(self, recording: Str, span: Span) {
+internal fn Catalog.check_within(self, recording: Str, span: Span) {
   length = @recording(recording).seconds
   if span.end > length { fail Refusal.past_the_end(recording, length) }
 }
 
 // Returns the recording's community, and then any others that have a passage in it.
-pub fn Catalog.communities_in(self, recording: Recording) -> List<Text> {
+internal fn Catalog.communities_in(self, recording: Recording) -> List<Text> {
   var names: List<Text> = [recording.community]
   for passage in recording.passages { names.push_unique(@passages[passage].community) }
   names
 }
 
 // A purpose can be asked about if any of the recording's communities has that term.
-pub fn Catalog.check_purpose(self, recording: Recording, purpose: Str) {
+internal fn Catalog.check_purpose(self, recording: Recording, purpose: Str) {
   if not @communities_in(recording).any(name => @communities[name].purposes.has(purpose)) {
     fail Refusal.unknown_term(recording.community, purpose)
   }
