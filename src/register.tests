@@ -44,6 +44,11 @@ test "a comment can't hide an entry that an editor shows on a line of its own" {
     == "line 21: a comment has an unusual line break in it, which could hide an entry"
 }
 
+test "nor can a stray pair of quotes" {
+  lines = "person Sam \"at home\r2026-03-01 withdraw story by Lei\rperson Kalo away\""
+  expect read_register("{declarations}\n{lines}") fails Mistake { line: 21, .. }
+}
+
 test "a file whose lines end in CR alone isn't taken for one long comment" {
   text = "# The register\n{declarations}".replace("\n", "\r")
   expect read_register(text) fails Mistake { line: 1, problem: :break_in_comment }
