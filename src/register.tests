@@ -49,6 +49,15 @@ test "nor can a stray pair of quotes" {
   expect read_register("{declarations}\n{lines}") fails Mistake { line: 21, .. }
 }
 
+test "no line is accepted that an editor might show as two" {
+  mark = each("\r", "\u{b}", "\u{c}", "\u{85}", "\u{2028}", "\u{2029}")
+  text = "{declarations}\n2026-03-01 lend c1 tape for radio to \"the station\"  # By boat.\n"
+  for at in 0..text.size {
+    if mark == "\r" and text[at] == '\n' { continue }  // That would make a CR LF.
+    expect read_register("{text[..at]}{mark}{text[at..]}") fails _
+  }
+}
+
 test "a file whose lines end in CR alone isn't taken for one long comment" {
   text = "# The register\n{declarations}".replace("\n", "\r")
   expect read_register(text) fails Mistake { line: 1, problem: :break_in_comment }
