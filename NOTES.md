@@ -27,8 +27,8 @@ Each has an answer for now. Where one answer was safer for the families, that's 
   counts its first day. Entries of one day take effect in the order of their lines.
 - A span includes its start and not its end, so passages that only meet don't overlap.
 - One mistake anywhere in the register stops every answer, since the line might be a withdrawal.
-- Lines end at LF or CR LF. Any other line break in a comment, such as CR alone, is a mistake, since
-  it could hide an entry.
+- Lines end at LF or CR LF. Any other line break, such as CR alone, is a mistake, even in a comment
+  or between quotes, since it could hide an entry.
 - Names are compared exactly. Passages' names are unique across the whole register.
 - Declarations have no date, so editing a community's terms changes the answers for past days too.
 - A purpose is matched by its word. If a passage's community has no such term, it's closed for it.

@@ -12,7 +12,7 @@ import ./span { Span, parse_position }
 pub type Problem =
   | refused(Refusal)
   | bad_quotes
-  | break_in_comment
+  | unusual_line_break
   | unknown_keyword(Text)
   | expected(form: Text)
   | bad_value(word: Text, wanted: Text)
@@ -24,7 +24,7 @@ Mistake is Shown {
     reason = match @problem {
       :refused(refusal) => "{refusal}"
       :bad_quotes => "quotes go around a whole word or phrase, which can't be blank"
-      :break_in_comment => "a comment has an unusual line break in it, which could hide an entry"
+      :unusual_line_break => "it has an unusual line break in it, which could hide an entry"
       :unknown_keyword(word) => "{word} isn't a kind of line"
       :expected(form) => "expected: {form}"
       :bad_value(word, wanted) => "{word} isn't {wanted}"
@@ -91,6 +91,7 @@ pub fn read_register(text: Str) -> History fails Mistake {
 
 // Adds a declaration to the catalog, or returns the entry on a line that begins with a date.
 fn read_line(edit catalog: Catalog, line: Str) -> Entry? {
+  if other_line_breaks.any(mark => line.contains(mark)) { fail Problem.unusual_line_break }
   words = split_words(line)
   first = try words.first()
   if not first[0].is_digit() {
@@ -109,14 +110,7 @@ fn split_words(line: Str) -> List<Str> {
   var scanner = scan.new(line), words = List<Str>()
   loop {
     scanner.skip_while(spaces)
-    if scanner.is_at_end() { return words }
-    if scanner.eat("#") {
-      if other_line_breaks.any(mark => scanner.rest.contains(mark)) {
-        fail Problem.break_in_comment
-      }
-
-      return words
-    }
+    if scanner.is_at_end() or scanner.eat("#") { return words }
 
     is_quoted = scanner.eat("\"")
     word = if is_quoted { scanner.eat_until('"') } else { scanner.eat_until_one_of(word_ends) }

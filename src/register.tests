@@ -41,7 +41,7 @@ test "a file from a Windows editor reads the same" {
 test "a comment can't hide an entry that an editor shows on a line of its own" {
   mark = each("\r", "\u{b}", "\u{c}", "\u{85}", "\u{2028}", "\u{2029}")
   expect complaint("# She changed her mind.{mark}2026-03-01 withdraw story by Lei")
-    == "line 21: a comment has an unusual line break in it, which could hide an entry"
+    == "line 21: it has an unusual line break in it, which could hide an entry"
 }
 
 test "nor can a stray pair of quotes" {
@@ -54,13 +54,16 @@ test "no line is accepted that an editor might show as two" {
   text = "{declarations}\n2026-03-01 lend c1 tape for radio to \"the station\"  # By boat.\n"
   for at in 0..text.size {
     if mark == "\r" and text[at] == '\n' { continue }  // That would make a CR LF.
-    expect read_register("{text[..at]}{mark}{text[at..]}") fails _
+    expect read_register("{text[..at]}{mark}{text[at..]}") fails Mistake {
+      problem: :unusual_line_break,
+      ..,
+    }
   }
 }
 
 test "a file whose lines end in CR alone isn't taken for one long comment" {
   text = "# The register\n{declarations}".replace("\n", "\r")
-  expect read_register(text) fails Mistake { line: 1, problem: :break_in_comment }
+  expect read_register(text) fails Mistake { line: 1, problem: :unusual_line_break }
 }
 
 test "a name may have an apostrophe, an accent or a #" {
