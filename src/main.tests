@@ -130,6 +130,17 @@ test "the day is today unless another is given" with scenarios {
   })
 }
 
+test "a recall is for today too, so a permission can run out with no new entry" with scenarios {
+  with_tool(() => {
+    write_file("register", concat([
+      sample,
+      "2026-09-01 permit yam-song skul by Tari through 2027-02-28",
+    ]))
+    expect run_command("recall register").stdout.starts_with("1 copy to recall on 2027-03-01,")
+    expect run_command("recall register --on 2027-02-28").stdout.starts_with("0 copies")
+  })
+}
+
 test "a mistake in the register stops every answer, even one for an earlier day" with scenarios {
   with_tool(() => {
     write_file("register", concat([sample, "2026-09-01 withdraw yam-song by Kalo\n"]))
@@ -160,14 +171,28 @@ test "a control character in the register doesn't reach the terminal" with scena
   })
 }
 
+test "nor does one in a recall list or a mistake" with scenarios {
+  with_tool(() => {
+    write_file("register", sample.replace("Island Radio", "\u{1b}[2A"))
+    expect run_command("recall register --on 2025-09-20").stdout.contains("from \u{fffd}[2A\n")
+
+    write_file("register", "\u{1b}[2A")
+    expect run_command("check register").stderr
+      == "custodians: line 1: \\x1b[2A isn't a kind of line\n"
+  })
+}
+
 // Changes one byte of the sample, or cuts it off there. A loop that stops making progress runs into
 // the limits and fails this test.
-test "a damaged register doesn't hang the program" (position: u16, new_byte: u8?) {
+test "a damaged register doesn't hang or crash the program" (position: u16, new_byte: u8?) {
   var input = copy sample
   index = Int(position) % input.size
   if new_byte is some(byte) { input[index] = byte } else { input.truncate(index) }
   _ = tasks.isolated(limits: tasks.Limits { cpu: :total(1s), memory: 1 << 28 }, () => {
-    read_register(input.utf8_lossy()).entries.size catch _ { 0 }
+    history = read_register(input.utf8_lossy()) catch _ { return "" }
+    archive = history.on(Date { year: 2026, month: 1, day: 12 })
+    report.recall_report(archive)
+      + (report.availability_report(archive, "tape-14", "skul") catch _ { "" })
   })
 }
 
