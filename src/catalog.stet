@@ -66,6 +66,29 @@ pub type Catalog {
     every custodian in passage.first_custodians { @people.has(custodian) }
   }
 
+  // No part of a passage is beyond its recording, where an answer wouldn't reach.
+  claim every _, passage in @passages {
+    @recordings.get(passage.recording) is some(recording) and passage.span.end <= recording.seconds
+  }
+
+  // A later declaration never changes an earlier one.
+  claim every method {
+    (every name, was in old @communities { @communities.get(name) is some(now) and now.keeps(was) })
+      and (every name, contact in old @people { @people.get(name) == contact })
+      and (every name, passage in old @passages { @passages.get(name) == passage })
+      and every name, was in old @recordings {
+        @recordings.get(name) is some(now) and now == Recording { ..was, passages: now.passages }
+      }
+  }
+
+// It says all that it said before, and may have more terms.
+spec fn Community.keeps(self, was: Community) -> Bool {
+  @contact == was.contact
+    and @inheritance == was.inheritance
+    and (every term, meaning in was.purposes { @purposes.get(term) == meaning })
+    and every term, closure in was.closures { @closures.get(term) == closure }
+}
+
 // The community whose terms a passage follows. A name that isn't a passage's has no terms.
 pub spec fn Catalog.terms_for(self, name: Str) -> Community {
   if @passages.get(name) is some(passage) and @communities.get(passage.community) is some(own) {
@@ -79,28 +102,43 @@ pub fn Catalog.new() -> Catalog { Catalog {} }
 
 pub fn Catalog.add_community(edit self, name: Str, contact: Str, inheritance: Inheritance)
     fails Refusal {
+  claim if succeeds { @communities.get(name) == Community { contact, inheritance } }
+
   if @communities.has(name) { fail Refusal.duplicate(:community, name) }
   @communities[name] = Community { contact, inheritance }
 }
 
 pub fn Catalog.add_purpose(edit self, community: Str, term: Str, meaning: Str) fails Refusal {
+  claim if succeeds { @communities[community].purposes.get(term) == meaning }
+
   if @community(community).purposes.has(term) { fail Refusal.duplicate(:purpose, term) }
   @communities[community].purposes[term] = meaning
 }
 
 pub fn Catalog.add_closure(edit self, community: Str, term: Str, take closure: ClosureTerm)
     fails Refusal {
+  claim if succeeds { @communities[community].closures.get(term) == old closure }
+
   if @community(community).closures.has(term) { fail Refusal.duplicate(:closure, term) }
   @communities[community].closures[term] = closure
 }
 
 pub fn Catalog.add_person(edit self, name: Str, contact: Str) fails Refusal {
+  claim if succeeds { @people.get(name) == contact }
+
   if @people.has(name) { fail Refusal.duplicate(:person, name) }
   @people[name] = contact
 }
 
 pub fn Catalog.add_recording(edit self, name: Str, community: Str, seconds: Int, title: Str)
     fails Refusal {
+  claim if succeeds {
+    @recordings.get(name) is some(added)
+      and added.title == title
+      and added.community == community
+      and added.seconds == seconds
+  }
+
   if @recordings.has(name) { fail Refusal.duplicate(:recording, name) }
   _ = @community(community)
   if seconds <= 0 { fail Refusal.empty_recording }
@@ -108,6 +146,8 @@ pub fn Catalog.add_recording(edit self, name: Str, community: Str, seconds: Int,
 }
 
 pub fn Catalog.add_passage(edit self, name: Str, take passage: Passage) fails Refusal {
+  claim if succeeds { @passages.get(name) == old passage }
+
   if @passages.has(name) { fail Refusal.duplicate(:passage, name) }
   @check_within(passage.recording, passage.span)
   _ = @community(passage.community)
