@@ -71,6 +71,10 @@ internal fn Archive.new(take catalog: Catalog, day: Date) -> Archive {
     }
   }
 
+  claim every _, custody in result.custody {
+    every _, seat in custody.seats { seat.wishes.by_purpose.is_empty() }
+  }
+
   var custody = Map<Text, Custody>()
   for name, passage in catalog.passages { custody[name] = Custody.new(passage.first_custodians) }
   Archive { catalog, day, custody }

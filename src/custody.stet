@@ -167,6 +167,8 @@ pub fn Custody.new(custodians: [Text]) -> Custody {
     every day: Date { not result.has_consent(purpose, day) }
   }
 
+  claim every _, seat in result.seats { seat.wishes.by_purpose.is_empty() }
+
   Custody { seats: Map.of(custodians, name => (name, Seat {})) }
 }
 
@@ -199,7 +201,8 @@ pub fn Custody.permit(edit self, custodian: Str, purpose: Str, on: Date, last_da
     if restriction.is_lifted(old self, self) {
       match restriction {
         :withdrawal(use) | :no_consent(use, _) => use == purpose
-        :own_withdrawal(person, use) => person == custodian and use == purpose
+        :own_withdrawal(person, use) | :no_own_consent(person, use, _) =>
+          person == custodian and use == purpose
         else => false
       }
     }
@@ -270,6 +273,7 @@ pub fn Custody.pass_on(edit self, from: Str, heirs: [Text], inheritance: Inherit
     if restriction.is_lifted(old self, self) {
       match restriction {
         :vacancy(former) => former == from
+        :no_own_consent(person, _, _) => heirs.has(person) and not (old @seats).has(person)
         :own_withdrawal(person, _) => person == from and not heirs.has(from)
         else => false
       }

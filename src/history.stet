@@ -41,7 +41,7 @@ pub spec fn is_left_by(
   name: Str,
   terms: Community,
 ) -> Bool {
-  last = entries.last() else return restriction is :no_consent(_, _)
+  last = entries.last() else return restriction is :no_consent(_, _) | :no_own_consent(_, _, _)
   restriction.begins_with(last.event, name, terms, last.on)
     or (is_left_by(entries[..entries.size - 1], restriction, name, terms)
       and not restriction.may_end_with(last.event, name))

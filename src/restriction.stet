@@ -14,6 +14,7 @@ pub spec type Restriction =
   | withdrawal(purpose: Text)                       // binding anyone who has a place
   | own_withdrawal(custodian: Text, purpose: Text)  // binding this person
   | no_consent(purpose: Text, day: Date)
+  | no_own_consent(person: Text, purpose: Text, day: Date)  // whether or not they have a place
 
 pub spec fn Restriction.holds_in(self, custody: Custody) -> Bool {
   opaque
@@ -27,6 +28,8 @@ pub spec fn Restriction.holds_in(self, custody: Custody) -> Bool {
     :own_withdrawal(custodian, purpose) =>
       custody.seats.get(custodian) is some(seat) and seat.wishes.has_withdrawn(purpose)
     :no_consent(purpose, day) => not custody.has_consent(purpose, day)
+    :no_own_consent(person, purpose, day) =>
+      not (custody.seats.get(person) is some(seat) and seat.wishes.allows(purpose, day))
   }
 }
 
@@ -72,8 +75,12 @@ pub spec fn Restriction.may_end_with(self, event: Event, name: Str) -> Bool {
     (:reopen(passage, term, _), :closure(closure)) => passage == name and term == closure.term
     (:permit(passage, purpose, _, _), :withdrawal(use) | :no_consent(use, _)) =>
       passage == name and purpose == use
-    (:permit(passage, purpose, custodian, _), :own_withdrawal(person, use)) =>
-      passage == name and custodian == person and purpose == use
+    (
+      :permit(passage, purpose, custodian, _),
+      :own_withdrawal(person, use) | :no_own_consent(person, use, _),
+    ) => passage == name and custodian == person and purpose == use
+    (:succession(passage, _, heirs), :no_own_consent(person, _, _)) =>
+      passage == name and heirs.has(person)
     (:succession(passage, from, heirs), :own_withdrawal(person, _)) =>
       passage == name and from == person and not heirs.has(person)
     (:settle(passage, custodians), :own_withdrawal(person, _)) =>
@@ -91,6 +98,8 @@ pub proof fn restriction_closes(restriction: Restriction, custody: Custody, use:
       closure.first_day <= day and not (closure.last_day is some(last) and last < day)
     :withdrawal(purpose) | :own_withdrawal(_, purpose) => purpose == use
     :no_consent(purpose, on) => purpose == use and on == day
+    :no_own_consent(person, purpose, on) =>
+      custody.seats.has(person) and purpose == use and on == day
   }
 
   claim not custody.is_open(use, day)
