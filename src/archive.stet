@@ -61,6 +61,45 @@ pub spec fn mourns(now: Custody, was: Custody, person: Str, terms: Community, da
     and every restriction: Restriction { not restriction.is_lifted(was, now) }
 }
 
+// These people are in the catalog, and none of them has died.
+spec fn Archive.are_living(self, people: [Text]) -> Bool {
+  every person in people { @catalog.people.has(person) and not @dead.has(person) }
+}
+
+// Whether the event could have happened on the archive's day.
+spec fn Archive.admits(self, event: Event) -> Bool {
+  match event {
+    :permit(name, purpose, custodian, last_day) => @custody.get(name) is some(custody)
+      and custody.is_held_by(custodian)
+      and @catalog.terms_for(name).purposes.has(purpose)
+      and if last_day is some(last) { @day <= last }
+    :withdraw(name, purpose, custodian) => @custody.get(name) is some(custody)
+      and custody.is_held_by(custodian)
+      and if purpose is some(named) { @catalog.terms_for(name).purposes.has(named) }
+    :close(name, term, last_day) => @catalog.terms_for(name).closures.has(term)
+      and if last_day is some(last) { @day <= last }
+    :reopen(name, term, people) => @custody.get(name) is some(custody)
+      and @catalog.terms_for(name).closures.has(term)
+      and custody.may_reopen(term, people, @day)
+    :death(person) => @catalog.people.has(person) and not @dead.has(person)
+    :step_down(name, custodian) =>
+      @custody.get(name) is some(custody) and custody.is_held_by(custodian)
+    :succession(name, from, heirs) => @custody.get(name) is some(custody)
+      and custody.may_pass_on(from, heirs)
+      and @are_living(heirs)
+    :dispute(name, people) => @custody.has(name) and not people.is_empty() and @are_living(people)
+    :settle(name, people) => @custody.get(name) is some(custody)
+      and (custody.is_disputed() or custody.seats.is_empty())
+      and not people.is_empty()
+      and @are_living(people)
+    :lend(label, name, excerpt, purpose, _) => not @loans.has(label)
+      and @catalog.recordings.get(name) is some(recording)
+      and @catalog.knows_purpose(recording, purpose)
+      and if excerpt is some(span) { span.end <= recording.seconds }
+    :take_back(label) => @loans.has(label)
+  }
+}
+
 // Returns the collection before anything has happened.
 internal fn Archive.new(take catalog: Catalog, day: Date) -> Archive {
   claim identical(result.catalog, old catalog) and result.day == day
@@ -91,6 +130,9 @@ internal fn Archive.advance_to(edit self, day: Date) {
 internal fn Archive.apply(edit self, event: Event) {
   claim if fails { identical(self, old self) }
   claim identical(@catalog, old @catalog) and @day == old @day
+
+  // No family's word is turned away, and nobody else's is taken for it.
+  claim succeeds == (old self).admits(event)
 
   // A restriction begins with its event, and lasts until one that may end it.
   claim if succeeds {
@@ -153,6 +195,10 @@ internal fn Archive.apply(edit self, event: Event) {
 
   claim if succeeds and event is :reopen(passage, _, custodians) {
     (old @custody)[passage].belongs_to(custodians) and not (old @custody)[passage].is_disputed()
+  }
+
+  claim if succeeds and event is :reopen(passage, term, _) {
+    every closure in @custody[passage].closures { closure.term != term }
   }
 
   // A permission ends when its entry says.
@@ -257,6 +303,7 @@ fn Archive.record_death(edit self, person: Str) {
   }
 
   claim if fails { identical(self, old self) }
+  claim succeeds == (@catalog.people.has(person) and not (old @dead).has(person))
   claim if succeeds { @dead.has(person) }
   claim every other in old @dead { @dead.has(other) }
   claim every name, was in old @custody {
@@ -346,9 +393,7 @@ fn Archive.closure_term(self, passage: Str, term: Str) -> read ClosureTerm {
 }
 
 fn Archive.check_living(self, people: [Text]) {
-  claim if succeeds {
-    every person in people { not @dead.has(person) }
-  }
+  claim succeeds == @are_living(people)
 
   for person in people {
     @catalog.check_person(person)

@@ -139,6 +139,10 @@ pub proof fn anything_closed_has_a_contact(
 // Answers for the whole of a recording, on the archive's day. Fails with a Refusal if there's no
 // such recording, or none of its communities has such a purpose.
 pub fn availability(archive: Archive, recording: Str, purpose: Str) -> Availability {
+  claim succeeds
+    == (archive.catalog.recordings.get(recording) is some(known)
+      and archive.catalog.knows_purpose(known, purpose))
+
   claim if succeeds {
     covers_exactly(result.stretches, 0, archive.catalog.recordings[recording].seconds)
   }

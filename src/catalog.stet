@@ -98,6 +98,12 @@ pub spec fn Catalog.terms_for(self, name: Str) -> Community {
   Community { contact: "", inheritance: :lapse }
 }
 
+// The recording's community has this term, or that of one of its passages does.
+pub spec fn Catalog.knows_purpose(self, recording: Recording, purpose: Str) -> Bool {
+  (@communities.get(recording.community) is some(own) and own.purposes.has(purpose))
+    or any name in recording.passages { @terms_for(name).purposes.has(purpose) }
+}
+
 pub fn Catalog.new() -> Catalog { Catalog {} }
 
 pub fn Catalog.add_community(edit self, name: Str, contact: Str, inheritance: Inheritance)
@@ -180,6 +186,13 @@ internal fn Catalog.check_within(self, recording: Str, span: Span) {
 
 // Returns the recording's community, and then any others that have a passage in it.
 internal fn Catalog.communities_in(self, recording: Recording) -> List<Text> {
+  claim every name: Text {
+    result.has(name)
+      == (name == recording.community or any listed in recording.passages {
+        @passages.get(listed) is some(passage) and passage.community == name
+      })
+  }
+
   var names: List<Text> = [recording.community]
   for passage in recording.passages { names.push_unique(@passages[passage].community) }
   names
@@ -187,6 +200,8 @@ internal fn Catalog.communities_in(self, recording: Recording) -> List<Text> {
 
 // A purpose can be asked about if any of the recording's communities has that term.
 internal fn Catalog.check_purpose(self, recording: Recording, purpose: Str) {
+  claim succeeds == @knows_purpose(recording, purpose)
+
   if not @communities_in(recording).any(name => @communities[name].purposes.has(purpose)) {
     fail Refusal.unknown_term(recording.community, purpose)
   }

@@ -106,6 +106,23 @@ pub spec fn Custody.belongs_to(self, people: [Text]) -> Bool {
     and every name, seat in @seats { people.has(name) and not seat.is_vacant }
 }
 
+// There's such a place and no dispute, and no heir has left another place here vacant.
+pub spec fn Custody.may_pass_on(self, from: Str, heirs: [Text]) -> Bool {
+  @seats.has(from) and @claimants.is_empty() and not heirs.is_empty() and every heir in heirs {
+    heir == from or not (@seats.get(heir) is some(seat) and seat.is_vacant)
+  }
+}
+
+pub spec fn Custody.may_reopen(self, term: Str, people: [Text], day: Date) -> Bool {
+  @is_settled()
+    and @belongs_to(people)
+    and any closure in @closures { closure.term == term and closure.covers(day) }
+}
+
+pub spec fn Closure.covers(self, day: Date) -> Bool {
+  @first_day <= day and if @last_day is some(last) { day <= last }
+}
+
 // Each of the custodians is bound by every withdrawal that the passage had before, and has yet to
 // permit anything.
 spec fn Custody.starts_afresh_from(self, before: Custody) -> Bool {
@@ -247,6 +264,7 @@ pub fn Custody.vacate(edit self, custodian: Str) {
 // Passes a place, vacant or not, to one or more heirs. A custodian who is among the heirs stays,
 // and shares the place from now on.
 pub fn Custody.pass_on(edit self, from: Str, heirs: [Text], inheritance: Inheritance) {
+  claim succeeds == (old self).may_pass_on(from, heirs)
   claim if fails { identical(self, old self) }
   claim if succeeds {
     every heir in heirs { @is_held_by(heir) }
@@ -429,7 +447,12 @@ pub fn Custody.close(edit self, take closure: Closure) {
 
 // Lifts the closures that go by this term. All of the custodians have to agree.
 pub fn Custody.reopen(edit self, term: Str, custodians: [Text], on: Date) {
+  claim succeeds == (old self).may_reopen(term, custodians, on)
   claim if fails { identical(self, old self) }
+  claim if succeeds {
+    every closure in @closures { closure.term != term }
+  }
+
   claim if succeeds {
     @is_settled() and every name, _ in @seats { custodians.has(name) }
   }
