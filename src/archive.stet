@@ -19,6 +19,21 @@ pub type Event =
   | lend(label: Text, recording: Text, excerpt: Span?, purpose: Text, borrower: Text)
   | take_back(label: Text)
 
+// Whether the event names this passage.
+spec fn Event.is_about(self, name: Str) -> Bool {
+  match self {
+    :permit(passage, _, _, _)
+      | :withdraw(passage, _, _)
+      | :close(passage, _, _)
+      | :reopen(passage, _, _) => passage == name
+    :step_down(passage, _)
+      | :succession(passage, _, _)
+      | :dispute(passage, _)
+      | :settle(passage, _) => passage == name
+    :death(_) | :lend(_, _, _, _, _) | :take_back(_) => false
+  }
+}
+
 // A copy that's out.
 pub data Loan { recording: Text, excerpt: Span, purpose: Text, borrower: Text, lent_on: Date }
 
@@ -204,6 +219,11 @@ internal fn Archive.apply(edit self, event: Event) {
   // A permission ends when its entry says.
   claim if succeeds and event is :permit(passage, purpose, custodian, last_day) {
     @custody[passage].wish(custodian, purpose) == :permitted(last_day)
+  }
+
+  // Only a death reaches a passage that it doesn't name.
+  claim every name, was in old @custody {
+    event is :death(_) or event.is_about(name) or identical(@custody[name], was)
   }
 
   // A death reaches every passage in which the person had a place, and no other.

@@ -66,14 +66,14 @@ pub spec fn closes_part_of(
 }
 
 // While nobody can speak for the passage, its own community is asked. Otherwise only its custodians
-// are, and none whose permission is missing is left out.
+// are: all of them during a closure, or else just those whose permission is missing.
 pub spec fn asks_the_right_people(archive: Archive, listed: ClosedPassage, purpose: Str) -> Bool {
   archive.catalog.passages.get(listed.name) is some(passage)
     and archive.custody.get(listed.name) is some(custody)
     and if custody.is_settled() {
       (every contact in listed.ask { contact is :custodian(person) and custody.is_held_by(person) })
         and every person, seat in custody.seats {
-          seat.wishes.allows(purpose, archive.day) or listed.ask.has(:custodian(person))
+          listed.ask.has(:custodian(person)) == custody.needs_word_from(seat, purpose, archive.day)
         }
     } else {
       listed.ask == [:community(passage.community)]

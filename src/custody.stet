@@ -119,7 +119,12 @@ pub spec fn Custody.may_reopen(self, term: Str, people: [Text], day: Date) -> Bo
     and any closure in @closures { closure.term == term and closure.covers(day) }
 }
 
-pub spec fn Closure.covers(self, day: Date) -> Bool {
+// A closure is lifted only by all of the custodians. Otherwise those who have agreed aren't needed.
+pub spec fn Custody.needs_word_from(self, seat: Seat, purpose: Str, day: Date) -> Bool {
+  not seat.wishes.allows(purpose, day) or any closure in @closures { closure.covers(day) }
+}
+
+spec fn Closure.covers(self, day: Date) -> Bool {
   @first_day <= day and if @last_day is some(last) { day <= last }
 }
 
@@ -505,9 +510,8 @@ pub fn Custody.referral(self, purpose: Str, day: Date) -> Referral {
     names.is_empty() == @is_open(purpose, day) and every name in names { @is_held_by(name) }
   }
 
-  // Nobody whose permission is missing is left out.
   claim if result is :custodians(names) {
-    every name, seat in @seats { seat.wishes.allows(purpose, day) or names.has(name) }
+    every name, seat in @seats { names.has(name) == @needs_word_from(seat, purpose, day) }
   }
 
   if not @custodianship_obstacles().is_empty() { return :community }

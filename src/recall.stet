@@ -29,6 +29,7 @@ pub fn recalls(archive: Archive) -> List<Recall> {
   }
 
   claim every recall in result { is_explained(archive, recall) }
+  claim every i in 1..result.size { result[i - 1].loan.lent_on <= result[i].loan.lent_on }
 
   archive.loans
     .filter_map((label, loan) => recall_of(archive, label, loan))
