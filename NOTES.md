@@ -1,7 +1,8 @@
 # Notes
 
 ## Open questions about the spec
-Each has an answer for now. Where one answer was safer for the families, that's the one chosen.
+Each has an answer for now. For 1 to 4, where one answer was safer for the families, that's the one
+chosen. For 5 to 8, the other answer that's given would be the stricter one.
 
 1. **Does a successor inherit permissions, as well as restrictions?** The spec names only
    restrictions. Each community has to say which it wants: permissions carry on, or they lapse.
@@ -10,6 +11,18 @@ Each has an answer for now. Where one answer was safer for the families, that's 
 3. **What about a stretch that's in no passage?** It's closed, since nobody has agreed to its use.
 4. **Is a copy recalled for a closure that's only temporary?** Yes, for as long as the closure
    lasts. If it's still out when its stretch opens again, it leaves the list.
+5. **Is someone mourned in a passage that they handed on, even on the day they died?** No. If the
+   `succession` line comes before the `death` line of the same date, no mourning begins and the
+   passage can stay open. With the lines the other way round, it closes. Mourning could instead cover
+   anyone who had a place on that day, or who ever had one.
+6. **If a custodian lifts a withdrawal and then loses a dispute, does the withdrawal come back?** No,
+   even if they lifted it during the dispute. The passage is closed until the new custodian permits,
+   but they aren't shown that it was once withdrawn. The settlement could instead restore it.
+7. **Should an entry that's dated after today be questioned?** It's accepted and waits for its day.
+   So a withdrawal that's mistyped as 2062 for 2026 closes nothing, and `check` says that all is in
+   order. `check` could instead list such entries, or they could be refused.
+8. **May one `reopen` end the mourning for two people?** Yes, it lifts every closure of that term,
+   and the heirs may enter it at once. It could instead name one, or be refused for mourning.
 
 ## Rules that must always hold
 1. Nothing of ours is used unless we agreed to that purpose. Where passages overlap, the custodians

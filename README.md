@@ -31,7 +31,7 @@ The last one prints:
 
 Without `--on`, the day is today, in local time. The exit code is 0 for any answer, open or closed,
 1 for a mistake in the register or an unknown recording or purpose, 2 for a wrong command line or a
-file that can't be read, and 3 if output was lost.
+file that can't be read, and 3 if the answer couldn't be written.
 
 ## The register
 Each line says one thing. Put double quotes around anything with a space in it, and begin a comment
@@ -86,10 +86,14 @@ To do without the text format, build a `Catalog`, and pass it with a list of ent
 in custody.stet, and archive.stet applies events to the whole collection.
 
 ## What's proved
-The proofs start from a catalog and a list of entries, and stop at the library's answer, before it's
-put into words. They cover every call that returns.
+The proofs start from declarations and a list of entries, and stop at the library's answer, before
+it's put into words. They cover every call that returns.
+
+**A catalog** keeps each declaration as it was given, and a later one never changes it. No passage
+goes beyond its recording.
 
 **An answer,** in any state that the collection can be in:
+- There is one exactly when the recording is known, and one of its communities has that purpose.
 - The stretches cover the recording exactly, with no gap and no overlap.
 - A second is open exactly when it's in a passage, and every passage that it's in is open.
 - A passage is open exactly when it has custodians, no place is vacant, there's no dispute, no
@@ -97,22 +101,28 @@ put into words. They cover every call that returns.
   It's never open for a purpose that its own community has no term for.
 - Every closed passage is listed, and no other is. Each comes with a reason and someone to ask, so an
   answer names nobody only if the whole recording is open.
-- For a vacant or disputed passage, the one to ask is its own community. Otherwise it's sitting
-  custodians, among them everyone whose permission is missing. Nobody who has died is named. For a
-  stretch in no passage, it's the recording's community.
+- For a vacant or disputed passage, the one to ask is its own community. Otherwise it's all of its
+  custodians during a closure, or else just those whose permission is missing. It's never someone who
+  has died. For a stretch in no passage, it's the recording's community.
 - A copy that's out is on the recall list exactly when some second on it is closed for the purpose
-  that it was lent for. Its closed passages and whom to ask are listed by the same rules.
+  that it was lent for. Its closed passages and whom to ask are listed by the same rules. The oldest
+  loan comes first.
 
 **An entry,** as `Archive.apply` records it. restriction.stet sets out what begins and ends each
 restriction.
+- It's accepted exactly when it could have happened, as `Archive.admits` sets out. So a sitting
+  custodian's withdrawal is never turned away, even in a dispute, and no succession is accepted in one.
+- Only a death changes a passage that the entry doesn't name.
 - A step-down, a dispute, a closure and a withdrawal each take effect at once, in the passage that's
   named. A withdrawal of every purpose leaves no use of that passage open.
 - A closure has the last day that its entry gives, or else its term's usual length. It's lifted early
-  only by a `reopen` of that term by all of the custodians, with no vacancy or dispute.
+  only by a `reopen` of that term by all of the custodians, with no vacancy or dispute. That
+  lifts every closure of the term.
 - A vacancy ends only with a succession to that place or a settlement, and a dispute only with a
   settlement.
-- No event but a custodian's `permit` can complete a passage's consent. While someone has a place,
-  only their own `permit` of that purpose lifts a withdrawal that binds them.
+- No event but a custodian's `permit` can complete a passage's consent, and nobody is taken to agree
+  except by their own `permit` or as an heir. While someone has a place, only their own `permit` of
+  that purpose lifts a withdrawal that binds them.
 - Each heir inherits every withdrawal, and has no permission beyond what the one before had given.
   An heir who is new to the passage has those permissions exactly if its community says `carry-on`.
 - Unless a settlement confirms the sitting custodians, it binds each of those that it names by every
@@ -138,11 +148,15 @@ restriction.
 - Reading the register into a catalog and entries, apart from a proof that a line's list of people is
   read whole
 - The command line, today's date, and everything that's printed
-- That each entry and question is accepted or refused as it should be
-- That an entry closes no more than it should, and that a `reopen` does lift its closure
-- Which reasons are given, which passages a closed stretch names, and the order of the recalls
-- That all of the custodians are asked during a closure, and otherwise none who has agreed
+- The three functions in custodians.stet, each of which only passes its call on
+- That each declaration is accepted or refused as it should be, that a history is accepted exactly
+  when its entries are, and which refusal is given
+- That an entry closes no more than it should, within the passages that it reaches
+- Which reasons are given, which passages a closed stretch names, and the order of recalls that were
+  lent on one day
 
 The tests include random histories of random catalogs, compared day by day and second by second with
 a plain model. Others are written out as registers, read back, and checked against what's printed. A
-register of 52,000 passages and 260,000 entries is answered in about two seconds.
+register of 52,000 passages and 260,000 entries is answered in about two seconds. Two things grow
+faster than the register does. Each death looks at every passage, so 40,000 of each take 13 seconds.
+Each copy costs the square of its recording's passages, so 2,000 copies of one that has 2,000 take 28.
