@@ -111,7 +111,8 @@ goes beyond its recording.
 **An entry,** as `Archive.apply` records it. restriction.stet sets out what begins and ends each
 restriction.
 - It's accepted exactly when it could have happened, as `Archive.admits` sets out. So a sitting
-  custodian's withdrawal is never turned away, even in a dispute, and no succession is accepted in one.
+  custodian can always withdraw any of their community's purposes, even in a dispute, and no
+  succession is accepted in one.
 - Only a death changes a passage that the entry doesn't name.
 - A step-down, a dispute, a closure and a withdrawal each take effect at once, in the passage that's
   named. A withdrawal of every purpose leaves no use of that passage open.
@@ -139,7 +140,7 @@ restriction.
 
 ## What's checked as it runs
 - The limits in package.stet let the command read only the file that it's given and the time zones,
-  and write no file. The build refuses any use of files or the clock outside main.stet.
+  and write no file. Its build refuses any use of files or the clock in the modules below main.stet.
 - Indexes and lookups that aren't proved safe are guarded, and so is moving an archive's day
   backward. A bug there, or an accepted entry that's refused on replay, stops the command with no
   answer.
@@ -149,8 +150,8 @@ restriction.
   read whole
 - The command line, today's date, and everything that's printed
 - The three functions in custodians.stet, each of which only passes its call on
-- That each declaration is accepted or refused as it should be, that a history is accepted exactly
-  when its entries are, and which refusal is given
+- That each declaration is accepted or refused as it should be, and adds nothing besides itself
+- That a history is accepted exactly when its entries are, and which refusal is given
 - That an entry closes no more than it should, within the passages that it reaches
 - Which reasons are given, which passages a closed stretch names, and the order of recalls that were
   lent on one day
