@@ -124,6 +124,160 @@ test "an unknown custodian, a closure with no end and several claimants" with sc
   })
 }
 
+// Lei holds two songs, and a school has a copy of both. The next line is the 13th.
+const two_songs = """
+  community Hill ask "the chiefs" permissions carry-on
+  purpose Hill skul "played in school"
+  mourning Hill sori "songs rest" 100 days
+  person Lei "upper village"
+  person Sera "by the church"
+  person Tari "the clinic"
+  recording tape Hill 10:00 Songs
+  passage eel tape 0:00-6:00 Hill Lei
+  passage yam tape 6:00-10:00 Hill Lei
+  2025-02-03 permit eel skul by Lei
+  2025-02-03 permit yam skul by Lei
+  2025-04-01 lend usb tape for skul to School
+  """
+
+fn expect_output_after(entries: [Str], arguments: Str, lines: Str) {
+  with_tool(() => {
+    write_file("register", "{two_songs}\n{entries.join("\n")}\n")
+    expect run_command(arguments) == CommandResult { stdout: "{lines}\n" }
+  })
+}
+
+test "a death recalls a copy, before or after that day's successions" with scenarios {
+  var entries: List<Str> = [
+    "2026-01-12 succession eel from Lei to Sera",
+    "2026-01-12 succession yam from Lei to Sera",
+  ]
+  entries.insert(each(0..3), "2026-01-12 death Lei")
+  expect_output_after(
+    entries,
+    "recall register --on 2026-01-13",
+    """
+      1 copy to recall on 2026-01-13, of 1 out
+
+      Recall usb from School
+        It holds tape 0:00-10:00, lent for skul on 2025-04-01
+        0:00-6:00   closed: eel
+        6:00-10:00  closed: yam
+        eel: sori from 2026-01-12 through 2026-04-21 (songs rest)
+        yam: sori from 2026-01-12 through 2026-04-21 (songs rest)
+        Ask Sera (by the church), about eel, yam
+      """,
+  )
+}
+
+test "a place that was passed on the day before a death begins no mourning" with scenarios {
+  expect_output_after(
+    [
+      "2026-01-11 succession eel from Lei to Sera",
+      "2026-01-12 succession yam from Lei to Tari",
+      "2026-01-12 death Lei",
+    ],
+    "available register tape skul --on 2026-04-21",
+    """
+      tape (Songs) for skul on 2026-04-21
+        For Hill, skul means: played in school
+
+      0:00-6:00   open
+      6:00-10:00  closed: yam
+
+      Why passages are closed
+        yam: sori from 2026-01-12 through 2026-04-21 (songs rest)
+
+      Whom to ask
+        Tari (the clinic), about yam
+      """,
+  )
+}
+
+test "a place that was gained on the day of a death is mourned once, kept or not" with scenarios {
+  expect_output_after(
+    [
+      "2026-01-12 succession eel from Lei to Sera",
+      "2026-01-12 succession eel from Sera to Tari",
+      "2026-01-12 succession yam from Lei to Sera",
+      "2026-01-12 succession yam from Sera to Sera Tari",
+      "2026-01-12 death Sera",
+    ],
+    "available register tape skul --on 2026-01-12",
+    """
+      tape (Songs) for skul on 2026-01-12
+        For Hill, skul means: played in school
+
+      0:00-6:00   closed: eel
+      6:00-10:00  closed: yam
+
+      Why passages are closed
+        eel: sori from 2026-01-12 through 2026-04-21 (songs rest)
+        yam: nobody has yet succeeded Sera
+        yam: sori from 2026-01-12 through 2026-04-21 (songs rest)
+
+      Whom to ask
+        Tari (the clinic), about eel
+        Hill (the chiefs), about yam
+      """,
+  )
+}
+
+test "so is a vacant place that was filled that day, and one that a settlement took"
+    with scenarios {
+  expect_output_after(
+    [
+      "2025-06-01 step-down eel by Lei",
+      "2025-07-01 dispute yam by Tari",
+      "2026-01-12 succession eel from Lei to Sera",
+      "2026-01-12 settle yam on Tari",
+      "2026-01-12 death Lei",
+    ],
+    "available register tape skul --on 2026-02-01",
+    """
+      tape (Songs) for skul on 2026-02-01
+        For Hill, skul means: played in school
+
+      0:00-6:00   closed: eel
+      6:00-10:00  closed: yam
+
+      Why passages are closed
+        eel: sori from 2026-01-12 through 2026-04-21 (songs rest)
+        yam: sori from 2026-01-12 through 2026-04-21 (songs rest)
+        yam: Tari hasn't given permission
+
+      Whom to ask
+        Sera (by the church), about eel
+        Tari (the clinic), about yam
+      """,
+  )
+}
+
+test "mourning for a place that was passed on is lifted like any other" with scenarios {
+  expect_output_after(
+    [
+      "2026-01-12 succession eel from Lei to Sera",
+      "2026-01-12 succession yam from Lei to Tari",
+      "2026-01-12 death Lei",
+      "2026-02-01 reopen eel sori by Sera",
+    ],
+    "available register tape skul --on 2026-02-01",
+    """
+      tape (Songs) for skul on 2026-02-01
+        For Hill, skul means: played in school
+
+      0:00-6:00   open
+      6:00-10:00  closed: yam
+
+      Why passages are closed
+        yam: sori from 2026-01-12 through 2026-04-21 (songs rest)
+
+      Whom to ask
+        Tari (the clinic), about yam
+      """,
+  )
+}
+
 test "the day is today unless another is given" with scenarios {
   with_tool(() => {
     expect run_command("available register tape-14 skul").stdout.contains("on 2027-03-01\n")
