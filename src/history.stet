@@ -33,6 +33,19 @@ fn after_entry(archive: Archive, entry: Entry) -> Archive? {
   next
 }
 
+// Whoever has a place in a passage at some point in a day is mourned there when they die that day,
+// whatever entries come between.
+pub proof fn is_mourned_in_any_order(start: Archive, between: [Entry], name: Text, person: Text) {
+  require start.custody.get(name) is some(custody) and custody.seats.has(person)
+  require every entry in between { entry.on == start.day }
+  claim if replayed(start, between) is some(before)
+      and after_entry(before, Entry { on: start.day, event: :death(person) }) is some(after) {
+    every word, term in start.catalog.terms_for(name).closures {
+      if term.is_mourning { after.custody[name].closures.has(term.closure(word, start.day)) }
+    }
+  }
+}
+
 // Whether these entries, in order, leave the restriction on the passage `name`: one of them began
 // it, and none since may have ended it. A passage has no consent to start with.
 pub spec fn is_left_by(

@@ -40,6 +40,7 @@ pub data Part {
   places: List<Place>,
   claimants: List<Text> = [],
   rests: List<Rest> = [],
+  roll: Set<(Text, Int)> = Set(),  // who was seen to have a place, and on which days
 }
 
 pub data Model {
@@ -185,6 +186,10 @@ pub fn pick(names: [Text], edit rng: Rng) -> Text { names[rng.below(names.size)]
 
 // Makes up an event, and returns it with whether it can happen. If it can, the model takes it.
 pub fn Model.step(edit self, edit rng: Rng) -> (Event, Bool) {
+  for edit part in @parts {
+    for place in part.places { part.roll.add((place.name, @day)) }
+  }
+
   named = List.filled_by(1 + rng.below(3), _ => pick(people, edit rng))
   are_living = named.all(name => not @dead.has(name))
   day = @day
@@ -277,8 +282,11 @@ fn Model.record_death(edit self, person: Str) -> Bool {
   if @dead.has(person) { return false }
   @dead.push(person)
   for edit part in @parts {
-    at = part.places.find_where(place => place.name == person) else continue
-    part.places[at].is_vacant = true
+    if not part.roll.has((person, @day)) { continue }
+    for edit place in part.places {
+      if place.name == person { place.is_vacant = true }
+    }
+
     part.rests += part.clan.terms.filter(term => term.is_mourning).map(term => term.rest(@day))
   }
 

@@ -202,6 +202,19 @@ test "so does a random history of a random catalog" (seed: u64) {
   expect_same(History.new(catalog_of(model), entries).on(date(past.day)), past)
 }
 
+// Deaths are rare, so a short day seldom has one of someone whose place has just changed hands.
+test "so does a history of three crowded days, after each death" (seed: u64) {
+  var rng = random.new(seed), model = random_model(edit rng)
+  var archive = Archive.new(catalog_of(model), date(1))
+  for step in 0..150 {
+    model.day = 1 + step / 50
+    archive.advance_to(date(model.day))
+    (event, can_happen) = model.step(edit rng)
+    if can_happen { archive.apply(event) }
+    if event is :death(_) { expect_same(archive, model) }
+  }
+}
+
 // The rare things that this event does, given the model before it.
 fn rarities(event: Event, model: Model) -> List<Text> {
   var found = List<Text>()
