@@ -11,10 +11,8 @@ chosen. For 5 to 8, the other answer that's given would be the stricter one.
 3. **What about a stretch that's in no passage?** It's closed, since nobody has agreed to its use.
 4. **Is a copy recalled for a closure that's only temporary?** Yes, for as long as the closure
    lasts. If it's still out when its stretch opens again, it leaves the list.
-5. **Is someone mourned in a passage that they handed on, even on the day they died?** No. If the
-   `succession` line comes before the `death` line of the same date, no mourning begins and the
-   passage can stay open. With the lines the other way round, it closes. Mourning could instead cover
-   anyone who had a place on that day, or who ever had one.
+5. **Is someone mourned in a passage that they handed on, even on the day they died?** The owner
+   has settled this, and the rule is below.
 6. **If a custodian lifts a withdrawal and then loses a dispute, does the withdrawal come back?** No,
    even if they lifted it during the dispute. The passage is closed until the new custodian permits,
    but they aren't shown that it was once withdrawn. The settlement could instead restore it.
@@ -34,6 +32,8 @@ chosen. For 5 to 8, the other answer that's given would be the stricter one.
 5. Every copy that's out and holds something closed is on the recall list, and no other copy is.
 6. For everything that's closed there's somebody to ask, and it's never someone who has died or one
    side of a dispute.
+7. Whoever had a place in a passage on the day they died is mourned there, whatever the order of that
+   day's lines.
 
 ## Other rules that a user would notice
 - An entry takes effect on its own date, and `through` includes its last day. A closure of N days
@@ -54,8 +54,10 @@ chosen. For 5 to 8, the other answer that's given would be the stricter one.
   passage's permissions, and binds each custodian by every withdrawal.
 - Where two withdrawals of one purpose come to one person, only one is shown: an heir's own, or after
   a settlement, that of the place that was listed first.
-- Mourning begins in the passages where the person has a place, even one that they left vacant. For
-  a passage that they had already handed on, staff enter a `close`.
+- Mourning begins wherever the person had a place, vacant or not, at any time on the date of their
+  death, even one that a succession or a settlement had taken by then. Each term begins once, at the
+  death's line, and a place that was already passed on doesn't fall vacant. For a passage that they
+  lost on an earlier date, staff enter a `close`.
 - A `close` names no custodian, and never shortens a closure that's in force. A `reopen` lifts every
   closure of that term, and is refused if none is in force.
 - While a passage is vacant or disputed, its community is the one to ask, and custodians' wishes

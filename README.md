@@ -58,7 +58,7 @@ wherever they are in the file, so late news can go at the end.
 | `withdraw PASSAGE [PURPOSE] by CUSTODIAN` | A custodian refused a use, or every use |
 | `close PASSAGE TERM [through DATE]` | The passage was closed for every purpose |
 | `reopen PASSAGE TERM by CUSTODIAN...` | All of its custodians lifted that closure |
-| `death PERSON` | Their place in every passage fell vacant, and its mourning began |
+| `death PERSON` | Each place that they still had fell vacant, and mourning began in every passage where they had a place at any time that day |
 | `step-down PASSAGE by CUSTODIAN` | Their place in one passage fell vacant |
 | `succession PASSAGE from CUSTODIAN to PERSON...` | A place, vacant or not, passed to heirs. To add a custodian, name the present one among the heirs. |
 | `dispute PASSAGE by PERSON...` | These people disputed who the custodians are |
@@ -128,8 +128,10 @@ restriction.
   An heir who is new to the passage has those permissions exactly if its community says `carry-on`.
 - Unless a settlement confirms the sitting custodians, it binds each of those that it names by every
   withdrawal, and ends every permission.
-- A death leaves vacant each place that the person had, and begins every one of those passages'
-  mourning terms, each for its usual length. Someone who has died is the custodian of nothing.
+- A death begins every mourning term, each for its usual length, in each passage where the person has
+  had a place that day, whatever entries came between. It changes no other passage. It leaves vacant
+  each place that they still had, and where they had none left, it changes no place. Someone who has
+  died is the custodian of nothing.
 - A loan is recorded as it was entered, and stays on the books until the copy is returned.
 - An entry that's refused changes nothing.
 
@@ -152,7 +154,8 @@ restriction.
 - The three functions in custodians.stet, each of which only passes its call on
 - That each declaration is accepted or refused as it should be, and adds nothing besides itself
 - That a history is accepted exactly when its entries are, and which refusal is given
-- That an entry closes no more than it should, within the passages that it reaches
+- That an entry closes no more than it should, within the passages that it reaches, such as that a
+  death begins each mourning term only once
 - Which reasons are given, which passages a closed stretch names, and the order of recalls that were
   lent on one day
 

@@ -1,7 +1,7 @@
 // The state of the whole collection on one day, and the events that change it.
 import time { Date }
 import ./catalog { Catalog, ClosureTerm, Community }
-import ./custody { Closure, Custody, has_passed_on, is_settled_on }
+import ./custody { Closure, Custody, has_passed_on, has_same_places, is_settled_on }
 import ./refusal { Refusal }
 import ./restriction { Restriction }
 import ./span { Span }
@@ -44,6 +44,8 @@ pub type Archive {
   internal readonly custody: Map<Text, Custody>,  // by the passage's name
   pub readonly dead: Set<Text> = Set(),
   pub readonly loans: Map<Text, Loan> = Map(),  // by the copy's label
+  // For each person, the passages in which their place has changed hands on this day.
+  internal readonly handed_over: Map<Text, Set<Text>> = Map(),
 }
   claim every name, _ in @catalog.passages { @custody.has(name) }
   claim every name, _ in @custody { @catalog.passages.has(name) }
@@ -63,13 +65,26 @@ pub type Archive {
     }
   }
 
-// The person's place is vacant, each of the community's mourning terms began on that day for its
-// usual length, and the passage has lost none of its restrictions.
+// The person has a place in the passage, vacant or not, or had one earlier on the archive's day.
+internal spec fn Archive.has_had_place(self, person: Str, passage: Str) -> Bool {
+  (@custody.get(passage) is some(custody) and custody.seats.has(person))
+    or (@handed_over.get(person) is some(passages) and passages.has(passage))
+}
+
+// The person's place is vacant if they still had it, and otherwise no place has changed. Each of
+// the community's mourning terms began on that day for its usual length, and the passage has lost
+// none of its restrictions.
 pub spec fn mourns(now: Custody, was: Custody, person: Str, terms: Community, day: Date) -> Bool {
   opaque
 
-  now.seats.get(person) is some(seat)
-    and seat.is_vacant
+  has_left = if was.seats.has(person) {
+    now.seats.get(person) is some(seat) and seat.is_vacant
+  } else {
+    identical(now.seats, was.seats)
+  }
+
+  has_left
+    and has_same_places(now, was)
     and (every name, term in terms.closures {
       if term.is_mourning { now.closures.has(term.closure(name, day)) }
     })
@@ -118,7 +133,7 @@ spec fn Archive.admits(self, event: Event) -> Bool {
 // Returns the collection before anything has happened.
 internal fn Archive.new(take catalog: Catalog, day: Date) -> Archive {
   claim identical(result.catalog, old catalog) and result.day == day
-  claim result.dead.is_empty() and result.loans.is_empty()
+  claim result.dead.is_empty() and result.loans.is_empty() and result.handed_over.is_empty()
   claim every name, custody in result.custody {
     custody.belongs_to(result.catalog.passages[name].first_custodians) and every use: Text {
       every on: Date { not custody.has_consent(use, on) }
@@ -136,8 +151,12 @@ internal fn Archive.new(take catalog: Catalog, day: Date) -> Archive {
 
 internal fn Archive.advance_to(edit self, day: Date) {
   require day >= @day
-  claim identical(self, Archive { ..old self, day })
+  claim identical(self, Archive { ..old self, day, handed_over: @handed_over })
 
+  // A place that has changed hands counts for the rest of that day, and no longer.
+  claim if day == old @day { identical(self, old self) } else { @handed_over.is_empty() }
+
+  if day > @day { @handed_over = Map() }
   @day = day
 }
 
@@ -226,10 +245,18 @@ internal fn Archive.apply(edit self, event: Event) {
     event is :death(_) or event.is_about(name) or identical(@custody[name], was)
   }
 
-  // A death reaches every passage in which the person had a place, and no other.
+  // Nobody who has had a place today is forgotten, and nobody is counted who hasn't had one.
+  claim every name, now in @custody {
+    every person: Text {
+      @has_had_place(person, name)
+        == ((old self).has_had_place(person, name) or now.seats.has(person))
+    }
+  }
+
+  // A death reaches every passage in which the person has had a place today, and no other.
   claim if succeeds and event is :death(person) {
     every name, was in old @custody {
-      if was.seats.has(person) {
+      if (old self).has_had_place(person, name) {
         mourns(@custody[name], was, person, @catalog.terms_for(name), @day)
       } else {
         identical(@custody[name], was)
@@ -279,6 +306,7 @@ internal fn Archive.apply(edit self, event: Event) {
       inheritance = @community_of(passage).inheritance
       @check_living(heirs)
       @custody[passage].pass_on(from, heirs, inheritance)
+      @note_handover(passage, [from])
     }
     :dispute(passage, claimants) => {
       _ = @catalog.passage(passage)
@@ -288,7 +316,10 @@ internal fn Archive.apply(edit self, event: Event) {
     :settle(passage, custodians) => {
       _ = @catalog.passage(passage)
       @check_living(custodians)
+      former = @custody[passage].seats.keys()
+      prove every person: Text { former.has(person) == @custody[passage].seats.has(person) }
       @custody[passage].settle(custodians)
+      @note_handover(passage, former)
     }
     :lend(label, recording, excerpt, purpose, borrower) => {
       whole = @catalog.recording(recording).whole()
@@ -312,7 +343,21 @@ fn Archive.lend(edit self, label: Str, take loan: Loan) {
   @loans[label] = loan
 }
 
-// One entry reaches every passage in which the person has a place, so none stays open by oversight.
+// Remembers that these people had places in the passage today, in case one of them dies today.
+fn Archive.note_handover(edit self, passage: Str, people: [Text]) {
+  claim identical(self, Archive { ..old self, handed_over: @handed_over })
+  claim every person: Text {
+    every name: Text {
+      @has_had_place(person, name)
+        == ((old self).has_had_place(person, name) or (name == passage and people.has(person)))
+    }
+  }
+
+  for person in people { @handed_over.get_or_insert(person, Set()).add(passage) }
+}
+
+// One entry reaches every passage in which the person has had a place today, so none stays open by
+// oversight, or by the order of the day's entries.
 fn Archive.record_death(edit self, person: Str) {
   claim every name, was in old @custody {
     every use: Text {
@@ -326,13 +371,14 @@ fn Archive.record_death(edit self, person: Str) {
   claim succeeds == (@catalog.people.has(person) and not (old @dead).has(person))
   claim if succeeds { @dead.has(person) }
   claim every other in old @dead { @dead.has(other) }
+  claim every name, was in old @custody { has_same_places(@custody[name], was) }
   claim every name, was in old @custody {
     every restriction: Restriction { not restriction.is_lifted(was, @custody[name]) }
   }
 
   claim if succeeds {
     every name, was in old @custody {
-      if was.seats.has(person) {
+      if (old self).has_had_place(person, name) {
         mourns(@custody[name], was, person, @catalog.terms_for(name), @day)
       } else {
         identical(@custody[name], was)
@@ -341,18 +387,19 @@ fn Archive.record_death(edit self, person: Str) {
   }
 
   @check_living([person])
-  spec before = @custody
+  spec before = self
+  handed_over = @handed_over.get(person)
   for passage, edit custody in @custody {
-    invariant every name, was in before {
+    invariant every name, was in before.custody {
       @custody.get(name) is some(now)
-        and if was.seats.has(person) and not _rest.has(name) {
+        and if before.has_had_place(person, name) and not _rest.has(name) {
           mourns(now, was, person, @catalog.terms_for(name), @day)
         } else {
           identical(now, was)
         }
     }
 
-    if custody.seats.has(person) {
+    if custody.seats.has(person) or (handed_over is some(passages) and passages.has(passage)) {
       mourn(edit custody, person, @catalog.communities[@catalog.passages[passage].community], @day)
     }
   }
@@ -361,7 +408,6 @@ fn Archive.record_death(edit self, person: Str) {
 }
 
 fn mourn(edit custody: Custody, person: Str, community: Community, day: Date) {
-  proved require custody.seats.has(person)
   claim succeeds and mourns(custody, old custody, person, community, day)
   claim not custody.is_held_by(person)
   claim every other: Text {

@@ -40,6 +40,7 @@ test "someone who stepped down is mourned until their place is filled" {
   var archive = open_archive()
   archive.apply(:step_down("story", "Lei"))
   archive.apply(:succession("song", "Lei", ["Sera"]))
+  archive.advance_to(march(2))
   archive.apply(:death("Lei"))
   expect archive.obstacles("story") is [:vacant(_), :closure(_)]
   expect archive.obstacles("song") == []

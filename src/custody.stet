@@ -31,6 +31,9 @@ pub type Custody {
     }
   }
 
+  // Nor does anything else give or take away a place.
+  claim every method except [pass_on, settle] { has_same_places(self, old self) }
+
   // A vacancy isn't forgotten. Only a succession or a settlement ends it.
   claim every method except [pass_on, settle] {
     if @is_settled() { (old self).is_settled() }
@@ -104,6 +107,10 @@ pub spec fn Custody.is_open(self, purpose: Str, day: Date) -> Bool {
 pub spec fn Custody.belongs_to(self, people: [Text]) -> Bool {
   (every person in people { @seats.has(person) })
     and every name, seat in @seats { people.has(name) and not seat.is_vacant }
+}
+
+pub spec fn has_same_places(now: Custody, was: Custody) -> Bool {
+  every person: Text { now.seats.has(person) == was.seats.has(person) }
 }
 
 // There's such a place and no dispute, and no heir has left another place here vacant.

@@ -41,8 +41,26 @@ pub proof fn is_mourned_in_any_order(start: Archive, between: [Entry], name: Tex
   claim if replayed(start, between) is some(before)
       and after_entry(before, Entry { on: start.day, event: :death(person) }) is some(after) {
     every word, term in start.catalog.terms_for(name).closures {
-      if term.is_mourning { after.custody[name].closures.has(term.closure(word, start.day)) }
+      if term.is_mourning {
+        after.custody[name].closures.has(term.closure(word, start.day))
+      }
     }
+  }
+
+  place_is_remembered(start, between, name, person)
+}
+
+proof fn place_is_remembered(start: Archive, entries: [Entry], name: Text, person: Text) {
+  require start.custody.get(name) is some(custody) and custody.seats.has(person)
+  require every entry in entries { entry.on == start.day }
+  claim if replayed(start, entries) is some(end) {
+    identical(end.catalog, start.catalog)
+      and end.day == start.day
+      and end.has_had_place(person, name)
+  }
+
+  if not entries.is_empty() {
+    place_is_remembered(start, entries[..entries.size - 1], name, person)
   }
 }
 
