@@ -278,6 +278,55 @@ test "mourning for a place that was passed on is lifted like any other" with sce
   )
 }
 
+test "check shows a withdrawal whose year was mistyped" with scenarios {
+  expect_output_after(
+    ["2062-01-12 withdraw eel skul by Lei"],
+    "check register",
+    """
+      The register is in order: 1 recording, 2 passages and 4 entries.
+
+      Not yet in effect on 2027-03-01
+        line 13: withdraw, dated 2062-01-12
+      """,
+  )
+}
+
+test "check lists the entries after a given day, in the order of the file" with scenarios {
+  expect_output_after(
+    [
+      "2062-01-12 withdraw eel skul by Lei",
+      "",
+      "# Agreed ahead of time",
+      "2026-03-02 close yam sori",
+      "2026-03-01 return usb",
+    ],
+    "check register --on 2026-03-01",
+    """
+      The register is in order: 1 recording, 2 passages and 6 entries.
+
+      Not yet in effect on 2026-03-01
+        line 13: withdraw, dated 2062-01-12
+        line 16: close, dated 2026-03-02
+      """,
+  )
+}
+
+test "an entry of that very day isn't waiting, whenever it ends" with scenarios {
+  expect_output_after(
+    [each("2026-03-01 return usb", "2026-03-01 close yam sori through 2062-01-01")],
+    "check register --on 2026-03-01",
+    "The register is in order: 1 recording, 2 passages and 4 entries.",
+  )
+}
+
+test "a mistake in an entry that's waiting is still a mistake" with scenarios {
+  with_tool(() => {
+    write_file("register", "{two_songs}\n2062-01-12 withdraw eel skul by Sera\n")
+    stderr = "custodians: line 13: Sera isn't a custodian of this passage on that day\n"
+    expect run_command("check register --on 2026-03-01") == CommandResult { exit_code: 1, stderr }
+  })
+}
+
 test "the day is today unless another is given" with scenarios {
   with_tool(() => {
     expect run_command("available register tape-14 skul").stdout.contains("on 2027-03-01\n")
