@@ -1,6 +1,9 @@
 // These tests run the real main on a simulated machine, which has the sample register.
+import random
 import tasks
 import server/scenarios { CommandResult, run_command, start_command, write_file }
+import ./model { date }
+import ./random_registers { shuffled_register }
 
 const sample: [u8] = embed "../sample/register.txt"
 
@@ -317,6 +320,27 @@ test "an entry of that very day isn't waiting, whenever it ends" with scenarios 
     "check register --on 2026-03-01",
     "The register is in order: 1 recording, 2 passages and 4 entries.",
   )
+}
+
+test "check lists each line that's dated after the day, and no other" (seed: u64) with scenarios {
+  var rng = random.new(seed)
+  lines = shuffled_register(edit rng)
+  day = date(rng.below(27))
+  var waiting = List<Text>()
+  for index, line in lines {
+    [first, word, ..] = line.words().list() else continue
+    if Date.parse(first) is some(on) and on > day {
+      waiting.push("  line {index + 1}: {word}, dated {first}\n")
+    }
+  }
+
+  heading = if waiting.is_empty() { "" } else { "\nNot yet in effect on {day}\n" }
+  with_tool(() => {
+    write_file("register", lines.join("\n"))
+    checked = run_command("check register --on {day}")
+    expect checked.exit_code == 0
+    expect checked.stdout.cut('\n').1 == heading + waiting.join("")
+  })
 }
 
 test "a mistake in an entry that's waiting is still a mistake" with scenarios {

@@ -3,7 +3,7 @@ import random { Rng }
 import time { Date }
 import ./archive { Event }
 import ./history { Entry }
-import ./model { Model, Tape, date, number_of, people, purposes }
+import ./model { Model, Tape, date, number_of, people, pick, purposes }
 import ./random_histories { catalog_of, random_model }
 import ./register { Mistake, read_register }
 import ./report { availability_report, recall_report }
@@ -75,6 +75,18 @@ fn Model.live(edit self, steps: Int, edit rng: Rng) -> List<Entry> {
 fn register_lines(start: Model, entries: [Entry]) -> List<Text> {
   entries.sorted_by(entry => -entry.on.day).map(entry => "{entry.on} {words_for(entry.event)}")
     + declarations(start)
+}
+
+// A register of up to 25 days in no order, with empty lines and comments among its entries.
+pub fn shuffled_register(edit rng: Rng) -> List<Text> {
+  var model = random_model(edit rng), lines = declarations(model)
+  ranks = List.filled_by(26, _ => rng.below(100))
+  for entry in model.live(rng.below(100), edit rng).sorted_by(entry => ranks[entry.on.day]) {
+    if rng.below(4) == 0 { lines.push(pick(["", "# 2062-01-12 death Lei"], edit rng)) }
+    lines.push("{entry.on} {words_for(entry.event)}")
+  }
+
+  lines
 }
 
 test "a random register reads back as its catalog and entries" (seed: u64) {
