@@ -16,9 +16,8 @@ chosen. For 5 to 8, the other answer that's given would be the stricter one.
 6. **If a custodian lifts a withdrawal and then loses a dispute, does the withdrawal come back?** No,
    even if they lifted it during the dispute. The passage is closed until the new custodian permits,
    but they aren't shown that it was once withdrawn. The settlement could instead restore it.
-7. **Should an entry that's dated after today be questioned?** It's accepted and waits for its day.
-   So a withdrawal that's mistyped as 2062 for 2026 closes nothing, and `check` says that all is in
-   order. `check` could instead list such entries, or they could be refused.
+7. **Should an entry that's dated after today be questioned?** The owner has settled this, and the
+   rule is below.
 8. **May one `reopen` end the mourning for two people?** Yes, it lifts every closure of that term,
    and the heirs may enter it at once. It could instead name one, or be refused for mourning.
 
@@ -34,10 +33,14 @@ chosen. For 5 to 8, the other answer that's given would be the stricter one.
    side of a dispute.
 7. Whoever had a place in a passage on the day they died is mourned there, whatever the order of that
    day's lines.
+8. `check` lists every entry that isn't yet in effect, and no other.
 
 ## Other rules that a user would notice
 - An entry takes effect on its own date, and `through` includes its last day. A closure of N days
   counts its first day. Entries of one day take effect in the order of their lines.
+- An entry that's dated in the future is accepted, and waits for its day. `check` counts it, and lists
+  it in the order of the file. Only its own date matters there, and not a `through` date.
+- If the time zone isn't known, every command asks for `--on`. A mistake is still reported first.
 - A span includes its start and not its end, so passages that only meet don't overlap.
 - One mistake anywhere in the register stops every answer, since the line might be a withdrawal.
 - Lines end at LF or CR LF. Any other line break, such as CR alone, is a mistake, even in a comment

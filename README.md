@@ -29,6 +29,15 @@ The last one prints:
       Sera Moli (phone 555 0142), about eel-story
       Highlands (the council of chiefs, at the nakamal), about what's in no passage
 
+`check` looks for mistakes, and then lists any entries that are dated after the day. Read that list,
+since a withdrawal with a mistyped year closes nothing until that year. With `--on 2026-05-01`:
+
+    The register is in order: 1 recording, 3 passages and 13 entries.
+
+    Not yet in effect on 2026-05-01
+      line 34: dispute, dated 2026-05-04
+      line 35: settle, dated 2026-08-17
+
 Without `--on`, the day is today, in local time. The exit code is 0 for any answer, open or closed,
 1 for a mistake in the register or an unknown recording or purpose, 2 for a wrong command line or a
 file that can't be read, and 3 if the answer couldn't be written.
@@ -150,7 +159,7 @@ restriction.
 ## What's only tested
 - Reading the register into a catalog and entries, apart from a proof that a line's list of people is
   read whole
-- The command line, today's date, and everything that's printed
+- The command line, today's date, which entries `check` lists, and everything that's printed
 - The three functions in custodians.stet, each of which only passes its call on
 - That each declaration is accepted or refused as it should be, and adds nothing besides itself
 - That a history is accepted exactly when its entries are, and which refusal is given

@@ -4,14 +4,13 @@ import io
 import system
 import time { Date }
 import zone
-import ./history { History }
 import ./refusal { Refusal }
-import ./register { Mistake, read_register }
+import ./register { Mistake, Register }
 import ./report
 
 // Says what custodians allow of their recordings, from a register of their wishes.
 type Command =
-  | check(register: cli.File)  // look for mistakes in the register
+  | check(register: cli.File, Day)  // look for mistakes, and list entries not yet in effect
   // list open and closed stretches
   | available(register: cli.File, recording: Text, purpose: Text, Day)
   | recall(register: cli.File, Day)  // list the copies that have to come back
@@ -28,14 +27,14 @@ fn Day.date(self) -> Date {
   @on else zone.local(system.time_zone()).to_local(Clock.now()).date
 }
 
-fn load(register: cli.File) -> History { read_register(io.read_text(register.path())) }
+fn load(register: cli.File) -> Register { Register.read(io.read_text(register.path())) }
 
 fn answer(command: Command) -> Text {
   match command {
-    :check(register) => report.summary(load(register))
+    :check(register, day) => report.check_report(load(register), day.date())
     :available(register, recording, purpose, day) =>
-      report.availability_report(load(register).on(day.date()), recording, purpose)
-    :recall(register, day) => report.recall_report(load(register).on(day.date()))
+      report.availability_report(load(register).history.on(day.date()), recording, purpose)
+    :recall(register, day) => report.recall_report(load(register).history.on(day.date()))
   }
 }
 

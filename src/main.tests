@@ -4,6 +4,7 @@ import tasks
 import server/scenarios { CommandResult, run_command, start_command, write_file }
 import ./model { date }
 import ./random_registers { shuffled_register }
+import ./register { read_register }
 
 const sample: [u8] = embed "../sample/register.txt"
 

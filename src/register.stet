@@ -34,6 +34,14 @@ Mistake is Shown {
   }
 }
 
+pub data Register {
+  history: History,
+  entry_lines: List<EntryLine>,  // in the order of the file
+}
+
+// Where an entry is in the file, and how its line begins.
+pub data EntryLine { number: Int, on: Date, keyword: Text }
+
 table Declaration | form: Str {
   community       | "community NAME ask CONTACT permissions carry-on|lapse"
   purpose         | "purpose COMMUNITY TERM MEANING"
@@ -65,9 +73,11 @@ const word_ends = ascii_set(" \t\"")
 // LF.
 const other_line_breaks: List<Text> = ["\r", "\u{b}", "\u{c}", "\u{85}", "\u{2028}", "\u{2029}"]
 
+pub fn read_register(text: Str) -> History fails Mistake { Register.read(text).history }
+
 // Fails at the first mistake, so that no answer is ever given from part of a register.
-pub fn read_register(text: Str) -> History fails Mistake {
-  var catalog = Catalog.new(), entries = List<Entry>(), entry_lines = List<Int>()
+pub fn Register.read(text: Str) -> Register fails Mistake {
+  var catalog = Catalog.new(), entries = List<Entry>(), entry_lines = List<EntryLine>()
   for index, line in text.trim_prefix("\u{feff}").lines() {
     found = read_line(edit catalog, line) catch e {
       problem: Problem = match e {
@@ -78,19 +88,26 @@ pub fn read_register(text: Str) -> History fails Mistake {
       fail Mistake { line: index + 1, problem }
     }
 
-    if found is some(entry) {
+    if found is some((entry, keyword)) {
+      entry_lines.push(EntryLine { number: index + 1, on: entry.on, keyword })
       entries.push(entry)
-      entry_lines.push(index + 1)
     }
   }
 
-  History.new(catalog, entries) catch bad {
-    fail Mistake { line: entry_lines[bad.index], problem: :refused(bad.refusal) }
+  history = History.new(catalog, entries) catch bad {
+    fail Mistake { line: entry_lines[bad.index].number, problem: :refused(bad.refusal) }
   }
+
+  Register { history, entry_lines }
 }
 
-// Adds a declaration to the catalog, or returns the entry on a line that begins with a date.
-fn read_line(edit catalog: Catalog, line: Str) -> Entry? {
+// Returns the lines of the entries that aren't yet in effect on that day.
+pub fn Register.waiting_on(self, day: Date) -> List<EntryLine> {
+  @entry_lines.filter(line => line.on > day)
+}
+
+// Adds a declaration to the catalog, or returns a dated line's entry and the word after its date.
+fn read_line(edit catalog: Catalog, line: Str) -> (Entry, Str)? {
   if other_line_breaks.any(mark => line.contains(mark)) { fail Problem.unusual_line_break }
   words = split_words(line)
   first = try words.first()
@@ -101,7 +118,7 @@ fn read_line(edit catalog: Catalog, line: Str) -> Entry? {
 
   on = read_date(first)
   keyword = words.get(1) else fail Problem.expected("what happened, after the date")
-  Entry { on, event: read_event(keyword, words[2..]) }
+  (Entry { on, event: read_event(keyword, words[2..]) }, keyword)
 }
 
 // Splits at spaces, except between double quotes, and stops at a word that begins with #. This

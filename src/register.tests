@@ -91,7 +91,8 @@ test complaint {
 
 fn event_in(line: Str) -> Event? {
   var catalog = Catalog.new()
-  (try read_line(edit catalog, "2026-03-01 {line}")).event
+  (entry, _) = try read_line(edit catalog, "2026-03-01 {line}")
+  entry.event
 }
 
 test event_in {

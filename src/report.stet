@@ -1,18 +1,31 @@
 // Puts the library's answers into words for staff.
 import printf
+import time { Date }
 import ./archive { Archive }
 import ./availability { Availability, Contact, availability }
 import ./catalog { Catalog }
 import ./custody { Obstacle }
 import ./history { History }
 import ./recall { recalls }
+import ./register { Register }
 import ./stretches { Access }
 
-pub fn summary(history: History) -> Text {
+pub fn check_report(register: Register, day: Date) -> Text {
+  var lines: List<Text> = [summary(register.history)]
+  waiting = register.waiting_on(day)
+  if not waiting.is_empty() {
+    lines += ["", "Not yet in effect on {day}"]
+    lines += waiting.map(line => "  line {line.number}: {line.keyword}, dated {line.on}")
+  }
+
+  page(lines)
+}
+
+fn summary(history: History) -> Text {
   recordings = history.catalog.recordings.size.with_noun("recording", "recordings")
   passages = history.catalog.passages.size.with_noun("passage", "passages")
   entries = history.entries.size.with_noun("entry", "entries")
-  "The register is in order: {recordings}, {passages} and {entries}.\n"
+  "The register is in order: {recordings}, {passages} and {entries}."
 }
 
 pub fn availability_report(archive: Archive, name: Str, purpose: Str) -> Text {

@@ -26,6 +26,10 @@ awk 'BEGIN {
 "$PROGRAM" check register > out
 grep -qF '10,001 recordings, 52,000 passages and 262,001 entries' out
 
+"$PROGRAM" check register --on 1994-12-31 > out
+[ "$(grep -c '^  line ' out)" = 262001 ]
+[ "$(tail -n 1 out)" = '  line 329005: death, dated 2010-01-01' ]
+
 "$PROGRAM" available register long skul --on 2020-01-01 > out
 [ "$(grep -c 'closed: long' out)" = 2001 ]
 

@@ -22,11 +22,13 @@ for zone in EAST-14 WEST+12; do
 done
 
 # It doesn't guess the date in a zone that it doesn't know.
-code=0
-TZ=Nowhere/Land "$PROGRAM" recall register > out 2> err || code=$?
-[ "$code" = 2 ]
-[ ! -s out ]
-grep -qF "give a date with --on" err
+for command in recall check; do
+  code=0
+  TZ=Nowhere/Land "$PROGRAM" $command register > out 2> err || code=$?
+  [ "$code" = 2 ]
+  [ ! -s out ]
+  grep -qF "give a date with --on" err
+done
 
 # A recall list that couldn't be written doesn't pass for an empty one.
 if [ -w /dev/full ]; then
@@ -42,3 +44,6 @@ code=0
 [ "$code" = 1 ]
 [ ! -s out ]
 grep -qF "line 7: the copy usb-1 isn't out" err
+
+# It needs no date to report a mistake.
+TZ=Nowhere/Land "$PROGRAM" check register 2>&1 | cmp - err
