@@ -22,3 +22,17 @@ END
 
 stet run src/main.stet > answer
 [ "$(cat answer)" = "cd-7 from Island Radio" ]
+
+# The example in README.md works when it's pasted in as it stands.
+sed -n '/^```stet$/,/^```$/p' "$project/README.md" | grep -v '^```' > src/main.stet
+cat >> src/main.stet <<'END'
+
+const sample: [u8] = embed "register.txt"
+
+fn main() { Console.print(describe(sample.utf8_lossy(), Date { year: 2026, month: 3, day: 1 })) }
+END
+
+stet run src/main.stet > answer
+diff - answer <<'END'
+open: [12:00-20:00], ask: [custodian("Sera Moli"), community("Highlands")], recall: ["usb-1", "cd-7"]
+END
