@@ -36,3 +36,8 @@ stet run src/main.stet > answer
 diff - answer <<'END'
 open: [12:00-20:00], ask: [custodian("Sera Moli"), community("Highlands")], recall: ["usb-1", "cd-7"]
 END
+
+# The compiler allows less of an installed package than of this one, so a caller's tests run here too.
+sed -e 's|^import custodians|import center/custodians|' -e 's|\.\./sample/||' \
+  "$project/test/library.tests" > src/library.tests
+stet test src/library.tests
