@@ -34,6 +34,7 @@ chosen. For 5 to 8, the other answer that's given would be the stricter one.
 7. Whoever had a place in a passage on the day they died is mourned there, whatever the order of that
    day's lines.
 8. `check` lists every entry that isn't yet in effect, and no other.
+9. The example in README.md works, as shown, in a program that adds the library.
 
 ## Other rules that a user would notice
 - An entry takes effect on its own date, and `through` includes its last day. A closure of N days

@@ -90,6 +90,13 @@ pub fn describe(register: Str, day: Date) -> Text {
 }
 ```
 
+For the sample register on 2026-03-01, that returns:
+
+    open: [12:00-20:00], ask: [custodian("Sera Moli"), community("Highlands")], recall: ["usb-1", "cd-7"]
+
+A `Span`, a `Contact`, a `Refusal` and a `Mistake` can be put in a string whole. For another type that
+holds text, print its parts.
+
 To do without the text format, build a `Catalog`, and pass it with a list of entries to
 `History.new`. custodians.stet lists all that a caller can use. In src/, the rules for one passage are
 in custody.stet, and archive.stet applies events to the whole collection.
@@ -160,7 +167,8 @@ restriction.
 - Reading the register into a catalog and entries, apart from a proof that a line's list of people is
   read whole
 - The command line, today's date, which entries `check` lists, and everything that's printed
-- The three functions in custodians.stet, each of which only passes its call on
+- The three functions in custodians.stet, each of which only passes its call on, and the example above,
+  in a new program that adds the library
 - That each declaration is accepted or refused as it should be, and adds nothing besides itself
 - That a history is accepted exactly when its entries are, and which refusal is given
 - That an entry closes no more than it should, within the passages that it reaches, such as that a

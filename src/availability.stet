@@ -1,10 +1,21 @@
 // Which stretches of a recording may be used for a purpose, and whom to ask about the rest.
+import json
 import ./archive { Archive }
 import ./custody { Obstacle }
 import ./span { Span }
 import ./stretches { Ruling, Stretch, covers_exactly, divide, is_assigned, is_usable }
 
 pub type Contact = custodian(Text) | community(Text)
+
+// Without this, a program that adds the library couldn't print one. The name is quoted and escaped.
+Contact is Shown {
+  fn text(self) -> Text {
+    match self {
+      :custodian(name) => "custodian({json.encode(name)})"
+      :community(name) => "community({json.encode(name)})"
+    }
+  }
+}
 
 pub data ClosedPassage { name: Text, obstacles: List<Obstacle>, ask: List<Contact> }
 

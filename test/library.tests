@@ -1,8 +1,9 @@
-// Uses the library from outside src/, so it sees only what another program would.
+// Uses the library from outside src/, as another program would. library.sh runs this file again in
+// a program that has added the library.
 import time { Date }
 import custodians {
-  BadEntry, Catalog, Closure, ClosureTerm, Entry, History, Mistake, Passage, Span, availability,
-  read_register, recalls,
+  BadEntry, Catalog, Closure, ClosureTerm, Contact, Entry, History, Mistake, Passage, Span,
+  availability, read_register, recalls,
 }
 
 fn march(day: Int) -> Date { Date { year: 2026, month: 3, day } }
@@ -20,6 +21,11 @@ const sample: [u8] = embed "../sample/register.txt"
 test "the library answers a question about the sample register" {
   expect describe(sample.utf8_lossy(), march(1))
     == `open: [12:00-20:00], ask: [custodian("Sera Moli"), community("Highlands")], recall: ["usb-1", "cd-7"]`
+}
+
+test "a contact prints with its accents, and with no control character" {
+  contact = Contact.custodian("Léa \"Ra'i\" \u{1b}[2A")
+  expect "{contact}" == `custodian("Léa \"Ra'i\" \u001b[2A")`
 }
 
 fn one_song() -> Catalog {
