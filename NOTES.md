@@ -1,25 +1,7 @@
 # Notes
 
 ## Open questions about the spec
-Each has an answer for now. For 1 to 4, where one answer was safer for the families, that's the one
-chosen. For 5 to 8, the other answer that's given would be the stricter one.
-
-1. **Does a successor inherit permissions, as well as restrictions?** The spec names only
-   restrictions. Each community has to say which it wants: permissions carry on, or they lapse.
-2. **If a passage has several custodians, is one's permission enough?** No. All have to agree, and
-   one vacant place among them closes the passage.
-3. **What about a stretch that's in no passage?** It's closed, since nobody has agreed to its use.
-4. **Is a copy recalled for a closure that's only temporary?** Yes, for as long as the closure
-   lasts. If it's still out when its stretch opens again, it leaves the list.
-5. **Is someone mourned in a passage that they handed on, even on the day they died?** The owner
-   has settled this, and the rule is below.
-6. **If a custodian lifts a withdrawal and then loses a dispute, does the withdrawal come back?** No,
-   even if they lifted it during the dispute. The passage is closed until the new custodian permits,
-   but they aren't shown that it was once withdrawn. The settlement could instead restore it.
-7. **Should an entry that's dated after today be questioned?** The owner has settled this, and the
-   rule is below.
-8. **May one `reopen` end the mourning for two people?** Yes, it lifts every closure of that term,
-   and the heirs may enter it at once. It could instead name one, or be refused for mourning.
+None.
 
 ## Rules that must always hold
 1. Nothing of ours is used unless we agreed to that purpose. Where passages overlap, the custodians
@@ -49,6 +31,9 @@ chosen. For 5 to 8, the other answer that's given would be the stricter one.
 - Names are compared exactly. Passages' names are unique across the whole register.
 - Declarations have no date, so editing a community's terms changes the answers for past days too.
 - A purpose is matched by its word. If a passage's community has no such term, it's closed for it.
+- All of a passage's custodians have to agree, and one vacant place among them closes it.
+- A stretch that's in no passage is closed.
+- Each community says whether permissions carry on to a successor, or lapse.
 - An heir who is already a custodian of the passage keeps the stricter of the two wishes on each
   purpose. Where the earlier custodian's permission is missing or has lapsed, the heir is asked again.
 - An heir whose own place in the passage is vacant has to have that one filled first.
@@ -56,6 +41,8 @@ chosen. For 5 to 8, the other answer that's given would be the stricter one.
   reopening is refused. One settlement answers all of the claimants.
 - A settlement that confirms the sitting custodians changes nothing else. Any other ends all of the
   passage's permissions, and binds each custodian by every withdrawal.
+- A withdrawal that a custodian lifted doesn't come back if they lose a dispute, even if they lifted
+  it during the dispute.
 - Where two withdrawals of one purpose come to one person, only one is shown: an heir's own, or after
   a settlement, that of the place that was listed first.
 - Mourning begins wherever the person had a place, vacant or not, at any time on the date of their
@@ -63,10 +50,12 @@ chosen. For 5 to 8, the other answer that's given would be the stricter one.
   death's line, and a place that was already passed on doesn't fall vacant. For a passage that they
   lost on an earlier date, staff enter a `close`.
 - A `close` names no custodian, and never shortens a closure that's in force. A `reopen` lifts every
-  closure of that term, and is refused if none is in force.
+  closure of that term, even the mourning for a second person, and is refused if none is in force.
 - While a passage is vacant or disputed, its community is the one to ask, and custodians' wishes
   aren't shown. Otherwise, during a closure, all of its custodians are the ones to ask.
 - Lending something that's closed is accepted, and the copy goes straight on the recall list. So a
   copy of a whole recording is recalled if any of it is in no passage.
+- A temporary closure recalls a copy while it lasts. If the copy is still out when its stretch opens
+  again, it leaves the list.
 - A copy's label can be used again once it's returned. Recalls are listed oldest loan first, and
   those of one day by their labels.

@@ -75,6 +75,10 @@ wherever they are in the file, so late news can go at the end.
 | `lend COPY RECORDING [FROM-TO] for PURPOSE to BORROWER` | A copy of the recording, or of an excerpt, went out |
 | `return COPY` | It came back |
 
+One `reopen` lifts every closure of its term, so it can end the mourning for two people at once. If a
+second person is still mourned, follow it with a `close` of that term on the same date. Give the last
+day of their mourning with `through`, or the term's usual length starts again.
+
 ## The library
 It uses no files and no clock. Add it to a Stet program with `stet add FOLDER center/custodians`:
 

@@ -282,6 +282,24 @@ test "mourning for a place that was passed on is lifted like any other" with sce
   )
 }
 
+test "one reopen ends the mourning for two people, unless a close follows it" with scenarios {
+  entries = """
+    2026-01-12 succession eel from Lei to Sera
+    2026-01-12 death Lei
+    2026-02-01 succession eel from Sera to Tari
+    2026-02-01 death Sera
+    2026-03-01 reopen eel sori by Tari
+    """
+  with_tool(() => {
+    question = "available register tape skul --on 2026-03-01"
+    write_file("register", "{two_songs}\n{entries}")
+    expect run_command(question).stdout.contains("0:00-6:00   open\n")
+
+    write_file("register", "{two_songs}\n{entries}\n2026-03-01 close eel sori through 2026-05-11")
+    expect run_command(question).stdout.contains("eel: sori from 2026-03-01 through 2026-05-11")
+  })
+}
+
 test "check shows a withdrawal whose year was mistyped" with scenarios {
   expect_output_after(
     ["2062-01-12 withdraw eel skul by Lei"],
