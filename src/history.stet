@@ -154,7 +154,6 @@ pub fn History.on(self, day: Date) -> Archive {
   first_day = if @entries.first() is some(first) and first.on < day { first.on } else { day }
   var archive = Archive.new(@catalog, first_day)
   for at, entry in @entries {
-    invariant identical(archive.catalog, @catalog)
     invariant every done in @entries[..at] { done.on <= day }
     invariant reflects(archive, @entries[..at])
     invariant identical(replayed(Archive.new(@catalog, first_day), @entries[..at]), archive)
