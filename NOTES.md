@@ -17,6 +17,10 @@ None.
    day's lines.
 8. `check` lists every entry that isn't yet in effect, and no other.
 9. The example in README.md works, as shown, in a program that adds the library.
+10. A passage is open for a use exactly when its own community accepts that use, it's open for every
+    term accepted, and no withdrawal stands on a term that was left out.
+11. No `accept` or `decline` changes a custodian's wishes, or anything about another community's
+    passages.
 
 ## Other rules that a user would notice
 - An entry takes effect on its own date, and `through` includes its last day. A closure of N days
@@ -31,6 +35,19 @@ None.
 - Names are compared exactly. Passages' names are unique across the whole register.
 - Declarations have no date, so editing a community's terms changes the answers for past days too.
 - A purpose is matched by its word. If a passage's community has no such term, it's closed for it.
+- A use can't have the name of another use or of any community's purpose, and the later line is the
+  mistake. It can have the name of anything else, such as a closure.
+- An `accept` names at least one of its community's purposes, and a repeated one counts once. A
+  `permit` or a `withdraw` that names a use is refused like any other term that the community lacks.
+- Any declared use can be asked about, or lent for, on any recording.
+- A term is left out if any earlier `accept` of that community gave it for that use, and the latest
+  doesn't. That includes one from earlier on the same day, and one from before a `decline`.
+- A left-out term needs no permission. A `permit` of it lifts its withdrawal, even once it has run out.
+- Where a passage's community has declined a use, hasn't said, or lacks a plain purpose, that's the
+  first reason. Any vacancy, dispute or closure follows, no wishes are shown, and only the community
+  is asked.
+- For a use, a reason about a wish names its term. Each custodian's reasons come together, in the
+  order of the community's `purpose` lines.
 - All of a passage's custodians have to agree, and one vacant place among them closes it.
 - A stretch that's in no passage is closed.
 - Each community says whether permissions carry on to a successor, or lapse.
@@ -52,7 +69,8 @@ None.
 - A `close` names no custodian, and never shortens a closure that's in force. A `reopen` lifts every
   closure of that term, even the mourning for a second person, and is refused if none is in force.
 - While a passage is vacant or disputed, its community is the one to ask, and custodians' wishes
-  aren't shown. Otherwise, during a closure, all of its custodians are the ones to ask.
+  aren't shown. Otherwise, if the community has the purpose or accepts the use, all of the custodians
+  are asked during a closure, and at other times just those who have a reason.
 - Lending something that's closed is accepted, and the copy goes straight on the recall list. So a
   copy of a whole recording is recalled if any of it is in no passage.
 - A temporary closure recalls a copy while it lasts. If the copy is still out when its stretch opens
