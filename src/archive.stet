@@ -1,7 +1,7 @@
 // The state of the whole collection on one day, and the events that change it.
 import time { Date }
 import ./catalog { Catalog, ClosureTerm, Community }
-import ./custody { Closure, Custody, has_passed_on, has_same_places, is_settled_on }
+import ./custody { Closure, Custody, Reading, has_passed_on, has_same_places, is_settled_on }
 import ./refusal { Refusal }
 import ./restriction { Restriction }
 import ./span { Span }
@@ -424,6 +424,15 @@ fn mourn(edit custody: Custody, person: Str, community: Community, day: Date) {
   for name, term in community.closures {
     if term.is_mourning { custody.close(term.closure(name, day)) }
   }
+}
+
+// Returns what a purpose comes to for a passage that's in the catalog.
+internal fn Archive.reading(self, passage: Str, purpose: Str) -> Reading {
+  require @catalog.passages.has(passage)
+
+  community = @catalog.passages[passage].community
+  if @catalog.communities[community].purposes.has(purpose) { return :own_term(purpose) }
+  :no_term(:no_such_term(community, purpose))
 }
 
 fn Archive.community_of(self, passage: Str) -> read Community {

@@ -3,7 +3,7 @@ import ./dates { march }
 import ./sample { open_archive, sample_catalog }
 
 fn Archive.obstacles(self, passage: Str, purpose: Str = "teaching") -> List<Obstacle> {
-  @custody[passage].obstacles(purpose, @day)
+  @custody[passage].obstacles(@reading(passage, purpose), @day)
 }
 
 test "a death vacates all of that person's passages, and begins their mourning" {
@@ -87,7 +87,8 @@ test "a withdrawal of every purpose covers the passage's own terms, and not its 
   archive.apply(:withdraw("chant", none, "Vira"))
   expect archive.obstacles("chant", each("teaching", "dance"))
     == [:withdrawn("Vira", "Vira", march(1))]
-  expect archive.obstacles("chant", "radio") == [:no_permission("Vira")]
+  expect archive.custody["chant"].wish("Vira", "radio") is none
+  expect archive.obstacles("chant", "radio") == [:no_such_term("Bay", "radio")]
 }
 
 test "someone who has died can't inherit, claim or be given a passage" {

@@ -76,15 +76,17 @@ pub spec fn closes_part_of(
     and not custody.is_open(purpose, archive.day)
 }
 
-// While nobody can speak for the passage, its own community is asked. Otherwise only its custodians
-// are: all of them during a closure, or else just those whose permission is missing.
+// While nobody can speak for the passage, or its own community has no term for the purpose, that
+// community is asked. Otherwise only its custodians are: all of them during a closure, or else just
+// those whose permission is missing.
 pub spec fn asks_the_right_people(archive: Archive, listed: ClosedPassage, purpose: Str) -> Bool {
   archive.catalog.passages.get(listed.name) is some(passage)
     and archive.custody.get(listed.name) is some(custody)
-    and if custody.is_settled() {
+    and if custody.is_settled() and archive.catalog.terms_for(listed.name).purposes.has(purpose) {
       (every contact in listed.ask { contact is :custodian(person) and custody.is_held_by(person) })
         and every person, seat in custody.seats {
-          listed.ask.has(:custodian(person)) == custody.needs_word_from(seat, purpose, archive.day)
+          listed.ask.has(:custodian(person))
+            == custody.needs_word_from(seat, :own_term(purpose), archive.day)
         }
     } else {
       listed.ask == [:community(passage.community)]
@@ -257,7 +259,8 @@ fn rulings_for(archive: Archive, recording: Str, purpose: Str) -> List<Ruling> {
   archive.catalog.recordings[recording].passages.map(name => Ruling {
     passage: name,
     span: archive.catalog.passages[name].span,
-    is_open: archive.custody[name].obstacles(purpose, archive.day).is_empty(),
+    is_open: archive.custody[name].obstacles(archive.reading(name, purpose), archive.day)
+      .is_empty(),
   })
 }
 
@@ -268,10 +271,11 @@ fn closed_passage(archive: Archive, name: Str, purpose: Str) -> ClosedPassage {
   claim result.obstacles.is_empty() == archive.custody[name].is_open(purpose, archive.day)
 
   custody = archive.custody[name]
-  ask: List<Contact> = match custody.referral(purpose, archive.day) {
+  reading = archive.reading(name, purpose)
+  ask: List<Contact> = match custody.referral(reading, archive.day) {
     :community => [:community(archive.catalog.passages[name].community)]
     :custodians(names) => names.map(person => Contact.custodian(person))
   }
 
-  ClosedPassage { name, obstacles: custody.obstacles(purpose, archive.day), ask }
+  ClosedPassage { name, obstacles: custody.obstacles(reading, archive.day), ask }
 }

@@ -72,6 +72,7 @@ pub type Custody {
 
 // Why a passage is closed.
 pub type Obstacle =
+  | no_such_term(community: Text, term: Text)
   | no_custodian
   | vacant(former: Text)
   | disputed(claimants: List<Text>)
@@ -79,6 +80,11 @@ pub type Obstacle =
   | no_permission(custodian: Text)
   | expired(custodian: Text, last_day: Date)
   | withdrawn(custodian: Text, by: Text, on: Date)
+
+// What the purpose that's asked about comes to, in the terms of a passage's own community.
+pub type Reading =
+  | own_term(Str)
+  | no_term(reason: Obstacle)  // so there's nothing that a custodian could permit
 
 // Whom to ask about a closed passage.
 pub type Referral = community | custodians(List<Text>)
@@ -100,6 +106,13 @@ pub spec fn Custody.is_settled(self) -> Bool {
 pub spec fn Custody.is_open(self, purpose: Str, day: Date) -> Bool {
   @is_settled() and @has_consent(purpose, day) and every closure in @closures {
     day < closure.first_day or (closure.last_day is some(last) and last < day)
+  }
+}
+
+pub spec fn Custody.is_open_as(self, reading: Reading, day: Date) -> Bool {
+  match reading {
+    :own_term(purpose) => @is_open(purpose, day)
+    :no_term(_) => false
   }
 }
 
@@ -127,8 +140,15 @@ pub spec fn Custody.may_reopen(self, term: Str, people: [Text], day: Date) -> Bo
 }
 
 // A closure is lifted only by all of the custodians. Otherwise those who have agreed aren't needed.
-pub spec fn Custody.needs_word_from(self, seat: Seat, purpose: Str, day: Date) -> Bool {
-  not seat.wishes.allows(purpose, day) or any closure in @closures { closure.covers(day) }
+pub spec fn Custody.needs_word_from(self, seat: Seat, reading: Reading, day: Date) -> Bool {
+  not agrees(seat.wishes, reading, day) or any closure in @closures { closure.covers(day) }
+}
+
+spec fn agrees(wishes: Wishes, reading: Reading, day: Date) -> Bool {
+  match reading {
+    :own_term(purpose) => wishes.allows(purpose, day)
+    :no_term(_) => false
+  }
 }
 
 spec fn Closure.covers(self, day: Date) -> Bool {
@@ -496,35 +516,37 @@ pub fn Custody.wish(self, custodian: Str, purpose: Str) -> read Wish? {
 }
 
 // Returns what keeps the passage closed for this purpose, which is nothing if it's open.
-pub fn Custody.obstacles(self, purpose: Str, day: Date) -> List<Obstacle> {
-  claim result.is_empty() == @is_open(purpose, day)
+pub fn Custody.obstacles(self, reading: Reading, day: Date) -> List<Obstacle> {
+  claim result.is_empty() == @is_open_as(reading, day)
 
   closures: List<Obstacle> = @closures.filter_map(closure => {
     if closure.is_in_force(day) { :closure(closure) } else { none }
   })
 
-  // Nobody's wishes are reported until it's known whose they should be.
+  // Nobody's wishes are reported until it's known whose they should be, and on which term.
   unsettled = @custodianship_obstacles()
+  if reading is :no_term(reason) { return [reason] + unsettled + closures }
   if not unsettled.is_empty() { return unsettled + closures }
-  closures + @seats.filter_map((name, seat) => objection(name, seat.wishes, purpose, day))
+  closures + @seats.keys().flat_map(name => objections(name, @seats[name].wishes, reading, day))
 }
 
 // Returns the custodians whose agreement a closed passage lacks. While there's a vacancy or a
-// dispute, nobody can speak for the passage, so the question goes to its community.
-pub fn Custody.referral(self, purpose: Str, day: Date) -> Referral {
-  claim (result is :community) == not @is_settled()
+// dispute, nobody can speak for the passage, so the question goes to its community. So does one
+// that the community has no term for.
+pub fn Custody.referral(self, reading: Reading, day: Date) -> Referral {
+  claim (result is :community) == (reading is :no_term(_) or not @is_settled())
   claim if result is :custodians(names) {
-    names.is_empty() == @is_open(purpose, day) and every name in names { @is_held_by(name) }
+    names.is_empty() == @is_open_as(reading, day) and every name in names { @is_held_by(name) }
   }
 
   claim if result is :custodians(names) {
-    every name, seat in @seats { names.has(name) == @needs_word_from(seat, purpose, day) }
+    every name, seat in @seats { names.has(name) == @needs_word_from(seat, reading, day) }
   }
 
-  if not @custodianship_obstacles().is_empty() { return :community }
+  if reading is :no_term(_) or not @custodianship_obstacles().is_empty() { return :community }
   if @closures.any(closure => closure.is_in_force(day)) { return :custodians(@seats.keys()) }
   :custodians(@seats.keys().filter(name => {
-    objection(name, @seats[name].wishes, purpose, day) is not none
+    not objections(name, @seats[name].wishes, reading, day).is_empty()
   }))
 }
 
@@ -538,6 +560,15 @@ fn Custody.custodianship_obstacles(self) -> List<Obstacle> {
   if @seats.is_empty() { found.push(:no_custodian) }
   if @is_disputed() { found.push(:disputed(@claimants)) }
   found
+}
+
+fn objections(custodian: Str, wishes: Wishes, reading: Reading, day: Date) -> List<Obstacle> {
+  claim result.is_empty() == agrees(wishes, reading, day)
+
+  match reading {
+    :own_term(purpose) => [objection(custodian, wishes, purpose, day) else return []]
+    :no_term(reason) => [reason]
+  }
 }
 
 fn objection(custodian: Str, wishes: Wishes, purpose: Str, day: Date) -> Obstacle? {

@@ -1,5 +1,9 @@
 import ./dates { march }
 
+const teaching = Reading.own_term("teaching")
+const radio = Reading.own_term("radio")
+const study = Reading.own_term("study")
+
 // A passage whose custodians have all permitted teaching.
 fn open_for_teaching(custodians: [Text]) -> Custody {
   var custody = Custody.new(custodians)
@@ -8,24 +12,24 @@ fn open_for_teaching(custodians: [Text]) -> Custody {
 }
 
 test "a passage with no custodian is closed" {
-  expect Custody.new([]).obstacles("teaching", march(1)) == [:no_custodian]
+  expect Custody.new([]).obstacles(teaching, march(1)) == [:no_custodian]
 }
 
 test "every custodian has to permit the purpose" {
   var custody = Custody.new(["Lei", "Tari"])
   custody.permit("Lei", "teaching", march(1), none)
-  expect custody.obstacles("teaching", march(1)) == [:no_permission("Tari")]
+  expect custody.obstacles(teaching, march(1)) == [:no_permission("Tari")]
 
   custody.permit("Tari", "teaching", march(1), none)
-  expect custody.obstacles("teaching", march(1)) == []
-  expect custody.obstacles("radio", march(1)) == [:no_permission("Lei"), :no_permission("Tari")]
+  expect custody.obstacles(teaching, march(1)) == []
+  expect custody.obstacles(radio, march(1)) == [:no_permission("Lei"), :no_permission("Tari")]
 }
 
 test "a permission includes its last day" {
   var custody = Custody.new(["Lei"])
   custody.permit("Lei", "teaching", march(1), march(10))
-  expect custody.obstacles("teaching", march(10)) == []
-  expect custody.obstacles("teaching", march(11)) == [:expired("Lei", march(10))]
+  expect custody.obstacles(teaching, march(10)) == []
+  expect custody.obstacles(teaching, march(11)) == [:expired("Lei", march(10))]
   expect custody.permit("Lei", "teaching", march(12), march(11)) fails :ends_before_it_starts
 }
 
@@ -33,10 +37,10 @@ test "only the custodian who withdrew can permit again" {
   var custody = open_for_teaching(["Lei", "Tari"])
   custody.withdraw("Lei", ["teaching"], march(2))
   custody.permit("Tari", "teaching", march(3), none)
-  expect custody.obstacles("teaching", march(3)) == [:withdrawn("Lei", "Lei", march(2))]
+  expect custody.obstacles(teaching, march(3)) == [:withdrawn("Lei", "Lei", march(2))]
 
   custody.permit("Lei", "teaching", march(4), none)
-  expect custody.obstacles("teaching", march(4)) == []
+  expect custody.obstacles(teaching, march(4)) == []
 }
 
 test "a stranger can't permit or withdraw" {
@@ -48,17 +52,17 @@ test "a stranger can't permit or withdraw" {
 test "one vacant place closes the passage until it's filled" {
   var custody = open_for_teaching(["Lei", "Tari"])
   custody.vacate("Lei")
-  expect custody.obstacles("teaching", march(2)) == [:vacant("Lei")]
+  expect custody.obstacles(teaching, march(2)) == [:vacant("Lei")]
   expect custody.permit("Lei", "radio", march(2), none) fails :not_a_custodian("Lei")
 
   custody.pass_on("Lei", ["Sera"], :carry_on)
-  expect custody.obstacles("teaching", march(2)) == []
+  expect custody.obstacles(teaching, march(2)) == []
 }
 
 test "a successor is asked again where permissions lapse" {
   var custody = open_for_teaching(["Lei"])
   custody.pass_on("Lei", ["Sera"], :lapse)
-  expect custody.obstacles("teaching", march(2)) == [:no_permission("Sera")]
+  expect custody.obstacles(teaching, march(2)) == [:no_permission("Sera")]
 }
 
 test "a withdrawal is handed down until a successor changes it" (inheritance: Inheritance) {
@@ -67,10 +71,10 @@ test "a withdrawal is handed down until a successor changes it" (inheritance: In
   custody.pass_on("Lei", ["Sera"], inheritance)
   custody.pass_on("Sera", ["Tari", "Vira"], inheritance)
   custody.permit("Tari", "teaching", march(3), none)
-  expect custody.obstacles("teaching", march(3)) == [:withdrawn("Vira", "Lei", march(2))]
+  expect custody.obstacles(teaching, march(3)) == [:withdrawn("Vira", "Lei", march(2))]
 
   custody.permit("Vira", "teaching", march(3), none)
-  expect custody.obstacles("teaching", march(3)) == []
+  expect custody.obstacles(teaching, march(3)) == []
 }
 
 test "a custodian who inherits a second place takes the stricter wish of the two" {
@@ -80,16 +84,16 @@ test "a custodian who inherits a second place takes the stricter wish of the two
   custody.permit("Tari", "study", march(2), march(9))
   custody.permit("Tari", "radio", march(2), none)
   custody.pass_on("Lei", ["Tari"], :carry_on)
-  expect custody.obstacles("teaching", march(3)) == [:withdrawn("Tari", "Lei", march(2))]
-  expect custody.obstacles("study", march(5)) == []
-  expect custody.obstacles("study", march(6)) == [:expired("Tari", march(5))]
-  expect custody.obstacles("radio", march(3)) == [:no_permission("Tari")]
+  expect custody.obstacles(teaching, march(3)) == [:withdrawn("Tari", "Lei", march(2))]
+  expect custody.obstacles(study, march(5)) == []
+  expect custody.obstacles(study, march(6)) == [:expired("Tari", march(5))]
+  expect custody.obstacles(radio, march(3)) == [:no_permission("Tari")]
 }
 
 test "a custodian who shares a place keeps their own permissions" {
   var custody = open_for_teaching(["Lei"])
   custody.pass_on("Lei", ["Lei", "Sera"], :lapse)
-  expect custody.obstacles("teaching", march(2)) == [:no_permission("Sera")]
+  expect custody.obstacles(teaching, march(2)) == [:no_permission("Sera")]
 }
 
 test "a succession needs a place and an heir, and fills only that place" {
@@ -105,11 +109,11 @@ test "a dispute closes the passage, and a settlement for its custodians reopens 
   custody.dispute(["Sam"])
   custody.dispute(["Vira", "Sam"])
   custody.permit("Lei", "teaching", march(2), none)
-  expect custody.obstacles("teaching", march(2)) == [:disputed(["Sam", "Vira"])]
+  expect custody.obstacles(teaching, march(2)) == [:disputed(["Sam", "Vira"])]
   expect custody.pass_on("Lei", ["Sam"], :carry_on) fails :in_dispute
 
   custody.settle(["Lei"])
-  expect custody.obstacles("teaching", march(2)) == []
+  expect custody.obstacles(teaching, march(2)) == []
 }
 
 test "whoever wins a dispute inherits the withdrawals, and none of the permissions" {
@@ -117,8 +121,8 @@ test "whoever wins a dispute inherits the withdrawals, and none of the permissio
   custody.withdraw("Tari", ["radio"], march(2))
   custody.dispute(["Sam"])
   custody.settle(["Sam"])
-  expect custody.obstacles("teaching", march(3)) == [:no_permission("Sam")]
-  expect custody.obstacles("radio", march(3)) == [:withdrawn("Sam", "Tari", march(2))]
+  expect custody.obstacles(teaching, march(3)) == [:no_permission("Sam")]
+  expect custody.obstacles(radio, march(3)) == [:withdrawn("Sam", "Tari", march(2))]
   expect custody.permit("Lei", "teaching", march(3), none) fails :not_a_custodian("Lei")
 }
 
@@ -129,7 +133,7 @@ test "a settlement on several people binds each of them by every withdrawal" {
   custody.dispute(["Sam"])
   custody.settle(["Sam", "Tari", "Vira"])
   custody.permit("Sam", "radio", march(4), none)
-  expect custody.obstacles("radio", march(4))
+  expect custody.obstacles(radio, march(4))
     == [:withdrawn("Tari", "Tari", march(3)), :withdrawn("Vira", "Tari", march(3))]
   expect custody.wish(each("Sam", "Tari", "Vira"), "film") == :withdrawn("Lei", march(2))
 }
@@ -140,7 +144,7 @@ test "a settlement names a passage's first custodians, but can't unseat undisput
   expect custody.dispute([]) fails :nobody_named
 
   custody.settle(["Lei"])
-  expect custody.obstacles("teaching", march(1)) == [:no_permission("Lei")]
+  expect custody.obstacles(teaching, march(1)) == [:no_permission("Lei")]
   expect custody.settle(["Sam"]) fails :nothing_to_settle
 }
 
@@ -150,8 +154,8 @@ test "a closure holds from its first day through its last, whatever is permitted
   var custody = open_for_teaching(["Lei"])
   custody.close(mourning)
   custody.permit("Lei", "teaching", march(6), none)
-  expect custody.obstacles("teaching", march(each(5, 9))) == [:closure(mourning)]
-  expect custody.obstacles("teaching", march(each(4, 10))) == []
+  expect custody.obstacles(teaching, march(each(5, 9))) == [:closure(mourning)]
+  expect custody.obstacles(teaching, march(each(4, 10))) == []
   expect custody.close(Closure { ..mourning, last_day: march(4) }) fails :ends_before_it_starts
 }
 
@@ -159,14 +163,14 @@ test "a successor inherits a closure, and may lift it" {
   var custody = open_for_teaching(["Lei"])
   custody.vacate("Lei")
   custody.close(mourning)
-  expect custody.obstacles("teaching", march(6)) == [:vacant("Lei"), :closure(mourning)]
+  expect custody.obstacles(teaching, march(6)) == [:vacant("Lei"), :closure(mourning)]
   expect custody.reopen("mourning", ["Lei"], march(6)) fails :needs_every_custodian
 
   custody.pass_on("Lei", ["Sera"], :carry_on)
-  expect custody.obstacles("teaching", march(6)) == [:closure(mourning)]
+  expect custody.obstacles(teaching, march(6)) == [:closure(mourning)]
 
   custody.reopen("mourning", ["Sera"], march(7))
-  expect custody.obstacles("teaching", march(7)) == []
+  expect custody.obstacles(teaching, march(7)) == []
 }
 
 test "reopening takes every custodian and no dispute, and lifts only the closure that's named" {
@@ -178,7 +182,7 @@ test "reopening takes every custodian and no dispute, and lifts only the closure
   expect custody.reopen("mourning", ["Lei", "Tari"], march(10)) fails :not_closed("mourning")
 
   custody.reopen("repair", ["Tari", "Lei"], march(6))
-  expect custody.obstacles("teaching", march(6)) == [:closure(mourning)]
+  expect custody.obstacles(teaching, march(6)) == [:closure(mourning)]
 
   custody.dispute(["Sam"])
   expect custody.reopen("mourning", ["Lei", "Tari"], march(7)) fails :needs_every_custodian
@@ -188,8 +192,8 @@ test "those to ask are the custodians who haven't agreed, or all of them during 
   var custody = open_for_teaching(["Lei", "Tari"])
   custody.withdraw("Tari", ["teaching"], march(2))
   custody.close(mourning)
-  expect custody.referral("teaching", march(4)) == :custodians(["Tari"])
-  expect custody.referral("teaching", march(5)) == :custodians(["Lei", "Tari"])
+  expect custody.referral(teaching, march(4)) == :custodians(["Tari"])
+  expect custody.referral(teaching, march(5)) == :custodians(["Lei", "Tari"])
 }
 
 test "the community is asked while the custodianship is unknown, vacant or disputed" {
@@ -197,6 +201,19 @@ test "the community is asked while the custodianship is unknown, vacant or dispu
   vacant.vacate("Lei")
   disputed.dispute(["Sam"])
   for custody in [Custody.new([]), vacant, disputed] {
-    expect custody.referral("teaching", march(2)) == :community
+    expect custody.referral(teaching, march(2)) == :community
   }
+}
+
+test "a purpose that the community lacks is the first reason, and only the community is asked" {
+  lacking = Obstacle.no_such_term("Bay", "radio")
+  var custody = open_for_teaching(["Lei", "Tari"])
+  custody.close(mourning)
+  expect custody.obstacles(:no_term(lacking), march(4)) == [lacking]
+  expect custody.referral(:no_term(lacking), march(each(4, 5))) == :community
+
+  custody.vacate("Lei")
+  custody.dispute(["Sam"])
+  expect custody.obstacles(:no_term(lacking), march(5))
+    == [lacking, :vacant("Lei"), :disputed(["Sam"]), :closure(mourning)]
 }

@@ -13,7 +13,7 @@ fn withdraw(day: Int) -> Entry {
 fn open_days(entries: [Entry]) -> List<Int> {
   history = History.new(sample_catalog(), entries)
   [1, 2, 3, 4, 5, 6].filter(day => {
-    history.on(march(day)).custody["story"].obstacles("radio", march(day)).is_empty()
+    history.on(march(day)).custody["story"].obstacles(:own_term("radio"), march(day)).is_empty()
   })
 }
 

@@ -67,6 +67,7 @@ test "an inherited withdrawal, an expired permission and a dispute" with scenari
       Why passages are closed
         eel-story: Lei Moli withdrew permission on 2025-09-20, and Sera Moli inherits that
         yam-song: the permission of Tari ran through 2025-12-31
+        canoe-song: Saltwater has no such term as redio
         canoe-song: its custodianship is disputed by Kalo
 
       Whom to ask
@@ -298,6 +299,57 @@ test "one reopen ends the mourning for two people, unless a close follows it" wi
     write_file("register", "{two_songs}\n{entries}\n2026-03-01 close eel sori through 2026-05-11")
     expect run_command(question).stdout.contains("eel: sori from 2026-03-01 through 2026-05-11")
   })
+}
+
+// Hill and Bay have different words for a lesson, and their passages overlap. The next line is the
+// 19th.
+const two_communities = """
+  community Hill ask "the chiefs" permissions carry-on
+  purpose Hill skul "played in school"
+  purpose Hill redio "on the radio"
+  purpose Hill kopi "kept by the listener"
+  mourning Hill sori "songs rest" 100 days
+  community Bay ask "the fieldworker" permissions lapse
+  purpose Bay tijim "taught to children"
+  closure Bay tabu "set apart"
+  person Lei "upper village"
+  person Sera "by the church"
+  person Tari "the clinic"
+  person Vira "Friday boat"
+  recording tape Hill 10:00 Songs
+  passage eel tape 0:00-6:00 Hill Lei Tari
+  passage canoe tape 5:00-10:00 Bay Vira
+  2025-02-03 permit eel skul by Lei
+  2025-02-03 permit eel skul by Tari
+  2025-02-03 permit canoe tijim by Vira
+  """
+
+fn expect_answer_after(entries: [Str], arguments: Str, lines: Str) {
+  with_tool(() => {
+    write_file("register", "{two_communities}\n{entries.join("\n")}\n")
+    expect run_command(arguments) == CommandResult { stdout: "{lines}\n" }
+  })
+}
+
+test "a community is asked about a purpose that it lacks, and not its custodians" with scenarios {
+  expect_answer_after(
+    [],
+    "available register tape skul --on 2026-03-01",
+    """
+      tape (Songs) for skul on 2026-03-01
+        For Hill, skul means: played in school
+        Bay has no such term as skul
+
+      0:00-5:00   open
+      5:00-10:00  closed: canoe
+
+      Why passages are closed
+        canoe: Bay has no such term as skul
+
+      Whom to ask
+        Bay (the fieldworker), about canoe
+      """,
+  )
 }
 
 test "check shows a withdrawal whose year was mistyped" with scenarios {

@@ -72,6 +72,8 @@ fn Part.has_voice(self) -> Bool {
   @places.size > 0 and @claimants.is_empty() and @places.all(place => not place.is_vacant)
 }
 
+fn Part.has_term(self, purpose: Int) -> Bool { @clan.purposes.has(purposes[purpose]) }
+
 fn Part.is_resting(self, day: Int) -> Bool { @rests.any(rest => day <= rest.through) }
 
 fn Place.agrees(self, purpose: Int, day: Int) -> Bool {
@@ -89,6 +91,7 @@ fn Part.is_held_by_just(self, names: [Text]) -> Bool {
 
 pub fn Part.reasons(self, purpose: Int, day: Int) -> List<Obstacle> {
   var found = List<Obstacle>()
+  if not @has_term(purpose) { found.push(:no_such_term(@clan.name, purposes[purpose])) }
   if @places.is_empty() { found.push(:no_custodian) }
   if not @claimants.is_empty() { found.push(:disputed(@claimants)) }
   for rest in @rests.filter(rest => day <= rest.through) {
@@ -98,7 +101,7 @@ pub fn Part.reasons(self, purpose: Int, day: Int) -> List<Obstacle> {
 
   for place in @places {
     if place.is_vacant { found.push(:vacant(place.name)) }
-    if not @has_voice() { continue }
+    if not @has_voice() or not @has_term(purpose) { continue }
     match place.words[purpose] {
       :nothing => found.push(:no_permission(place.name))
       :yes(through) => if through < day { found.push(:expired(place.name, date(through))) }
@@ -110,7 +113,7 @@ pub fn Part.reasons(self, purpose: Int, day: Int) -> List<Obstacle> {
 }
 
 pub fn Part.whom_to_ask(self, purpose: Int, day: Int) -> List<Contact> {
-  if not @has_voice() { return [:community(@clan.name)] }
+  if not @has_voice() or not @has_term(purpose) { return [:community(@clan.name)] }
   @places
     .filter(place => @is_resting(day) or not place.agrees(purpose, day))
     .map(place => Contact.custodian(place.name))

@@ -171,6 +171,7 @@ fn expect_printed(page: Str, model: Model, tape: Tape, start: Int, end: Int, pur
     expect printed.size == reasons.size
     for reason in reasons {
       ending = match reason {
+        :no_such_term(community, term) => "{community} has no such term as {term}"
         :closure(closure) => "({part.clan.name} {closure.term})"
         :disputed(claimants) => "disputed by {claimants.join(", ")}"
         :no_permission(custodian) => "{custodian} hasn't given permission"

@@ -97,6 +97,7 @@ fn reason_lines(catalog: Catalog, found: Availability) -> List<Text> {
 
 fn reason(catalog: Catalog, passage: Str, obstacle: Obstacle) -> Text {
   match obstacle {
+    :no_such_term(community, term) => "{community} has no such term as {term}"
     :no_custodian => "no custodian is known"
     :vacant(former) => "nobody has yet succeeded {former}"
     :disputed(claimants) => "its custodianship is disputed by {claimants.join(", ")}"
