@@ -1,4 +1,4 @@
-// What doesn't change from day to day: communities and their terms, people, recordings and
+// What doesn't change from day to day: communities and their terms, uses, people, recordings and
 // passages. Every name has to be added before it's used, so a misspelled one is refused.
 import time { Date }
 import ./custody { Closure, Inheritance }
@@ -46,6 +46,7 @@ pub data Passage { recording: Text, span: Span, community: Text, first_custodian
 // Each Map is keyed by name.
 pub type Catalog {
   pub readonly communities: Map<Text, Community> = Map(),
+  pub readonly uses: Map<Text, Text> = Map(),    // each one's meaning, in the center's own words
   pub readonly people: Map<Text, Text> = Map(),  // how to reach each person
   pub readonly recordings: Map<Text, Recording> = Map(),
   pub readonly passages: Map<Text, Passage> = Map(),
@@ -71,9 +72,15 @@ pub type Catalog {
     @recordings.get(passage.recording) is some(recording) and passage.span.end <= recording.seconds
   }
 
+  // A name is never both a use and a purpose, so no custodian speaks about a use.
+  claim every _, community in @communities {
+    every term, _ in community.purposes { not @uses.has(term) }
+  }
+
   // A later declaration never changes an earlier one.
   claim every method {
     (every name, was in old @communities { @communities.get(name) is some(now) and now.keeps(was) })
+      and (every name, meaning in old @uses { @uses.get(name) == meaning })
       and (every name, contact in old @people { @people.get(name) == contact })
       and (every name, passage in old @passages { @passages.get(name) == passage })
       and every name, was in old @recordings {
@@ -118,7 +125,20 @@ pub fn Catalog.add_purpose(edit self, community: Str, term: Str, meaning: Str) f
   claim if succeeds { @communities[community].purposes.get(term) == meaning }
 
   if @community(community).purposes.has(term) { fail Refusal.duplicate(:purpose, term) }
+  if @uses.has(term) { fail Refusal.duplicate(:use, term) }
   @communities[community].purposes[term] = meaning
+}
+
+// Names a use, for which each community can then say which of its own purposes it counts as.
+pub fn Catalog.add_use(edit self, name: Str, meaning: Str) fails Refusal {
+  claim if succeeds { @uses.get(name) == meaning }
+
+  if @uses.has(name) { fail Refusal.duplicate(:use, name) }
+  if @communities.any((_, community) => community.purposes.has(name)) {
+    fail Refusal.duplicate(:purpose, name)
+  }
+
+  @uses[name] = meaning
 }
 
 pub fn Catalog.add_closure(edit self, community: Str, term: Str, take closure: ClosureTerm)

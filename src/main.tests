@@ -302,7 +302,7 @@ test "one reopen ends the mourning for two people, unless a close follows it" wi
 }
 
 // Hill and Bay have different words for a lesson, and their passages overlap. The next line is the
-// 19th.
+// 20th.
 const two_communities = """
   community Hill ask "the chiefs" permissions carry-on
   purpose Hill skul "played in school"
@@ -312,6 +312,7 @@ const two_communities = """
   community Bay ask "the fieldworker" permissions lapse
   purpose Bay tijim "taught to children"
   closure Bay tabu "set apart"
+  use lesson "played to a class"
   person Lei "upper village"
   person Sera "by the church"
   person Tari "the clinic"

@@ -1,7 +1,7 @@
 // The reasons for which the library refuses an entry or a question.
 import ./span { Second, format_position }
 
-pub type Kind = community | purpose | closure | person | recording | passage
+pub type Kind = community | purpose | use | closure | person | recording | passage
 
 pub type Refusal =
   | not_a_custodian(person: Text)

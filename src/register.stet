@@ -47,6 +47,7 @@ table Declaration | form: Str {
   purpose         | "purpose COMMUNITY TERM MEANING"
   closure         | "closure COMMUNITY TERM MEANING [N days]"
   mourning        | "mourning COMMUNITY TERM MEANING [N days]"
+  use             | "use NAME MEANING"
   person          | "person NAME CONTACT"
   recording       | "recording NAME COMMUNITY LENGTH TITLE"
   passage         | "passage NAME RECORDING FROM-TO COMMUNITY [CUSTODIAN...]"
@@ -154,6 +155,7 @@ fn declare(edit catalog: Catalog, keyword: Str, words: [Str]) {
       usual_days = read_days(days)
       catalog.add_closure(community, term, ClosureTerm { meaning, usual_days, is_mourning })
     }
+    (:use, [name, meaning]) => catalog.add_use(name, meaning)
     (:person, [name, contact]) => catalog.add_person(name, contact)
     (:recording, [name, community, length, title]) => {
       seconds = parse_position(length) else fail Problem.bad_value(length, "a length like 45:00")

@@ -11,7 +11,7 @@ const declarations = """
   community Bay ask "the elders" permissions lapse
   purpose Bay teaching "taught to our children"
   closure Bay tabu rested 3 days
-
+  use lesson "played to a class"
   person Lei "at home"
   person Tari "at home"
   person Vira "at home"
@@ -72,6 +72,20 @@ test "a name may have an apostrophe, an accent or a #" {
 
 test "quotes have to be around a whole word that isn't blank" {
   expect split_words(each(`"a`, `a"`, `a"b"`, `"a"b`, `""`, `" "`)) fails :bad_quotes
+}
+
+test "a use can't share its name with another use or any purpose, and the later line is wrong" {
+  expect complaint("use lesson again") == "line 21: there's already a use named lesson"
+  expect complaint("purpose Bay lesson taught") == "line 21: there's already a use named lesson"
+  expect complaint("purpose Bay dance danced\nuse dance danced")
+    == "line 22: there's already a purpose named dance"
+  expect complaint("use {each("tabu", "Hill", "Lei", "tape", "song")} anything") == "nothing"
+  expect complaint("use film") == "line 21: expected: use NAME MEANING"
+}
+
+test "a custodian can't permit or withdraw a use" {
+  expect complaint("2026-03-01 {each("permit", "withdraw")} song lesson by Lei")
+    == "line 21: Hill has no such term as lesson"
 }
 
 test complaint {
