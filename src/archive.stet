@@ -5,6 +5,7 @@ import ./custody { Closure, Custody, Reading, has_passed_on, has_same_places, is
 import ./refusal { Refusal }
 import ./restriction { Restriction }
 import ./span { Span }
+import ./stance { Stance }
 
 pub type Event =
   | permit(passage: Text, purpose: Text, custodian: Text, last_day: Date?)
@@ -18,6 +19,8 @@ pub type Event =
   | settle(passage: Text, custodians: List<Text>)
   | lend(label: Text, recording: Text, excerpt: Span?, purpose: Text, borrower: Text)
   | take_back(label: Text)
+  | accept(community: Text, use: Text, terms: List<Text>)
+  | decline(community: Text, use: Text)
 
 // Whether the event names this passage.
 spec fn Event.is_about(self, name: Str) -> Bool {
@@ -30,7 +33,7 @@ spec fn Event.is_about(self, name: Str) -> Bool {
       | :succession(passage, _, _)
       | :dispute(passage, _)
       | :settle(passage, _) => passage == name
-    :death(_) | :lend(_, _, _, _, _) | :take_back(_) => false
+    :death(_) | :lend(_, _, _, _, _) | :take_back(_) | :accept(_, _, _) | :decline(_, _) => false
   }
 }
 
@@ -43,7 +46,8 @@ pub type Archive {
   pub readonly day: Date,
   internal readonly custody: Map<Text, Custody>,  // by the passage's name
   pub readonly dead: Set<Text> = Set(),
-  pub readonly loans: Map<Text, Loan> = Map(),  // by the copy's label
+  pub readonly loans: Map<Text, Loan> = Map(),                   // by the copy's label
+  internal readonly stances: Map<(Text, Text), Stance> = Map(),  // by community and use
   // For each person, the passages in which their place has changed hands on this day.
   internal readonly handed_over: Map<Text, Set<Text>> = Map(),
 }
@@ -127,6 +131,11 @@ spec fn Archive.admits(self, event: Event) -> Bool {
       and @catalog.knows_purpose(recording, purpose)
       and if excerpt is some(span) { span.end <= recording.seconds }
     :take_back(label) => @loans.has(label)
+    :accept(name, use, terms) => @catalog.communities.get(name) is some(community)
+      and @catalog.uses.has(use)
+      and not terms.is_empty()
+      and every term in terms { community.purposes.has(term) }
+    :decline(name, use) => @catalog.communities.has(name) and @catalog.uses.has(use)
   }
 }
 
@@ -332,7 +341,24 @@ internal fn Archive.apply(edit self, event: Event) {
       })
     }
     :take_back(label) => if @loans.swap_remove(label) is none { fail Refusal.not_out(label) }
+    :accept(community, use, terms) => @accept(community, use, terms)
+    :decline(community, use) => {
+      _ = @catalog.community(community)
+      @catalog.check_use(use)
+      @stances.get_or_insert((community, use), Stance {}).latest = :declined(@day)
+    }
   }
+}
+
+fn Archive.accept(edit self, name: Str, use: Str, terms: [Text]) {
+  community = @catalog.community(name)
+  @catalog.check_use(use)
+  if terms.is_empty() { fail Refusal.no_term_named }
+  for term in terms {
+    if not community.purposes.has(term) { fail Refusal.unknown_term(name, term) }
+  }
+
+  @stances.get_or_insert((name, use), Stance {}).accept(terms, community)
 }
 
 // A copy of something closed isn't refused. It's out either way, and has to reach the recall list.
@@ -424,6 +450,12 @@ fn mourn(edit custody: Custody, person: Str, community: Community, day: Date) {
   for name, term in community.closures {
     if term.is_mourning { custody.close(term.closure(name, day)) }
   }
+}
+
+const unsaid = Stance {}
+
+internal fn Archive.stance(self, community: Str, use: Str) -> read Stance {
+  @stances.get((community, use)) else unsaid
 }
 
 // Returns what a purpose comes to for a passage that's in the catalog.

@@ -101,6 +101,28 @@ test "someone who has died can't inherit, claim or be given a passage" {
   expect archive.apply(:settle("song", ["Sera"])) fails :has_died("Sera")
 }
 
+test "a community's word replaces its last, and the terms that it gave are remembered" {
+  var archive = open_archive()
+  archive.apply(:accept("Hill", "lesson", ["radio", "radio"]))
+  expect archive.stance("Hill", "lesson")
+    == Stance { latest: :accepted(Set.of(["radio"])), given: Set.of(["radio"]) }
+
+  archive.apply(:decline("Hill", "lesson"))
+  expect archive.stance("Hill", "lesson").latest == :declined(march(1))
+
+  archive.apply(:accept("Hill", "lesson", ["teaching"]))
+  expect archive.stance("Hill", "lesson").latest == :accepted(Set.of(["teaching"]))
+  expect archive.stance("Hill", "lesson").given.keys() == ["teaching", "radio"]
+  expect archive.stance("Bay", "lesson") == Stance {} and archive.custody == open_archive().custody
+}
+
+test "an accept with no term, or with a wrong one, changes nothing" {
+  var archive = open_archive()
+  expect archive.apply(:accept("Bay", "lesson", [])) fails :no_term_named
+  expect archive.apply(:accept("Bay", "lesson", ["teaching", "radio"])) fails :unknown_term(_, _)
+  expect archive.stances.is_empty()
+}
+
 test "an event can't name a passage or a person that isn't in the catalog" {
   var archive = open_archive()
   expect archive.apply(:death("lei")) fails :unknown(:person, "lei")

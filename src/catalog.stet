@@ -199,6 +199,10 @@ internal fn Catalog.check_person(self, name: Str) {
   if not @people.has(name) { fail Refusal.unknown(:person, name) }
 }
 
+internal fn Catalog.check_use(self, name: Str) {
+  if not @uses.has(name) { fail Refusal.unknown(:use, name) }
+}
+
 internal fn Catalog.check_within(self, recording: Str, span: Span) {
   length = @recording(recording).seconds
   if span.end > length { fail Refusal.past_the_end(recording, length) }

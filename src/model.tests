@@ -11,6 +11,7 @@ import ./stretches { Access }
 
 pub const people: List<Text> = ["Lei", "Tari", "Vira", "Sera"]
 pub const purposes: List<Text> = ["teaching", "radio", "dance"]
+pub const uses: List<Text> = ["lesson", "feast"]
 pub const terms: List<Text> = ["tabu", "sori", "krae"]
 const never_ends = 1000
 
@@ -43,12 +44,16 @@ pub data Part {
   roll: Set<(Text, Int)> = Set(),  // who was seen to have a place, and on which days
 }
 
+// What a community said about a use. It has no terms if the community declined.
+pub data Saying { clan: Text, use: Text, on: Int, terms: List<Text> }
+
 pub data Model {
   clans: List<Clan>,
   tapes: List<Tape>,
   parts: List<Part>,
   dead: List<Text> = [],
   lent: List<(Text, Loan)> = [],
+  sayings: List<Saying> = [],  // every one, oldest first
   day: Int = 1,
 }
 
@@ -196,7 +201,8 @@ pub fn Model.step(edit self, edit rng: Rng) -> (Event, Bool) {
   named = List.filled_by(1 + rng.below(3), _ => pick(people, edit rng))
   are_living = named.all(name => not @dead.has(name))
   day = @day
-  kind = rng.below(50)
+  kind = rng.below(56)
+  if kind >= 50 { return @hear_clan(edit rng) }
   if kind == 0 { return (:death(named[0]), @record_death(named[0])) }
   if kind < 8 { return @move_copy("copy {rng.below(3)}", edit rng) }
 
@@ -255,7 +261,7 @@ fn Part.reopen(edit self, asking: [Text], day: Int, edit rng: Rng) -> (Event, Bo
 // The person steps down, withdraws or permits, which only a sitting custodian can do.
 fn Part.speak(edit self, person: Str, day: Int, edit rng: Rng) -> (Event, Bool) {
   at = @places.find_where(place => place.name == person and not place.is_vacant)
-  use = pick(if rng.below(4) == 0 { purposes } else { @clan.purposes }, edit rng)
+  use = pick(if rng.below(4) == 0 { purposes + uses } else { @clan.purposes }, edit rng)
   kind = rng.below(26)
   if kind == 0 {
     if at is some(place) { @places[place].is_vacant = true }
@@ -264,7 +270,7 @@ fn Part.speak(edit self, person: Str, day: Int, edit rng: Rng) -> (Event, Bool) 
 
   last = if rng.below(3) == 0 { day - 1 + rng.below(8) } else { never_ends }
   word: Word = if kind <= 4 { :no(person, day) } else { :yes(last) }
-  uses: List<Text> = if kind == 1 { @clan.purposes } else { [use] }
+  named: List<Text> = if kind == 1 { @clan.purposes } else { [use] }
   event: Event = match kind {
     1 => :withdraw(@name, none, person)
     2..=4 => :withdraw(@name, use, person)
@@ -272,10 +278,10 @@ fn Part.speak(edit self, person: Str, day: Int, edit rng: Rng) -> (Event, Bool) 
   }
 
   place = at else return (event, false)
-  if not uses.all(one => @clan.purposes.has(one)) { return (event, false) }
+  if not named.all(one => @clan.purposes.has(one)) { return (event, false) }
   if word is :yes(through) and through < day { return (event, false) }
   for purpose, name in purposes {
-    if uses.has(name) { @places[place].words[purpose] = word }
+    if named.has(name) { @places[place].words[purpose] = word }
   }
 
   (event, true)
@@ -294,6 +300,20 @@ fn Model.record_death(edit self, person: Str) -> Bool {
   }
 
   true
+}
+
+// A community accepts or declines a use. Now and then, the entry has a wrong name in it.
+fn Model.hear_clan(edit self, edit rng: Rng) -> (Event, Bool) {
+  clan = @clans[rng.below(@clans.size)]
+  use = pick(if rng.below(10) == 0 { purposes } else { uses }, edit rng)
+  words = if rng.below(10) == 0 { purposes + uses + terms } else { clan.purposes }
+  named = List.filled_by(rng.below(5), _ => pick(words, edit rng))
+  can = uses.has(use) and named.all(term => clan.purposes.has(term))
+  if can {
+    @sayings.push(Saying { clan: clan.name, use, on: @day, terms: named })
+  }
+
+  (if named.is_empty() { :decline(clan.name, use) } else { :accept(clan.name, use, named) }, can)
 }
 
 fn Model.move_copy(edit self, label: Str, edit rng: Rng) -> (Event, Bool) {

@@ -5,7 +5,7 @@ import ./availability { Availability, Contact, availability }
 import ./catalog { Catalog, ClosureTerm, Passage }
 import ./history { Entry, History }
 import ./model {
-  Clan, Model, Part, Tape, Term, date, fresh_places, number_of, people, pick, purposes, terms,
+  Clan, Model, Part, Tape, Term, date, fresh_places, number_of, people, pick, purposes, terms, uses,
 }
 import ./recall { recalls }
 import ./sample { sample_catalog }
@@ -93,6 +93,7 @@ pub fn catalog_of(model: Model) -> Catalog {
     }
   }
 
+  for use in uses { catalog.add_use(use, "any {use}") }
   for person in people { catalog.add_person(person, "{person}'s house") }
   for tape in model.tapes {
     catalog.add_recording(tape.name, tape.clan.name, tape.seconds, "Songs")

@@ -3,7 +3,7 @@ import random { Rng }
 import time { Date }
 import ./archive { Event }
 import ./history { Entry }
-import ./model { Model, Tape, date, number_of, people, pick, purposes }
+import ./model { Model, Tape, date, number_of, people, pick, purposes, uses }
 import ./random_histories { catalog_of, random_model }
 import ./register { Mistake, read_register }
 import ./report { availability_report, recall_report }
@@ -16,6 +16,7 @@ fn through(last_day: Date?) -> Text {
 
 fn declarations(model: Model) -> List<Text> {
   var lines = people.map(person => "person {person} \"{person}'s house\"")
+  lines += uses.map(use => "use {use} \"any {use}\"")
   for clan in model.clans {
     permissions = if clan.carries_on { "carry-on" } else { "lapse" }
     lines.push("community {clan.name} ask \"{clan.name} council\" permissions {permissions}")
@@ -56,6 +57,8 @@ fn words_for(event: Event) -> Text {
       "lend \"{label}\" \"{tape}\" {span} for {use} to \"{borrower}\""
     }
     :take_back(label) => "return \"{label}\""
+    :accept(clan, use, terms) => "accept {clan} {use} as {terms.join(" ")}"
+    :decline(clan, use) => "decline {clan} {use}"
   }
 }
 

@@ -7,6 +7,7 @@ pub type Refusal =
   | not_a_custodian(person: Text)
   | ends_before_it_starts
   | nobody_named
+  | no_term_named
   | own_place_is_vacant(person: Text)
   | in_dispute
   | nothing_to_settle
@@ -27,6 +28,7 @@ Refusal is Shown {
       :not_a_custodian(person) => "{person} isn't a custodian of this passage on that day"
       :ends_before_it_starts => "the last day is before the entry's own date"
       :nobody_named => "at least one person has to be named"
+      :no_term_named => "at least one term has to be named"
       :own_place_is_vacant(person) =>
         "{person} left another place in this passage, whose succession has to come first"
       :in_dispute => "the passage is disputed, so only a settlement can change its custodians"

@@ -4,6 +4,7 @@ fn wording(refusal: Refusal) -> Text { "{refusal}" }
 test wording {
   :ends_before_it_starts      => "the last day is before the entry's own date"
   :nobody_named               => "at least one person has to be named"
+  :no_term_named              => "at least one term has to be named"
   :own_place_is_vacant("Lei") => "Lei left another place in this passage, whose succession has to come first"
   :in_dispute                 => "the passage is disputed, so only a settlement can change its custodians"
   :nothing_to_settle          => "the passage has custodians, and isn't disputed on that day"

@@ -65,6 +65,8 @@ table Happening | keyword: Str | form: Str {
   settle        | "settle"     | "PASSAGE on PERSON..."
   lend          | "lend"       | "COPY RECORDING [FROM-TO] for PURPOSE to BORROWER"
   take_back     | "return"     | "COPY"
+  accept        | "accept"     | "COMMUNITY USE as TERM..."
+  decline       | "decline"    | "COMMUNITY USE"
 }
 
 const spaces = ascii_set(" \t")
@@ -175,12 +177,13 @@ fn declare(edit catalog: Catalog, keyword: Str, words: [Str]) {
 }
 
 fn read_event(keyword: Str, words: [Str]) -> Event {
-  // A list of people is read to the end of its line.
+  // A list of people or terms is read to the end of its line.
   claim if succeeds {
     match result {
       :dispute(_, people) | :settle(_, people) => lists_from(people, words, 2)
       :reopen(_, _, people) => lists_from(people, words, 3)
       :succession(_, _, people) => lists_from(people, words, 4)
+      :accept(_, _, terms) => lists_from(terms, words, 3)
       else => true
     }
   }
@@ -207,15 +210,17 @@ fn read_event(keyword: Str, words: [Str]) -> Event {
     (:lend, [label, recording, excerpt, "for", purpose, "to", borrower]) =>
       :lend(label, recording, read_span(excerpt), purpose, borrower)
     (:take_back, [label]) => :take_back(label)
+    (:accept, [community, use, "as", _, ..]) => :accept(community, use, names(words[3..]))
+    (:decline, [community, use]) => :decline(community, use)
     else => fail Problem.expected("DATE {kind.keyword} {kind.form}")
   }
 }
 
-// The people are the words from `first` on, with none left out.
-spec fn lists_from(people: [Text], words: [Str], first: Int) -> Bool {
+// The list is the words from `first` on, with none left out.
+spec fn lists_from(list: [Text], words: [Str], first: Int) -> Bool {
   first >= 0
-    and first + people.size == words.size
-    and every i, person in people { person == words[first + i] }
+    and first + list.size == words.size
+    and every i, name in list { name == words[first + i] }
 }
 
 fn names(words: [Str]) -> List<Text> { words.map(word => "{word}") }

@@ -12,11 +12,11 @@ const declarations = """
   purpose Bay teaching "taught to our children"
   closure Bay tabu rested 3 days
   use lesson "played to a class"
+  use feast "played at a feast"
   person Lei "at home"
   person Tari "at home"
   person Vira "at home"
   person Sera "at home"
-
   # Spaces and tabs may line things up.
   recording tape Hill 1:40 "Songs and stories"
   passage story\ttape 0:00-1:00 Hill Lei
@@ -88,6 +88,19 @@ test "a custodian can't permit or withdraw a use" {
     == "line 21: Hill has no such term as lesson"
 }
 
+test "a community accepts or declines a known use, in its own purposes" {
+  expect complaint("2026-03-01 {each("accept Cape lesson as radio", "decline Cape lesson")}")
+    == "line 21: there's no community named Cape"
+  expect complaint("2026-03-01 {each("accept Hill radio as radio", "decline Hill radio")}")
+    == "line 21: there's no use named radio"
+  expect complaint("2026-03-01 accept Hill lesson {each("", "as", "radio")}")
+    == "line 21: expected: DATE accept COMMUNITY USE as TERM..."
+
+  term = each("radio", "tabu", "lesson")
+  expect complaint("2026-03-01 accept Bay lesson as teaching {term}")
+    == "line 21: Bay has no such term as {term}"
+}
+
 test complaint {
   "persons Sam here"                       => "line 21: persons isn't a kind of line"
   "person Sam at home"                     => "line 21: expected: person NAME CONTACT"
@@ -125,6 +138,8 @@ test event_in {
   "lend c1 tape for radio to Sam"               => :lend("c1", "tape", none, "radio", "Sam")
   "lend c1 tape 0:05-0:09 for radio to Sam"     => :lend("c1", "tape", Span { start: 5, end: 9 }, "radio", "Sam")
   "return c1"                                   => :take_back("c1")
+  "accept Hill lesson as radio teaching"        => :accept("Hill", "lesson", ["radio", "teaching"])
+  "decline Bay lesson"                          => :decline("Bay", "lesson")
 }
 
 test "a line keeps every name in its list, however long that is" {

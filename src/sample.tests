@@ -23,6 +23,7 @@ pub fn sample_catalog() -> Catalog {
   catalog.add_closure("Bay", "tabu", ClosureTerm { meaning: "rested", usual_days: 3 })
 
   catalog.add_use("lesson", "played to a class")
+  catalog.add_use("feast", "played at a feast")
   for name in ["Lei", "Tari", "Vira", "Sera"] { catalog.add_person(name, "at home") }
   catalog.add_recording("tape", "Hill", 100, "Songs and stories")
   catalog.add_passage("story", on_tape(0, 60, "Hill", ["Lei"]))
