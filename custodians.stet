@@ -11,7 +11,9 @@ import ./src/recall
 import ./src/refusal
 import ./src/register
 import ./src/span
+import ./src/stance
 import ./src/stretches
+import ./src/survey
 
 // What staff declare.
 pub type Catalog = catalog.Catalog
@@ -34,6 +36,8 @@ pub type History = history.History
 pub type Archive = archive.Archive
 pub type Closure = custody.Closure
 pub type Loan = archive.Loan
+pub type Stance = stance.Stance
+pub type Word = stance.Word
 
 // Answers.
 pub type Access = stretches.Access
@@ -43,6 +47,7 @@ pub type Contact = answers.Contact
 pub type Obstacle = custody.Obstacle
 pub type Recall = recall.Recall
 pub type Stretch = stretches.Stretch
+pub type Survey = survey.Survey
 
 // Failures.
 pub type BadEntry = history.BadEntry
@@ -61,3 +66,6 @@ pub fn availability(state: Archive, recording: Str, purpose: Str) -> Availabilit
 
 // Returns the copies that are out and hold anything closed, oldest loan first.
 pub fn recalls(state: Archive) -> List<Recall> { recall.recalls(state) }
+
+// Says what each community has said about each use, both in the order declared.
+pub fn surveys(state: Archive) -> List<Survey> { survey.surveys(state) }

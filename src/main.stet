@@ -14,6 +14,7 @@ type Command =
   // list open and closed stretches
   | available(register: cli.File, recording: Text, purpose: Text, Day)
   | recall(register: cli.File, Day)  // list the copies that have to come back
+  | uses(register: cli.File, Day)    // list what each community has said about each use
 
 data Day {
   on: Date?,  // answer for this day, and not today
@@ -35,6 +36,7 @@ fn answer(command: Command) -> Text {
     :available(register, recording, purpose, day) =>
       report.availability_report(load(register).history.on(day.date()), recording, purpose)
     :recall(register, day) => report.recall_report(load(register).history.on(day.date()))
+    :uses(register, day) => report.uses_report(load(register).history.on(day.date()))
   }
 }
 

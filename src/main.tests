@@ -353,6 +353,52 @@ test "a community is asked about a purpose that it lacks, and not its custodians
   )
 }
 
+test "uses shows what each community has said by that day" with scenarios {
+  expect_answer_after(
+    [
+      "use archive \"sent abroad\"",
+      "community Cove ask \"the pastor\" permissions lapse",
+      "2025-03-01 accept Hill lesson as skul",
+      "2025-02-10 accept Hill lesson as redio",
+      "2025-03-01 accept Bay lesson as tijim",
+      "2026-02-01 decline Bay lesson",
+      "2026-02-01 decline Cove archive",
+      "2026-03-02 accept Hill archive as kopi",
+    ],
+    "uses register --on 2026-03-01",
+    """
+      Uses on 2026-03-01
+
+      lesson means: played to a class
+        For Hill, lesson counts as skul: played in school
+        For Hill, lesson once counted as redio: on the radio
+        Bay declined lesson on 2026-02-01
+        Cove hasn't said what lesson counts as
+
+      archive means: sent abroad
+        Hill hasn't said what archive counts as
+        Bay hasn't said what archive counts as
+        Cove declined archive on 2026-02-01
+      """,
+  )
+}
+
+test "uses is for today unless a day is given, and a register needn't have any" with scenarios {
+  expect_output_after([], "uses register", "Uses on 2027-03-01")
+}
+
+test "an accept in another community's term stops every answer" with scenarios {
+  with_tool(() => {
+    entries = "2025-03-01 accept Hill lesson as skul\n2025-03-01 accept Bay lesson as skul"
+    write_file("register", "{two_communities}\n{entries}\n")
+    stderr = "custodians: line 21: Bay has no such term as skul\n"
+    for command in ["check", "recall", "uses"] {
+      expect run_command("{command} register --on 2025-01-01")
+        == CommandResult { exit_code: 1, stderr }
+    }
+  })
+}
+
 test "check shows a withdrawal whose year was mistyped" with scenarios {
   expect_output_after(
     ["2062-01-12 withdraw eel skul by Lei"],

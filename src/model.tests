@@ -144,6 +144,11 @@ pub fn Model.due(self) -> List<(Text, Loan)> {
     .sorted_by(((label, loan)) => "{loan.lent_on} {label}")
 }
 
+// Returns what the community has said about the use, oldest first.
+pub fn Model.sayings_of(self, clan: Clan, use: Str) -> List<Saying> {
+  @sayings.filter(saying => saying.clan == clan.name and saying.use == use)
+}
+
 pub fn Model.tape(self, name: Str) -> read Tape {
   @tapes.first_where(tape => tape.name == name) else panic("only the model's tapes are lent")
 }

@@ -3,10 +3,10 @@ import random { Rng }
 import time { Date }
 import ./archive { Event }
 import ./history { Entry }
-import ./model { Model, Tape, date, number_of, people, pick, purposes, uses }
+import ./model { Clan, Model, Tape, date, number_of, people, pick, purposes, uses }
 import ./random_histories { catalog_of, random_model }
 import ./register { Mistake, read_register }
-import ./report { availability_report, recall_report }
+import ./report { availability_report, recall_report, uses_report }
 
 fn position(second: Int) -> Text { "0:{second.zero_pad(2)}" }
 
@@ -222,4 +222,34 @@ test "what's printed for a random register is what the model says" (seed: u64) {
     (tape, excerpt) = (model.tape(loan.recording), loan.excerpt)
     expect_printed(sections[at], model, tape, excerpt.start, excerpt.end, number_of(loan.purpose))
   }
+}
+
+fn expected_stance(model: Model, clan: Clan, use: Str) -> Text {
+  sayings = model.sayings_of(clan, use)
+  latest = sayings.last() else return "  {clan.name} hasn't said what {use} counts as\n"
+  if latest.terms.is_empty() { return "  {clan.name} declined {use} on {date(latest.on)}\n" }
+
+  var lines = ""
+  for term in clan.purposes {
+    if latest.terms.has(term) {
+      lines.add("  For {clan.name}, {use} counts as {term}: {clan.name} {term}\n")
+    } else if sayings.any(saying => saying.terms.has(term)) {
+      lines.add("  For {clan.name}, {use} once counted as {term}: {clan.name} {term}\n")
+    }
+  }
+
+  lines
+}
+
+test "the uses of a random register are printed as the model says" (seed: u64) {
+  var rng = random.new(seed), model = random_model(edit rng)
+  start = model
+  text = register_lines(start, model.live(rng.below(100), edit rng)).join("\n")
+  var expected = "Uses on {date(model.day)}\n"
+  for use in uses {
+    expected.add("\n{use} means: any {use}\n")
+    for clan in model.clans { expected.add(expected_stance(model, clan, use)) }
+  }
+
+  expect uses_report(read_register(text).on(date(model.day))) == expected
 }

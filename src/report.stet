@@ -8,7 +8,9 @@ import ./custody { Obstacle }
 import ./history { History }
 import ./recall { recalls }
 import ./register { Register }
+import ./stance { Stance }
 import ./stretches { Access }
+import ./survey { surveys }
 
 pub fn check_report(register: Register, day: Date) -> Text {
   var lines: List<Text> = [summary(register.history)]
@@ -71,6 +73,30 @@ pub fn recall_report(archive: Archive) -> Text {
   }
 
   page(lines)
+}
+
+pub fn uses_report(archive: Archive) -> Text {
+  var lines: List<Text> = ["Uses on {archive.day}"]
+  for survey in surveys(archive) {
+    lines += ["", "{survey.use} means: {survey.meaning}"]
+    for community, stance in survey.stances {
+      lines += indented(stance_lines(archive.catalog, community, survey.use, stance))
+    }
+  }
+
+  page(lines)
+}
+
+fn stance_lines(catalog: Catalog, community: Str, use: Str, stance: Stance) -> List<Text> {
+  match stance.latest {
+    :unsaid => ["{community} hasn't said what {use} counts as"]
+    :declined(on) => ["{community} declined {use} on {on}"]
+    :accepted(terms) => stance.given.map(term => {
+      counts = if terms.has(term) { "counts" } else { "once counted" }
+      meaning = catalog.communities[community].purposes[term]
+      "For {community}, {use} {counts} as {term}: {meaning}"
+    })
+  }
 }
 
 fn stretch_lines(found: Availability) -> List<Text> {

@@ -22,7 +22,7 @@ for zone in EAST-14 WEST+12; do
 done
 
 # It doesn't guess the date in a zone that it doesn't know.
-for command in recall check; do
+for command in recall check uses; do
   code=0
   TZ=Nowhere/Land "$PROGRAM" $command register > out 2> err || code=$?
   [ "$code" = 2 ]

@@ -1,0 +1,16 @@
+// What every community has said about every use, which shows whom the center has yet to visit.
+import ./archive { Archive }
+import ./stance { Stance }
+
+// `stances` has every community, by its name and in the order declared.
+pub data Survey { use: Text, meaning: Text, stances: Map<Text, Stance> }
+
+// Returns a survey of each use on the archive's day, in the order declared.
+pub fn surveys(archive: Archive) -> List<Survey> {
+  communities = archive.catalog.communities.keys()
+  archive.catalog.uses.map((use, meaning) => Survey {
+    use,
+    meaning,
+    stances: Map.of(communities, community => (community, archive.stance(community, use))),
+  })
+}
