@@ -59,7 +59,8 @@ pub type Refusal = refusal.Refusal
 // Reads the text of a register. Fails at its first mistake.
 pub fn read_register(text: Str) -> History fails Mistake { register.read_register(text) }
 
-// Says which stretches of a recording are open for a purpose, and whom to ask about the rest.
+// Says which stretches of a recording are open for a purpose or a use, and whom to ask about the
+// rest.
 pub fn availability(state: Archive, recording: Str, purpose: Str) -> Availability fails Refusal {
   answers.availability(state, recording, purpose)
 }

@@ -75,6 +75,23 @@ internal spec fn Archive.has_had_place(self, person: Str, passage: Str) -> Bool 
     or (@handed_over.get(person) is some(passages) and passages.has(passage))
 }
 
+// A passage is open for a use if its own community accepts that use, it's open for every term
+// accepted, and no withdrawal stands on a term that was left out.
+internal spec fn Archive.is_open(self, name: Str, purpose: Str) -> Bool {
+  custody = @custody.get(name) else return false
+  if not @catalog.uses.has(purpose) { return custody.is_open(purpose, @day) }
+  stance = @stance_for(name, purpose)
+  stance.latest is :accepted(terms)
+    and (every term in terms { custody.is_open(term, @day) })
+    and every term in stance.given { terms.has(term) or not custody.is_withdrawn(term) }
+}
+
+// What the passage's own community has said about the use.
+internal spec fn Archive.stance_for(self, name: Str, use: Str) -> Stance {
+  passage = @catalog.passages.get(name) else return Stance {}
+  @stances.get((passage.community, use)) else Stance {}
+}
+
 // The person's place is vacant if they still had it, and otherwise no place has changed. Each of
 // the community's mourning terms began on that day for its usual length, and the passage has lost
 // none of its restrictions.
@@ -458,13 +475,20 @@ internal fn Archive.stance(self, community: Str, use: Str) -> read Stance {
   @stances.get((community, use)) else unsaid
 }
 
-// Returns what a purpose comes to for a passage that's in the catalog.
+// Returns what a purpose or a use comes to for a passage that's in the catalog.
 internal fn Archive.reading(self, passage: Str, purpose: Str) -> Reading {
   require @catalog.passages.has(passage)
 
   community = @catalog.passages[passage].community
   if @catalog.communities[community].purposes.has(purpose) { return :own_term(purpose) }
-  :no_term(:no_such_term(community, purpose))
+  if not @catalog.uses.has(purpose) { return :no_term(:no_such_term(community, purpose)) }
+
+  stance = @stance(community, purpose)
+  match stance.latest {
+    :unsaid => :no_term(:unsaid(community, purpose))
+    :declined(on) => :no_term(:declined(community, purpose, on))
+    :accepted(terms) => :accepted(terms, stance.given)
+  }
 }
 
 fn Archive.community_of(self, passage: Str) -> read Community {

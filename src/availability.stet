@@ -1,9 +1,11 @@
-// Which stretches of a recording may be used for a purpose, and whom to ask about the rest.
+// Which stretches of a recording may be used for a purpose, and whom to ask about the rest. A
+// `purpose` here may also be a declared use.
 import json
 import ./archive { Archive }
 import ./custody { Obstacle }
 import ./span { Span }
 import ./stretches { Ruling, Stretch, covers_exactly, divide, is_assigned, is_usable }
+import ./wishes { Wishes }
 
 pub type Contact = custodian(Text) | community(Text)
 
@@ -45,7 +47,7 @@ pub spec fn may_use(archive: Archive, recording: Str, purpose: Str, second: Int)
   })
     and every name, passage in archive.catalog.passages {
       if passage.recording == recording and passage.span.start <= second < passage.span.end {
-        archive.custody.get(name) is some(custody) and custody.is_open(purpose, archive.day)
+        archive.is_open(name, purpose)
       }
     }
 }
@@ -72,21 +74,36 @@ pub spec fn closes_part_of(
   archive.catalog.passages.get(name) is some(passage)
     and passage.recording == recording
     and max(passage.span.start, excerpt.start) < min(passage.span.end, excerpt.end)
-    and archive.custody.get(name) is some(custody)
-    and not custody.is_open(purpose, archive.day)
+    and not archive.is_open(name, purpose)
+}
+
+// The passage's own community has this purpose, or accepts this use.
+spec fn has_a_term(archive: Archive, name: Str, purpose: Str) -> Bool {
+  archive.catalog.terms_for(name).purposes.has(purpose)
+    or archive.stance_for(name, purpose).latest is :accepted(_)
+}
+
+// The custodian hasn't permitted the purpose, or some term that the use counts as, or is bound by a
+// withdrawal of one that it once counted as.
+spec fn has_a_reason(archive: Archive, name: Str, wishes: Wishes, purpose: Str) -> Bool {
+  stance = archive.stance_for(name, purpose)
+  :accepted(terms) = stance.latest else return not wishes.allows(purpose, archive.day)
+  (any term in terms { not wishes.allows(term, archive.day) })
+    or any term in stance.given { wishes.has_withdrawn(term) }
 }
 
 // While nobody can speak for the passage, or its own community has no term for the purpose, that
 // community is asked. Otherwise only its custodians are: all of them during a closure, or else just
-// those whose permission is missing.
+// those who have a reason.
 pub spec fn asks_the_right_people(archive: Archive, listed: ClosedPassage, purpose: Str) -> Bool {
   archive.catalog.passages.get(listed.name) is some(passage)
     and archive.custody.get(listed.name) is some(custody)
-    and if custody.is_settled() and archive.catalog.terms_for(listed.name).purposes.has(purpose) {
+    and if custody.is_settled() and has_a_term(archive, listed.name, purpose) {
       (every contact in listed.ask { contact is :custodian(person) and custody.is_held_by(person) })
         and every person, seat in custody.seats {
           listed.ask.has(:custodian(person))
-            == custody.needs_word_from(seat, :own_term(purpose), archive.day)
+            == (custody.has_closure_on(archive.day)
+              or has_a_reason(archive, listed.name, seat.wishes, purpose))
         }
     } else {
       listed.ask == [:community(passage.community)]
@@ -150,7 +167,7 @@ pub proof fn anything_closed_has_a_contact(
 }
 
 // Answers for the whole of a recording, on the archive's day. Fails with a Refusal if there's no
-// such recording, or none of its communities has such a purpose.
+// such recording, or the purpose is neither a use nor a term of one of its communities.
 pub fn availability(archive: Archive, recording: Str, purpose: Str) -> Availability {
   claim succeeds
     == (archive.catalog.recordings.get(recording) is some(known)
@@ -253,7 +270,7 @@ fn rulings_for(archive: Archive, recording: Str, purpose: Str) -> List<Ruling> {
     archive.catalog.passages.get(ruling.passage) is some(passage)
       and passage.recording == recording
       and passage.span == ruling.span
-      and ruling.is_open == archive.custody[ruling.passage].is_open(purpose, archive.day)
+      and ruling.is_open == archive.is_open(ruling.passage, purpose)
   }
 
   archive.catalog.recordings[recording].passages.map(name => Ruling {
@@ -266,9 +283,9 @@ fn rulings_for(archive: Archive, recording: Str, purpose: Str) -> List<Ruling> {
 
 fn closed_passage(archive: Archive, name: Str, purpose: Str) -> ClosedPassage {
   require archive.catalog.passages.has(name)
-  claim archive.custody[name].is_open(purpose, archive.day) or has_someone_to_ask(archive, result)
+  claim archive.is_open(name, purpose) or has_someone_to_ask(archive, result)
   claim result.name == name and asks_the_right_people(archive, result, purpose)
-  claim result.obstacles.is_empty() == archive.custody[name].is_open(purpose, archive.day)
+  claim result.obstacles.is_empty() == archive.is_open(name, purpose)
 
   custody = archive.custody[name]
   reading = archive.reading(name, purpose)

@@ -105,9 +105,10 @@ pub spec fn Catalog.terms_for(self, name: Str) -> Community {
   Community { contact: "", inheritance: :lapse }
 }
 
-// The recording's community has this term, or that of one of its passages does.
+// It's a use, or the recording's community has this term, or that of one of its passages does.
 pub spec fn Catalog.knows_purpose(self, recording: Recording, purpose: Str) -> Bool {
-  (@communities.get(recording.community) is some(own) and own.purposes.has(purpose))
+  @uses.has(purpose)
+    or (@communities.get(recording.community) is some(own) and own.purposes.has(purpose))
     or any name in recording.passages { @terms_for(name).purposes.has(purpose) }
 }
 
@@ -222,10 +223,11 @@ internal fn Catalog.communities_in(self, recording: Recording) -> List<Text> {
   names
 }
 
-// A purpose can be asked about if any of the recording's communities has that term.
+// Any use can be asked about, and so can a purpose that one of the recording's communities has.
 internal fn Catalog.check_purpose(self, recording: Recording, purpose: Str) {
   claim succeeds == @knows_purpose(recording, purpose)
 
+  if @uses.has(purpose) { return }
   if not @communities_in(recording).any(name => @communities[name].purposes.has(purpose)) {
     fail Refusal.unknown_term(recording.community, purpose)
   }

@@ -73,6 +73,8 @@ pub type Custody {
 // Why a passage is closed.
 pub type Obstacle =
   | no_such_term(community: Text, term: Text)
+  | unsaid(community: Text, use: Text)
+  | declined(community: Text, use: Text, on: Date)
   | no_custodian
   | vacant(former: Text)
   | disputed(claimants: List<Text>)
@@ -80,10 +82,12 @@ pub type Obstacle =
   | no_permission(custodian: Text)
   | expired(custodian: Text, last_day: Date)
   | withdrawn(custodian: Text, by: Text, on: Date)
+  | for_term(term: Text, wish: Obstacle)  // one of the three above, when a use is asked about
 
-// What the purpose that's asked about comes to, in the terms of a passage's own community.
+// What the purpose or use that's asked about comes to, in the terms of a passage's own community.
 pub type Reading =
   | own_term(Str)
+  | accepted(terms: read Set<Text>, given: read Set<Text>)  // as in the community's Stance
   | no_term(reason: Obstacle)  // so there's nothing that a custodian could permit
 
 // Whom to ask about a closed passage.
@@ -112,6 +116,8 @@ pub spec fn Custody.is_open(self, purpose: Str, day: Date) -> Bool {
 pub spec fn Custody.is_open_as(self, reading: Reading, day: Date) -> Bool {
   match reading {
     :own_term(purpose) => @is_open(purpose, day)
+    :accepted(terms, given) => (every term in terms { @is_open(term, day) })
+      and every term in given { terms.has(term) or not @is_withdrawn(term) }
     :no_term(_) => false
   }
 }
@@ -140,13 +146,19 @@ pub spec fn Custody.may_reopen(self, term: Str, people: [Text], day: Date) -> Bo
 }
 
 // A closure is lifted only by all of the custodians. Otherwise those who have agreed aren't needed.
-pub spec fn Custody.needs_word_from(self, seat: Seat, reading: Reading, day: Date) -> Bool {
-  not agrees(seat.wishes, reading, day) or any closure in @closures { closure.covers(day) }
+spec fn Custody.needs_word_from(self, seat: Seat, reading: Reading, day: Date) -> Bool {
+  not agrees(seat.wishes, reading, day) or @has_closure_on(day)
+}
+
+pub spec fn Custody.has_closure_on(self, day: Date) -> Bool {
+  any closure in @closures { closure.covers(day) }
 }
 
 spec fn agrees(wishes: Wishes, reading: Reading, day: Date) -> Bool {
   match reading {
     :own_term(purpose) => wishes.allows(purpose, day)
+    :accepted(terms, given) => (every term in terms { wishes.allows(term, day) })
+      and every term in given { terms.has(term) or not wishes.has_withdrawn(term) }
     :no_term(_) => false
   }
 }
@@ -567,6 +579,12 @@ fn objections(custodian: Str, wishes: Wishes, reading: Reading, day: Date) -> Li
 
   match reading {
     :own_term(purpose) => [objection(custodian, wishes, purpose, day) else return []]
+    :accepted(terms, given) => given.filter_map(term => {
+      wish = try objection(custodian, wishes, term, day)
+
+      // A term that's left out needs no permission, but a withdrawal of it still stands.
+      if terms.has(term) or wish is :withdrawn(_, _, _) { :for_term(term, wish) } else { none }
+    })
     :no_term(reason) => [reason]
   }
 }

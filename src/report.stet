@@ -36,13 +36,7 @@ pub fn availability_report(archive: Archive, name: Str, purpose: Str) -> Text {
   recording = catalog.recording(name)
 
   var lines: List<Text> = ["{name} ({recording.title}) for {purpose} on {archive.day}"]
-  for community in catalog.communities_in(recording) {
-    lines.push(match catalog.communities[community].purposes.get(purpose) {
-      some(meaning) => "  For {community}, {purpose} means: {meaning}"
-      none => "  {community} has no such term as {purpose}"
-    })
-  }
-
+  lines += indented(meaning_lines(archive, catalog.communities_in(recording), purpose))
   lines += [""] + stretch_lines(found)
   if not found.closed_passages.is_empty() {
     lines += ["", "Why passages are closed"] + indented(reason_lines(catalog, found))
@@ -87,10 +81,24 @@ pub fn uses_report(archive: Archive) -> Text {
   page(lines)
 }
 
+fn meaning_lines(archive: Archive, communities: [Text], purpose: Str) -> List<Text> {
+  catalog = archive.catalog
+  if catalog.uses.get(purpose) is some(meaning) {
+    return ["{purpose} means: {meaning}"] + communities.flat_map(community => {
+      stance_lines(catalog, community, purpose, archive.stance(community, purpose))
+    })
+  }
+
+  communities.map(community => match catalog.communities[community].purposes.get(purpose) {
+    some(meaning) => "For {community}, {purpose} means: {meaning}"
+    none => no_such_term(community, purpose)
+  })
+}
+
 fn stance_lines(catalog: Catalog, community: Str, use: Str, stance: Stance) -> List<Text> {
   match stance.latest {
-    :unsaid => ["{community} hasn't said what {use} counts as"]
-    :declined(on) => ["{community} declined {use} on {on}"]
+    :unsaid => [unsaid(community, use)]
+    :declined(on) => [declined(community, use, on)]
     :accepted(terms) => stance.given.map(term => {
       counts = if terms.has(term) { "counts" } else { "once counted" }
       meaning = catalog.communities[community].purposes[term]
@@ -98,6 +106,14 @@ fn stance_lines(catalog: Catalog, community: Str, use: Str, stance: Stance) -> L
     })
   }
 }
+
+// Each of these three is said of a community, and again as the first reason of each of its
+// passages.
+fn no_such_term(community: Str, term: Str) -> Text { "{community} has no such term as {term}" }
+
+fn unsaid(community: Str, use: Str) -> Text { "{community} hasn't said what {use} counts as" }
+
+fn declined(community: Str, use: Str, on: Date) -> Text { "{community} declined {use} on {on}" }
 
 fn stretch_lines(found: Availability) -> List<Text> {
   width = found.stretches.map(stretch => "{stretch.span}".size).max()
@@ -123,7 +139,9 @@ fn reason_lines(catalog: Catalog, found: Availability) -> List<Text> {
 
 fn reason(catalog: Catalog, passage: Str, obstacle: Obstacle) -> Text {
   match obstacle {
-    :no_such_term(community, term) => "{community} has no such term as {term}"
+    :no_such_term(community, term) => no_such_term(community, term)
+    :unsaid(community, use) => unsaid(community, use)
+    :declined(community, use, on) => declined(community, use, on)
     :no_custodian => "no custodian is known"
     :vacant(former) => "nobody has yet succeeded {former}"
     :disputed(claimants) => "its custodianship is disputed by {claimants.join(", ")}"
@@ -137,6 +155,7 @@ fn reason(catalog: Catalog, passage: Str, obstacle: Obstacle) -> Text {
     :withdrawn(custodian, by, on) if custodian == by => "{by} withdrew permission on {on}"
     :withdrawn(custodian, by, on) =>
       "{by} withdrew permission on {on}, and {custodian} inherits that"
+    :for_term(term, wish) => "for {term}, {reason(catalog, passage, wish)}"
   }
 }
 
