@@ -59,7 +59,7 @@ pub data Model {
 
 pub fn date(day: Int) -> Date { march(1).plus_days(day - 1) else panic("a history is short") }
 
-pub fn number_of(purpose: Str) -> Int { purposes.find(purpose) else panic("it's one of the three") }
+fn number_of(purpose: Str) -> Int { purposes.find(purpose) else panic("it's one of the three") }
 
 fn last_date(day: Int) -> Date? {
   if day == never_ends { none } else { date(day) }
@@ -77,15 +77,21 @@ fn Part.has_voice(self) -> Bool {
   @places.size > 0 and @claimants.is_empty() and @places.all(place => not place.is_vacant)
 }
 
-fn Part.has_term(self, purpose: Int) -> Bool { @clan.purposes.has(purposes[purpose]) }
-
 fn Part.is_resting(self, day: Int) -> Bool { @rests.any(rest => day <= rest.through) }
 
 fn Place.agrees(self, purpose: Int, day: Int) -> Bool {
   @words[purpose] is :yes(through) and day <= through
 }
 
-pub fn Part.is_open(self, purpose: Int, day: Int) -> Bool {
+fn Place.against(self, purpose: Str, day: Int) -> List<Obstacle> {
+  match @words[number_of(purpose)] {
+    :nothing => [:no_permission(@name)]
+    :yes(through) => if through < day { [:expired(@name, date(through))] } else { [] }
+    :no(by, on) => [:withdrawn(@name, by, date(on))]
+  }
+}
+
+fn Part.is_open(self, purpose: Int, day: Int) -> Bool {
   @has_voice() and not @is_resting(day) and @places.all(place => place.agrees(purpose, day))
 }
 
@@ -94,42 +100,83 @@ fn Part.is_held_by_just(self, names: [Text]) -> Bool {
     and Set.of(@places.map(place => place.name)) == Set.of(names)
 }
 
-pub fn Part.reasons(self, purpose: Int, day: Int) -> List<Obstacle> {
-  var found = List<Obstacle>()
-  if not @has_term(purpose) { found.push(:no_such_term(@clan.name, purposes[purpose])) }
-  if @places.is_empty() { found.push(:no_custodian) }
-  if not @claimants.is_empty() { found.push(:disputed(@claimants)) }
-  for rest in @rests.filter(rest => day <= rest.through) {
-    (first_day, last_day) = (date(rest.from), last_date(rest.through))
-    found.push(:closure(Closure { term: rest.term, first_day, last_day }))
-  }
+// Why the passage's community has nothing that its custodians could permit, if it hasn't.
+fn Model.lack(self, part: Part, purpose: Str) -> Obstacle? {
+  clan = part.clan
+  if clan.purposes.has(purpose) { return none }
+  if not uses.has(purpose) { return :no_such_term(clan.name, purpose) }
+  sayings = @sayings_of(clan, purpose)
+  latest = sayings.last() else return :unsaid(clan.name, purpose)
+  if latest.terms.is_empty() { :declined(clan.name, purpose, date(latest.on)) } else { none }
+}
 
-  for place in @places {
-    if place.is_vacant { found.push(:vacant(place.name)) }
-    if not @has_voice() or not @has_term(purpose) { continue }
-    match place.words[purpose] {
-      :nothing => found.push(:no_permission(place.name))
-      :yes(through) => if through < day { found.push(:expired(place.name, date(through))) }
-      :no(by, on) => found.push(:withdrawn(place.name, by, date(on)))
+// The reasons that come from one custodian's wishes.
+fn Model.wishes_against(self, part: Part, place: Place, purpose: Str) -> List<Obstacle> {
+  if not uses.has(purpose) { return place.against(purpose, @day) }
+
+  var found = List<Obstacle>()
+  sayings = @sayings_of(part.clan, purpose)
+  for term in part.clan.purposes {
+    is_present = sayings.last() is some(latest) and latest.terms.has(term)
+    was_given = sayings.any(saying => saying.terms.has(term))
+    if is_present or (was_given and place.words[number_of(term)] is :no(_, _)) {
+      found += place.against(term, @day).map(reason => Obstacle.for_term(term, reason))
     }
   }
 
   found
 }
 
-pub fn Part.whom_to_ask(self, purpose: Int, day: Int) -> List<Contact> {
-  if not @has_voice() or not @has_term(purpose) { return [:community(@clan.name)] }
-  @places
-    .filter(place => @is_resting(day) or not place.agrees(purpose, day))
+// Returns them in the order in which they're given.
+pub fn Model.reasons(self, part: Part, purpose: Str) -> List<Obstacle> {
+  var found = List<Obstacle>()
+  if @lack(part, purpose) is some(reason) { found.push(reason) }
+  for place in part.places {
+    if place.is_vacant { found.push(:vacant(place.name)) }
+  }
+
+  if part.places.is_empty() { found.push(:no_custodian) }
+  if not part.claimants.is_empty() { found.push(:disputed(part.claimants)) }
+  for rest in part.rests.filter(rest => @day <= rest.through) {
+    (first_day, last_day) = (date(rest.from), last_date(rest.through))
+    found.push(:closure(Closure { term: rest.term, first_day, last_day }))
+  }
+
+  if part.has_voice() and @lack(part, purpose) is none {
+    found += part.places.flat_map(place => @wishes_against(part, place, purpose))
+  }
+
+  found
+}
+
+pub fn Model.whom_to_ask(self, part: Part, purpose: Str) -> List<Contact> {
+  if not part.has_voice() or @lack(part, purpose) is not none {
+    return [:community(part.clan.name)]
+  }
+
+  part.places
+    .filter(place => part.is_resting(@day) or @wishes_against(part, place, purpose).size > 0)
     .map(place => Contact.custodian(place.name))
 }
 
-pub fn Model.access(self, tape: Str, second: Int, purpose: Int) -> Access {
+pub fn Model.is_open(self, part: Part, purpose: Str) -> Bool {
+  if not uses.has(purpose) { return part.is_open(number_of(purpose), @day) }
+  sayings = @sayings_of(part.clan, purpose)
+  latest = sayings.last() else return false
+  left_out = sayings.flat_map(saying => saying.terms).filter(term => not latest.terms.has(term))
+  latest.terms.size > 0
+    and latest.terms.all(term => part.is_open(number_of(term), @day))
+    and not left_out.any(
+      term => part.places.any(place => place.words[number_of(term)] is :no(_, _))
+    )
+}
+
+pub fn Model.access(self, tape: Str, second: Int, purpose: Str) -> Access {
   var is_assigned = false, closed = List<Text>()
   for part in @parts {
     if part.tape != tape or not part.start <= second < part.end { continue }
     is_assigned = true
-    if not part.is_open(purpose, @day) { closed.push(part.name) }
+    if not @is_open(part, purpose) { closed.push(part.name) }
   }
 
   if not is_assigned { :unassigned } else if closed.is_empty() { :open } else { :closed(closed) }
@@ -139,7 +186,7 @@ pub fn Model.access(self, tape: Str, second: Int, purpose: Int) -> Access {
 pub fn Model.due(self) -> List<(Text, Loan)> {
   @lent
     .filter(((_, loan)) => any second in loan.excerpt.start..loan.excerpt.end {
-      @access(loan.recording, second, number_of(loan.purpose)) is not :open
+      @access(loan.recording, second, loan.purpose) is not :open
     })
     .sorted_by(((label, loan)) => "{loan.lent_on} {label}")
 }
@@ -154,7 +201,8 @@ pub fn Model.tape(self, name: Str) -> read Tape {
 }
 
 pub fn Model.knows_purpose(self, tape: Tape, purpose: Str) -> Bool {
-  tape.clan.purposes.has(purpose)
+  uses.has(purpose)
+    or tape.clan.purposes.has(purpose)
     or @parts.any(part => part.tape == tape.name and part.clan.purposes.has(purpose))
 }
 
@@ -329,7 +377,7 @@ fn Model.move_copy(edit self, label: Str, edit rng: Rng) -> (Event, Bool) {
   }
 
   tape = @tapes[rng.below(@tapes.size)]
-  (purpose, borrower) = (pick(purposes, edit rng), "school {rng.below(9)}")
+  (purpose, borrower) = (pick(purposes + uses, edit rng), "school {rng.below(9)}")
   start = rng.below(tape.seconds)
   part = Span { start, end: start + 1 + rng.below(1 + tape.seconds / 3) }
   asked: Span? = if rng.below(5) == 0 { none } else { part }

@@ -5,7 +5,7 @@ import ./availability { Availability, Contact, availability }
 import ./catalog { Catalog, ClosureTerm, Passage }
 import ./history { Entry, History }
 import ./model {
-  Clan, Model, Part, Tape, Term, date, fresh_places, number_of, people, pick, purposes, terms, uses,
+  Clan, Model, Part, Tape, Term, date, fresh_places, people, pick, purposes, terms, uses,
 }
 import ./recall { recalls }
 import ./sample { sample_catalog }
@@ -111,7 +111,7 @@ pub fn catalog_of(model: Model) -> Catalog {
   catalog
 }
 
-fn expect_answer(found: Availability, model: Model, tape: Tape, excerpt: Span, purpose: Int) {
+fn expect_answer(found: Availability, model: Model, tape: Tape, excerpt: Span, purpose: Str) {
   seconds = List.filled_by(
     excerpt.end - excerpt.start,
     i => model.access(tape.name, excerpt.start + i, purpose),
@@ -128,10 +128,9 @@ fn expect_answer(found: Availability, model: Model, tape: Tape, excerpt: Span, p
   var everyone = Set<Contact>()
   for at, part in closed {
     listed = found.closed_passages[at]
-    expect listed.obstacles.sorted_by(reason => "{reason}")
-      == part.reasons(purpose, model.day).sorted_by(reason => "{reason}")
-    expect Set.of(listed.ask) == Set.of(part.whom_to_ask(purpose, model.day))
-    everyone.extend(part.whom_to_ask(purpose, model.day))
+    expect listed.obstacles == model.reasons(part, purpose)
+    expect listed.ask == model.whom_to_ask(part, purpose)
+    everyone.extend(model.whom_to_ask(part, purpose))
   }
 
   if seconds.has(:unassigned) { everyone.add(:community(tape.clan.name)) }
@@ -140,10 +139,10 @@ fn expect_answer(found: Availability, model: Model, tape: Tape, excerpt: Span, p
 
 fn expect_same(archive: Archive, model: Model) {
   for tape in model.tapes {
-    for purpose, name in purposes {
+    for name in purposes + uses {
       if model.knows_purpose(tape, name) {
         whole = Span { start: 0, end: tape.seconds }
-        expect_answer(availability(archive, tape.name, name), model, tape, whole, purpose)
+        expect_answer(availability(archive, tape.name, name), model, tape, whole, name)
       } else {
         expect availability(archive, tape.name, name) fails :unknown_term(_, _)
       }
@@ -155,7 +154,7 @@ fn expect_same(archive: Archive, model: Model) {
   expect found.map(recall => (recall.label, recall.loan)) == due
   for recall in found {
     (loan, tape) = (recall.loan, model.tape(recall.loan.recording))
-    expect_answer(recall.availability, model, tape, loan.excerpt, number_of(loan.purpose))
+    expect_answer(recall.availability, model, tape, loan.excerpt, loan.purpose)
   }
 }
 
@@ -223,6 +222,7 @@ fn rarities(event: Event, model: Model) -> List<Text> {
     mourning = part.clan.terms.filter(term => term.is_mourning).map(term => term.name)
     has_withdrawal = part.places.any(place => place.words.any(word => word is :no(_, _)))
     is_foreign = part.clan.purposes != model.tape(part.tape).clan.purposes
+    for use in uses { found += rarities_of_use(model, part, use) }
     match event {
       :withdraw(name, none, _) if name == part.name and is_foreign =>
         found.push("all withdrawn, on another's tape")
@@ -247,6 +247,30 @@ fn rarities(event: Event, model: Model) -> List<Text> {
   found
 }
 
+fn rarities_of_use(model: Model, part: Part, use: Str) -> List<Text> {
+  sayings = model.sayings_of(part.clan, use)
+  latest = sayings.last() else return []
+  var found = List<Text>()
+  if model.is_open(part, use) and Set.of(latest.terms).size > 1 {
+    found.push("open for a use of several terms")
+  }
+
+  if model.is_open(part, use)
+      and sayings.any(saying => saying.terms.any(term => not latest.terms.has(term))) {
+    found.push("open with a term left out")
+  }
+
+  for reason in model.reasons(part, use) {
+    if reason is :for_term(term, :withdrawn(heir, by, _))
+        and heir != by
+        and not latest.terms.has(term) {
+      found.push("an inherited withdrawal of a left-out term")
+    }
+  }
+
+  found
+}
+
 // A comparison shows little if its histories never get anywhere.
 test "the random histories reach the rare cases" {
   var seen = Set<Text>()
@@ -264,10 +288,13 @@ test "the random histories reach the rare cases" {
     "a copy that may be kept",
     "a withdrawal settled on more people",
     "all withdrawn, on another's tape",
+    "an inherited withdrawal of a left-out term",
     "closed with a last day",
     "first custodians named",
     "mourned twice over",
     "mourning lifted",
+    "open for a use of several terms",
+    "open with a term left out",
     "three heirs to a withdrawal",
   ]
 }

@@ -3,7 +3,7 @@ import random { Rng }
 import time { Date }
 import ./archive { Event }
 import ./history { Entry }
-import ./model { Clan, Model, Tape, date, number_of, people, pick, purposes, uses }
+import ./model { Clan, Model, Tape, date, people, pick, purposes, uses }
 import ./random_histories { catalog_of, random_model }
 import ./register { Mistake, read_register }
 import ./report { availability_report, recall_report, uses_report }
@@ -121,7 +121,7 @@ fn expected_lines(
   tape: Tape,
   start: Int,
   end: Int,
-  purpose: Int,
+  purpose: Str,
 ) -> (List<Text>, Set<Text>) {
   var stretches = List<Text>(), closed = Set<Text>(), has_gap = false, from = start
   for second in start..end {
@@ -142,7 +142,7 @@ fn expected_lines(
 
   var topics = Map<Text, List<Text>>()
   for part in model.parts.filter(part => closed.has(part.name)) {
-    for contact in part.whom_to_ask(purpose, model.day) {
+    for contact in model.whom_to_ask(part, purpose) {
       address = match contact {
         :custodian(name) => "{name} ({name}'s house)"
         :community(name) => "{name} ({name} council)"
@@ -160,7 +160,7 @@ fn expected_lines(
   (stretches, Set.of(topics.map((address, about) => "{address}, about {about.join(", ")}")))
 }
 
-fn expect_printed(page: Str, model: Model, tape: Tape, start: Int, end: Int, purpose: Int) {
+fn expect_printed(page: Str, model: Model, tape: Tape, start: Int, end: Int, purpose: Str) {
   lines = page.lines().map(line => "{line.trim().trim_prefix("Ask ")}")
   (stretches, contacts) = expected_lines(model, tape, start, end, purpose)
   expect lines.filter(line => line.starts_with("0:")) == stretches
@@ -169,12 +169,16 @@ fn expect_printed(page: Str, model: Model, tape: Tape, start: Int, end: Int, pur
   // Each reason has a line, and a closure's has the meaning that the passage's community gives it.
   for part in model.parts {
     is_here = part.tape == tape.name and part.start < end and start < part.end
-    reasons = if is_here { part.reasons(purpose, model.day) } else { [] }
+    reasons = if is_here { model.reasons(part, purpose) } else { [] }
     printed = lines.filter(line => line.starts_with("{part.name}: "))
     expect printed.size == reasons.size
     for reason in reasons {
       ending = match reason {
         :no_such_term(community, term) => "{community} has no such term as {term}"
+        :unsaid(community, use) => "{community} hasn't said what {use} counts as"
+        :declined(community, use, on) => "{community} declined {use} on {on}"
+        :for_term(term, :no_permission(custodian)) =>
+          "for {term}, {custodian} hasn't given permission"
         :closure(closure) => "({part.clan.name} {closure.term})"
         :disputed(claimants) => "disputed by {claimants.join(", ")}"
         :no_permission(custodian) => "{custodian} hasn't given permission"
@@ -189,7 +193,9 @@ fn expect_printed(page: Str, model: Model, tape: Tape, start: Int, end: Int, pur
 // Each community that has a part in the tape says what it means by the purpose, and no other does.
 fn expect_meanings(page: Str, model: Model, tape: Tape, purpose: Str) {
   for clan in model.clans {
-    line = if clan.purposes.has(purpose) {
+    line = if uses.has(purpose) {
+      expected_stance(model, clan, purpose)
+    } else if clan.purposes.has(purpose) {
       "For {clan.name}, {purpose} means: {clan.name} {purpose}\n"
     } else {
       "{clan.name} has no such term as {purpose}\n"
@@ -206,11 +212,11 @@ test "what's printed for a random register is what the model says" (seed: u64) {
   text = register_lines(start, model.live(rng.below(100), edit rng)).join("\n")
   archive = read_register(text).on(date(model.day))
   for tape in model.tapes {
-    for purpose, name in purposes {
+    for name in purposes + uses {
       if not model.knows_purpose(tape, name) { continue }
       page = availability_report(archive, tape.name, name)
       expect_meanings(page, model, tape, name)
-      expect_printed(page, model, tape, 0, tape.seconds, purpose)
+      expect_printed(page, model, tape, 0, tape.seconds, name)
     }
   }
 
@@ -220,7 +226,7 @@ test "what's printed for a random register is what the model says" (seed: u64) {
   for at, (label, loan) in model.due() {
     expect sections[at].starts_with("Recall {label} from {loan.borrower}\n")
     (tape, excerpt) = (model.tape(loan.recording), loan.excerpt)
-    expect_printed(sections[at], model, tape, excerpt.start, excerpt.end, number_of(loan.purpose))
+    expect_printed(sections[at], model, tape, excerpt.start, excerpt.end, loan.purpose)
   }
 }
 
