@@ -5,7 +5,7 @@ import ./custody { Closure, Custody, Reading, has_passed_on, has_same_places, is
 import ./refusal { Refusal }
 import ./restriction { Restriction }
 import ./span { Span }
-import ./stance { Stance }
+import ./stance { Stance, has_accepted }
 
 pub type Event =
   | permit(passage: Text, purpose: Text, custodian: Text, last_day: Date?)
@@ -34,6 +34,14 @@ spec fn Event.is_about(self, name: Str) -> Bool {
       | :dispute(passage, _)
       | :settle(passage, _) => passage == name
     :death(_) | :lend(_, _, _, _, _) | :take_back(_) | :accept(_, _, _) | :decline(_, _) => false
+  }
+}
+
+// Whether the event is this community's accept or decline of this use.
+pub spec fn Event.is_word_on(self, community: Str, use: Str) -> Bool {
+  match self {
+    :accept(by, about, _) | :decline(by, about) => by == community and about == use
+    else => false
   }
 }
 
@@ -69,6 +77,13 @@ pub type Archive {
     }
   }
 
+  // A community speaks only about a declared use, and only in its own terms.
+  claim every key, stance in @stances {
+    @catalog.uses.has(key.1)
+      and @catalog.communities.get(key.0) is some(community)
+      and stance.is_in_terms_of(community)
+  }
+
 // The person has a place in the passage, vacant or not, or had one earlier on the archive's day.
 internal spec fn Archive.has_had_place(self, person: Str, passage: Str) -> Bool {
   (@custody.get(passage) is some(custody) and custody.seats.has(person))
@@ -78,6 +93,8 @@ internal spec fn Archive.has_had_place(self, person: Str, passage: Str) -> Bool 
 // A passage is open for a use if its own community accepts that use, it's open for every term
 // accepted, and no withdrawal stands on a term that was left out.
 internal spec fn Archive.is_open(self, name: Str, purpose: Str) -> Bool {
+  opaque
+
   custody = @custody.get(name) else return false
   if not @catalog.uses.has(purpose) { return custody.is_open(purpose, @day) }
   stance = @stance_for(name, purpose)
@@ -89,7 +106,11 @@ internal spec fn Archive.is_open(self, name: Str, purpose: Str) -> Bool {
 // What the passage's own community has said about the use.
 internal spec fn Archive.stance_for(self, name: Str, use: Str) -> Stance {
   passage = @catalog.passages.get(name) else return Stance {}
-  @stances.get((passage.community, use)) else Stance {}
+  @stance_of(passage.community, use)
+}
+
+internal spec fn Archive.stance_of(self, community: Str, use: Str) -> Stance {
+  @stances.get((community, use)) else Stance {}
 }
 
 // The person's place is vacant if they still had it, and otherwise no place has changed. Each of
@@ -148,10 +169,7 @@ spec fn Archive.admits(self, event: Event) -> Bool {
       and @catalog.knows_purpose(recording, purpose)
       and if excerpt is some(span) { span.end <= recording.seconds }
     :take_back(label) => @loans.has(label)
-    :accept(name, use, terms) => @catalog.communities.get(name) is some(community)
-      and @catalog.uses.has(use)
-      and not terms.is_empty()
-      and every term in terms { community.purposes.has(term) }
+    :accept(name, use, terms) => @catalog.may_accept(name, use, terms)
     :decline(name, use) => @catalog.communities.has(name) and @catalog.uses.has(use)
   }
 }
@@ -160,6 +178,7 @@ spec fn Archive.admits(self, event: Event) -> Bool {
 internal fn Archive.new(take catalog: Catalog, day: Date) -> Archive {
   claim identical(result.catalog, old catalog) and result.day == day
   claim result.dead.is_empty() and result.loans.is_empty() and result.handed_over.is_empty()
+  claim result.stances.is_empty()
   claim every name, custody in result.custody {
     custody.belongs_to(result.catalog.passages[name].first_custodians) and every use: Text {
       every on: Date { not custody.has_consent(use, on) }
@@ -306,10 +325,40 @@ internal fn Archive.apply(edit self, event: Event) {
     @loans.get(label) == loan or (event is :take_back(returned) and returned == label)
   }
 
+  // A community's word replaces its last one on that use, and the terms that it gave are kept.
+  claim if succeeds and event is :accept(community, use, terms) {
+    has_accepted(@stance_of(community, use), (old self).stance_of(community, use), terms)
+  }
+
+  claim if succeeds and event is :decline(community, use) {
+    was = (old self).stance_of(community, use)
+    identical(@stance_of(community, use), Stance { ..was, latest: :declined(@day) })
+  }
+
+  // It changes nothing else, and nothing else changes it.
+  claim if event is :accept(_, _, _) | :decline(_, _) {
+    identical(self, Archive { ..old self, stances: @stances })
+  }
+
+  claim every community: Text {
+    every use: Text {
+      event.is_word_on(community, use)
+        or identical(@stance_of(community, use), (old self).stance_of(community, use))
+    }
+  }
+
   match event {
     :permit(passage, purpose, custodian, last_day) => {
       @check_purpose(passage, purpose)
+      spec was = @custody[passage]
       @custody[passage].permit(custodian, purpose, @day, last_day)
+      prove every use: Text {
+        every day: Date {
+          if @custody[passage].has_consent(use, day) and not was.has_consent(use, day) {
+            Restriction.no_consent(use, day).is_lifted(was, @custody[passage]) and use == purpose
+          }
+        }
+      }
     }
     :withdraw(passage, purpose, custodian) => {
       purposes = @withdrawn_purposes(passage, purpose)
@@ -359,15 +408,18 @@ internal fn Archive.apply(edit self, event: Event) {
     }
     :take_back(label) => if @loans.swap_remove(label) is none { fail Refusal.not_out(label) }
     :accept(community, use, terms) => @accept(community, use, terms)
-    :decline(community, use) => {
-      _ = @catalog.community(community)
-      @catalog.check_use(use)
-      @stances.get_or_insert((community, use), Stance {}).latest = :declined(@day)
-    }
+    :decline(community, use) => @decline(community, use)
   }
 }
 
 fn Archive.accept(edit self, name: Str, use: Str, terms: [Text]) {
+  claim if fails { identical(self, old self) }
+  claim succeeds == @catalog.may_accept(name, use, terms)
+  claim keeps_other_stances(self, old self, name, use)
+  claim if succeeds {
+    has_accepted(@stance_of(name, use), (old self).stance_of(name, use), terms)
+  }
+
   community = @catalog.community(name)
   @catalog.check_use(use)
   if terms.is_empty() { fail Refusal.no_term_named }
@@ -376,6 +428,30 @@ fn Archive.accept(edit self, name: Str, use: Str, terms: [Text]) {
   }
 
   @stances.get_or_insert((name, use), Stance {}).accept(terms, community)
+}
+
+fn Archive.decline(edit self, name: Str, use: Str) {
+  claim if fails { identical(self, old self) }
+  claim succeeds == (@catalog.communities.has(name) and @catalog.uses.has(use))
+  claim keeps_other_stances(self, old self, name, use)
+  claim if succeeds {
+    was = (old self).stance_of(name, use)
+    identical(@stance_of(name, use), Stance { ..was, latest: :declined(@day) })
+  }
+
+  _ = @catalog.community(name)
+  @catalog.check_use(use)
+  @stances.get_or_insert((name, use), Stance {}).latest = :declined(@day)
+}
+
+// Every stance is as it was, except perhaps this community's on this use.
+spec fn keeps_other_stances(now: Archive, was: Archive, name: Str, use: Str) -> Bool {
+  every community: Text {
+    every other: Text {
+      (community == name and other == use)
+        or identical(now.stance_of(community, other), was.stance_of(community, other))
+    }
+  }
 }
 
 // A copy of something closed isn't refused. It's out either way, and has to reach the recall list.
@@ -478,6 +554,8 @@ internal fn Archive.stance(self, community: Str, use: Str) -> read Stance {
 // Returns what a purpose or a use comes to for a passage that's in the catalog.
 internal fn Archive.reading(self, passage: Str, purpose: Str) -> Reading {
   require @catalog.passages.has(passage)
+  claim result.is_complete()
+  claim @custody[passage].is_open_as(result, @day) == @is_open(passage, purpose)
 
   community = @catalog.passages[passage].community
   if @catalog.communities[community].purposes.has(purpose) { return :own_term(purpose) }

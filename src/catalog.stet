@@ -112,6 +112,16 @@ pub spec fn Catalog.knows_purpose(self, recording: Recording, purpose: Str) -> B
     or any name in recording.passages { @terms_for(name).purposes.has(purpose) }
 }
 
+// The community and the use are known, and the terms are one or more of that community's purposes.
+pub spec fn Catalog.may_accept(self, name: Str, use: Str, terms: [Text]) -> Bool {
+  opaque
+
+  @communities.get(name) is some(community)
+    and @uses.has(use)
+    and not terms.is_empty()
+    and every term in terms { community.purposes.has(term) }
+}
+
 pub fn Catalog.new() -> Catalog { Catalog {} }
 
 pub fn Catalog.add_community(edit self, name: Str, contact: Str, inheritance: Inheritance)

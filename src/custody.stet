@@ -90,6 +90,13 @@ pub type Reading =
   | accepted(terms: read Set<Text>, given: read Set<Text>)  // as in the community's Stance
   | no_term(reason: Obstacle)  // so there's nothing that a custodian could permit
 
+// An accepted use counts as at least one term, and each of those is among the terms given.
+pub spec fn Reading.is_complete(self) -> Bool {
+  if self is :accepted(terms, given) {
+    not terms.is_empty() and every term in terms { given.has(term) }
+  }
+}
+
 // Whom to ask about a closed passage.
 pub type Referral = community | custodians(List<Text>)
 
@@ -114,6 +121,8 @@ pub spec fn Custody.is_open(self, purpose: Str, day: Date) -> Bool {
 }
 
 pub spec fn Custody.is_open_as(self, reading: Reading, day: Date) -> Bool {
+  opaque
+
   match reading {
     :own_term(purpose) => @is_open(purpose, day)
     :accepted(terms, given) => (every term in terms { @is_open(term, day) })
@@ -155,12 +164,26 @@ pub spec fn Custody.has_closure_on(self, day: Date) -> Bool {
 }
 
 spec fn agrees(wishes: Wishes, reading: Reading, day: Date) -> Bool {
+  opaque
+
   match reading {
     :own_term(purpose) => wishes.allows(purpose, day)
     :accepted(terms, given) => (every term in terms { wishes.allows(term, day) })
       and every term in given { terms.has(term) or not wishes.has_withdrawn(term) }
     :no_term(_) => false
   }
+}
+
+// What's open term by term is what each custodian agrees to.
+proof fn is_open_when_all_agree(custody: Custody, reading: Reading, day: Date) {
+  claim if reading.is_complete() {
+    custody.is_open_as(reading, day)
+      == (custody.is_settled()
+        and not custody.has_closure_on(day)
+        and every _, seat in custody.seats { agrees(seat.wishes, reading, day) })
+  }
+
+  if reading is :accepted(terms, _) and not terms.is_empty() { prove terms.has(terms.key_at(0)) }
 }
 
 spec fn Closure.covers(self, day: Date) -> Bool {
@@ -529,8 +552,9 @@ pub fn Custody.wish(self, custodian: Str, purpose: Str) -> read Wish? {
 
 // Returns what keeps the passage closed for this purpose, which is nothing if it's open.
 pub fn Custody.obstacles(self, reading: Reading, day: Date) -> List<Obstacle> {
-  claim result.is_empty() == @is_open_as(reading, day)
+  claim if reading.is_complete() { result.is_empty() == @is_open_as(reading, day) }
 
+  proof is_open_when_all_agree(self, reading, day)
   closures: List<Obstacle> = @closures.filter_map(closure => {
     if closure.is_in_force(day) { :closure(closure) } else { none }
   })
@@ -539,13 +563,25 @@ pub fn Custody.obstacles(self, reading: Reading, day: Date) -> List<Obstacle> {
   unsettled = @custodianship_obstacles()
   if reading is :no_term(reason) { return [reason] + unsettled + closures }
   if not unsettled.is_empty() { return unsettled + closures }
-  closures + @seats.keys().flat_map(name => objections(name, @seats[name].wishes, reading, day))
+
+  var wishes = List<Obstacle>()
+  for name, seat in @seats {
+    invariant if reading.is_complete() {
+      wishes.is_empty()
+        == every other, place in @seats { _rest.has(other) or agrees(place.wishes, reading, day) }
+    }
+
+    wishes += objections(name, seat.wishes, reading, day)
+  }
+
+  closures + wishes
 }
 
 // Returns the custodians whose agreement a closed passage lacks. While there's a vacancy or a
 // dispute, nobody can speak for the passage, so the question goes to its community. So does one
 // that the community has no term for.
 pub fn Custody.referral(self, reading: Reading, day: Date) -> Referral {
+  proved require reading.is_complete()
   claim (result is :community) == (reading is :no_term(_) or not @is_settled())
   claim if result is :custodians(names) {
     names.is_empty() == @is_open_as(reading, day) and every name in names { @is_held_by(name) }
@@ -555,6 +591,7 @@ pub fn Custody.referral(self, reading: Reading, day: Date) -> Referral {
     every name, seat in @seats { names.has(name) == @needs_word_from(seat, reading, day) }
   }
 
+  proof is_open_when_all_agree(self, reading, day)
   if reading is :no_term(_) or not @custodianship_obstacles().is_empty() { return :community }
   if @closures.any(closure => closure.is_in_force(day)) { return :custodians(@seats.keys()) }
   :custodians(@seats.keys().filter(name => {
@@ -575,7 +612,7 @@ fn Custody.custodianship_obstacles(self) -> List<Obstacle> {
 }
 
 fn objections(custodian: Str, wishes: Wishes, reading: Reading, day: Date) -> List<Obstacle> {
-  claim result.is_empty() == agrees(wishes, reading, day)
+  claim if reading.is_complete() { result.is_empty() == agrees(wishes, reading, day) }
 
   match reading {
     :own_term(purpose) => [objection(custodian, wishes, purpose, day) else return []]

@@ -4,6 +4,7 @@ import ./archive { Archive, Event }
 import ./catalog { Catalog, Community }
 import ./refusal { Refusal }
 import ./restriction { Restriction }
+import ./stance { Word }
 
 pub data Entry { on: Date, event: Event }
 
@@ -106,6 +107,41 @@ pub spec fn reflects(archive: Archive, entries: [Entry]) -> Bool {
     and every label: Text { archive.loans.has(label) == is_out_after(entries, label) }
 }
 
+// The word is that of the community's last accept or decline of the use, if it has made any.
+pub spec fn is_latest_word(word: Word, entries: [Entry], community: Str, use: Str) -> Bool {
+  last = entries.last() else return word is :unsaid
+  if not last.event.is_word_on(community, use) {
+    return is_latest_word(word, entries[..entries.size - 1], community, use)
+  }
+
+  :accept(_, _, terms) = last.event else return word == :declined(last.on)
+  word is :accepted(accepted) and every term: Text { accepted.has(term) == terms.has(term) }
+}
+
+// One of the community's accepts gave this term for the use.
+pub spec fn was_given(entries: [Entry], community: Str, use: Str, term: Str) -> Bool {
+  any entry in entries {
+    entry.event is :accept(by, about, terms)
+      and by == community
+      and about == use
+      and terms.has(term)
+  }
+}
+
+// The archive has each community's latest word on each use, and just the terms that it ever gave.
+pub spec fn has_stances_from(archive: Archive, entries: [Entry]) -> Bool {
+  opaque
+
+  every community: Text {
+    every use: Text {
+      stance = archive.stance_of(community, use)
+      is_latest_word(stance.latest, entries, community, use) and every term: Text {
+        stance.given.has(term) == was_given(entries, community, use, term)
+      }
+    }
+  }
+}
+
 // Entries may come in any order, since news can reach the center late. Those of one day take effect
 // in the order given. Fails with the earliest entry that can't have happened, since an answer that
 // skipped it might leave out a withdrawal.
@@ -143,6 +179,7 @@ pub fn History.on(self, day: Date) -> Archive {
   claim result.day == day and identical(result.catalog, @catalog)
   spec past = @entries.filter(entry => entry.on <= day)
   claim reflects(result, past)
+  claim has_stances_from(result, past)
 
   // It's made by those entries, and by nothing else.
   spec start = Archive.new(@catalog, past.first()?.on else day)
@@ -150,12 +187,14 @@ pub fn History.on(self, day: Date) -> Archive {
     and identical(result.custody, last.custody)
     and identical(result.dead, last.dead)
     and identical(result.loans, last.loans)
+    and identical(result.stances, last.stances)
 
   first_day = if @entries.first() is some(first) and first.on < day { first.on } else { day }
   var archive = Archive.new(@catalog, first_day)
   for at, entry in @entries {
     invariant every done in @entries[..at] { done.on <= day }
     invariant reflects(archive, @entries[..at])
+    invariant has_stances_from(archive, @entries[..at])
     invariant identical(replayed(Archive.new(@catalog, first_day), @entries[..at]), archive)
 
     if entry.on > day {
@@ -168,6 +207,7 @@ pub fn History.on(self, day: Date) -> Archive {
   }
 
   prove reflects(archive, past)
+      and has_stances_from(archive, past)
       and identical(replayed(Archive.new(@catalog, first_day), past), archive) by {
     if every entry in @entries { entry.on <= day } {
       past_is_a_prefix(@entries, @entries.size, day)
@@ -176,6 +216,36 @@ pub fn History.on(self, day: Date) -> Archive {
 
   archive.advance_to(day)
   archive
+}
+
+// No change of a community's mind gets round a family. While their withdrawal of a term stands, the
+// passage is closed for every use that the term was ever given for, whatever has been said since.
+pub proof fn withdrawal_outlasts_any_word(
+  archive: Archive,
+  past: [Entry],
+  name: Text,
+  use: Text,
+  term: Text,
+) {
+  require reflects(archive, past) and has_stances_from(archive, past)  // as History.on claims
+  require archive.catalog.passages.get(name) is some(passage)
+    and was_given(past, passage.community, use, term)
+  require is_left_by(past, :withdrawal(term), name, archive.catalog.terms_for(name))
+  claim not archive.is_open(name, use)
+
+  prove archive.stance_for(name, use).given.has(term)
+  prove Restriction.withdrawal(term).holds_in(archive.custody[name])
+  prove archive.custody[name].is_withdrawn(term)
+}
+
+// A community's word on a use opens and closes nothing but its own passages, for that use.
+pub proof fn word_reaches_no_further(before: Archive, word: Event, name: Text, purpose: Text) {
+  require word is :accept(_, _, _) | :decline(_, _)
+  require before.catalog.passages.get(name) is some(passage)
+    and not word.is_word_on(passage.community, purpose)
+  claim if after_entry(before, Entry { on: before.day, event: word }) is some(after) {
+    after.is_open(name, purpose) == before.is_open(name, purpose)
+  }
 }
 
 proof fn past_is_a_prefix(entries: [Entry], size: Int, day: Date) {

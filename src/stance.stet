@@ -11,8 +11,32 @@ pub data Stance {
   given: Set<Text> = Set(),
 }
 
-// Replaces the latest word. Each of the terms is one of the community's purposes.
+// An accepted use counts as at least one term, and every term is one of the community's purposes.
+pub spec fn Stance.is_in_terms_of(self, community: Community) -> Bool {
+  opaque
+
+  (every term in @given { community.purposes.has(term) })
+    and if @latest is :accepted(terms) {
+      not terms.is_empty() and every term in terms { @given.has(term) }
+    }
+}
+
+// The latest word accepts just these terms, and no term that was given before is forgotten.
+pub spec fn has_accepted(now: Stance, was: Stance, terms: [Text]) -> Bool {
+  opaque
+
+  now.latest is :accepted(accepted) and every term: Text {
+    accepted.has(term) == terms.has(term)
+      and now.given.has(term) == (was.given.has(term) or terms.has(term))
+  }
+}
+
+// Replaces the latest word.
 internal fn Stance.accept(edit self, terms: [Text], community: Community) {
+  proved require @is_in_terms_of(community) and not terms.is_empty()
+  proved require every term in terms { community.purposes.has(term) }
+  claim @is_in_terms_of(community) and has_accepted(self, old self, terms)
+
   accepted = Set.of(terms)
   @given = Set.of(community.purposes.keys().filter(term => accepted.has(term) or @given.has(term)))
   @latest = :accepted(accepted)

@@ -7,6 +7,13 @@ pub data Survey { use: Text, meaning: Text, stances: Map<Text, Stance> }
 
 // Returns a survey of each use on the archive's day, in the order declared.
 pub fn surveys(archive: Archive) -> List<Survey> {
+  claim result.map(survey => survey.use) == archive.catalog.uses.keys()
+  claim every survey in result {
+    every community, _ in archive.catalog.communities {
+      identical(survey.stances.get(community), archive.stance_of(community, survey.use))
+    }
+  }
+
   communities = archive.catalog.communities.keys()
   archive.catalog.uses.map((use, meaning) => Survey {
     use,
