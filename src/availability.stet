@@ -2,7 +2,7 @@
 // `purpose` here may also be a declared use.
 import json
 import ./archive { Archive }
-import ./custody { Obstacle }
+import ./custody { Obstacle, Reading }
 import ./span { Span }
 import ./stretches { Ruling, Stretch, covers_exactly, divide, is_assigned, is_usable }
 import ./wishes { Wishes }
@@ -276,9 +276,19 @@ fn rulings_for(archive: Archive, recording: Str, purpose: Str) -> List<Ruling> {
   archive.catalog.recordings[recording].passages.map(name => Ruling {
     passage: name,
     span: archive.catalog.passages[name].span,
-    is_open: archive.custody[name].obstacles(archive.reading(name, purpose), archive.day)
-      .is_empty(),
+    is_open: is_passage_open(archive, name, purpose),
   })
+}
+
+// This runs for every passage of every copy that's out, so it looks up a reading only for a use. A
+// purpose that the community lacks has no permission either, and no reason is needed here.
+fn is_passage_open(archive: Archive, name: Str, purpose: Str) -> Bool {
+  proved require archive.catalog.passages.has(name)
+  claim result == archive.is_open(name, purpose)
+
+  is_use = archive.catalog.uses.has(purpose)
+  reading = if is_use { archive.reading(name, purpose) } else { Reading.own_term(purpose) }
+  archive.custody[name].allows(reading, archive.day)
 }
 
 fn closed_passage(archive: Archive, name: Str, purpose: Str) -> ClosedPassage {

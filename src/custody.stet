@@ -550,6 +550,18 @@ pub fn Custody.wish(self, custodian: Str, purpose: Str) -> read Wish? {
   (try @seats.get(custodian)).wishes.by_purpose.get(purpose)
 }
 
+// Whether the passage is open. This is quicker than listing its obstacles.
+pub fn Custody.allows(self, reading: Reading, day: Date) -> Bool {
+  claim if reading.is_complete() { result == @is_open_as(reading, day) }
+
+  proof is_open_when_all_agree(self, reading, day)
+  if @seats.is_empty() or @is_disputed() { return false }
+  if @closures.any(closure => closure.is_in_force(day)) { return false }
+  @seats.all((name, seat) => {
+    not seat.is_vacant and objections(name, seat.wishes, reading, day).is_empty()
+  })
+}
+
 // Returns what keeps the passage closed for this purpose, which is nothing if it's open.
 pub fn Custody.obstacles(self, reading: Reading, day: Date) -> List<Obstacle> {
   claim if reading.is_complete() { result.is_empty() == @is_open_as(reading, day) }
