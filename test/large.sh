@@ -35,3 +35,28 @@ grep -qF '10,001 recordings, 52,000 passages and 262,001 entries' out
 
 "$PROGRAM" recall register --on 2020-01-01 > out
 grep -qxF '4,001 copies to recall on 2020-01-01, of 10,001 out' out
+
+# Hill changes its mind about a use 50,000 times, and each of the 10,000 recordings is lent for it.
+# There are also 200 more communities and 1,000 more uses.
+awk 'BEGIN {
+  print "purpose Hill redio radio"
+  print "use lesson class"
+  for (i = 0; i < 25000; i++) {
+    print "2002-01-01 accept Hill lesson as redio"
+    print "2002-01-01 accept Hill lesson as skul"
+  }
+  for (r = 0; r < 10000; r++) print "2003-01-01 lend u" r " r" r " for lesson to school"
+  print "2004-01-01 withdraw r4999.0 redio by p4999"
+  for (c = 0; c < 200; c++) print "community c" c " ask council permissions lapse"
+  for (u = 0; u < 1000; u++) print "use u" u " something"
+}' >> register
+
+"$PROGRAM" available register long lesson --on 2020-01-01 > out
+[ "$(grep -c ': for skul, ' out)" = 2000 ]
+
+"$PROGRAM" recall register --on 2020-01-01 > out
+grep -qxF '8,002 copies to recall on 2020-01-01, of 20,001 out' out
+
+"$PROGRAM" uses register --on 2020-01-01 > out
+grep -qxF '  For Hill, lesson once counted as redio: radio' out
+[ "$(grep -c "hasn't said" out)" = 201200 ]

@@ -2,8 +2,8 @@
 // a program that has added the library.
 import time { Date }
 import custodians {
-  BadEntry, Catalog, Closure, ClosureTerm, Contact, Entry, History, Mistake, Passage, Span,
-  availability, read_register, recalls,
+  BadEntry, Catalog, Closure, ClosureTerm, Contact, Entry, History, Mistake, Obstacle, Passage,
+  Span, Stance, Survey, Word, availability, read_register, recalls, surveys,
 }
 
 fn march(day: Int) -> Date { Date { year: 2026, month: 3, day } }
@@ -59,6 +59,36 @@ test "a caller can do without the text format" {
     == [:closure(Closure { term: "tabu", first_day: march(2), last_day: march(3) })]
   expect recalls(archive).map(due => (due.loan.borrower, due.availability))
     == [("the station", found)]
+}
+
+test "a caller can declare a use, and ask about it" {
+  var catalog = one_song()
+  catalog.add_use("news", "played in a bulletin")
+  history = History.new(catalog, [
+    Entry { on: march(1), event: :lend("cd", "tape", none, "news", "the station") },
+    Entry { on: march(2), event: :accept("Hill", "news", ["radio"]) },
+    Entry { on: march(3), event: :permit("song", "radio", "Lei", none) },
+    Entry { on: march(4), event: :decline("Hill", "news") },
+  ])
+  (day, reasons): (Int, List<Obstacle>) = each(
+    (1, [:unsaid("Hill", "news")]),
+    (2, [:for_term("radio", :no_permission("Lei"))]),
+    (3, []),
+    (4, [:declined("Hill", "news", march(4))]),
+  )
+  archive = history.on(march(day))
+  found = availability(archive, "tape", "news")
+  expect found.closed_passages.flat_map(passage => passage.obstacles) == reasons
+  expect recalls(archive).is_empty() == reasons.is_empty()
+
+  stance = Stance { latest: Word.declined(march(4)), given: Set.of(["radio"]) }
+  expect surveys(history.on(march(4))) == [
+    Survey {
+      use: "news",
+      meaning: "played in a bulletin",
+      stances: Map.of_pairs([("Hill", stance)]),
+    },
+  ]
 }
 
 test "a caller can tell each failure apart" {
