@@ -3,7 +3,8 @@
 A library, and a small command, for a cultural center whose recordings belong to families. Staff
 keep a *register*: a text file of each community's terms, the custodians of each passage, and what
 has happened since. From it, for any day, the program says which stretches of a recording are open
-for a purpose, whom to ask about the rest, and which copies to recall. It never changes the register.
+for a purpose or a use, whom to ask about the rest, and which copies to recall. It never changes the
+register.
 
 ## Running it
 `stet build` writes the command to tmp/main. These use the [sample register](sample/register.txt):
@@ -32,15 +33,41 @@ The last one prints:
 `check` looks for mistakes, and then lists any entries that are dated after the day. Read that list,
 since a withdrawal with a mistyped year closes nothing until that year. With `--on 2026-05-01`:
 
-    The register is in order: 1 recording, 3 passages and 13 entries.
+    The register is in order: 1 recording, 3 passages and 15 entries.
 
     Not yet in effect on 2026-05-01
-      line 34: dispute, dated 2026-05-04
-      line 35: settle, dated 2026-08-17
+      line 39: dispute, dated 2026-05-04
+      line 40: settle, dated 2026-08-17
 
 Without `--on`, the day is today, in local time. The exit code is 0 for any answer, open or closed,
-1 for a mistake in the register or an unknown recording or purpose, 2 for a wrong command line or a
-file that can't be read, and 3 if the answer couldn't be written.
+1 for a mistake in the register or an unknown recording, purpose or use, 2 for a wrong command line
+or a file that can't be read, and 3 if the answer couldn't be written.
+
+## Uses
+A *purpose* is one community's own word. Where communities have different words for the same thing,
+name a *use*, and enter which of its own purposes each community says that it counts as:
+
+    use lesson "played to a class"
+    2025-07-07 accept Highlands lesson as skul
+    2025-07-21 accept Saltwater lesson as tijim
+
+`available` and `lend` take a use in place of a purpose, for any recording. Custodians still permit
+and withdraw only in their own terms. So `available sample/register.txt tape-14 lesson --on 2025-08-01`
+gives this reason:
+
+    canoe-song: for tijim, Vira hasn't given permission
+
+A passage follows its own community's latest word. It has to be open for every term in that `accept`,
+and it's closed after a `decline`, or before any word. A term that an earlier `accept` gave, and the
+latest leaves out, needs no permission. But a withdrawal of it still closes the passage for the use.
+
+`uses` shows which communities are yet to be visited. `uses sample/register.txt --on 2025-07-10` prints:
+
+    Uses on 2025-07-10
+
+    lesson means: played to a class
+      For Highlands, lesson counts as skul: played to children in school
+      Saltwater hasn't said what lesson counts as
 
 ## The register
 Each line says one thing. Put double quotes around anything with a space in it, and begin a comment
@@ -51,7 +78,8 @@ A line with no date declares a name, and comes before any other declaration that
 | Line | What it declares |
 |-|-|
 | `community NAME ask CONTACT permissions carry-on` | A community, and the council or office to ask when no custodian can speak. Write `lapse` for `carry-on` if a successor has to be asked afresh. |
-| `purpose COMMUNITY TERM MEANING` | The community's word for a use |
+| `purpose COMMUNITY TERM MEANING` | The community's own word for a way of using a passage |
+| `use NAME MEANING` | A use that every community can be asked about. Its name can't be any community's purpose. |
 | `closure COMMUNITY TERM MEANING [N days]` | Its word for a closure, and how long one usually lasts. With no length, it lasts until it's lifted. |
 | `mourning COMMUNITY TERM MEANING [N days]` | A closure that also begins by itself when a custodian dies |
 | `person NAME CONTACT` | Someone who may hold or claim a passage, and how to reach them |
@@ -63,8 +91,8 @@ wherever they are in the file, so late news can go at the end.
 
 | After the date | What happened |
 |-|-|
-| `permit PASSAGE PURPOSE by CUSTODIAN [through DATE]` | A custodian agreed to a use. This replaces their earlier wish about it, or the one they inherited. |
-| `withdraw PASSAGE [PURPOSE] by CUSTODIAN` | A custodian refused a use, or every use |
+| `permit PASSAGE PURPOSE by CUSTODIAN [through DATE]` | A custodian agreed to a purpose. This replaces their earlier wish about it, or the one they inherited. |
+| `withdraw PASSAGE [PURPOSE] by CUSTODIAN` | A custodian refused a purpose, or every purpose |
 | `close PASSAGE TERM [through DATE]` | The passage was closed for every purpose |
 | `reopen PASSAGE TERM by CUSTODIAN...` | All of its custodians lifted that closure |
 | `death PERSON` | Each place that they still had fell vacant, and mourning began in every passage where they had a place at any time that day |
@@ -72,8 +100,10 @@ wherever they are in the file, so late news can go at the end.
 | `succession PASSAGE from CUSTODIAN to PERSON...` | A place, vacant or not, passed to heirs. To add a custodian, name the present one among the heirs. |
 | `dispute PASSAGE by PERSON...` | These people disputed who the custodians are |
 | `settle PASSAGE on PERSON...` | A dispute ended with these as the custodians, or a passage got its first ones |
-| `lend COPY RECORDING [FROM-TO] for PURPOSE to BORROWER` | A copy of the recording, or of an excerpt, went out |
+| `lend COPY RECORDING [FROM-TO] for PURPOSE to BORROWER` | A copy of the recording, or of an excerpt, went out for a purpose or a use |
 | `return COPY` | It came back |
+| `accept COMMUNITY USE as TERM...` | The community said that the use counts as all of these purposes of its own. This replaces its earlier word on that use. |
+| `decline COMMUNITY USE` | The community turned the use down, which also replaces its earlier word |
 
 One `reopen` lifts every closure of its term, so it can end the mourning for two people at once. If a
 second person is still mourned, follow it with a `close` of that term on the same date. Give the last
@@ -101,6 +131,9 @@ For the sample register on 2026-03-01, that returns:
 A `Span`, a `Contact`, a `Refusal` and a `Mistake` can be put in a string whole. For another type that
 holds text, print its parts.
 
+`availability` takes a use too. A reason about a wish is then wrapped with its term, as in
+`:for_term("tijim", :no_permission("Vira"))`. `surveys(archive)` returns what `uses` prints.
+
 To do without the text format, build a `Catalog`, and pass it with a list of entries to
 `History.new`. custodians.stet lists all that a caller can use. In src/, the rules for one passage are
 in custody.stet, and archive.stet applies events to the whole collection.
@@ -110,23 +143,28 @@ The proofs start from declarations and a list of entries, and stop at the librar
 it's put into words. They cover every call that returns.
 
 **A catalog** keeps each declaration as it was given, and a later one never changes it. No passage
-goes beyond its recording.
+goes beyond its recording, and no name is both a use and a purpose.
 
 **An answer,** in any state that the collection can be in:
-- There is one exactly when the recording is known, and one of its communities has that purpose.
+- There is one exactly when the recording is known, and the question is about a declared use, or a
+  purpose that one of its communities has.
 - The stretches cover the recording exactly, with no gap and no overlap.
 - A second is open exactly when it's in a passage, and every passage that it's in is open.
-- A passage is open exactly when it has custodians, no place is vacant, there's no dispute, no
-  closure is in force, and every custodian has a permission for that purpose that hasn't run out.
+- A passage is open for a purpose exactly when it has custodians, no place is vacant, there's no
+  dispute, no closure is in force, and every custodian has a permission for it that hasn't run out.
   It's never open for a purpose that its own community has no term for.
+- It's open for a use exactly when its own community accepts that use, it's open for every term
+  accepted, and no withdrawal stands on a term that was left out. There's always at least one term.
 - Every closed passage is listed, and no other is. Each comes with a reason and someone to ask, so an
   answer names nobody only if the whole recording is open.
-- For a vacant or disputed passage, the one to ask is its own community. Otherwise it's all of its
-  custodians during a closure, or else just those whose permission is missing. It's never someone who
-  has died. For a stretch in no passage, it's the recording's community.
-- A copy that's out is on the recall list exactly when some second on it is closed for the purpose
-  that it was lent for. Its closed passages and whom to ask are listed by the same rules. The oldest
-  loan comes first.
+- For a vacant or disputed passage, the one to ask is its own community, as it is if that community
+  lacks the purpose or doesn't accept the use. Otherwise it's all of its custodians during a closure,
+  or else just those whose permission is missing, or who are bound by a withdrawal of a left-out term.
+  It's never someone who has died. For a stretch in no passage, it's the recording's community.
+- A copy that's out is on the recall list exactly when some second on it is closed for the purpose or
+  use that it was lent for. Its closed passages and whom to ask are listed by the same rules. The
+  oldest loan comes first.
+- `surveys` lists every use, in the catalog's order, with what each community has said about it.
 
 **An entry,** as `Archive.apply` records it. restriction.stet sets out what begins and ends each
 restriction.
@@ -135,7 +173,7 @@ restriction.
   succession is accepted in one.
 - Only a death changes a passage that the entry doesn't name.
 - A step-down, a dispute, a closure and a withdrawal each take effect at once, in the passage that's
-  named. A withdrawal of every purpose leaves no use of that passage open.
+  named. A withdrawal of every purpose leaves that passage open for none.
 - A closure has the last day that its entry gives, or else its term's usual length. It's lifted early
   only by a `reopen` of that term by all of the custodians, with no vacancy or dispute. That
   lifts every closure of the term.
@@ -153,12 +191,18 @@ restriction.
   each place that they still had, and where they had none left, it changes no place. Someone who has
   died is the custodian of nothing.
 - A loan is recorded as it was entered, and stays on the books until the copy is returned.
+- An `accept` or a `decline` replaces that community's word on that use, and no other entry does. It
+  changes no custodian's wishes, and opens or closes nothing for another purpose or use, or in another
+  community's passages.
 - An entry that's refused changes nothing.
 
 **A history:**
 - It keeps every entry, in order of date, and those of one day in the order given.
 - The state on a day is what comes of applying the entries up to and including it, and no others.
   So a restriction that one of them began is still there, unless a later one of them may end it.
+- A community's word on a use is its last among those entries. A term is left out exactly when an
+  earlier one of them gave it and the last doesn't. While a withdrawal stands on any term that the
+  community has given for a use, the passage is closed for that use, whatever has been said since.
 
 ## What's checked as it runs
 - The limits in package.stet let the command read only the file that it's given and the time zones,
@@ -168,17 +212,17 @@ restriction.
   answer.
 
 ## What's only tested
-- Reading the register into a catalog and entries, apart from a proof that a line's list of people is
-  read whole
+- Reading the register into a catalog and entries, apart from a proof that a line's list of people or
+  terms is read whole
 - The command line, today's date, which entries `check` lists, and everything that's printed
-- The three functions in custodians.stet, each of which only passes its call on, and the example above,
+- The four functions in custodians.stet, each of which only passes its call on, and the example above,
   in a new program that adds the library
 - That each declaration is accepted or refused as it should be, and adds nothing besides itself
 - That a history is accepted exactly when its entries are, and which refusal is given
 - That an entry closes no more than it should, within the passages that it reaches, such as that a
   death begins each mourning term only once
-- Which reasons are given, which passages a closed stretch names, and the order of recalls that were
-  lent on one day
+- Which reasons are given, and which passages a closed stretch names
+- The order of reasons, of a use's terms and communities, and of recalls that were lent on one day
 
 The tests include random histories of random catalogs, compared day by day and second by second with
 a plain model. Others are written out as registers, read back, and checked against what's printed. A

@@ -8,6 +8,9 @@ mourning Highlands sori "a custodian's songs rest after their death" 100 days
 
 community Saltwater ask "the fieldworker, at the co-op store" permissions lapse
 purpose Saltwater skul "taught by an elder, to our own children"
+purpose Saltwater tijim "played in a classroom, in any village"
+
+use lesson "played to a class"
 
 person "Lei Moli" "upper village, beside the church"
 person "Sera Moli" "phone 555 0142"
@@ -27,6 +30,8 @@ passage canoe-song tape-14 15:00-20:00 Saltwater Vira
 2025-03-14 permit canoe-song skul by Vira
 2025-04-01 lend usb-1 tape-14 0:30-20:00 for skul to "Hilltop School"
 2025-06-10 lend cd-7 tape-14 0:30-15:00 for redio to "Island Radio"
+2025-07-07 accept Highlands lesson as skul
+2025-07-21 accept Saltwater lesson as tijim
 2025-09-20 withdraw eel-story redio by "Lei Moli"
 2026-01-12 death "Lei Moli"
 2026-02-20 succession eel-story from "Lei Moli" to "Sera Moli"

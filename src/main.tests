@@ -24,7 +24,7 @@ fn expect_output(arguments: Str, lines: Str) {
 test "check counts what's in the register" with scenarios {
   expect_output(
     "check register",
-    "The register is in order: 1 recording, 3 passages and 13 entries.",
+    "The register is in order: 1 recording, 3 passages and 15 entries.",
   )
 }
 
@@ -74,6 +74,29 @@ test "an inherited withdrawal, an expired permission and a dispute" with scenari
         Sera Moli (phone 555 0142), about eel-story
         Tari (ask at the clinic), about yam-song
         Saltwater (the fieldworker, at the co-op store), about canoe-song
+        Highlands (the council of chiefs, at the nakamal), about what's in no passage
+      """,
+  )
+}
+
+test "the sample's use counts as a different term in each community" with scenarios {
+  expect_output(
+    "available register tape-14 lesson --on 2025-08-01",
+    """
+      tape-14 (An evening of stories and songs) for lesson on 2025-08-01
+        lesson means: played to a class
+        For Highlands, lesson counts as skul: played to children in school
+        For Saltwater, lesson counts as tijim: played in a classroom, in any village
+
+      0:00-0:30    closed: in no passage
+      0:30-15:00   open
+      15:00-20:00  closed: canoe-song
+
+      Why passages are closed
+        canoe-song: for tijim, Vira hasn't given permission
+
+      Whom to ask
+        Vira (by the Friday boat), about canoe-song
         Highlands (the council of chiefs, at the nakamal), about what's in no passage
       """,
   )
@@ -637,7 +660,7 @@ test "a recall is for today too, so a permission can run out with no new entry" 
 test "a mistake in the register stops every answer, even one for an earlier day" with scenarios {
   with_tool(() => {
     write_file("register", concat([sample, "2026-09-01 withdraw yam-song by Kalo\n"]))
-    stderr = "custodians: line 36: Kalo isn't a custodian of this passage on that day\n"
+    stderr = "custodians: line 41: Kalo isn't a custodian of this passage on that day\n"
     for arguments in ["check register", "available register tape-14 skul --on 2025-06-01"] {
       expect run_command(arguments) == CommandResult { exit_code: 1, stderr }
     }
@@ -685,6 +708,8 @@ test "a damaged register doesn't hang or crash the program" (position: u16, new_
     history = read_register(input.utf8_lossy()) catch _ { return "" }
     archive = history.on(Date { year: 2026, month: 1, day: 12 })
     report.recall_report(archive)
+      + report.uses_report(archive)
+      + (report.availability_report(archive, "tape-14", "lesson") catch _ { "" })
       + (report.availability_report(archive, "tape-14", "skul") catch _ { "" })
   })
 }
