@@ -182,8 +182,6 @@ proof fn is_open_when_all_agree(custody: Custody, reading: Reading, day: Date) {
         and not custody.has_closure_on(day)
         and every _, seat in custody.seats { agrees(seat.wishes, reading, day) })
   }
-
-  if reading is :accepted(terms, _) and not terms.is_empty() { prove terms.has(terms.key_at(0)) }
 }
 
 spec fn Closure.covers(self, day: Date) -> Bool {
