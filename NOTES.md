@@ -1,7 +1,10 @@
 # Notes
 
 ## Open questions about the spec
-None.
+- Should a copy of named passages be recalled for a closed passage that it doesn't name, but that
+  overlaps one that it does? The ticket says that it isn't recalled for the tape's other songs. But the
+  shared seconds are on the copy, so rules 1 and 5 apply. For now it's recalled, with just those seconds
+  closed, and the other passage's reasons and whom to ask.
 
 ## Rules that must always hold
 1. Nothing of ours is used unless we agreed to that purpose. Where passages overlap, the custodians
@@ -21,6 +24,9 @@ None.
     term accepted, and no withdrawal stands on a term that was left out.
 11. No `accept` or `decline` changes a custodian's wishes, or anything about another community's
     passages.
+12. A copy of named passages that's out is recalled whenever one of them is closed for what it was
+    lent for.
+13. A stretch that's in no passage never puts such a copy on the recall list.
 
 ## Other rules that a user would notice
 - An entry takes effect on its own date, and `through` includes its last day. A closure of N days
@@ -73,6 +79,10 @@ None.
   are asked during a closure, and at other times just those who have a reason.
 - Lending something that's closed is accepted, and the copy goes straight on the recall list. So a
   copy of a whole recording is recalled if any of it is in no passage.
+- A copy of named passages can be lent for any purpose that its whole recording can, even one that
+  the community of each named passage lacks.
+- In a `lend` with `only`, the last four words are always `for PURPOSE to BORROWER`, so a passage may
+  be named `for`, `to` or `only`.
 - A temporary closure recalls a copy while it lasts. If the copy is still out when its stretch opens
   again, it leaves the list.
 - A copy's label can be used again once it's returned. Recalls are listed oldest loan first, and
