@@ -10,6 +10,32 @@ pub fn Span.has(self, second: Int) -> Bool { @start <= second < @end }
 
 pub fn Span.overlaps(self, other: Span) -> Bool { @start < other.end and other.start < @end }
 
+pub spec fn is_in_any(spans: [Span], second: Int) -> Bool {
+  any span in spans { span.start <= second < span.end }
+}
+
+// The spans are in order, with at least a second between each and the next.
+pub spec fn are_apart(spans: [Span]) -> Bool {
+  every i in 1..spans.size { spans[i - 1].end < spans[i].start }
+}
+
+// Returns the same seconds in order, with spans that overlap or meet joined into one.
+pub fn merge(spans: [Span]) -> List<Span> {
+  claim every second: Int { is_in_any(result, second) == is_in_any(spans, second) }
+  claim are_apart(result)
+
+  var merged = List<Span>()
+  for span in spans.sorted_by(span => span.start) {
+    if edit merged.last() is some(last) and span.start <= last.end {
+      last.end = max(last.end, span.end)
+    } else {
+      merged.push(span)
+    }
+  }
+
+  merged
+}
+
 Span is Shown {
   fn text(self) -> Text { "{format_position(@start)}-{format_position(@end)}" }
 }

@@ -24,3 +24,17 @@ test "a span reads back as it was written" (span: Span) { expect Span.parse("{sp
 test "a span has two ends, and isn't empty or backward" {
   expect Span.parse(each("1:00", "1:00-", "1:00-1:00", "2:00-1:00", "0:00-1:00-2:00")) is none
 }
+
+fn merged(spans: Str) -> Text {
+  parsed = spans.words().map(word => Span.parse(word) else panic("the test has a bad span"))
+  merge(parsed).map(span => "{span}").join(" ")
+}
+
+test merged {
+  ""                              => ""
+  "0:11-0:20 0:00-0:10"           => "0:00-0:10 0:11-0:20"
+  "0:10-0:20 0:00-0:10"           => "0:00-0:20"
+  "0:00-0:10 0:00-0:10"           => "0:00-0:10"
+  "0:00-0:30 0:05-0:10 0:20-0:25" => "0:00-0:30"
+  "0:00-0:10 0:20-0:30 0:05-0:25" => "0:00-0:30"
+}
