@@ -3,8 +3,10 @@
 import json
 import ./archive { Archive }
 import ./custody { Obstacle, Reading }
-import ./span { Span }
-import ./stretches { Ruling, Stretch, covers_exactly, divide, is_assigned, is_usable }
+import ./span { Span, are_apart, is_in_any }
+import ./stretches {
+  Ruling, Stretch, are_in_order, covers_exactly, divide_each, is_assigned, is_covered, is_usable,
+}
 import ./wishes { Wishes }
 
 pub type Contact = custodian(Text) | community(Text)
@@ -52,6 +54,12 @@ pub spec fn may_use(archive: Archive, recording: Str, purpose: Str, second: Int)
     }
 }
 
+pub spec fn may_use_all(archive: Archive, recording: Str, purpose: Str, excerpts: [Span]) -> Bool {
+  every second: Int {
+    if is_in_any(excerpts, second) { may_use(archive, recording, purpose, second) }
+  }
+}
+
 // There's someone to ask, and it's never a person who has died, or one side of a dispute.
 pub spec fn has_someone_to_ask(archive: Archive, passage: ClosedPassage) -> Bool {
   not passage.ask.is_empty() and every contact in passage.ask {
@@ -63,17 +71,19 @@ pub spec fn has_someone_to_ask(archive: Archive, passage: ClosedPassage) -> Bool
   }
 }
 
-// The passage is in this recording, shares a second with the excerpt, and is closed.
+// The passage is in this recording, shares a second with an excerpt, and is closed.
 pub spec fn closes_part_of(
   archive: Archive,
   name: Str,
   recording: Str,
-  excerpt: Span,
+  excerpts: [Span],
   purpose: Str,
 ) -> Bool {
   archive.catalog.passages.get(name) is some(passage)
     and passage.recording == recording
-    and max(passage.span.start, excerpt.start) < min(passage.span.end, excerpt.end)
+    and (any excerpt in excerpts {
+      max(passage.span.start, excerpt.start) < min(passage.span.end, excerpt.end)
+    })
     and not archive.is_open(name, purpose)
 }
 
@@ -116,19 +126,19 @@ pub spec fn is_in_a_passage(archive: Archive, recording: Str, second: Int) -> Bo
   }
 }
 
-// The answer lists each closed passage in the excerpt and no other, with a reason and whom to ask.
+// The answer lists each closed passage in the excerpts and no other, with a reason and whom to ask.
 // It names the recording's community exactly if some second is in no passage.
 pub spec fn says_whom_to_ask(
   found: Availability,
   archive: Archive,
   recording: Str,
-  excerpt: Span,
+  excerpts: [Span],
   purpose: Str,
 ) -> Bool {
   opaque
 
   (every name: Text {
-    closes_part_of(archive, name, recording, excerpt, purpose)
+    closes_part_of(archive, name, recording, excerpts, purpose)
       == any listed in found.closed_passages { listed.name == name }
   })
     and (every listed in found.closed_passages {
@@ -136,8 +146,8 @@ pub spec fn says_whom_to_ask(
         and has_someone_to_ask(archive, listed)
         and asks_the_right_people(archive, listed, purpose)
     })
-    and if every second in excerpt.start..excerpt.end {
-      is_in_a_passage(archive, recording, second)
+    and if every second: Int {
+      if is_in_any(excerpts, second) { is_in_a_passage(archive, recording, second) }
     } {
       found.ask_about_unassigned is none
     } else {
@@ -146,22 +156,25 @@ pub spec fn says_whom_to_ask(
     }
 }
 
-// Such an answer names somebody to ask exactly if a second of the excerpt may not be used.
+// Such an answer names somebody to ask exactly if a second of the excerpts may not be used.
 pub proof fn anything_closed_has_a_contact(
   found: Availability,
   archive: Archive,
   recording: Str,
-  excerpt: Span,
+  excerpts: [Span],
   purpose: Str,
 ) {
-  require says_whom_to_ask(found, archive, recording, excerpt, purpose)
-  claim found.whom_to_ask().is_empty()
-    == every second in excerpt.start..excerpt.end { may_use(archive, recording, purpose, second) }
+  require says_whom_to_ask(found, archive, recording, excerpts, purpose)
+  claim found.whom_to_ask().is_empty() == may_use_all(archive, recording, purpose, excerpts)
 
-  // A passage that's listed closes the first second that it shares with the excerpt.
+  // A passage that's listed closes the first second that it shares with an excerpt.
   if found.closed_passages.first() is some(listed) {
-    first = max(archive.catalog.passages[listed.name].span.start, excerpt.start)
-    prove not may_use(archive, recording, purpose, first)
+    span = archive.catalog.passages[listed.name].span
+    if excerpts.first_where(excerpt => excerpt.overlaps(span)) is some(excerpt) {
+      first = max(span.start, excerpt.start)
+      prove is_in_any(excerpts, first) and not may_use(archive, recording, purpose, first)
+    }
+
     prove found.whom_to_ask().has(listed.ask[0])
   }
 }
@@ -191,7 +204,7 @@ pub fn availability(archive: Archive, recording: Str, purpose: Str) -> Availabil
 
   claim if succeeds {
     whole = Span { start: 0, end: archive.catalog.recordings[recording].seconds }
-    says_whom_to_ask(result, archive, recording, whole, purpose)
+    says_whom_to_ask(result, archive, recording, [whole], purpose)
   }
 
   // Nobody is told that something is closed, and left with no one to ask.
@@ -201,20 +214,25 @@ pub fn availability(archive: Archive, recording: Str, purpose: Str) -> Availabil
 
   entry = archive.catalog.recording(recording)
   archive.catalog.check_purpose(entry, purpose)
-  found = excerpt_availability(archive, recording, entry.whole(), purpose)
-  proof anything_closed_has_a_contact(found, archive, recording, entry.whole(), purpose)
+  found = excerpt_availability(archive, recording, [entry.whole()], purpose)
+  proof anything_closed_has_a_contact(found, archive, recording, [entry.whole()], purpose)
   found
 }
 
-// Answers for part of a recording that's in the catalog.
+// Answers for some parts of a recording that's in the catalog.
 pub fn excerpt_availability(
   archive: Archive,
   recording: Str,
-  excerpt: Span,
+  excerpts: [Span],
   purpose: Str,
 ) -> Availability {
   require archive.catalog.recordings.has(recording)
-  claim covers_exactly(result.stretches, excerpt.start, excerpt.end)
+  claim every second: Int {
+    is_covered(result.stretches, second) == is_in_any(excerpts, second)
+  }
+
+  claim if are_apart(excerpts) { are_in_order(result.stretches) }
+  claim if excerpts is [whole] { covers_exactly(result.stretches, whole.start, whole.end) }
   claim every stretch in result.stretches {
     every second in stretch.span.start..stretch.span.end {
       (stretch.access is :open) == may_use(archive, recording, purpose, second)
@@ -222,22 +240,22 @@ pub fn excerpt_availability(
   }
 
   claim result.stretches.all(stretch => stretch.access is :open)
-    == every second in excerpt.start..excerpt.end { may_use(archive, recording, purpose, second) }
+    == may_use_all(archive, recording, purpose, excerpts)
 
   claim every passage in result.closed_passages { has_someone_to_ask(archive, passage) }
-  claim says_whom_to_ask(result, archive, recording, excerpt, purpose)
+  claim says_whom_to_ask(result, archive, recording, excerpts, purpose)
 
   rulings = rulings_for(archive, recording, purpose)
-  stretches = divide(excerpt, rulings)
-  closed = rulings.filter(ruling => not ruling.is_open and ruling.span.overlaps(excerpt))
+  stretches = divide_each(excerpts, rulings)
+  closed = rulings.filter(ruling => not ruling.is_open and ruling.span.overlaps_any(excerpts))
   closed_passages = closed.map(ruling => closed_passage(archive, ruling.passage, purpose))
   prove every ruling in rulings {
-    closes_part_of(archive, ruling.passage, recording, excerpt, purpose)
-      == (not ruling.is_open and ruling.span.overlaps(excerpt))
+    closes_part_of(archive, ruling.passage, recording, excerpts, purpose)
+      == (not ruling.is_open and ruling.span.overlaps_any(excerpts))
   }
 
   prove every name: Text {
-    closes_part_of(archive, name, recording, excerpt, purpose)
+    closes_part_of(archive, name, recording, excerpts, purpose)
       == any ruling in closed { ruling.passage == name }
   }
 

@@ -47,10 +47,27 @@ test "each person is named once, and a disputed passage goes to its own communit
 test "an excerpt isn't affected by a passage that only meets it" {
   var archive = open_archive()
   archive.apply(:withdraw("song", none, "Tari"))
-  found = excerpt_availability(archive, "tape", Span { start: 0, end: 40 }, "teaching")
+  found = excerpt_availability(archive, "tape", [Span { start: 0, end: 40 }], "teaching")
   expect outline(found) == ["0:00-0:40 open"]
     and found.closed_passages == []
     and found.whom_to_ask() == []
+}
+
+test "a closed passage between two excerpts is no part of their answer" {
+  var archive = open_archive()
+  archive.apply(:withdraw("song", none, "Tari"))
+  excerpts = [Span { start: 0, end: 40 }, Span { start: 70, end: 90 }]
+  found = excerpt_availability(archive, "tape", excerpts, "teaching")
+  expect outline(found) == ["0:00-0:40 open", "1:10-1:30 open"] and found.whom_to_ask() == []
+}
+
+test "a closed passage that reaches into two excerpts is listed once" {
+  var archive = open_archive()
+  archive.apply(:withdraw("song", none, "Tari"))
+  excerpts = [Span { start: 0, end: 41 }, Span { start: 69, end: 90 }]
+  found = excerpt_availability(archive, "tape", excerpts, "teaching")
+  expect outline(found) == ["0:00-0:40 open", "0:40-0:41 song", "1:09-1:10 song", "1:10-1:30 open"]
+  expect found.closed_passages.map(passage => passage.name) == ["song"]
 }
 
 test "a misspelled recording or purpose is refused" {

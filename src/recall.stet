@@ -15,7 +15,7 @@ pub spec fn may_keep(archive: Archive, loan: Loan) -> Bool {
 // It says whom to ask, for the copy's own excerpt and purpose.
 pub spec fn is_explained(archive: Archive, recall: Recall) -> Bool {
   (loan, found) = (recall.loan, recall.availability)
-  says_whom_to_ask(found, archive, loan.recording, loan.excerpt, loan.purpose)
+  says_whom_to_ask(found, archive, loan.recording, [loan.excerpt], loan.purpose)
 }
 
 // Returns the copies that are out on the archive's day and hold anything closed, oldest loan first.
@@ -42,7 +42,7 @@ fn recall_of(archive: Archive, label: Str, loan: Loan) -> Recall? {
   claim if result is some(recall) { recall.label == label and recall.loan == loan }
   claim if result is some(recall) { is_explained(archive, recall) }
 
-  availability = excerpt_availability(archive, loan.recording, loan.excerpt, loan.purpose)
+  availability = excerpt_availability(archive, loan.recording, [loan.excerpt], loan.purpose)
   if availability.stretches.all(stretch => stretch.access is :open) { return none }
   Recall { label, loan, availability }
 }

@@ -10,6 +10,8 @@ pub fn Span.has(self, second: Int) -> Bool { @start <= second < @end }
 
 pub fn Span.overlaps(self, other: Span) -> Bool { @start < other.end and other.start < @end }
 
+pub fn Span.overlaps_any(self, others: [Span]) -> Bool { others.any(other => @overlaps(other)) }
+
 pub spec fn is_in_any(spans: [Span], second: Int) -> Bool {
   any span in spans { span.start <= second < span.end }
 }

@@ -1,5 +1,5 @@
 // Divides a recording into open and closed stretches, given which of its passages are open.
-import ./span { Span }
+import ./span { Span, are_apart, is_in_any }
 
 // Whether one passage may be used, for the purpose and on the day that were asked about.
 pub data Ruling { passage: Text, span: Span, is_open: Bool }
@@ -19,6 +19,15 @@ pub spec fn covers_exactly(stretches: [Stretch], start: Int, end: Int) -> Bool {
     and every i in 1..stretches.size { stretches[i - 1].span.end == stretches[i].span.start }
 }
 
+// The stretches are in order of position, and no second is in two of them.
+pub spec fn are_in_order(stretches: [Stretch]) -> Bool {
+  every i in 1..stretches.size { stretches[i - 1].span.end <= stretches[i].span.start }
+}
+
+pub spec fn is_covered(stretches: [Stretch], second: Int) -> Bool {
+  any stretch in stretches { stretch.span.start <= second < stretch.span.end }
+}
+
 // A second may be used if it's in a passage, and every passage that it's in is open.
 pub spec fn is_usable(rulings: [Ruling], second: Int) -> Bool {
   (any ruling in rulings { ruling.span.start <= second < ruling.span.end })
@@ -31,8 +40,30 @@ pub spec fn is_assigned(rulings: [Ruling], second: Int) -> Bool {
   any ruling in rulings { ruling.span.start <= second < ruling.span.end }
 }
 
+// Returns the stretches of each excerpt in turn, and none for what's between the excerpts.
+pub fn divide_each(excerpts: [Span], rulings: [Ruling]) -> List<Stretch> {
+  claim every second: Int { is_covered(result, second) == is_in_any(excerpts, second) }
+  claim if are_apart(excerpts) { are_in_order(result) }
+  claim if excerpts is [whole] { covers_exactly(result, whole.start, whole.end) }
+  claim every stretch in result {
+    every second in stretch.span.start..stretch.span.end {
+      (stretch.access is :open) == is_usable(rulings, second)
+    }
+  }
+
+  claim result.all(stretch => stretch.access is :open) == every second: Int {
+    if is_in_any(excerpts, second) { is_usable(rulings, second) }
+  }
+
+  claim result.all(stretch => stretch.access is not :unassigned) == every second: Int {
+    if is_in_any(excerpts, second) { is_assigned(rulings, second) }
+  }
+
+  excerpts.flat_map(excerpt => divide(excerpt, rulings))
+}
+
 // Returns the stretches of `whole` in order. Each is as long as it can be.
-pub fn divide(whole: Span, rulings: [Ruling]) -> List<Stretch> {
+fn divide(whole: Span, rulings: [Ruling]) -> List<Stretch> {
   claim covers_exactly(result, whole.start, whole.end)
   claim every stretch in result {
     every second in stretch.span.start..stretch.span.end {
