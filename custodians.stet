@@ -35,6 +35,7 @@ pub type History = history.History
 // The state on one day.
 pub type Archive = archive.Archive
 pub type Closure = custody.Closure
+pub type Contents = archive.Contents
 pub type Loan = archive.Loan
 pub type Stance = stance.Stance
 pub type Word = stance.Word

@@ -18,11 +18,12 @@ pub type Event =
   | dispute(passage: Text, claimants: List<Text>)
   | settle(passage: Text, custodians: List<Text>)
   | lend(label: Text, recording: Text, excerpt: Span?, purpose: Text, borrower: Text)
+  | lend_passages(label: Text, recording: Text, passages: List<Text>, purpose: Text, borrower: Text)
   | take_back(label: Text)
   | accept(community: Text, use: Text, terms: List<Text>)
   | decline(community: Text, use: Text)
 
-// Whether the event names this passage.
+// Whether the event is about the custody of this passage, which it names.
 spec fn Event.is_about(self, name: Str) -> Bool {
   match self {
     :permit(passage, _, _, _)
@@ -33,7 +34,8 @@ spec fn Event.is_about(self, name: Str) -> Bool {
       | :succession(passage, _, _)
       | :dispute(passage, _)
       | :settle(passage, _) => passage == name
-    :death(_) | :lend(_, _, _, _, _) | :take_back(_) | :accept(_, _, _) | :decline(_, _) => false
+    :lend(_, _, _, _, _) | :lend_passages(_, _, _, _, _) | :take_back(_) => false
+    :death(_) | :accept(_, _, _) | :decline(_, _) => false
   }
 }
 
@@ -45,8 +47,13 @@ pub spec fn Event.is_word_on(self, community: Str, use: Str) -> Bool {
   }
 }
 
+// What a copy holds of its recording.
+pub type Contents =
+  | excerpt(Span)
+  | passages(List<Text>)  // each from its start to its end, named once and in the order declared
+
 // A copy that's out.
-pub data Loan { recording: Text, excerpt: Span, purpose: Text, borrower: Text, lent_on: Date }
+pub data Loan { recording: Text, contents: Contents, purpose: Text, borrower: Text, lent_on: Date }
 
 // Other programs get one only from History.on, and can't move it past a day's entries.
 pub type Archive {
@@ -62,6 +69,9 @@ pub type Archive {
   claim every name, _ in @catalog.passages { @custody.has(name) }
   claim every name, _ in @custody { @catalog.passages.has(name) }
   claim every _, loan in @loans { @catalog.recordings.has(loan.recording) }
+  claim every _, loan in @loans {
+    if loan.contents is :passages(names) { @catalog.are_passages_of(loan.recording, names) }
+  }
 
   // Someone who has died is the custodian of nothing.
   claim every _, custody in @custody {
@@ -168,6 +178,10 @@ spec fn Archive.admits(self, event: Event) -> Bool {
       and @catalog.recordings.get(name) is some(recording)
       and @catalog.knows_purpose(recording, purpose)
       and if excerpt is some(span) { span.end <= recording.seconds }
+    :lend_passages(label, name, passages, purpose, _) => not @loans.has(label)
+      and @catalog.recordings.get(name) is some(recording)
+      and @catalog.knows_purpose(recording, purpose)
+      and @catalog.are_passages_of(name, passages)
     :take_back(label) => @loans.has(label)
     :accept(name, use, terms) => @catalog.may_accept(name, use, terms)
     :decline(name, use) => @catalog.communities.has(name) and @catalog.uses.has(use)
@@ -312,13 +326,21 @@ internal fn Archive.apply(edit self, event: Event) {
   // A copy that's lent is on the books until it comes back.
   claim if succeeds and event is :lend(label, recording, excerpt, purpose, borrower) {
     whole = Span { start: 0, end: @catalog.recordings[recording].seconds }
-    @loans.get(label)
-      == Loan { recording, excerpt: excerpt else whole, purpose, borrower, lent_on: @day }
+    contents = Contents.excerpt(excerpt else whole)
+    @loans.get(label) == Loan { recording, contents, purpose, borrower, lent_on: @day }
+  }
+
+  claim if succeeds and event is :lend_passages(label, recording, named, purpose, borrower) {
+    @loans.get(label) is some(loan)
+      and loan == Loan { recording, contents: loan.contents, purpose, borrower, lent_on: @day }
+      and loan.contents is :passages(held)
+      and every name: Text { held.has(name) == named.has(name) }
   }
 
   claim if succeeds and event is :take_back(label) { not @loans.has(label) }
   claim every label, _ in @loans {
-    (old @loans).has(label) or (event is :lend(lent, _, _, _, _) and lent == label)
+    (old @loans).has(label)
+      or (event is :lend(lent, _, _, _, _) | :lend_passages(lent, _, _, _, _) and lent == label)
   }
 
   claim every label, loan in old @loans {
@@ -398,13 +420,12 @@ internal fn Archive.apply(edit self, event: Event) {
     }
     :lend(label, recording, excerpt, purpose, borrower) => {
       whole = @catalog.recording(recording).whole()
-      @lend(label, Loan {
-        recording,
-        excerpt: excerpt else whole,
-        purpose,
-        borrower,
-        lent_on: @day,
-      })
+      contents = Contents.excerpt(excerpt else whole)
+      @lend(label, Loan { recording, contents, purpose, borrower, lent_on: @day })
+    }
+    :lend_passages(label, recording, passages, purpose, borrower) => {
+      contents = Contents.passages(@catalog.select_passages(recording, passages))
+      @lend(label, Loan { recording, contents, purpose, borrower, lent_on: @day })
     }
     :take_back(label) => if @loans.swap_remove(label) is none { fail Refusal.not_out(label) }
     :accept(community, use, terms) => @accept(community, use, terms)
@@ -457,7 +478,7 @@ spec fn keeps_other_stances(now: Archive, was: Archive, name: Str, use: Str) -> 
 // A copy of something closed isn't refused. It's out either way, and has to reach the recall list.
 fn Archive.lend(edit self, label: Str, take loan: Loan) {
   if @loans.has(label) { fail Refusal.already_out(label) }
-  @catalog.check_within(loan.recording, loan.excerpt)
+  if loan.contents is :excerpt(span) { @catalog.check_within(loan.recording, span) }
   @catalog.check_purpose(@catalog.recording(loan.recording), loan.purpose)
   @loans[label] = loan
 }

@@ -122,6 +122,15 @@ pub spec fn Catalog.may_accept(self, name: Str, use: Str, terms: [Text]) -> Bool
     and every term in terms { community.purposes.has(term) }
 }
 
+// The names are those of one or more of this recording's passages.
+pub spec fn Catalog.are_passages_of(self, recording: Str, names: [Text]) -> Bool {
+  opaque
+
+  not names.is_empty() and every name in names {
+    @passages.get(name) is some(passage) and passage.recording == recording
+  }
+}
+
 pub fn Catalog.new() -> Catalog { Catalog {} }
 
 pub fn Catalog.add_community(edit self, name: Str, contact: Str, inheritance: Inheritance)
@@ -217,6 +226,23 @@ internal fn Catalog.check_use(self, name: Str) {
 internal fn Catalog.check_within(self, recording: Str, span: Span) {
   length = @recording(recording).seconds
   if span.end > length { fail Refusal.past_the_end(recording, length) }
+}
+
+// Returns the recording's passages that have these names, once each and in the order declared.
+internal fn Catalog.select_passages(self, recording: Str, names: [Text]) -> List<Text> {
+  claim succeeds == @are_passages_of(recording, names)
+  claim if succeeds {
+    every name: Text { result.has(name) == names.has(name) }
+  }
+
+  declared = @recording(recording).passages
+  if names.is_empty() { fail Refusal.no_passage_named }
+  for name in names {
+    if @passage(name).recording != recording { fail Refusal.not_in_recording(name, recording) }
+  }
+
+  named = Set.of(names)
+  declared.filter(name => named.has(name))
 }
 
 // Returns the recording's community, and then any others that have a passage in it.

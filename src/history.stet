@@ -83,7 +83,7 @@ pub spec fn is_left_by(
 pub spec fn is_out_after(entries: [Entry], label: Str) -> Bool {
   last = entries.last() else return false
   match last.event {
-    :lend(lent, _, _, _, _) if lent == label => true
+    :lend(lent, _, _, _, _) | :lend_passages(lent, _, _, _, _) if lent == label => true
     :take_back(returned) if returned == label => false
     else => is_out_after(entries[..entries.size - 1], label)
   }

@@ -7,7 +7,7 @@ import ./availability { Contact }
 import ./custody { Closure, Obstacle }
 import ./dates { march }
 import ./span { Span }
-import ./stretches { Access }
+import ./stretches { Access, Stretch }
 
 pub const people: List<Text> = ["Lei", "Tari", "Vira", "Sera"]
 pub const purposes: List<Text> = ["teaching", "radio", "dance"]
@@ -182,10 +182,34 @@ pub fn Model.access(self, tape: Str, second: Int, purpose: Str) -> Access {
   if not is_assigned { :unassigned } else if closed.is_empty() { :open } else { :closed(closed) }
 }
 
+// A stretch goes on for as long as the next second is held too, and reads the same.
+pub fn Model.stretches(self, tape: Str, held: [Int], purpose: Str) -> List<Stretch> {
+  var found = List<Stretch>(), length = 0
+  for at, second in held {
+    (access, end) = (@access(tape, second, purpose), second + 1)
+    length += 1
+    if held.get(at + 1) == end and @access(tape, end, purpose) == access { continue }
+    found.push(Stretch { span: Span { start: end - length, end }, access })
+    length = 0
+  }
+
+  found
+}
+
+pub fn Tape.every_second(self) -> List<Int> { List.filled_by(@seconds, second => second) }
+
+// Returns each second that's on the copy, in order.
+pub fn Model.seconds_on(self, loan: Loan) -> List<Int> {
+  @tape(loan.recording).every_second().filter(second => match loan.contents {
+    :excerpt(span) => span.start <= second < span.end
+    :passages(names) => @parts.any(part => names.has(part.name) and part.start <= second < part.end)
+  })
+}
+
 // Returns the copies to recall, oldest loan first, and those of one day by their labels.
 pub fn Model.due(self) -> List<(Text, Loan)> {
   @lent
-    .filter(((_, loan)) => any second in loan.excerpt.start..loan.excerpt.end {
+    .filter(((_, loan)) => any second in @seconds_on(loan) {
       @access(loan.recording, second, loan.purpose) is not :open
     })
     .sorted_by(((label, loan)) => "{loan.lent_on} {label}")
@@ -382,7 +406,14 @@ fn Model.move_copy(edit self, label: Str, edit rng: Rng) -> (Event, Bool) {
   part = Span { start, end: start + 1 + rng.below(1 + tape.seconds / 3) }
   asked: Span? = if rng.below(5) == 0 { none } else { part }
   excerpt = asked else Span { start: 0, end: tape.seconds }
-  loan = Loan { recording: tape.name, excerpt, purpose, borrower, lent_on: date(@day) }
+  loan = Loan {
+    recording: tape.name,
+    contents: :excerpt(excerpt),
+    purpose,
+    borrower,
+    lent_on: date(@day),
+  }
+
   can = not is_out and excerpt.end <= tape.seconds and @knows_purpose(tape, purpose)
   if can { @lent.push((label, loan)) }
   (:lend(label, tape.name, asked, purpose, borrower), can)

@@ -111,15 +111,9 @@ pub fn catalog_of(model: Model) -> Catalog {
   catalog
 }
 
-fn expect_answer(found: Availability, model: Model, tape: Tape, excerpt: Span, purpose: Str) {
-  seconds = List.filled_by(
-    excerpt.end - excerpt.start,
-    i => model.access(tape.name, excerpt.start + i, purpose),
-  )
-  expect found.stretches.flat_map(
-    stretch => List.filled(stretch.span.end - stretch.span.start, stretch.access)
-  ) == seconds
-  expect found.stretches.size == seconds.chunks_by(access => "{access}").size
+fn expect_answer(found: Availability, model: Model, tape: Tape, held: [Int], purpose: Str) {
+  seconds = held.map(second => model.access(tape.name, second, purpose))
+  expect found.stretches == model.stretches(tape.name, held, purpose)
 
   names = Set.of(seconds.flat_map(access => if access is :closed(here) { here } else { [] }))
   closed = model.parts.filter(part => names.has(part.name))
@@ -141,7 +135,7 @@ fn expect_same(archive: Archive, model: Model) {
   for tape in model.tapes {
     for name in purposes + uses {
       if model.knows_purpose(tape, name) {
-        whole = Span { start: 0, end: tape.seconds }
+        whole = tape.every_second()
         expect_answer(availability(archive, tape.name, name), model, tape, whole, name)
       } else {
         expect availability(archive, tape.name, name) fails :unknown_term(_, _)
@@ -154,7 +148,7 @@ fn expect_same(archive: Archive, model: Model) {
   expect found.map(recall => (recall.label, recall.loan)) == due
   for recall in found {
     (loan, tape) = (recall.loan, model.tape(recall.loan.recording))
-    expect_answer(recall.availability, model, tape, loan.excerpt, loan.purpose)
+    expect_answer(recall.availability, model, tape, model.seconds_on(loan), loan.purpose)
   }
 }
 

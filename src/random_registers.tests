@@ -56,6 +56,10 @@ fn words_for(event: Event) -> Text {
       span = excerpt.map(it => "{position(it.start)}-{position(it.end)}") else ""
       "lend \"{label}\" \"{tape}\" {span} for {use} to \"{borrower}\""
     }
+    :lend_passages(label, tape, parts, use, borrower) => {
+      names = parts.map(part => "\"{part}\"").join(" ")
+      "lend \"{label}\" \"{tape}\" only {names} for {use} to \"{borrower}\""
+    }
     :take_back(label) => "return \"{label}\""
     :accept(clan, use, terms) => "accept {clan} {use} as {terms.join(" ")}"
     :decline(clan, use) => "decline {clan} {use}"
@@ -116,26 +120,18 @@ test "an entry that can't have happened stops the reading, at its line" (seed: u
 }
 
 // The lines that an answer about these seconds has to have, for its stretches and for whom to ask.
-fn expected_lines(
-  model: Model,
-  tape: Tape,
-  start: Int,
-  end: Int,
-  purpose: Str,
-) -> (List<Text>, Set<Text>) {
-  var stretches = List<Text>(), closed = Set<Text>(), has_gap = false, from = start
-  for second in start..end {
-    access = model.access(tape.name, second, purpose)
-    if second + 1 < end and model.access(tape.name, second + 1, purpose) == access { continue }
+fn expected_lines(model: Model, tape: Tape, held: [Int], purpose: Str) -> (List<Text>, Set<Text>) {
+  var stretches = List<Text>(), closed = Set<Text>(), has_gap = false
+  for stretch in model.stretches(tape.name, held, purpose) {
+    (span, access) = (stretch.span, stretch.access)
     stretches.push(
-      "{position(from)}-{position(second + 1)}  " + match access {
+      "{position(span.start)}-{position(span.end)}  " + match access {
         :open => "open"
         :closed(names) => "closed: {names.join(", ")}"
         :unassigned => "closed: in no passage"
       }
     )
 
-    from = second + 1
     if access is :closed(names) { closed.extend(names) }
     if access is :unassigned { has_gap = true }
   }
@@ -160,15 +156,15 @@ fn expected_lines(
   (stretches, Set.of(topics.map((address, about) => "{address}, about {about.join(", ")}")))
 }
 
-fn expect_printed(page: Str, model: Model, tape: Tape, start: Int, end: Int, purpose: Str) {
+fn expect_printed(page: Str, model: Model, tape: Tape, held: [Int], purpose: Str) {
   lines = page.lines().map(line => "{line.trim().trim_prefix("Ask ")}")
-  (stretches, contacts) = expected_lines(model, tape, start, end, purpose)
+  (stretches, contacts) = expected_lines(model, tape, held, purpose)
   expect lines.filter(line => line.starts_with("0:")) == stretches
   expect Set.of(lines.filter(line => line.contains(", about "))) == contacts
 
   // Each reason has a line, and a closure's has the meaning that the passage's community gives it.
   for part in model.parts {
-    is_here = part.tape == tape.name and part.start < end and start < part.end
+    is_here = part.tape == tape.name and held.any(second => part.start <= second < part.end)
     reasons = if is_here { model.reasons(part, purpose) } else { [] }
     printed = lines.filter(line => line.starts_with("{part.name}: "))
     expect printed.size == reasons.size
@@ -216,7 +212,7 @@ test "what's printed for a random register is what the model says" (seed: u64) {
       if not model.knows_purpose(tape, name) { continue }
       page = availability_report(archive, tape.name, name)
       expect_meanings(page, model, tape, name)
-      expect_printed(page, model, tape, 0, tape.seconds, name)
+      expect_printed(page, model, tape, tape.every_second(), name)
     }
   }
 
@@ -225,8 +221,8 @@ test "what's printed for a random register is what the model says" (seed: u64) {
   expect sections.size == model.due().size
   for at, (label, loan) in model.due() {
     expect sections[at].starts_with("Recall {label} from {loan.borrower}\n")
-    (tape, excerpt) = (model.tape(loan.recording), loan.excerpt)
-    expect_printed(sections[at], model, tape, excerpt.start, excerpt.end, loan.purpose)
+    tape = model.tape(loan.recording)
+    expect_printed(sections[at], model, tape, model.seconds_on(loan), loan.purpose)
   }
 }
 

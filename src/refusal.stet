@@ -8,6 +8,7 @@ pub type Refusal =
   | ends_before_it_starts
   | nobody_named
   | no_term_named
+  | no_passage_named
   | own_place_is_vacant(person: Text)
   | in_dispute
   | nothing_to_settle
@@ -17,6 +18,7 @@ pub type Refusal =
   | duplicate(kind: Kind, name: Text)
   | unknown_term(community: Text, term: Text)
   | past_the_end(recording: Text, length: Second)
+  | not_in_recording(passage: Text, recording: Text)
   | empty_recording
   | has_died(person: Text)
   | already_out(label: Text)
@@ -29,6 +31,7 @@ Refusal is Shown {
       :ends_before_it_starts => "the last day is before the entry's own date"
       :nobody_named => "at least one person has to be named"
       :no_term_named => "at least one term has to be named"
+      :no_passage_named => "at least one passage has to be named"
       :own_place_is_vacant(person) =>
         "{person} left another place in this passage, whose succession has to come first"
       :in_dispute => "the passage is disputed, so only a settlement can change its custodians"
@@ -40,6 +43,7 @@ Refusal is Shown {
       :duplicate(kind, name) => "there's already a {kind.name} named {name}"
       :unknown_term(community, term) => "{community} has no such term as {term}"
       :past_the_end(recording, length) => "{recording} ends at {format_position(length)}"
+      :not_in_recording(passage, recording) => "{passage} isn't a passage of {recording}"
       :empty_recording => "a recording has to last at least a second"
       :has_died(person) => "{person} has died by then"
       :already_out(label) => "the copy {label} is already out on that day"

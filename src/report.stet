@@ -1,7 +1,7 @@
 // Puts the library's answers into words for staff.
 import printf
 import time { Date }
-import ./archive { Archive }
+import ./archive { Archive, Loan }
 import ./availability { Availability, Contact, availability }
 import ./catalog { Catalog }
 import ./custody { Obstacle }
@@ -60,7 +60,7 @@ pub fn recall_report(archive: Archive) -> Text {
     lines += [
       "",
       "Recall {recall.label} from {loan.borrower}",
-      "  It holds {loan.recording} {loan.excerpt}, lent for {loan.purpose} on {loan.lent_on}",
+      "  It holds {contents_text(loan)}, lent for {loan.purpose} on {loan.lent_on}",
     ]
     lines += indented(stretch_lines(found) + reason_lines(archive.catalog, found))
     lines += contact_lines(archive.catalog, found).map(contact => "  Ask {contact}")
@@ -114,6 +114,13 @@ fn no_such_term(community: Str, term: Str) -> Text { "{community} has no such te
 fn unsaid(community: Str, use: Str) -> Text { "{community} hasn't said what {use} counts as" }
 
 fn declined(community: Str, use: Str, on: Date) -> Text { "{community} declined {use} on {on}" }
+
+fn contents_text(loan: Loan) -> Text {
+  match loan.contents {
+    :excerpt(span) => "{loan.recording} {span}"
+    :passages(names) => "{names.join(", ")} from {loan.recording}"
+  }
+}
 
 fn stretch_lines(found: Availability) -> List<Text> {
   width = found.stretches.map(stretch => "{stretch.span}".size).max()
