@@ -640,6 +640,146 @@ test "a mistake in an entry that's waiting is still a mistake" with scenarios {
   })
 }
 
+// The tape has four songs, most with a pause between them. The next line is the 23rd.
+const four_songs = """
+  community Hill ask "the chiefs" permissions carry-on
+  purpose Hill skul "played in school"
+  mourning Hill sori "songs rest" 100 days
+  community Bay ask "the fieldworker" permissions lapse
+  purpose Bay tijim "taught to children"
+  use lesson "played to a class"
+  person Lei "upper village"
+  person Tari "the clinic"
+  person Vira "Friday boat"
+  recording tape Hill 15:00 Songs
+  passage eel tape 0:10-3:00 Hill Lei
+  passage yam tape 3:05-6:00 Hill Tari
+  passage moon tape 9:00-12:00 Hill Lei
+  passage canoe tape 6:05-9:00 Bay Vira
+  recording reel Hill 5:00 Stories
+  passage rat reel 0:00-5:00 Hill Tari
+  2025-02-03 permit eel skul by Lei
+  2025-02-03 permit moon skul by Lei
+  2025-02-03 permit yam skul by Tari
+  2025-02-03 permit canoe tijim by Vira through 2025-12-31
+  2025-03-01 accept Hill lesson as skul
+  2025-03-01 accept Bay lesson as tijim
+  """
+
+fn expect_recall_after(entries: [Str], day: Str, lines: Str) {
+  with_tool(() => {
+    write_file("register", "{four_songs}\n{entries.join("\n")}\n")
+    expect run_command("recall register --on {day}") == CommandResult { stdout: "{lines}\n" }
+  })
+}
+
+test "a pause recalls an excerpt, but not a copy of named songs" with scenarios {
+  expect_recall_after(
+    [
+      "2025-04-01 lend usb tape only eel yam canoe moon for lesson to School",
+      "2025-04-01 lend cd tape 0:10-6:00 for lesson to College",
+    ],
+    "2025-04-01",
+    """
+      1 copy to recall on 2025-04-01, of 2 out
+
+      Recall cd from College
+        It holds tape 0:10-6:00, lent for lesson on 2025-04-01
+        0:10-3:00  open
+        3:00-3:05  closed: in no passage
+        3:05-6:00  open
+        Ask Hill (the chiefs), about what's in no passage
+      """,
+  )
+}
+
+test "a song that was left off a copy doesn't recall it" with scenarios {
+  expect_recall_after(
+    [
+      "2025-04-01 lend usb tape only eel moon for skul to School",
+      "2025-05-01 withdraw yam by Tari",
+    ],
+    "2025-06-01",
+    """
+      0 copies to recall on 2025-06-01, of 1 out
+      """,
+  )
+}
+
+test "a recall names a copy's songs once each, and shows just their stretches" with scenarios {
+  expect_recall_after(
+    [
+      "2025-04-01 lend usb tape only canoe eel canoe for lesson to School",
+      "2025-05-01 withdraw yam by Tari",
+    ],
+    "2026-01-01",
+    """
+      1 copy to recall on 2026-01-01, of 1 out
+
+      Recall usb from School
+        It holds eel, canoe from tape, lent for lesson on 2025-04-01
+        0:10-3:00  open
+        6:05-9:00  closed: canoe
+        canoe: for tijim, the permission of Vira ran through 2025-12-31
+        Ask Vira (Friday boat), about canoe
+      """,
+  )
+}
+
+test "songs are named as declared and shown by position, and open ones that meet are joined"
+    with scenarios {
+  expect_recall_after(
+    [
+      "2025-04-01 lend usb tape only canoe moon yam for lesson to School",
+      "2025-04-01 lend cd tape only yam for skul to College",
+      "2025-05-01 death Tari",
+      "2025-05-20 return cd",
+    ],
+    "2025-06-01",
+    """
+      1 copy to recall on 2025-06-01, of 1 out
+
+      Recall usb from School
+        It holds yam, moon, canoe from tape, lent for lesson on 2025-04-01
+        3:05-6:00   closed: yam
+        6:05-12:00  open
+        yam: nobody has yet succeeded Tari
+        yam: sori from 2025-05-01 through 2025-08-08 (songs rest)
+        Ask Hill (the chiefs), about yam
+      """,
+  )
+}
+
+test "a copy that names a closed song goes straight on the recall list" with scenarios {
+  expect_recall_after(
+    ["2025-04-01 lend usb tape only eel yam canoe moon for skul to School"],
+    "2025-04-01",
+    """
+      1 copy to recall on 2025-04-01, of 1 out
+
+      Recall usb from School
+        It holds eel, yam, moon, canoe from tape, lent for skul on 2025-04-01
+        0:10-3:00   open
+        3:05-6:00   open
+        6:05-9:00   closed: canoe
+        9:00-12:00  open
+        canoe: Bay has no such term as skul
+        Ask Bay (the fieldworker), about canoe
+      """,
+  )
+}
+
+test "it's a mistake to lend no song, or one from another recording" with scenarios {
+  (songs, reason) =
+    each(("eel rat", "rat isn't a passage of tape"), ("", "at least one passage has to be named"))
+  with_tool(() => {
+    entry = "2025-04-01 lend usb tape only {songs} for skul to School"
+    write_file("register", "{four_songs}\n{entry}\n")
+    expect run_command("check register --on 2025-06-01")
+      == CommandResult { exit_code: 1, stderr: "custodians: line 23: {reason}\n" }
+  })
+}
+
 test "the day is today unless another is given" with scenarios {
   with_tool(() => {
     expect run_command("available register tape-14 skul").stdout.contains("on 2027-03-01\n")

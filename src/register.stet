@@ -63,7 +63,7 @@ table Happening | keyword: Str | form: Str {
   succession    | "succession" | "PASSAGE from CUSTODIAN to PERSON..."
   dispute       | "dispute"    | "PASSAGE by PERSON..."
   settle        | "settle"     | "PASSAGE on PERSON..."
-  lend          | "lend"       | "COPY RECORDING [FROM-TO] for PURPOSE to BORROWER"
+  lend          | "lend"       | "COPY RECORDING [FROM-TO | only PASSAGE...] for PURPOSE to BORROWER"
   take_back     | "return"     | "COPY"
   accept        | "accept"     | "COMMUNITY USE as TERM..."
   decline       | "decline"    | "COMMUNITY USE"
@@ -177,13 +177,14 @@ fn declare(edit catalog: Catalog, keyword: Str, words: [Str]) {
 }
 
 fn read_event(keyword: Str, words: [Str]) -> Event {
-  // A list of people or terms is read to the end of its line.
+  // A list of people or terms is read to the end of its line, and one of passages up to `for`.
   claim if succeeds {
     match result {
       :dispute(_, people) | :settle(_, people) => lists_from(people, words, 2)
       :reopen(_, _, people) => lists_from(people, words, 3)
       :succession(_, _, people) => lists_from(people, words, 4)
       :accept(_, _, terms) => lists_from(terms, words, 3)
+      :lend_passages(_, _, passages, _, _) => lists_from(passages, words[..words.size - 4], 3)
       else => true
     }
   }
@@ -207,6 +208,8 @@ fn read_event(keyword: Str, words: [Str]) -> Event {
     (:settle, [passage, "on", _, ..]) => :settle(passage, names(words[2..]))
     (:lend, [label, recording, "for", purpose, "to", borrower]) =>
       :lend(label, recording, none, purpose, borrower)
+    (:lend, [label, recording, "only", .., "for", purpose, "to", borrower]) =>
+      :lend_passages(label, recording, names(words[3..words.size - 4]), purpose, borrower)
     (:lend, [label, recording, excerpt, "for", purpose, "to", borrower]) =>
       :lend(label, recording, read_span(excerpt), purpose, borrower)
     (:take_back, [label]) => :take_back(label)

@@ -101,6 +101,23 @@ test "a community accepts or declines a known use, in its own purposes" {
     == "line 21: Bay has no such term as {term}"
 }
 
+test "a copy names one or more passages of its own recording" {
+  expect complaint("2026-03-01 lend c1 tape only for radio to Sam")
+    == "line 21: at least one passage has to be named"
+  expect complaint("2026-03-01 lend c1 tape only song snog for radio to Sam")
+    == "line 21: there's no passage named snog"
+  expect complaint("2026-03-01 lend c1 reel only song for radio to Sam")
+    == "line 21: there's no recording named reel"
+  expect complaint(
+    "recording reel Hill 5:00 Talk\n2026-03-01 lend c1 reel only song for radio to Sam"
+  ) == "line 22: song isn't a passage of reel"
+
+  rest =
+    each("only song", "only song for radio to Sam Moli", "0:00-0:09 only song for radio to Sam")
+  expect complaint("2026-03-01 lend c1 tape {rest}")
+    == "line 21: expected: DATE lend COPY RECORDING [FROM-TO | only PASSAGE...] for PURPOSE to BORROWER"
+}
+
 test complaint {
   "persons Sam here"                       => "line 21: persons isn't a kind of line"
   "person Sam at home"                     => "line 21: expected: person NAME CONTACT"
@@ -137,6 +154,8 @@ test event_in {
   "settle song on Sera"                         => :settle("song", ["Sera"])
   "lend c1 tape for radio to Sam"               => :lend("c1", "tape", none, "radio", "Sam")
   "lend c1 tape 0:05-0:09 for radio to Sam"     => :lend("c1", "tape", Span { start: 5, end: 9 }, "radio", "Sam")
+  "lend c1 tape only song for radio to Sam"     => :lend_passages("c1", "tape", ["song"], "radio", "Sam")
+  "lend c1 tape only for only to for to to for" => :lend_passages("c1", "tape", ["for", "only", "to"], "to", "for")
   "return c1"                                   => :take_back("c1")
   "accept Hill lesson as radio teaching"        => :accept("Hill", "lesson", ["radio", "teaching"])
   "decline Bay lesson"                          => :decline("Bay", "lesson")
@@ -149,6 +168,8 @@ test "a line keeps every name in its list, however long that is" {
   expect event_in("dispute song by {listed}") == :dispute("song", people)
   expect event_in("settle song on {listed}") == :settle("song", people)
   expect event_in("reopen song tabu by {listed}") == :reopen("song", "tabu", people)
+  expect event_in("lend c1 tape only {listed} for radio to Sam")
+    == :lend_passages("c1", "tape", people, "radio", "Sam")
 
   persons = people.map(person => "person {person} here\n").join("")
   history = read_register("{declarations}\n{persons}passage x tape 0:00-0:01 Bay {listed}")
