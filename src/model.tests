@@ -2,7 +2,7 @@
 // numbers and looks at one second at a time. random_histories.tests compares the library with it.
 import random { Rng }
 import time { Date }
-import ./archive { Event, Loan }
+import ./archive { Contents, Event, Loan }
 import ./availability { Contact }
 import ./custody { Closure, Obstacle }
 import ./dates { march }
@@ -402,19 +402,44 @@ fn Model.move_copy(edit self, label: Str, edit rng: Rng) -> (Event, Bool) {
 
   tape = @tapes[rng.below(@tapes.size)]
   (purpose, borrower) = (pick(purposes + uses, edit rng), "school {rng.below(9)}")
+  can_lend = not is_out and @knows_purpose(tape, purpose)
+  if rng.below(2) == 0 {
+    own = @parts.filter(part => part.tape == tape.name).map(part => part.name)
+    choices = if own.is_empty() or rng.below(10) == 0 {
+      @parts.map(part => part.name) + ["typo"]
+    } else {
+      own
+    }
+
+    count = if rng.below(10) == 0 { 0 } else { 1 + rng.below(4) }
+    named = List.filled_by(count, _ => pick(choices, edit rng))
+    can = can_lend and count > 0 and named.all(name => own.has(name))
+    if can {
+      @lend(label, tape.name, :passages(own.filter(name => named.has(name))), purpose, borrower)
+    }
+
+    return (:lend_passages(label, tape.name, named, purpose, borrower), can)
+  }
+
   start = rng.below(tape.seconds)
   part = Span { start, end: start + 1 + rng.below(1 + tape.seconds / 3) }
   asked: Span? = if rng.below(5) == 0 { none } else { part }
   excerpt = asked else Span { start: 0, end: tape.seconds }
-  loan = Loan {
-    recording: tape.name,
-    contents: :excerpt(excerpt),
-    purpose,
-    borrower,
-    lent_on: date(@day),
+  can = can_lend and excerpt.end <= tape.seconds
+  if can {
+    @lend(label, tape.name, :excerpt(excerpt), purpose, borrower)
   }
 
-  can = not is_out and excerpt.end <= tape.seconds and @knows_purpose(tape, purpose)
-  if can { @lent.push((label, loan)) }
   (:lend(label, tape.name, asked, purpose, borrower), can)
+}
+
+fn Model.lend(
+  edit self,
+  label: Str,
+  tape: Str,
+  take contents: Contents,
+  purpose: Str,
+  borrower: Str,
+) {
+  @lent.push((label, Loan { recording: tape, contents, purpose, borrower, lent_on: date(@day) }))
 }

@@ -1,6 +1,6 @@
 // Compares the library with the plain model in model.tests, on random histories.
 import random { Rng }
-import ./archive { Archive, Event }
+import ./archive { Archive, Event, Loan }
 import ./availability { Availability, Contact, availability }
 import ./catalog { Catalog, ClosureTerm, Passage }
 import ./history { Entry, History }
@@ -238,6 +238,19 @@ fn rarities(event: Event, model: Model) -> List<Text> {
   }
 
   if model.lent.size > model.due().size { found.push("a copy that may be kept") }
+  found + model.lent.flat_map(((_, loan)) => rarities_of_loan(model, loan))
+}
+
+fn rarities_of_loan(model: Model, loan: Loan) -> List<Text> {
+  :passages(names) = loan.contents else return []
+  held = model.seconds_on(loan)
+  var found = List<Text>()
+  if any i in 1..held.size { held[i - 1] + 1 < held[i] } { found.push("named passages with a gap") }
+  if model.parts.all(part => not names.has(part.name) or model.is_open(part, loan.purpose)) {
+    is_due = model.due().any(((_, due)) => due == loan)
+    found.push(if is_due { "named passages closed by an overlap" } else { "named passages kept" })
+  }
+
   found
 }
 
@@ -287,6 +300,9 @@ test "the random histories reach the rare cases" {
     "first custodians named",
     "mourned twice over",
     "mourning lifted",
+    "named passages closed by an overlap",
+    "named passages kept",
+    "named passages with a gap",
     "open for a use of several terms",
     "open with a term left out",
     "three heirs to a withdrawal",
