@@ -477,6 +477,10 @@ spec fn keeps_other_stances(now: Archive, was: Archive, name: Str, use: Str) -> 
 
 // A copy of something closed isn't refused. It's out either way, and has to reach the recall list.
 fn Archive.lend(edit self, label: Str, take loan: Loan) {
+  proved require if loan.contents is :passages(names) {
+    @catalog.are_passages_of(loan.recording, names)
+  }
+
   if @loans.has(label) { fail Refusal.already_out(label) }
   if loan.contents is :excerpt(span) { @catalog.check_within(loan.recording, span) }
   @catalog.check_purpose(@catalog.recording(loan.recording), loan.purpose)

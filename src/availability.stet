@@ -81,9 +81,7 @@ pub spec fn closes_part_of(
 ) -> Bool {
   archive.catalog.passages.get(name) is some(passage)
     and passage.recording == recording
-    and (any excerpt in excerpts {
-      max(passage.span.start, excerpt.start) < min(passage.span.end, excerpt.end)
-    })
+    and (any second in passage.span.start..passage.span.end { is_in_any(excerpts, second) })
     and not archive.is_open(name, purpose)
 }
 
@@ -167,14 +165,8 @@ pub proof fn anything_closed_has_a_contact(
   require says_whom_to_ask(found, archive, recording, excerpts, purpose)
   claim found.whom_to_ask().is_empty() == may_use_all(archive, recording, purpose, excerpts)
 
-  // A passage that's listed closes the first second that it shares with an excerpt.
   if found.closed_passages.first() is some(listed) {
-    span = archive.catalog.passages[listed.name].span
-    if excerpts.first_where(excerpt => excerpt.overlaps(span)) is some(excerpt) {
-      first = max(span.start, excerpt.start)
-      prove is_in_any(excerpts, first) and not may_use(archive, recording, purpose, first)
-    }
-
+    prove closes_part_of(archive, listed.name, recording, excerpts, purpose)
     prove found.whom_to_ask().has(listed.ask[0])
   }
 }

@@ -1,6 +1,6 @@
 // A catalog and its dated entries, from which the state on any day can be worked out.
 import time { Date }
-import ./archive { Archive, Event }
+import ./archive { Archive, Event, mourns }
 import ./catalog { Catalog, Community }
 import ./refusal { Refusal }
 import ./restriction { Restriction }
@@ -49,6 +49,12 @@ pub proof fn is_mourned_in_any_order(start: Archive, between: [Entry], name: Tex
   }
 
   place_is_remembered(start, between, name, person)
+  if replayed(start, between) is some(before)
+      and after_entry(before, Entry { on: start.day, event: :death(person) }) is some(after) {
+    prove before.custody.has(name) and before.has_had_place(person, name)
+    terms = start.catalog.terms_for(name)
+    prove mourns(after.custody[name], before.custody[name], person, terms, start.day)
+  }
 }
 
 proof fn place_is_remembered(start: Archive, entries: [Entry], name: Text, person: Text) {

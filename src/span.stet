@@ -10,7 +10,15 @@ pub fn Span.has(self, second: Int) -> Bool { @start <= second < @end }
 
 pub fn Span.overlaps(self, other: Span) -> Bool { @start < other.end and other.start < @end }
 
-pub fn Span.overlaps_any(self, others: [Span]) -> Bool { others.any(other => @overlaps(other)) }
+pub fn Span.overlaps_any(self, others: [Span]) -> Bool {
+  claim result == any second in @start..@end { is_in_any(others, second) }
+
+  prove every other in others {
+    if @overlaps(other) { is_in_any(others, max(@start, other.start)) }
+  }
+
+  others.any(other => @overlaps(other))
+}
 
 pub spec fn is_in_any(spans: [Span], second: Int) -> Bool {
   any span in spans { span.start <= second < span.end }
@@ -26,8 +34,15 @@ pub fn merge(spans: [Span]) -> List<Span> {
   claim every second: Int { is_in_any(result, second) == is_in_any(spans, second) }
   claim are_apart(result)
 
+  sorted = spans.sorted_by(span => span.start)
   var merged = List<Span>()
-  for span in spans.sorted_by(span => span.start) {
+  for at, span in sorted {
+    invariant every second: Int { is_in_any(merged, second) == is_in_any(sorted[..at], second) }
+    invariant are_apart(merged)
+    invariant if merged.last() is some(last) {
+      every later in sorted[at..] { last.start <= later.start }
+    }
+
     if edit merged.last() is some(last) and span.start <= last.end {
       last.end = max(last.end, span.end)
     } else {

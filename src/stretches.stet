@@ -59,12 +59,33 @@ pub fn divide_each(excerpts: [Span], rulings: [Ruling]) -> List<Stretch> {
     if is_in_any(excerpts, second) { is_assigned(rulings, second) }
   }
 
-  excerpts.flat_map(excerpt => divide(excerpt, rulings))
+  var stretches = List<Stretch>()
+  for at, excerpt in excerpts {
+    invariant every second: Int {
+      is_covered(stretches, second) == is_in_any(excerpts[..at], second)
+    }
+
+    invariant if at == 0 {
+      stretches.is_empty()
+    } else {
+      stretches.last()?.span.end == excerpts[at - 1].end
+    }
+
+    invariant if are_apart(excerpts) { are_in_order(stretches) }
+
+    stretches += divide(excerpt, rulings)
+  }
+
+  stretches
 }
 
 // Returns the stretches of `whole` in order. Each is as long as it can be.
 fn divide(whole: Span, rulings: [Ruling]) -> List<Stretch> {
   claim covers_exactly(result, whole.start, whole.end)
+  claim every second: Int {
+    is_covered(result, second) == (whole.start <= second < whole.end)
+  }
+
   claim every stretch in result {
     every second in stretch.span.start..stretch.span.end {
       (stretch.access is :open) == is_usable(rulings, second)
@@ -80,6 +101,10 @@ fn divide(whole: Span, rulings: [Ruling]) -> List<Stretch> {
   var stretches = List<Stretch>(), at = whole.start
   while at < whole.end {
     invariant at <= whole.end and covers_exactly(stretches, whole.start, at)
+    invariant every second: Int {
+      is_covered(stretches, second) == (whole.start <= second < at)
+    }
+
     invariant every stretch in stretches {
       every second in stretch.span.start..stretch.span.end {
         (stretch.access is :open) == is_usable(rulings, second)
