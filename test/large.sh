@@ -60,3 +60,28 @@ grep -qxF '8,002 copies to recall on 2020-01-01, of 20,001 out' out
 "$PROGRAM" uses register --on 2020-01-01 > out
 grep -qxF '  For Hill, lesson once counted as redio: radio' out
 [ "$(grep -c "hasn't said" out)" = 201200 ]
+
+# One copy names all 10,000 songs of a tape, last first, and 2,000 more name two songs each. There's a
+# pause after every song.
+awk 'BEGIN {
+  print "community Hill ask council permissions carry-on"
+  print "purpose Hill skul school"
+  print "person Lei home"
+  print "recording tape Hill 10000:00 title"
+  for (i = 0; i < 10000; i++) {
+    print "passage s" i " tape " i ":00-" i ":55 Hill Lei"
+    print "2000-01-01 permit s" i " skul by Lei"
+  }
+  printf "2001-01-01 lend all tape only"
+  for (i = 9999; i >= 0; i--) printf " s%d", i
+  print " for skul to school"
+  for (i = 0; i < 2000; i++) print "2001-01-01 lend c" i " tape only s" i " s" i + 2 " for skul to school"
+  print "2002-01-01 withdraw s7 by Lei"
+}' > songs
+
+"$PROGRAM" recall songs --on 2001-01-01 > out
+grep -qxF '0 copies to recall on 2001-01-01, of 2,001 out' out
+
+"$PROGRAM" recall songs --on 2002-01-01 > out
+grep -qxF '3 copies to recall on 2002-01-01, of 2,001 out' out
+[ "$(grep -c ' open$' out)" = 10001 ]

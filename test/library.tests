@@ -2,8 +2,8 @@
 // a program that has added the library.
 import time { Date }
 import custodians {
-  BadEntry, Catalog, Closure, ClosureTerm, Contact, Entry, History, Mistake, Obstacle, Passage,
-  Span, Stance, Survey, Word, availability, read_register, recalls, surveys,
+  BadEntry, Catalog, Closure, ClosureTerm, Contact, Contents, Entry, History, Mistake, Obstacle,
+  Passage, Span, Stance, Survey, Word, availability, read_register, recalls, surveys,
 }
 
 fn march(day: Int) -> Date { Date { year: 2026, month: 3, day } }
@@ -89,6 +89,33 @@ test "a caller can declare a use, and ask about it" {
       stances: Map.of_pairs([("Hill", stance)]),
     },
   ]
+}
+
+test "a caller can lend named passages, and get their recall" {
+  var catalog = one_song()
+  catalog.add_recording("reel", "Hill", 60, "More songs")
+  for at, name in ["eel", "yam", "moon"] {
+    span = Span { start: 20 * at, end: 20 * at + 15 }
+    catalog.add_passage(name, Passage {
+      recording: "reel",
+      span,
+      community: "Hill",
+      first_custodians: ["Lei"],
+    })
+  }
+
+  history = History.new(catalog, [
+    Entry { on: march(1), event: :permit("eel", "radio", "Lei", none) },
+    Entry { on: march(1), event: :permit("moon", "radio", "Lei", march(2)) },
+    Entry { on: march(1), event: :lend_passages("cd", "reel", ["moon", "eel"], "radio", "Sam") },
+  ])
+  expect recalls(history.on(march(2))) == []
+
+  [due] = recalls(history.on(march(3))) else panic("one copy should be recalled")
+  expect due.loan.contents == Contents.passages(["eel", "moon"])
+  expect due.availability.stretches.map(stretch => ("{stretch.span}", stretch.access))
+    == [("0:00-0:15", :open), ("0:40-0:55", :closed(["moon"]))]
+  expect due.availability.whom_to_ask() == [:custodian("Lei")]
 }
 
 test "a caller can tell each failure apart" {
