@@ -69,6 +69,25 @@ latest leaves out, needs no permission. But a withdrawal of it still closes the 
       For Highlands, lesson counts as skul: played to children in school
       Saltwater hasn't said what lesson counts as
 
+## Lending just some passages
+A copy of a whole recording or an excerpt is recalled if it has a pause that's in no passage. To lend
+just the songs, or to leave one out, name the passages that were copied:
+
+    2025-08-01 lend usb-2 tape-14 only canoe-song eel-story for lesson to College
+
+With that line added to the sample, `recall` lists this on 2025-08-01:
+
+    Recall usb-2 from College
+      It holds eel-story, canoe-song from tape-14, lent for lesson on 2025-08-01
+      0:30-12:00   open
+      15:00-20:00  closed: canoe-song
+      canoe-song: for tijim, Vira hasn't given permission
+      Ask Vira (by the Friday boat), about canoe-song
+
+The copy holds each named passage from its start to its end, and nothing else. That includes any
+seconds that it shares with a passage that isn't named, and those still need that passage's
+permission. So closing yam-song would recall this copy too, for 8:00-12:00.
+
 ## The register
 Each line says one thing. Put double quotes around anything with a space in it, and begin a comment
 with `#`. Positions are `M:SS` or `H:MM:SS`, and dates are `YYYY-MM-DD`.
@@ -101,6 +120,7 @@ wherever they are in the file, so late news can go at the end.
 | `dispute PASSAGE by PERSON...` | These people disputed who the custodians are |
 | `settle PASSAGE on PERSON...` | A dispute ended with these as the custodians, or a passage got its first ones |
 | `lend COPY RECORDING [FROM-TO] for PURPOSE to BORROWER` | A copy of the recording, or of an excerpt, went out for a purpose or a use |
+| `lend COPY RECORDING only PASSAGE... for PURPOSE to BORROWER` | A copy of just these passages of the recording went out. Name at least one, in any order. A repeated one counts once. |
 | `return COPY` | It came back |
 | `accept COMMUNITY USE as TERM...` | The community said that the use counts as all of these purposes of its own. This replaces its earlier word on that use. |
 | `decline COMMUNITY USE` | The community turned the use down, which also replaces its earlier word |
@@ -134,6 +154,9 @@ holds text, print its parts.
 `availability` takes a use too. A reason about a wish is then wrapped with its term, as in
 `:for_term("tijim", :no_permission("Vira"))`. `surveys(archive)` returns what `uses` prints.
 
+A copy of named passages is entered as `:lend_passages(label, recording, passages, purpose, borrower)`.
+A loan's `contents` is either `:excerpt(span)` or `:passages(names)`.
+
 To do without the text format, build a `Catalog`, and pass it with a list of entries to
 `History.new`. custodians.stet lists all that a caller can use. In src/, the rules for one passage are
 in custody.stet, and archive.stet applies events to the whole collection.
@@ -163,7 +186,9 @@ goes beyond its recording, and no name is both a use and a purpose.
   It's never someone who has died. For a stretch in no passage, it's the recording's community.
 - A copy that's out is on the recall list exactly when some second on it is closed for the purpose or
   use that it was lent for. Its closed passages and whom to ask are listed by the same rules. The
-  oldest loan comes first.
+  oldest loan comes first. A recall's stretches have each second of the copy once, in order, and no other.
+- A copy of named passages that's out is recalled exactly when one of them is closed, or shares a second
+  with a passage that is. So a stretch that's in no passage never recalls it.
 - `surveys` lists every use, in the catalog's order, with what each community has said about it.
 
 **An entry,** as `Archive.apply` records it. restriction.stet sets out what begins and ends each
@@ -190,7 +215,8 @@ restriction.
   had a place that day, whatever entries came between. It changes no other passage. It leaves vacant
   each place that they still had, and where they had none left, it changes no place. Someone who has
   died is the custodian of nothing.
-- A loan is recorded as it was entered, and stays on the books until the copy is returned.
+- A loan is recorded as it was entered, with just the passages that it names, if it names any. It stays
+  on the books until the copy is returned.
 - An `accept` or a `decline` replaces that community's word on that use, and no other entry does. It
   changes no custodian's wishes, and opens or closes nothing for another purpose or use, or in another
   community's passages.
@@ -212,8 +238,8 @@ restriction.
   answer.
 
 ## What's only tested
-- Reading the register into a catalog and entries, apart from a proof that a line's list of people or
-  terms is read whole
+- Reading the register into a catalog and entries, apart from a proof that a line's list of people,
+  terms or passages is read whole
 - The command line, today's date, which entries `check` lists, and everything that's printed
 - The four functions in custodians.stet, each of which only passes its call on, and the example above,
   in a new program that adds the library
@@ -222,6 +248,8 @@ restriction.
 - That an entry closes no more than it should, within the passages that it reaches, such as that a
   death begins each mourning term only once
 - Which reasons are given, and which passages a closed stretch names
+- That stretches which meet and read the same are joined, and that a copy's passages are listed once
+  each, in the order declared
 - The order of reasons, of a use's terms and communities, and of recalls that were lent on one day
 
 The tests include random histories of random catalogs, compared day by day and second by second with
