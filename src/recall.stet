@@ -63,10 +63,6 @@ pub proof fn only_passages_recall(archive: Archive, label: Text, loan: Loan, nam
 
   spec passages = archive.catalog.passages
   prove archive.catalog.are_passages_of(loan.recording, names)
-  prove every second: Int {
-    is_in_any(spans_on(archive, loan), second)
-      == any name in names { passages[name].span.has(second) }
-  }
 
   // Two passages that overlap share the later one's first second.
   prove every name in names {

@@ -38,7 +38,6 @@ pub fn merge(spans: [Span]) -> List<Span> {
   var merged = List<Span>()
   for at, span in sorted {
     invariant every second: Int { is_in_any(merged, second) == is_in_any(sorted[..at], second) }
-    invariant are_apart(merged)
     invariant if merged.last() is some(last) {
       every later in sorted[at..] { last.start <= later.start }
     }

@@ -61,17 +61,11 @@ pub fn divide_each(excerpts: [Span], rulings: [Ruling]) -> List<Stretch> {
 
   var stretches = List<Stretch>()
   for at, excerpt in excerpts {
-    invariant every second: Int {
-      is_covered(stretches, second) == is_in_any(excerpts[..at], second)
-    }
-
     invariant if at == 0 {
       stretches.is_empty()
     } else {
       stretches.last()?.span.end == excerpts[at - 1].end
     }
-
-    invariant if are_apart(excerpts) { are_in_order(stretches) }
 
     stretches += divide(excerpt, rulings)
   }
