@@ -162,15 +162,16 @@ To do without the text format, build a `Catalog`, and pass it with a list of ent
 in custody.stet, and archive.stet applies events to the whole collection.
 
 ## What's proved
-The proofs start from declarations and a list of entries, and stop at the library's answer, before
-it's put into words. They cover every call that returns.
+The proofs start from declarations and a list of entries, and stop at the library's answer. Reading
+the register before that, and printing the answer after it, are only tested. The proofs say that an
+answer keeps these rules, and not that the program always finishes with one.
 
 **A catalog** keeps each declaration as it was given, and a later one never changes it. No passage
 goes beyond its recording, and no name is both a use and a purpose.
 
 **An answer,** in any state that the collection can be in:
-- There is one exactly when the recording is known, and the question is about a declared use, or a
-  purpose that one of its communities has.
+- A question is refused exactly when the recording is unknown, or it's about neither a declared use
+  nor a purpose of one of that recording's communities.
 - The stretches cover the recording exactly, with no gap and no overlap.
 - A second is open exactly when it's in a passage, and every passage that it's in is open.
 - A passage is open for a purpose exactly when it has custodians, no place is vacant, there's no
@@ -180,10 +181,11 @@ goes beyond its recording, and no name is both a use and a purpose.
   accepted, and no withdrawal stands on a term that was left out. There's always at least one term.
 - Every closed passage is listed, and no other is. Each comes with a reason and someone to ask, so an
   answer names nobody only if the whole recording is open.
-- For a vacant or disputed passage, the one to ask is its own community, as it is if that community
-  lacks the purpose or doesn't accept the use. Otherwise it's all of its custodians during a closure,
-  or else just those whose permission is missing, or who are bound by a withdrawal of a left-out term.
-  It's never someone who has died. For a stretch in no passage, it's the recording's community.
+- A passage's own community is the one to ask if the passage is vacant or disputed, or if that community
+  lacks the purpose or doesn't accept the use. For a stretch in no passage, it's the recording's community.
+- Otherwise, all of the passage's custodians are asked during a closure. At other times it's just those
+  whose permission is missing, or who are bound by a withdrawal of a left-out term. Nobody who has died
+  is asked.
 - A copy that's out is on the recall list exactly when some second on it is closed for the purpose or
   use that it was lent for. Its closed passages and whom to ask are listed by the same rules. The
   oldest loan comes first. A recall's stretches have each second of the copy once, in order, and no other.
@@ -191,12 +193,11 @@ goes beyond its recording, and no name is both a use and a purpose.
   with a passage that is. So a stretch that's in no passage never recalls it.
 - `surveys` lists every use, in the catalog's order, with what each community has said about it.
 
-**An entry,** as `Archive.apply` records it. restriction.stet sets out what begins and ends each
-restriction.
-- It's accepted exactly when it could have happened, as `Archive.admits` sets out. So a sitting
-  custodian can always withdraw any of their community's purposes, even in a dispute, and no
-  succession is accepted in one.
-- Only a death changes a passage that the entry doesn't name.
+**An entry:**
+- It's accepted exactly when it could have happened on its day, by the conditions that `Archive.admits`
+  lists in src/archive.stet. So a sitting custodian can always withdraw any purpose of the passage's
+  community, even in a dispute. No succession is accepted in a dispute.
+- Only a death changes the custodians, wishes or closures of a passage that the entry doesn't name.
 - A step-down, a dispute, a closure and a withdrawal each take effect at once, in the passage that's
   named. A withdrawal of every purpose leaves that passage open for none.
 - A closure has the last day that its entry gives, or else its term's usual length. It's lifted early
@@ -204,17 +205,19 @@ restriction.
   lifts every closure of the term.
 - A vacancy ends only with a succession to that place or a settlement, and a dispute only with a
   settlement.
-- No event but a custodian's `permit` can complete a passage's consent, and nobody is taken to agree
-  except by their own `permit` or as an heir. While someone has a place, only their own `permit` of
-  that purpose lifts a withdrawal that binds them.
-- Each heir inherits every withdrawal, and has no permission beyond what the one before had given.
-  An heir who is new to the passage has those permissions exactly if its community says `carry-on`.
-- Unless a settlement confirms the sitting custodians, it binds each of those that it names by every
-  withdrawal, and ends every permission.
-- A death begins every mourning term, each for its usual length, in each passage where the person has
-  had a place that day, whatever entries came between. It changes no other passage. It leaves vacant
-  each place that they still had, and where they had none left, it changes no place. Someone who has
-  died is the custodian of nothing.
+- A passage that lacks permission for a purpose gets it only by a custodian's `permit`. Nobody is taken
+  to agree to a purpose except by their own `permit`, or as an heir. A use is different: an `accept` can
+  open a passage for it with no new `permit`, even by leaving out a term whose permission has run out.
+- While someone has a place, only their own `permit` of that purpose lifts a withdrawal that binds them.
+- Each heir inherits the withdrawals of the one they succeed, and has no permission beyond that
+  person's. An heir who is new to the passage gets those permissions exactly if its community says
+  `carry-on`.
+- Unless a settlement names just the sitting custodians, with no place vacant, it ends every permission,
+  and binds each person that it names by every withdrawal that still stands. One that the losing side
+  had lifted doesn't come back.
+- A death begins every mourning term, for its usual length, in each passage where the person has had a
+  place that day, even one that an earlier entry of that day took from them. It changes no other passage.
+  Each place that they still had falls vacant. Someone who has died is the custodian of nothing.
 - A loan is recorded as it was entered, with just the passages that it names, if it names any. It stays
   on the books until the copy is returned.
 - An `accept` or a `decline` replaces that community's word on that use, and no other entry does. It
@@ -238,8 +241,8 @@ restriction.
   answer.
 
 ## What's only tested
-- Reading the register into a catalog and entries, apart from a proof that a line's list of people,
-  terms or passages is read whole
+- Reading the register into a catalog and entries. It's proved only that once a line has been split into
+  words and its comment dropped, no name is lost from its list of people, terms or passages.
 - The command line, today's date, which entries `check` lists, and everything that's printed
 - The four functions in custodians.stet, each of which only passes its call on, and the example above,
   in a new program that adds the library
