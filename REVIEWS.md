@@ -70,3 +70,52 @@ adds lines to the register below, and runs `recall --on 2026-01-13`.
 10. **A death can stop every answer.** With `2027-06-01 permit eel redio by Lei` entered ahead of time,
     `2026-01-12 death Lei` makes that line a mistake. There's no recall list until staff remove it. The
     message gives its line number.
+
+## 2027-01-08, at da38f30
+**No bug found.** This review looked where the one above didn't.
+
+### What was tried
+- 1,000 random registers, each compared with altered copies of itself. Answers stayed the same with odd
+  names (keywords, dates, accents, one name for several kinds of thing), with entries mixed among the
+  declarations, and with later entries dropped. `recall` always agreed with `available`. None of 8,954
+  restrictions entered as late news opened anything.
+- 11,634 slips of one keystroke in the sample register. None panicked. 15 opened something more, and
+  each of those made a valid line: another number or date, or a comment.
+- The given cases, wrong command lines, odd paths, UTF-16, a closed output, the command's own output
+  as a register, and twelve more settings of the time zone.
+- In a new program that adds the library: growing a catalog taken from a history, a refused
+  declaration among good ones, the largest numbers, and days asked about out of order. The compiler
+  refuses to let a caller change an `Archive` or a `History`, or write an impossible date or span.
+- A national collection over 55 years, with 110 communities, 72,000 passages, 10,000 deaths and 30,000
+  copies. `check` takes 9 seconds, and `recall` 18.
+- Correcting a declaration after entries rely on it, which led to 11 and 12 below.
+
+### For the owner to decide
+These are new, and follow README.md or NOTES.md. Each changes the register of the review above. With
+each, `check` says only that all is in order, and `recall --on 2026-01-13` recalls nothing.
+
+11. **Correcting a passage changes what a copy is taken to hold.** After `usb` went out, staff learn that
+    the end of `eel` is another family's. They shorten `eel` to `0:00-3:00`, and add
+    `passage rite tape 3:00-5:00 Hill Sera` and `2026-01-12 withdraw rite by Sera`. The school still has
+    those two minutes. A copy lent as `0:00-5:00` is recalled. Should README.md tell staff to add the new
+    passage to each `lend` that names the old one?
+12. **Changing a community's terms widens consent that was already given.** With `permissions lapse` and
+    `2025-06-01 succession eel from Lei to Sera`, `usb` is recalled. If Hill later chooses `carry-on`,
+    editing that word opens `eel`, though Sera was never asked. Likewise, editing the meaning of `skul`
+    to "school, and its website" keeps every permission for it.
+13. **A death under a second spelling closes nothing.** Add `person lei home` and `2026-01-12 death lei`.
+    Staff could come to that by doing as "there's no person named" suggests. Lei stays the custodian,
+    and isn't mourned. Should `check` list a death that reaches no passage?
+14. **A `reopen` lifts a closure that its custodians didn't know of.** Add `closure Hill tabu apart`,
+    `2025-05-01 close eel tabu` and, ahead of time, `2026-01-01 reopen eel tabu by Lei`. Then
+    `2025-11-20 close eel tabu through 2030-01-01` ends on New Year's Day. This is 2, for closures.
+15. **The loser of a dispute can lift the winner's closure.** `eel` is closed for `tabu` with no end.
+    Lei's place passes to Sera, who reopens it. Lei disputes, wins and permits `skul`, and the `tabu`
+    is gone. The owner has settled this for withdrawals, but not for closures or mourning.
+16. **A passage keeps its first community, whoever wins it.** Vira, of Bay, disputes `eel`. The one to
+    ask is Hill's council, which may be the other side. She wins, permits `skul`, dies on 2025-07-01,
+    and is succeeded. She's mourned for Hill's 100 days and not Bay's 365, and her permission carries
+    on, though Bay's lapse. No entry moves a passage to another community.
+17. **An entry added to a file with no final line break can vanish.** If the last line is
+    `# visited Lei`, then `echo '2026-01-12 withdraw eel by Lei' >> FILE` becomes part of the comment.
+    The warning that 3 asks about would have shown the risk beforehand.
