@@ -780,6 +780,126 @@ test "it's a mistake to lend no song, or one from another recording" with scenar
   })
 }
 
+// A school has a copy of Lei's song and Kalo's, from line 15.
+const lent_songs = """
+  community Hill ask council permissions carry-on
+  purpose Hill skul school
+  purpose Hill redio radio
+  closure Hill tabu apart
+  mourning Hill sori mourning 100 days
+  use lesson class
+  person Lei home
+  person Sera town
+  person Kalo bay
+  recording tape Hill 10:00 Songs
+  passage eel tape 0:00-5:00 Hill Lei
+  passage yam tape 5:05-10:00 Hill Kalo
+  2025-01-01 permit eel skul by Lei
+  2025-01-01 permit yam skul by Kalo
+  2025-04-01 lend usb tape only eel yam for skul to School
+  """
+
+fn lent_songs_and(lines: [Str]) -> Text { "{lent_songs}\n{lines.join("\n")}\n" }
+
+fn expect_page(register: Str, command: Str, lines: Str) {
+  with_tool(() => {
+    write_file("register", register)
+    expect run_command("{command} register --on 2026-01-13")
+      == CommandResult { stdout: "{lines}\n" }
+  })
+}
+
+// No command answers, even for a day before the mistake.
+fn expect_mistake(register: Str, message: Str) {
+  with_tool(() => {
+    write_file("register", register)
+    for command in [
+      "check register",
+      "available register tape skul",
+      "recall register",
+      "uses register",
+    ] {
+      for day in ["2025-02-01", "2026-01-13"] {
+        expect run_command("{command} --on {day}")
+          == CommandResult { exit_code: 1, stderr: "custodians: {message}\n" }
+      }
+    }
+  })
+}
+
+fn expect_clash(lines: [Str], line: Int, above: Int) {
+  expect_mistake(
+    lent_songs_and(lines),
+    "line {line}: line {above} is above it but dated later, and could undo it. "
+      + "Correct a date, remove what's no longer meant, or put the two in date order",
+  )
+}
+
+test "a permission agreed ahead of time doesn't undo a withdrawal that was entered since"
+    with scenarios {
+  expect_clash(
+    [
+      "2026-01-01 permit eel skul by Lei",
+      "2025-06-01 permit yam redio by Kalo",
+      "2025-12-01 withdraw eel by Lei",
+    ],
+    line: 18,
+    above: 16,
+  )
+}
+
+test "nor does an old permission undo a withdrawal whose year was mistyped" with scenarios {
+  expect_clash(["2016-01-12 withdraw yam skul by Kalo"], line: 16, above: 14)
+}
+
+test "nor a reopen a close, which is reported as the first of two clashes" with scenarios {
+  expect_clash(
+    [
+      "2025-05-01 close eel tabu",
+      "2026-01-01 reopen eel tabu by Lei",
+      "2025-11-20 close eel tabu through 2030-01-01",
+      "2016-01-12 withdraw yam skul by Kalo",
+    ],
+    line: 18,
+    above: 17,
+  )
+}
+
+test "nor an accept a decline" with scenarios {
+  expect_clash(
+    ["2026-01-01 accept Hill lesson as skul", "2025-12-01 decline Hill lesson"],
+    line: 17,
+    above: 16,
+  )
+}
+
+test "other late news goes anywhere" with scenarios {
+  expect_page(
+    lent_songs_and([
+      "2026-01-01 permit eel redio by Lei",
+      "2025-12-01 withdraw eel skul by Lei",
+      "2025-07-01 succession yam from Kalo to Kalo Sera",
+      "2025-08-01 withdraw yam skul by Sera",
+      "2026-01-05 permit yam skul by Sera",
+      "2025-12-05 permit yam skul by Kalo",
+      "2025-12-05 withdraw yam skul by Kalo",
+    ]),
+    "recall",
+    """
+      1 copy to recall on 2026-01-13, of 1 out
+
+      Recall usb from School
+        It holds eel, yam from tape, lent for skul on 2025-04-01
+        0:00-5:00   closed: eel
+        5:05-10:00  closed: yam
+        eel: Lei withdrew permission on 2025-12-01
+        yam: Kalo withdrew permission on 2025-12-05
+        Ask Lei (home), about eel
+        Ask Kalo (bay), about yam
+      """,
+  )
+}
+
 test "the day is today unless another is given" with scenarios {
   with_tool(() => {
     expect run_command("available register tape-14 skul").stdout.contains("on 2027-03-01\n")
