@@ -78,19 +78,46 @@ fn Model.live(edit self, steps: Int, edit rng: Rng) -> List<Entry> {
   entries
 }
 
-// The entries come before the declarations, with the latest day first.
-fn register_lines(start: Model, entries: [Entry]) -> List<Text> {
-  entries.sorted_by(entry => -entry.on.day).map(entry => "{entry.on} {words_for(entry.event)}")
-    + declarations(start)
+fn line_for(entry: Entry) -> Text { "{entry.on} {words_for(entry.event)}" }
+
+// Whether it's a mistake for `no` to be anywhere below `yes`.
+fn must_be_above(no: Entry, yes: Entry) -> Bool {
+  no.on < yes.on and match no.event {
+    :withdraw(part, withdrawn, person) => yes.event is :permit(same_part, permitted, same_person, _)
+      and (same_part, same_person) == (part, person)
+      and (withdrawn is none or withdrawn == permitted)
+    :close(part, term, _) =>
+      yes.event is :reopen(same_part, same_term, _) and (same_part, same_term) == (part, term)
+    :decline(clan, use) =>
+      yes.event is :accept(same_clan, same_use, _) and (same_clan, same_use) == (clan, use)
+    else => false
+  }
 }
 
-// A register of up to 25 days in no order, with empty lines and comments among its entries.
+// Given entries in order of date, puts each as near to the line that `wanted` picks as a register
+// allows, and keeps the order within each day. `wanted` is told how many lines there are so far.
+fn arranged(entries: [Entry], wanted: fn(Int) -> Int) -> List<Entry> {
+  var placed = List<Entry>()
+  for entry in entries {
+    last = placed.find_last_where(other => other.on == entry.on or must_be_above(other, entry))
+    placed.insert(max(wanted(placed.size), last.map(at => at + 1) else 0), entry)
+  }
+
+  placed
+}
+
+// The entries come before the declarations, with the latest day first where that's allowed.
+fn register_lines(start: Model, entries: [Entry]) -> List<Text> {
+  arranged(entries, _ => 0).map(line_for) + declarations(start)
+}
+
+// A register of up to 25 days that are mixed up, with empty lines and comments among its entries.
 pub fn shuffled_register(edit rng: Rng) -> List<Text> {
   var model = random_model(edit rng), lines = declarations(model)
-  ranks = List.filled_by(26, _ => rng.below(100))
-  for entry in model.live(rng.below(100), edit rng).sorted_by(entry => ranks[entry.on.day]) {
+  entries = model.live(rng.below(100), edit rng)
+  for entry in arranged(entries, size => rng.below(size + 1)) {
     if rng.below(4) == 0 { lines.push(pick(["", "# 2062-01-12 death Lei"], edit rng)) }
-    lines.push("{entry.on} {words_for(entry.event)}")
+    lines.push(line_for(entry))
   }
 
   lines
@@ -117,6 +144,39 @@ test "an entry that can't have happened stops the reading, at its line" (seed: u
 
   expect read_register(lines.join("\n")) fails Mistake { line, problem: :refused(_) }
     and line == lines.size
+}
+
+// The days come in any order. Each time that a no is refused, the lines from the one that was named
+// down to it are put in date order, until the register is accepted.
+test "the first no that's below a later yes is refused, and nothing else is" (seed: u64) {
+  var rng = random.new(seed), model = random_model(edit rng)
+  start = declarations(model)
+  ranks = List.filled_by(26, _ => rng.below(100))
+  history = model.live(rng.below(100), edit rng)
+  var entries = history.sorted_by(entry => ranks[entry.on.day])
+  loop {
+    text = (start + entries.map(line_for)).join("\n")
+    (above, below) = first_pair_out_of_order(entries) else {
+      expect read_register(text).entries == history
+      return
+    }
+
+    expect read_register(text) fails Mistake { line, problem }
+      and line == start.size + below + 1
+      and "{Mistake { line, problem }}".contains(": line {start.size + above + 1} is above it")
+
+    entries[above..below + 1].sort_by(entry => entry.on)
+  }
+}
+
+fn first_pair_out_of_order(entries: [Entry]) -> (Int, Int)? {
+  for below, no in entries {
+    if entries[..below].find_where(yes => must_be_above(no, yes)) is some(above) {
+      return (above, below)
+    }
+  }
+
+  none
 }
 
 // The lines that an answer about these seconds has to have, for its stretches and for whom to ask.

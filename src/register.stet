@@ -7,6 +7,7 @@ import ./catalog { Catalog, ClosureTerm, Days, Passage }
 import ./custody { Inheritance }
 import ./history { Entry, History }
 import ./refusal { Refusal }
+import ./restriction { Restriction }
 import ./span { Span, parse_position }
 
 pub type Problem =
@@ -34,13 +35,35 @@ Mistake is Shown {
   }
 }
 
-pub data Register {
-  history: History,
-  entry_lines: List<EntryLine>,  // in the order of the file
+pub type Register {
+  pub readonly history: History,
+  pub readonly entry_lines: List<EntryLine>,  // in the order of the file
 }
+  claim @history.entries == @entry_lines.map(line => line.entry).sorted_by(entry => entry.on)
 
-// Where an entry is in the file, and how its line begins.
-pub data EntryLine { number: Int, on: Date, keyword: Text }
+  // No family's no is undone by a yes from higher in the file.
+  claim every below in 0..@entry_lines.size {
+    every above in 0..below {
+      not could_undo(@entry_lines[above].entry, @entry_lines[below].entry, @history.catalog)
+    }
+  }
+
+// An entry, where it is in the file, and the word after its date.
+pub data EntryLine { number: Int, keyword: Text, entry: Entry }
+
+// `yes` is dated later, and may lift the custodian's own withdrawal, the closure or the decline
+// that `no` began.
+spec fn could_undo(yes: Entry, no: Entry, catalog: Catalog) -> Bool {
+  no.on < yes.on and match yes.event {
+    :permit(name, _, _, _) | :reopen(name, _, _) => any restriction: Restriction {
+      restriction is :own_withdrawal(_, _) | :closure(_)
+        and restriction.begins_with(no.event, name, catalog.terms_for(name), no.on)
+        and restriction.may_end_with(yes.event, name)
+    }
+    :accept(community, use, _) => no.event is :decline(_, _) and no.event.is_word_on(community, use)
+    else => false
+  }
+}
 
 table Declaration | form: Str {
   community       | "community NAME ask CONTACT permissions carry-on|lapse"
@@ -80,7 +103,7 @@ pub fn read_register(text: Str) -> History fails Mistake { Register.read(text).h
 
 // Fails at the first mistake, so that no answer is ever given from part of a register.
 pub fn Register.read(text: Str) -> Register fails Mistake {
-  var catalog = Catalog.new(), entries = List<Entry>(), entry_lines = List<EntryLine>()
+  var catalog = Catalog.new(), entry_lines = List<EntryLine>()
   for index, line in text.trim_prefix("\u{feff}").lines() {
     found = read_line(edit catalog, line) catch e {
       problem: Problem = match e {
@@ -92,11 +115,11 @@ pub fn Register.read(text: Str) -> Register fails Mistake {
     }
 
     if found is some((entry, keyword)) {
-      entry_lines.push(EntryLine { number: index + 1, on: entry.on, keyword })
-      entries.push(entry)
+      entry_lines.push(EntryLine { number: index + 1, keyword, entry })
     }
   }
 
+  entries = entry_lines.map(line => line.entry)
   history = History.new(catalog, entries) catch bad {
     fail Mistake { line: entry_lines[bad.index].number, problem: :refused(bad.refusal) }
   }
@@ -106,7 +129,7 @@ pub fn Register.read(text: Str) -> Register fails Mistake {
 
 // Returns the lines of the entries that aren't yet in effect on that day.
 pub fn Register.waiting_on(self, day: Date) -> List<EntryLine> {
-  @entry_lines.filter(line => line.on > day)
+  @entry_lines.filter(line => line.entry.on > day)
 }
 
 // Adds a declaration to the catalog, or returns a dated line's entry and the word after its date.

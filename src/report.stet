@@ -17,7 +17,7 @@ pub fn check_report(register: Register, day: Date) -> Text {
   waiting = register.waiting_on(day)
   if not waiting.is_empty() {
     lines += ["", "Not yet in effect on {day}"]
-    lines += waiting.map(line => "  line {line.number}: {line.keyword}, dated {line.on}")
+    lines += waiting.map(line => "  line {line.number}: {line.keyword}, dated {line.entry.on}")
   }
 
   page(lines)
