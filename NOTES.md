@@ -27,6 +27,8 @@
 12. A copy of named passages that's out is recalled whenever one of them is closed for what it was
     lent for.
 13. A stretch that's in no passage never puts such a copy on the recall list.
+14. No `withdraw`, `close` or `decline` is undone by that custodian's `permit`, a `reopen` or an `accept`
+    from higher in the file.
 
 ## Other rules that a user would notice
 - An entry takes effect on its own date, and `through` includes its last day. A closure of N days
@@ -36,6 +38,9 @@
 - If the time zone isn't known, every command asks for `--on`. A mistake is still reported first.
 - A span includes its start and not its end, so passages that only meet don't overlap.
 - One mistake anywhere in the register stops every answer, since the line might be a withdrawal.
+- The mistake that's reported is the first line that can't be read, or else the earliest entry that can't
+  have happened, or else the file's first no that's below a later-dated yes. That message names the
+  first such yes.
 - Lines end at LF or CR LF. Any other line break, such as CR alone, is a mistake, even in a comment
   or between quotes, since it could hide an entry.
 - Names are compared exactly. Passages' names are unique across the whole register.

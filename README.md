@@ -106,7 +106,7 @@ A line with no date declares a name, and comes before any other declaration that
 | `passage NAME RECORDING FROM-TO COMMUNITY [CUSTODIAN...]` | A passage, the community whose terms it follows, and its first custodians, if they're known |
 
 A line that begins with a date is an entry in the history. Entries take effect in order of date,
-wherever they are in the file, so late news can go at the end.
+wherever they are in the file, so late news can go at the end, with [one limit](#a-no-below-a-later-yes).
 
 | After the date | What happened |
 |-|-|
@@ -128,6 +128,25 @@ wherever they are in the file, so late news can go at the end.
 One `reopen` lifts every closure of its term, so it can end the mourning for two people at once. If a
 second person is still mourned, follow it with a `close` of that term on the same date. Give the last
 day of their mourning with `through`, or the term's usual length starts again.
+
+### A no below a later yes
+The register can't tell old news from a change of mind, or from a mistyped year. So each of these is a
+mistake, whatever else is entered:
+- a `withdraw` anywhere below that custodian's later-dated `permit` of the same passage, for a purpose
+  that it withdraws
+- a `close` anywhere below a later-dated `reopen` of the same passage and term
+- a `decline` anywhere below a later-dated `accept` of the same community and use
+
+Here Lei agreed ahead of time, and then changed her mind:
+
+    2026-01-01 permit eel skul by Lei
+    2025-12-01 withdraw eel by Lei
+
+The message names both lines. If a date is wrong, correct it. If the yes is no longer meant, as here,
+remove it. Put the two in date order only if the yes really is the later word, since it then stands.
+
+All other late news still goes anywhere, and gets no warning. That includes a withdrawal that's dated
+before an heir's `permit`, and a death that's dated before a `reopen` of its mourning term.
 
 ## The library
 It uses no files and no clock. Add it to a Stet program with `stet add FOLDER center/custodians`:
@@ -158,12 +177,13 @@ A copy of named passages is entered as `:lend_passages(label, recording, passage
 A loan's `contents` is either `:excerpt(span)` or `:passages(names)`.
 
 To do without the text format, build a `Catalog`, and pass it with a list of entries to
-`History.new`. custodians.stet lists all that a caller can use. In src/, the rules for one passage are
+`History.new`. It takes them in any order, even a no after a later-dated yes, which `read_register`
+refuses. custodians.stet lists all that a caller can use. In src/, the rules for one passage are
 in custody.stet, and archive.stet applies events to the whole collection.
 
 ## What's proved
 The proofs start from declarations and a list of entries, and stop at the library's answer. Reading
-the register before that, and printing the answer after it, are only tested. The proofs say that an
+those from the register's lines, and printing the answer after it, are only tested. The proofs say that an
 answer keeps these rules, and not that the program always finishes with one.
 
 **A catalog** keeps each declaration as it was given, and a later one never changes it. No passage
@@ -232,6 +252,11 @@ goes beyond its recording, and no name is both a use and a purpose.
 - A community's word on a use is its last among those entries. A term is left out exactly when an
   earlier one of them gave it and the last doesn't. While a withdrawal stands on any term that the
   community has given for a use, the passage is closed for that use, whatever has been said since.
+
+**A register** that gives an answer, once its lines have been read as entries:
+- No `withdraw`, `close` or `decline` is below a later-dated entry that could undo it: that custodian's
+  `permit`, a `reopen` or an `accept`. The search for such a pair finds the first no that has one, and the
+  first yes above it, and finds nothing otherwise. The line numbers in the message are only tested.
 
 ## What's checked as it runs
 - The limits in package.stet let the command read only the file that it's given and the time zones,

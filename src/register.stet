@@ -4,6 +4,7 @@ import scan
 import time { Date }
 import ./archive { Event }
 import ./catalog { Catalog, ClosureTerm, Days, Passage }
+import ./clash { first_clash }
 import ./custody { Inheritance }
 import ./history { Entry, History }
 import ./refusal { Refusal }
@@ -17,6 +18,7 @@ pub type Problem =
   | unknown_keyword(Text)
   | expected(form: Text)
   | bad_value(word: Text, wanted: Text)
+  | below_later_yes(line: Int)
 
 pub data Mistake { line: Int, problem: Problem }
 
@@ -29,6 +31,8 @@ Mistake is Shown {
       :unknown_keyword(word) => "{word} isn't a kind of line"
       :expected(form) => "expected: {form}"
       :bad_value(word, wanted) => "{word} isn't {wanted}"
+      :below_later_yes(line) => "line {line} is above it but dated later, and could undo it. "
+        + "Correct a date, remove what's no longer meant, or put the two in date order"
     }
 
     "line {@line}: {reason}"
@@ -122,6 +126,11 @@ pub fn Register.read(text: Str) -> Register fails Mistake {
   entries = entry_lines.map(line => line.entry)
   history = History.new(catalog, entries) catch bad {
     fail Mistake { line: entry_lines[bad.index].number, problem: :refused(bad.refusal) }
+  }
+
+  if first_clash(entries) is some(clash) {
+    problem = Problem.below_later_yes(entry_lines[clash.yes].number)
+    fail Mistake { line: entry_lines[clash.no].number, problem }
   }
 
   Register { history, entry_lines }

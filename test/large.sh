@@ -85,3 +85,24 @@ grep -qxF '0 copies to recall on 2001-01-01, of 2,001 out' out
 "$PROGRAM" recall songs --on 2002-01-01 > out
 grep -qxF '3 copies to recall on 2002-01-01, of 2,001 out' out
 [ "$(grep -c ' open$' out)" = 10001 ]
+
+# Lei permits and withdraws one song on each of 100,000 days. The last line is below 50,000 later
+# permissions.
+awk 'BEGIN {
+  print "community Hill ask council permissions carry-on"
+  print "purpose Hill skul school"
+  print "person Lei home"
+  print "recording tape Hill 10:00 title"
+  print "passage song tape 0:00-10:00 Hill Lei"
+  for (i = 0; i < 100000; i++) {
+    day = sprintf("%d-01-%02d", 2000 + int(i / 25), 1 + i % 25)
+    print day " permit song skul by Lei"
+    print day " withdraw song by Lei"
+  }
+  print "3999-06-01 withdraw song skul by Lei"
+}' > wavering
+
+code=0
+"$PROGRAM" check wavering 2> err || code=$?
+[ "$code" = 1 ]
+grep -qF 'line 200006: line 100006 is above it' err

@@ -118,6 +118,17 @@ test "a caller can lend named passages, and get their recall" {
   expect due.availability.whom_to_ask() == [:custodian("Lei")]
 }
 
+test "a no below a later yes is refused in a register, but not in a list of entries" {
+  text = sample.utf8_lossy() + "2025-03-01 withdraw canoe-song by Vira\n"
+  expect read_register(text) fails Mistake { line: 41, problem: :below_later_yes(30) }
+
+  history = History.new(one_song(), [
+    Entry { on: march(2), event: :permit("song", "radio", "Lei", none) },
+    Entry { on: march(1), event: :withdraw("song", none, "Lei") },
+  ])
+  expect availability(history.on(march(2)), "tape", "radio").closed_passages == []
+}
+
 test "a caller can tell each failure apart" {
   var catalog = one_song()
   expect catalog.add_person("Lei", "away") fails :duplicate(:person, "Lei")
