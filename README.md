@@ -88,6 +88,19 @@ The copy holds each named passage from its start to its end, and nothing else. T
 seconds that it shares with a passage that isn't named, and those still need that passage's
 permission. So closing yam-song would recall this copy too, for 8:00-12:00.
 
+**Warning: a copy is taken to hold its passages as they're now declared,** and not as they were when it
+went out. The register can't know what was copied, and `check` can't see the difference. Say that `usb`
+went out with `only eel`, and the last two minutes of `eel` later become Sera's `rite`. If she withdraws
+`rite`, `usb` isn't recalled, though the school has it.
+
+So whenever you change a `passage` line, find each `lend` whose `only` names that passage. Edit that line
+itself, keeping its date, so that it covers just what was copied:
+- If the passage was split, or some of it went to another, name every passage that the copy has in full,
+  as in `only eel rite`.
+- If no list of passages matches the copy any more, as when one was shortened or lengthened, replace
+  `only` and its names with the `FROM-TO` that was copied. For a copy of several separate stretches, write a
+  `lend` for each, with labels such as `usb-a` and `usb-b`, and a `return` for each when it comes back.
+
 ## The register
 Each line says one thing. Put double quotes around anything with a space in it, and begin a comment
 with `#`. Positions are `M:SS` or `H:MM:SS`, and dates are `YYYY-MM-DD`.

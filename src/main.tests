@@ -900,6 +900,30 @@ test "other late news goes anywhere" with scenarios {
   )
 }
 
+test "a copy holds its passages as now declared, so a split recalls it once its lend is corrected"
+    with scenarios {
+  split = lent_songs_and([
+    "passage rite tape 3:00-5:00 Hill Sera",
+    "2026-01-12 withdraw rite by Sera",
+  ]).replace("eel tape 0:00-5:00", "eel tape 0:00-3:00")
+  expect_page(split, "recall", "0 copies to recall on 2026-01-13, of 1 out")
+  expect_page(
+    split.replace("only eel yam", "only eel rite yam"),
+    "recall",
+    """
+      1 copy to recall on 2026-01-13, of 1 out
+
+      Recall usb from School
+        It holds eel, yam, rite from tape, lent for skul on 2025-04-01
+        0:00-3:00   open
+        3:00-5:00   closed: rite
+        5:05-10:00  open
+        rite: Sera withdrew permission on 2026-01-12
+        Ask Sera (town), about rite
+      """,
+  )
+}
+
 test "the day is today unless another is given" with scenarios {
   with_tool(() => {
     expect run_command("available register tape-14 skul").stdout.contains("on 2027-03-01\n")
