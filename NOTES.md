@@ -1,10 +1,7 @@
 # Notes
 
 ## Open questions about the spec
-- Should a copy of named passages be recalled for a closed passage that it doesn't name, but that
-  overlaps one that it does? The ticket says that it isn't recalled for the tape's other songs. But the
-  shared seconds are on the copy, so rules 1 and 5 apply. For now it's recalled, with just those seconds
-  closed, and the other passage's reasons and whom to ask.
+None.
 
 ## Rules that must always hold
 1. Nothing of ours is used unless we agreed to that purpose. Where passages overlap, the custodians

@@ -924,6 +924,25 @@ test "a copy holds its passages as now declared, so a split recalls it once its 
   )
 }
 
+test "a closed passage that a copy doesn't name recalls it for their shared seconds"
+    with scenarios {
+  expect_page(
+    lent_songs_and(["passage z tape 4:59-5:05 Hill Sera"]),
+    "recall",
+    """
+      1 copy to recall on 2026-01-13, of 1 out
+
+      Recall usb from School
+        It holds eel, yam from tape, lent for skul on 2025-04-01
+        0:00-4:59   open
+        4:59-5:00   closed: z
+        5:05-10:00  open
+        z: Sera hasn't given permission
+        Ask Sera (town), about z
+      """,
+  )
+}
+
 test "the day is today unless another is given" with scenarios {
   with_tool(() => {
     expect run_command("available register tape-14 skul").stdout.contains("on 2027-03-01\n")
