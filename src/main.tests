@@ -21,10 +21,15 @@ fn expect_output(arguments: Str, lines: Str) {
   })
 }
 
-test "check counts what's in the register" with scenarios {
+test "check counts what's in the register, and lists the copy lent for skul" with scenarios {
   expect_output(
     "check register",
-    "The register is in order: 1 recording, 3 passages and 15 entries.",
+    """
+      The register is in order: 1 recording, 3 passages and 15 entries.
+
+      Copies out for a word with different meanings
+        line 31: usb-1, lent for skul
+      """,
   )
 }
 
@@ -939,6 +944,59 @@ test "a closed passage that a copy doesn't name recalls it for their shared seco
         5:05-10:00  open
         z: Sera hasn't given permission
         Ask Sera (town), about z
+      """,
+  )
+}
+
+test "check lists each copy that's out for a word with different meanings" with scenarios {
+  expect_page(
+    lent_songs_and([
+      "community Bay ask chiefs permissions lapse",
+      "purpose Bay skul \"taught by an elder\"",
+      "purpose Bay redio radio",
+      "person Vira boat",
+      "passage canoe tape 5:00-5:05 Bay Vira",
+      "recording reel Hill 5:00 Stories",
+      "2025-05-01 lend cd tape for skul to College",
+      "2025-06-01 return cd",
+      "2025-03-01 lend card tape 4:00-6:00 for skul to Library",
+      "2025-07-01 lend cd tape for redio to Radio",
+      "2025-07-01 lend dvd tape for lesson to College",
+      "2025-07-01 lend disk reel for skul to College",
+      "2026-02-01 return card",
+    ]),
+    "check",
+    """
+      The register is in order: 2 recordings, 3 passages and 10 entries.
+
+      Not yet in effect on 2026-01-13
+        line 28: return, dated 2026-02-01
+
+      Copies out for a word with different meanings
+        line 15: usb, lent for skul
+        line 24: card, lent for skul
+      """,
+  )
+}
+
+test "a label that was used again is listed once, at the line of the loan that's out"
+    with scenarios {
+  expect_page(
+    lent_songs_and([
+      "community Bay ask chiefs permissions lapse",
+      "purpose Bay skul School",
+      "passage canoe tape 5:00-5:05 Bay",
+      "2025-04-01 return usb",
+      "2025-04-01 lend usb tape for skul to College",
+      "2025-02-01 lend usb tape for skul to College",
+      "2025-03-01 return usb",
+    ]),
+    "check",
+    """
+      The register is in order: 1 recording, 3 passages and 7 entries.
+
+      Copies out for a word with different meanings
+        line 20: usb, lent for skul
       """,
   )
 }
