@@ -616,24 +616,23 @@ test "an entry of that very day isn't waiting, whenever it ends" with scenarios 
   )
 }
 
-test "check lists each line that's dated after the day, and no other" (seed: u64) with scenarios {
-  var rng = random.new(seed)
-  lines = shuffled_register(edit rng)
-  day = date(rng.below(27))
-  var waiting = List<Text>()
-  for index, line in lines {
-    [first, word, ..] = line.words().list() else continue
-    if Date.parse(first) is some(on) and on > day {
-      waiting.push("  line {index + 1}: {word}, dated {first}\n")
-    }
-  }
+fn listed(heading: Str, items: [Text]) -> Text {
+  if items.is_empty() { return "" }
+  "\n{heading}\n" + items.map(item => "  {item}\n").join("")
+}
 
-  heading = if waiting.is_empty() { "" } else { "\nNot yet in effect on {day}\n" }
+test "each of check's lists has all that belongs there, and nothing else" (seed: u64)
+    with scenarios {
+  var rng = random.new(seed)
+  register = shuffled_register(edit rng)
+  day = date(rng.below(27))
+  lists = listed("Not yet in effect on {day}", register.waiting(day))
+    + listed("Copies out for a word with different meanings", register.doubtful_copies(day))
   with_tool(() => {
-    write_file("register", lines.join("\n"))
+    write_file("register", register.lines.join("\n"))
     checked = run_command("check register --on {day}")
     expect checked.exit_code == 0
-    expect checked.stdout.cut('\n').1 == heading + waiting.join("")
+    expect checked.stdout.cut('\n').1 == lists
   })
 }
 

@@ -17,8 +17,14 @@ const never_ends = 1000
 
 pub data Term { name: Text, days: Int? = none, is_mourning: Bool = false }
 
-// A community.
-pub data Clan { name: Text, carries_on: Bool, purposes: List<Text>, terms: List<Term> }
+// A community. `meanings` has one for each of its purposes, where a test prints them.
+pub data Clan {
+  name: Text,
+  carries_on: Bool,
+  purposes: List<Text>,
+  terms: List<Term>,
+  meanings: Map<Text, Text> = Map(),
+}
 
 // A recording.
 pub data Tape { name: Text, clan: Clan, seconds: Int }

@@ -68,7 +68,11 @@ fn random_clan(name: Str, edit rng: Rng) -> Clan {
   })
 
   own_purposes = Set.of(List.filled_by(3, _ => pick(purposes, edit rng))).keys()
-  Clan { name, carries_on: rng.below(2) == 0, purposes: own_purposes, terms: own_terms }
+  meanings = Map.of(own_purposes, purpose => {
+    (purpose, pick(["any {purpose}", "Any {purpose}", "{name} {purpose}"], edit rng))
+  })
+
+  Clan { name, carries_on: rng.below(2) == 0, purposes: own_purposes, terms: own_terms, meanings }
 }
 
 pub fn catalog_of(model: Model) -> Catalog {
@@ -80,7 +84,7 @@ pub fn catalog_of(model: Model) -> Catalog {
       if clan.carries_on { :carry_on } else { :lapse },
     )
     for purpose in clan.purposes {
-      catalog.add_purpose(clan.name, purpose, "{clan.name} {purpose}")
+      catalog.add_purpose(clan.name, purpose, clan.meanings[purpose])
     }
 
     for term in clan.terms {

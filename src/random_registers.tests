@@ -20,7 +20,7 @@ fn declarations(model: Model) -> List<Text> {
   for clan in model.clans {
     permissions = if clan.carries_on { "carry-on" } else { "lapse" }
     lines.push("community {clan.name} ask \"{clan.name} council\" permissions {permissions}")
-    lines += clan.purposes.map(use => "purpose {clan.name} {use} \"{clan.name} {use}\"")
+    lines += clan.purposes.map(use => "purpose {clan.name} {use} \"{clan.meanings[use]}\"")
     for term in clan.terms {
       keyword = if term.is_mourning { "mourning" } else { "closure" }
       length = if term.days is some(days) { days.with_noun("day", "days") } else { "" }
@@ -111,16 +111,67 @@ fn register_lines(start: Model, entries: [Entry]) -> List<Text> {
   arranged(entries, _ => 0).map(line_for) + declarations(start)
 }
 
+// `entries` are by their line numbers, and `model` has lived through all of them.
+pub data Drawn { lines: List<Text>, entries: Map<Int, Entry>, model: Model }
+
 // A register of up to 25 days that are mixed up, with empty lines and comments among its entries.
-pub fn shuffled_register(edit rng: Rng) -> List<Text> {
-  var model = random_model(edit rng), lines = declarations(model)
-  entries = model.live(rng.below(100), edit rng)
-  for entry in arranged(entries, size => rng.below(size + 1)) {
+pub fn shuffled_register(edit rng: Rng) -> Drawn {
+  var model = random_model(edit rng), lines = declarations(model), entries = Map<Int, Entry>()
+  history = model.live(rng.below(100), edit rng)
+  for entry in arranged(history, size => rng.below(size + 1)) {
     if rng.below(4) == 0 { lines.push(pick(["", "# 2062-01-12 death Lei"], edit rng)) }
     lines.push(line_for(entry))
+    entries[lines.size] = entry
   }
 
-  lines
+  Drawn { lines, entries, model }
+}
+
+// Each of these returns one of the lists that `check` should print for the day.
+pub fn Drawn.waiting(self, day: Date) -> List<Text> {
+  var found = List<Text>()
+  for index, line in @lines {
+    [first, word, ..] = line.words().list() else continue
+    if Date.parse(first) is some(on) and on > day {
+      found.push("line {index + 1}: {word}, dated {first}")
+    }
+  }
+
+  found
+}
+
+pub fn Drawn.doubtful_copies(self, day: Date) -> List<Text> {
+  var found = List<Text>()
+  for number, entry in @entries {
+    :lend(label, tape, _, purpose, _) | :lend_passages(label, tape, _, purpose, _) =
+      entry.event else continue
+    is_back = @entries.any((other_number, other) => {
+      other.event == :take_back(label)
+        and other.on <= day
+        and (entry.on, number) < (other.on, other_number)
+    })
+
+    clans = [@model.tape(tape).clan]
+      + @model.parts.filter(part => part.tape == tape).map(part => part.clan)
+    meanings =
+      Set.of(clans.filter(clan => clan.purposes.has(purpose)).map(clan => clan.meanings[purpose]))
+    if entry.on <= day and not is_back and meanings.size > 1 {
+      found.push("line {number}: {label}, lent for {purpose}")
+    }
+  }
+
+  found
+}
+
+// A comparison of lists that are always empty would show nothing.
+test "the random registers fill each of check's lists" {
+  drawn = List.filled_by(60, seed => {
+    var rng = random.new(u64(seed))
+    shuffled_register(edit rng)
+  })
+
+  expect drawn.any(register => register.waiting(date(15)).size > 1)
+  expect drawn.any(register => register.doubtful_copies(date(15)).size > 1)
 }
 
 test "a random register reads back as its catalog and entries" (seed: u64) {
@@ -252,7 +303,7 @@ fn expect_meanings(page: Str, model: Model, tape: Tape, purpose: Str) {
     line = if uses.has(purpose) {
       expected_stance(model, clan, purpose)
     } else if clan.purposes.has(purpose) {
-      "For {clan.name}, {purpose} means: {clan.name} {purpose}\n"
+      "For {clan.name}, {purpose} means: {clan.meanings[purpose]}\n"
     } else {
       "{clan.name} has no such term as {purpose}\n"
     }
@@ -294,9 +345,9 @@ fn expected_stance(model: Model, clan: Clan, use: Str) -> Text {
   var lines = ""
   for term in clan.purposes {
     if latest.terms.has(term) {
-      lines.add("  For {clan.name}, {use} counts as {term}: {clan.name} {term}\n")
+      lines.add("  For {clan.name}, {use} counts as {term}: {clan.meanings[term]}\n")
     } else if sayings.any(saying => saying.terms.has(term)) {
-      lines.add("  For {clan.name}, {use} once counted as {term}: {clan.name} {term}\n")
+      lines.add("  For {clan.name}, {use} once counted as {term}: {clan.meanings[term]}\n")
     }
   }
 
