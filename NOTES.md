@@ -15,7 +15,8 @@ None.
    side of a dispute.
 7. Whoever had a place in a passage on the day they died is mourned there, whatever the order of that
    day's lines.
-8. `check` lists every entry that isn't yet in effect, and no other.
+8. Each of `check`'s lists has all that belongs there, and nothing else. So "Not yet in effect" has
+   every entry that's dated after the day, and no other.
 9. The example in README.md works, as shown, in a program that adds the library.
 10. A passage is open for a use exactly when its own community accepts that use, it's open for every
     term accepted, and no withdrawal stands on a term that was left out.
@@ -43,6 +44,8 @@ None.
 - Names are compared exactly. Passages' names are unique across the whole register.
 - Declarations have no date, so editing a community's terms changes the answers for past days too.
 - A purpose is matched by its word. If a passage's community has no such term, it's closed for it.
+- `check` compares a purpose's meanings among all of a recording's communities, even for a copy that
+  holds none of their passages. A copy whose label was used before is listed at its current `lend`.
 - A use can't have the name of another use or of any community's purpose, and the later line is the
   mistake. It can have the name of anything else, such as a closure.
 - An `accept` names at least one of its community's purposes, and a repeated one counts once. A

@@ -30,14 +30,26 @@ The last one prints:
       Sera Moli (phone 555 0142), about eel-story
       Highlands (the council of chiefs, at the nakamal), about what's in no passage
 
-`check` looks for mistakes, and then lists any entries that are dated after the day. Read that list,
-since a withdrawal with a mistyped year closes nothing until that year. With `--on 2026-05-01`:
+`check` looks for mistakes, and then lists the lines that are worth a second look. With
+`--on 2026-05-01`:
 
     The register is in order: 1 recording, 3 passages and 15 entries.
 
     Not yet in effect on 2026-05-01
       line 39: dispute, dated 2026-05-04
       line 40: settle, dated 2026-08-17
+
+    Copies out for a word with different meanings
+      line 31: usb-1, lent for skul
+
+Each list is in the order of the file, and is left out if it's empty. Read them all, since nothing else
+warns of these:
+- **Not yet in effect** has the entries that are dated after the day. A withdrawal with a mistyped year
+  closes nothing until that year.
+- **Copies out for a word with different meanings** has each copy that's out for a purpose whose meaning
+  isn't exactly the same for all of its recording's communities that have it, as `available` shows them.
+  Saltwater's yes to `skul` isn't a yes to a school, yet it keeps `usb-1` off the recall list. Lend for a
+  [use](#uses) instead, so that each community says what it counts as.
 
 Without `--on`, the day is today, in local time. The exit code is 0 for any answer, open or closed,
 1 for a mistake in the register or an unknown recording, purpose or use, 2 for a wrong command line
@@ -281,7 +293,7 @@ goes beyond its recording, and no name is both a use and a purpose.
 ## What's only tested
 - Reading the register into a catalog and entries. It's proved only that once a line has been split into
   words and its comment dropped, no name is lost from its list of people, terms or passages.
-- The command line, today's date, which entries `check` lists, and everything that's printed
+- The command line, today's date, what `check` lists, and everything that's printed
 - The four functions in custodians.stet, each of which only passes its call on, and the example above,
   in a new program that adds the library
 - That each declaration is accepted or refused as it should be, and adds nothing besides itself

@@ -259,6 +259,12 @@ internal fn Catalog.communities_in(self, recording: Recording) -> List<Text> {
   names
 }
 
+// Whether two of the recording's communities have this purpose, and give it different meanings.
+internal fn Catalog.is_ambiguous(self, recording: Recording, purpose: Str) -> Bool {
+  meanings = @communities_in(recording).filter_map(name => @communities[name].purposes.get(purpose))
+  meanings.any(meaning => meaning != meanings[0])
+}
+
 // Any use can be asked about, and so can a purpose that one of the recording's communities has.
 internal fn Catalog.check_purpose(self, recording: Recording, purpose: Str) {
   claim succeeds == @knows_purpose(recording, purpose)

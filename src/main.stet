@@ -10,7 +10,7 @@ import ./report
 
 // Says what custodians allow of their recordings, from a register of their wishes.
 type Command =
-  | check(register: cli.File, Day)  // look for mistakes, and list entries not yet in effect
+  | check(register: cli.File, Day)  // look for mistakes, and list lines worth a second look
   // list open and closed stretches
   | available(register: cli.File, recording: Text, purpose: Text, Day)
   | recall(register: cli.File, Day)  // list the copies that have to come back

@@ -2,7 +2,7 @@
 // thing. README.md describes the format.
 import scan
 import time { Date }
-import ./archive { Event }
+import ./archive { Archive, Event }
 import ./catalog { Catalog, ClosureTerm, Days, Passage }
 import ./clash { first_clash }
 import ./custody { Inheritance }
@@ -54,6 +54,9 @@ pub type Register {
 
 // An entry, where it is in the file, and the word after its date.
 pub data EntryLine { number: Int, keyword: Text, entry: Entry }
+
+// The line at which a copy was lent.
+pub data LoanLine { number: Int, label: Text, purpose: Text }
 
 // `yes` is dated later, and may lift the custodian's own withdrawal, the closure or the decline
 // that `no` began.
@@ -139,6 +142,27 @@ pub fn Register.read(text: Str) -> Register fails Mistake {
 // Returns the lines of the entries that aren't yet in effect on that day.
 pub fn Register.waiting_on(self, day: Date) -> List<EntryLine> {
   @entry_lines.filter(line => line.entry.on > day)
+}
+
+// Given this register's state on some day, returns the copies that are out for a purpose on whose
+// meaning their recording's communities differ, in the order of the file.
+pub fn Register.ambiguous_loans(self, archive: Archive) -> List<LoanLine> {
+  // A label can be used again, even on the same day, and then its last line of that day counts.
+  var numbers = Map<Text, Int>()
+  for line in @entry_lines {
+    if line.entry.event is :lend(label, _, _, _, _) | :lend_passages(label, _, _, _, _)
+        and archive.loans.get(label)?.lent_on == line.entry.on {
+      numbers[label] = line.number
+    }
+  }
+
+  catalog = archive.catalog
+  archive.loans
+    .filter_map((label, loan) => {
+      if not catalog.is_ambiguous(catalog.recordings[loan.recording], loan.purpose) { return none }
+      LoanLine { number: numbers[label], label, purpose: loan.purpose }
+    })
+    .sorted_by(line => line.number)
 }
 
 // Adds a declaration to the catalog, or returns a dated line's entry and the word after its date.

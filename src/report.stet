@@ -13,14 +13,21 @@ import ./stretches { Access }
 import ./survey { surveys }
 
 pub fn check_report(register: Register, day: Date) -> Text {
-  var lines: List<Text> = [summary(register.history)]
+  archive = register.history.on(day)
   waiting = register.waiting_on(day)
-  if not waiting.is_empty() {
-    lines += ["", "Not yet in effect on {day}"]
-    lines += waiting.map(line => "  line {line.number}: {line.keyword}, dated {line.entry.on}")
-  }
+    .map(line => "line {line.number}: {line.keyword}, dated {line.entry.on}")
+  copies = register.ambiguous_loans(archive)
+    .map(line => "line {line.number}: {line.label}, lent for {line.purpose}")
+  page(
+    [summary(register.history)]
+      + section("Not yet in effect on {day}", waiting)
+      + section("Copies out for a word with different meanings", copies)
+  )
+}
 
-  page(lines)
+fn section(heading: Str, items: [Text]) -> List<Text> {
+  if items.is_empty() { return [] }
+  ["", "{heading}"] + indented(items)
 }
 
 fn summary(history: History) -> Text {
