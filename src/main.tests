@@ -963,13 +963,17 @@ test "check lists each copy that's out for a word with different meanings" with 
       "2025-07-01 lend dvd tape for lesson to College",
       "2025-07-01 lend disk reel for skul to College",
       "2026-02-01 return card",
+      "2025-10-01 death Sera",
     ]),
     "check",
     """
-      The register is in order: 2 recordings, 3 passages and 10 entries.
+      The register is in order: 2 recordings, 3 passages and 11 entries.
 
       Not yet in effect on 2026-01-13
         line 28: return, dated 2026-02-01
+
+      Deaths that reached no passage
+        line 29: Sera, dated 2025-10-01
 
       Copies out for a word with different meanings
         line 15: usb, lent for skul
@@ -996,6 +1000,56 @@ test "a label that was used again is listed once, at the line of the loan that's
 
       Copies out for a word with different meanings
         line 20: usb, lent for skul
+      """,
+  )
+}
+
+test "check lists each death of someone who had no place that day" with scenarios {
+  expect_page(
+    lent_songs_and([
+      "person lei home",
+      "person Tari clinic",
+      "person Vira boat",
+      "person Noa store",
+      "2026-01-12 death lei",
+      "2025-06-01 succession yam from Kalo to Tari",
+      "2025-06-02 death Kalo",
+      "2025-07-01 succession yam from Tari to Vira",
+      "2025-07-01 death Tari",
+      "2025-08-01 step-down yam by Vira",
+      "2025-09-01 death Vira",
+      "2026-01-14 death Noa",
+    ]),
+    "check",
+    """
+      The register is in order: 1 recording, 2 passages and 11 entries.
+
+      Not yet in effect on 2026-01-13
+        line 27: death, dated 2026-01-14
+
+      Deaths that reached no passage
+        line 20: lei, dated 2026-01-12
+        line 22: Kalo, dated 2025-06-02
+      """,
+  )
+}
+
+test "a claimant has no place, but a custodian whose community doesn't mourn has" with scenarios {
+  expect_page(
+    lent_songs_and([
+      "community Bay ask chiefs permissions lapse",
+      "person Vira boat",
+      "passage canoe tape 5:00-5:05 Bay Vira",
+      "2025-06-01 dispute eel by Sera",
+      "2026-01-13 death Vira",
+      "2026-01-13 death Sera",
+    ]),
+    "check",
+    """
+      The register is in order: 1 recording, 3 passages and 6 entries.
+
+      Deaths that reached no passage
+        line 21: Sera, dated 2026-01-13
       """,
   )
 }
