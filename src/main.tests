@@ -627,6 +627,7 @@ test "each of check's lists has all that belongs there, and nothing else" (seed:
   register = shuffled_register(edit rng)
   day = date(rng.below(27))
   lists = listed("Not yet in effect on {day}", register.waiting(day))
+    + listed("Deaths that reached no passage", register.stray_deaths(day))
     + listed("Copies out for a word with different meanings", register.doubtful_copies(day))
   with_tool(() => {
     write_file("register", register.lines.join("\n"))

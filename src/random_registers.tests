@@ -140,6 +140,17 @@ pub fn Drawn.waiting(self, day: Date) -> List<Text> {
   found
 }
 
+pub fn Drawn.stray_deaths(self, day: Date) -> List<Text> {
+  var found = List<Text>()
+  for number, entry in @entries {
+    :death(person) = entry.event else continue
+    had_place = @model.parts.any(part => part.roll.has((person, entry.on.day)))
+    if entry.on <= day and not had_place { found.push("line {number}: {person}, dated {entry.on}") }
+  }
+
+  found
+}
+
 pub fn Drawn.doubtful_copies(self, day: Date) -> List<Text> {
   var found = List<Text>()
   for number, entry in @entries {
@@ -171,6 +182,7 @@ test "the random registers fill each of check's lists" {
   })
 
   expect drawn.any(register => register.waiting(date(15)).size > 1)
+  expect drawn.any(register => register.stray_deaths(date(25)).size > 1)
   expect drawn.any(register => register.doubtful_copies(date(15)).size > 1)
 }
 
