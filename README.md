@@ -46,6 +46,10 @@ Each list is in the order of the file, and is left out if it's empty. Read them 
 warns of these:
 - **Not yet in effect** has the entries that are dated after the day. A withdrawal with a mistyped year
   closes nothing until that year.
+- **Deaths that reached no passage** has each death, up to and including the day, of someone who had no
+  place, even a vacant one, at any time on its date. It closed nothing. If the name is a second spelling
+  of a custodian's, correct it. If they had passed a place on earlier and should be mourned there, enter a
+  `close`.
 - **Copies out for a word with different meanings** has each copy that's out for a purpose whose meaning
   isn't exactly the same for all of its recording's communities that have it, as `available` shows them.
   Saltwater's yes to `skul` isn't a yes to a school, yet it keeps `usb-1` off the recall list. Lend for a
@@ -263,6 +267,7 @@ goes beyond its recording, and no name is both a use and a purpose.
 - A death begins every mourning term, for its usual length, in each passage where the person has had a
   place that day, even one that an earlier entry of that day took from them. It changes no other passage.
   Each place that they still had falls vacant. Someone who has died is the custodian of nothing.
+  A death is noted as reaching no passage exactly when there's no such passage.
 - A loan is recorded as it was entered, with just the passages that it names, if it names any. It stays
   on the books until the copy is returned.
 - An `accept` or a `decline` replaces that community's word on that use, and no other entry does. It
@@ -293,7 +298,7 @@ goes beyond its recording, and no name is both a use and a purpose.
 ## What's only tested
 - Reading the register into a catalog and entries. It's proved only that once a line has been split into
   words and its comment dropped, no name is lost from its list of people, terms or passages.
-- The command line, today's date, what `check` lists, and everything that's printed
+- The command line, today's date, the lines in `check`'s lists, and everything that's printed
 - The four functions in custodians.stet, each of which only passes its call on, and the example above,
   in a new program that adds the library
 - That each declaration is accepted or refused as it should be, and adds nothing besides itself

@@ -65,6 +65,8 @@ pub type Archive {
   internal readonly stances: Map<(Text, Text), Stance> = Map(),  // by community and use
   // For each person, the passages in which their place has changed hands on this day.
   internal readonly handed_over: Map<Text, Set<Text>> = Map(),
+  // Those of the dead who had no place at any time on the day of their death.
+  internal readonly died_without_place: Set<Text> = Set(),
 }
   claim every name, _ in @catalog.passages { @custody.has(name) }
   claim every name, _ in @custody { @catalog.passages.has(name) }
@@ -98,6 +100,10 @@ pub type Archive {
 internal spec fn Archive.has_had_place(self, person: Str, passage: Str) -> Bool {
   (@custody.get(passage) is some(custody) and custody.seats.has(person))
     or (@handed_over.get(person) is some(passages) and passages.has(passage))
+}
+
+spec fn Archive.has_had_no_place(self, person: Str) -> Bool {
+  every name, _ in @custody { not @has_had_place(person, name) }
 }
 
 // A passage is open for a use if its own community accepts that use, it's open for every term
@@ -192,7 +198,7 @@ spec fn Archive.admits(self, event: Event) -> Bool {
 internal fn Archive.new(take catalog: Catalog, day: Date) -> Archive {
   claim identical(result.catalog, old catalog) and result.day == day
   claim result.dead.is_empty() and result.loans.is_empty() and result.handed_over.is_empty()
-  claim result.stances.is_empty()
+  claim result.stances.is_empty() and result.died_without_place.is_empty()
   claim every name, custody in result.custody {
     custody.belongs_to(result.catalog.passages[name].first_custodians) and every use: Text {
       every on: Date { not custody.has_consent(use, on) }
@@ -321,6 +327,13 @@ internal fn Archive.apply(edit self, event: Event) {
         identical(@custody[name], was)
       }
     }
+  }
+
+  // A death that reaches no passage is noted, and no other is.
+  claim every person: Text {
+    @died_without_place.has(person)
+      == ((old @died_without_place).has(person)
+        or (succeeds and event == :death(person) and (old self).has_had_no_place(person)))
   }
 
   // A copy that's lent is on the books until it comes back.
@@ -530,9 +543,16 @@ fn Archive.record_death(edit self, person: Str) {
     }
   }
 
+  claim every other: Text {
+    @died_without_place.has(other)
+      == ((old @died_without_place).has(other)
+        or (succeeds and other == person and (old self).has_had_no_place(person)))
+  }
+
   @check_living([person])
   spec before = self
   handed_over = @handed_over.get(person)
+  var had_place = false
   for passage, edit custody in @custody {
     invariant every name, was in before.custody {
       @custody.get(name) is some(now)
@@ -543,12 +563,18 @@ fn Archive.record_death(edit self, person: Str) {
         }
     }
 
+    invariant had_place == any name, _ in before.custody {
+      before.has_had_place(person, name) and not _rest.has(name)
+    }
+
     if custody.seats.has(person) or (handed_over is some(passages) and passages.has(passage)) {
+      had_place = true
       mourn(edit custody, person, @catalog.communities[@catalog.passages[passage].community], @day)
     }
   }
 
   @dead.add(person)
+  if not had_place { @died_without_place.add(person) }
 }
 
 fn mourn(edit custody: Custody, person: Str, community: Community, day: Date) {

@@ -192,6 +192,7 @@ pub fn History.on(self, day: Date) -> Archive {
   claim replayed(start, past) is some(last)
     and identical(result.custody, last.custody)
     and identical(result.dead, last.dead)
+    and identical(result.died_without_place, last.died_without_place)
     and identical(result.loans, last.loans)
     and identical(result.stances, last.stances)
 

@@ -55,6 +55,8 @@ pub type Register {
 // An entry, where it is in the file, and the word after its date.
 pub data EntryLine { number: Int, keyword: Text, entry: Entry }
 
+pub data DeathLine { number: Int, person: Text, on: Date }
+
 // The line at which a copy was lent.
 pub data LoanLine { number: Int, label: Text, purpose: Text }
 
@@ -142,6 +144,16 @@ pub fn Register.read(text: Str) -> Register fails Mistake {
 // Returns the lines of the entries that aren't yet in effect on that day.
 pub fn Register.waiting_on(self, day: Date) -> List<EntryLine> {
   @entry_lines.filter(line => line.entry.on > day)
+}
+
+// Given this register's state on some day, returns the deaths so far that reached no passage, in
+// the order of the file.
+pub fn Register.deaths_without_place(self, archive: Archive) -> List<DeathLine> {
+  @entry_lines.filter_map(line => {
+    :death(person) = line.entry.event else return none
+    if not archive.died_without_place.has(person) { return none }
+    DeathLine { number: line.number, person, on: line.entry.on }
+  })
 }
 
 // Given this register's state on some day, returns the copies that are out for a purpose on whose

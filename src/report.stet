@@ -16,11 +16,14 @@ pub fn check_report(register: Register, day: Date) -> Text {
   archive = register.history.on(day)
   waiting = register.waiting_on(day)
     .map(line => "line {line.number}: {line.keyword}, dated {line.entry.on}")
+  deaths = register.deaths_without_place(archive)
+    .map(line => "line {line.number}: {line.person}, dated {line.on}")
   copies = register.ambiguous_loans(archive)
     .map(line => "line {line.number}: {line.label}, lent for {line.purpose}")
   page(
     [summary(register.history)]
       + section("Not yet in effect on {day}", waiting)
+      + section("Deaths that reached no passage", deaths)
       + section("Copies out for a word with different meanings", copies)
   )
 }

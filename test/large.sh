@@ -61,6 +61,19 @@ grep -qxF '8,002 copies to recall on 2020-01-01, of 20,001 out' out
 grep -qxF '  For Hill, lesson once counted as redio: radio' out
 [ "$(grep -c "hasn't said" out)" = 201200 ]
 
+# A community with another meaning for skul gets a passage of each of the 10,000 recordings, and 500
+# people die who never had a place.
+awk 'BEGIN {
+  print "purpose c0 skul elders"
+  for (r = 0; r < 10000; r++) print "passage guest" r " r" r " 0:00-1:00 c0"
+  for (p = 0; p < 500; p++) print "person q" p " home\n2011-01-01 death q" p
+}' >> register
+
+"$PROGRAM" check register --on 2020-01-01 > out
+[ "$(grep -c '^  line .*: q[0-9]*, dated 2011-01-01$' out)" = 500 ]
+[ "$(grep -c '^  line .*: c[0-9]*, lent for skul$' out)" = 10000 ]
+[ "$(grep -c '^  line ' out)" = 10500 ]
+
 # One copy names all 10,000 songs of a tape, last first, and 2,000 more name two songs each. There's a
 # pause after every song.
 awk 'BEGIN {
