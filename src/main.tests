@@ -4,7 +4,7 @@ import tasks
 import server/scenarios { CommandResult, run_command, start_command, write_file }
 import ./model { date }
 import ./random_registers { shuffled_register }
-import ./register { read_register }
+import ./register { Mistake, read_register }
 
 const sample: [u8] = embed "../sample/register.txt"
 
@@ -1053,6 +1053,35 @@ test "a claimant has no place, but a custodian whose community doesn't mourn has
         line 21: Sera, dated 2026-01-13
       """,
   )
+}
+
+const may_be_cut = "the file may be cut short. If it's whole, end it with a line break, by pressing Enter after this line"
+
+test "a permission that was cut before its last day isn't read as endless" with scenarios {
+  expect_mistake("{lent_songs}\n2025-04-01 permit eel skul by Lei", "line 16: {may_be_cut}")
+}
+
+test "an empty file is a mistake, with or without a byte-order mark" with scenarios {
+  expect_mistake(each("", "\u{feff}"), "line 1: {may_be_cut}")
+}
+
+test "so is a last line with no line break that says nothing" with scenarios {
+  expect_mistake("{lent_songs}\n{each("# visited Lei", " ")}", "line 16: {may_be_cut}")
+}
+
+test "a line that can't be read is reported first, then an impossible entry, a clash and a cut" {
+  clash = "{lent_songs}\n2016-01-12 withdraw eel by Lei"
+  impossible = "{clash}\n2026-01-01 return cd"
+  expect read_register("{impossible}\n2026-01-01 perm") fails Mistake {
+    line: 18,
+    problem: :unknown_keyword("perm"),
+  }
+
+  expect read_register(impossible) fails Mistake { line: 17, problem: :refused(:not_out("cd")) }
+  expect read_register("{clash}\n# visited Lei") fails Mistake {
+    line: 16,
+    problem: :below_later_yes(13),
+  }
 }
 
 test "the day is today unless another is given" with scenarios {
