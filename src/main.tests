@@ -3,7 +3,7 @@ import random
 import tasks
 import server/scenarios { CommandResult, run_command, start_command, write_file }
 import ./model { date }
-import ./random_registers { shuffled_register }
+import ./random_registers { file_of, shuffled_register }
 import ./register { Mistake, read_register }
 
 const sample: [u8] = embed "../sample/register.txt"
@@ -141,7 +141,7 @@ test "an unknown custodian, a closure with no end and several claimants" with sc
       2026-09-01 close yam-song tabu
       2026-09-02 dispute canoe-song by Kalo Tari
       """
-    write_file("register", concat([sample, more]))
+    write_file("register", concat([sample, more, "\n"]))
     page = run_command("available register tape-14 skul --on 2026-09-02").stdout
     expect page.ends_with("""
       Why passages are closed
@@ -321,10 +321,10 @@ test "one reopen ends the mourning for two people, unless a close follows it" wi
     """
   with_tool(() => {
     question = "available register tape skul --on 2026-03-01"
-    write_file("register", "{two_songs}\n{entries}")
+    write_file("register", "{two_songs}\n{entries}\n")
     expect run_command(question).stdout.contains("0:00-6:00   open\n")
 
-    write_file("register", "{two_songs}\n{entries}\n2026-03-01 close eel sori through 2026-05-11")
+    write_file("register", "{two_songs}\n{entries}\n2026-03-01 close eel sori through 2026-05-11\n")
     expect run_command(question).stdout.contains("eel: sori from 2026-03-01 through 2026-05-11")
   })
 }
@@ -630,7 +630,7 @@ test "each of check's lists has all that belongs there, and nothing else" (seed:
     + listed("Deaths that reached no passage", register.stray_deaths(day))
     + listed("Copies out for a word with different meanings", register.doubtful_copies(day))
   with_tool(() => {
-    write_file("register", register.lines.join("\n"))
+    write_file("register", file_of(register.lines))
     checked = run_command("check register --on {day}")
     expect checked.exit_code == 0
     expect checked.stdout.cut('\n').1 == lists
@@ -1069,6 +1069,18 @@ test "so is a last line with no line break that says nothing" with scenarios {
   expect_mistake("{lent_songs}\n{each("# visited Lei", " ")}", "line 16: {may_be_cut}")
 }
 
+test "a register that's cut at any byte gives an answer just if it's cut between lines" {
+  whole = sample.utf8_lossy().replace("\n", each("\n", "\r\n"))
+  for size in 0..=whole.size {
+    text = whole[..size]
+    if text.ends_with("\n") {
+      _ = read_register(text)
+    } else {
+      expect read_register(text) fails Mistake { line, .. } and line == text.count("\n") + 1
+    }
+  }
+}
+
 test "a line that can't be read is reported first, then an impossible entry, a clash and a cut" {
   clash = "{lent_songs}\n2016-01-12 withdraw eel by Lei"
   impossible = "{clash}\n2026-01-01 return cd"
@@ -1094,7 +1106,7 @@ test "a recall is for today too, so a permission can run out with no new entry" 
   with_tool(() => {
     write_file("register", concat([
       sample,
-      "2026-09-01 permit yam-song skul by Tari through 2027-02-28",
+      "2026-09-01 permit yam-song skul by Tari through 2027-02-28\n",
     ]))
     expect run_command("recall register").stdout.starts_with("1 copy to recall on 2027-03-01,")
     expect run_command("recall register --on 2027-02-28").stdout.starts_with("0 copies")
@@ -1148,6 +1160,7 @@ test "a damaged register doesn't hang or crash the program" (position: u16, new_
   var input = copy sample
   index = Int(position) % input.size
   if new_byte is some(byte) { input[index] = byte } else { input.truncate(index) }
+  input.push('\n')  // Otherwise a cut would be refused before any answer was tried.
   _ = tasks.isolated(limits: tasks.Limits { cpu: :total(1s), memory: 1 << 28 }, () => {
     history = read_register(input.utf8_lossy()) catch _ { return "" }
     archive = history.on(Date { year: 2026, month: 1, day: 12 })

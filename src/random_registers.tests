@@ -80,6 +80,8 @@ fn Model.live(edit self, steps: Int, edit rng: Rng) -> List<Entry> {
 
 fn line_for(entry: Entry) -> Text { "{entry.on} {words_for(entry.event)}" }
 
+pub fn file_of(lines: [Text]) -> Text { lines.join("\n") + "\n" }
+
 // Whether it's a mistake for `no` to be anywhere below `yes`.
 fn must_be_above(no: Entry, yes: Entry) -> Bool {
   no.on < yes.on and match no.event {
@@ -190,7 +192,7 @@ test "a random register reads back as its catalog and entries" (seed: u64) {
   var rng = random.new(seed), model = random_model(edit rng)
   start = model
   entries = model.live(100, edit rng)
-  history = read_register(register_lines(start, entries).join("\n"))
+  history = read_register(file_of(register_lines(start, entries)))
   expect history.catalog == catalog_of(start)
   expect history.entries == entries
 }
@@ -205,7 +207,7 @@ test "an entry that can't have happened stops the reading, at its line" (seed: u
     if not can_happen { break }
   }
 
-  expect read_register(lines.join("\n")) fails Mistake { line, problem: :refused(_) }
+  expect read_register(file_of(lines)) fails Mistake { line, problem: :refused(_) }
     and line == lines.size
 }
 
@@ -218,7 +220,7 @@ test "the first no that's below a later yes is refused, and nothing else is" (se
   history = model.live(rng.below(100), edit rng)
   var entries = history.sorted_by(entry => ranks[entry.on.day])
   loop {
-    text = (start + entries.map(line_for)).join("\n")
+    text = file_of(start + entries.map(line_for))
     (above, below) = first_pair_out_of_order(entries) else {
       expect read_register(text).entries == history
       return
@@ -328,7 +330,7 @@ fn expect_meanings(page: Str, model: Model, tape: Tape, purpose: Str) {
 test "what's printed for a random register is what the model says" (seed: u64) {
   var rng = random.new(seed), model = random_model(edit rng)
   start = model
-  text = register_lines(start, model.live(rng.below(100), edit rng)).join("\n")
+  text = file_of(register_lines(start, model.live(rng.below(100), edit rng)))
   archive = read_register(text).on(date(model.day))
   for tape in model.tapes {
     for name in purposes + uses {
@@ -369,7 +371,7 @@ fn expected_stance(model: Model, clan: Clan, use: Str) -> Text {
 test "the uses of a random register are printed as the model says" (seed: u64) {
   var rng = random.new(seed), model = random_model(edit rng)
   start = model
-  text = register_lines(start, model.live(rng.below(100), edit rng)).join("\n")
+  text = file_of(register_lines(start, model.live(rng.below(100), edit rng)))
   var expected = "Uses on {date(model.day)}\n"
   for use in uses {
     expected.add("\n{use} means: any {use}\n")

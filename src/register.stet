@@ -112,6 +112,8 @@ pub fn read_register(text: Str) -> History fails Mistake { Register.read(text).h
 
 // Fails at the first mistake, so that no answer is ever given from part of a register.
 pub fn Register.read(text: Str) -> Register fails Mistake {
+  claim if succeeds { text.size > 0 and text[text.size - 1] == '\n' }
+
   var catalog = Catalog.new(), entry_lines = List<EntryLine>()
   for index, line in text.trim_prefix("\u{feff}").lines() {
     found = read_line(edit catalog, line) catch e {

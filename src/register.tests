@@ -26,16 +26,16 @@ const declarations = """
 
 // Returns what's said about a register that has these lines after the declarations.
 fn complaint(lines: Str) -> Text {
-  _ = read_register("{declarations}\n{lines}") catch mistake { return "{mistake}" }
+  _ = read_register("{declarations}\n{lines}\n") catch mistake { return "{mistake}" }
   "nothing"
 }
 
 test "declarations make a catalog" {
-  expect read_register(declarations).catalog == sample_catalog()
+  expect read_register("{declarations}\n").catalog == sample_catalog()
 }
 
 test "a file from a Windows editor reads the same" {
-  expect read_register("\u{feff}" + declarations.replace("\n", "\r\n")).catalog == sample_catalog()
+  expect read_register("\u{feff}{declarations}\n".replace("\n", "\r\n")).catalog == sample_catalog()
 }
 
 test "a comment can't hide an entry that an editor shows on a line of its own" {
@@ -46,7 +46,7 @@ test "a comment can't hide an entry that an editor shows on a line of its own" {
 
 test "nor can a stray pair of quotes" {
   lines = "person Sam \"at home\r2026-03-01 withdraw story by Lei\rperson Kalo away\""
-  expect read_register("{declarations}\n{lines}") fails Mistake { line: 21, .. }
+  expect read_register("{declarations}\n{lines}\n") fails Mistake { line: 21, .. }
 }
 
 test "no line is accepted that an editor might show as two" {
@@ -172,7 +172,7 @@ test "a line keeps every name in its list, however long that is" {
     == :lend_passages("c1", "tape", people, "radio", "Sam")
 
   persons = people.map(person => "person {person} here\n").join("")
-  history = read_register("{declarations}\n{persons}passage x tape 0:00-0:01 Bay {listed}")
+  history = read_register("{declarations}\n{persons}passage x tape 0:00-0:01 Bay {listed}\n")
   expect history.catalog.passages["x"].first_custodians == people
 }
 
