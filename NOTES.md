@@ -27,6 +27,7 @@ None.
 13. A stretch that's in no passage never puts such a copy on the recall list.
 14. No `withdraw`, `close` or `decline` is undone by that custodian's `permit`, a `reopen` or an `accept`
     from higher in the file.
+15. A register that gives an answer ends with a line break.
 
 ## Other rules that a user would notice
 - An entry takes effect on its own date, and `through` includes its last day. A closure of N days
@@ -37,8 +38,10 @@ None.
 - A span includes its start and not its end, so passages that only meet don't overlap.
 - One mistake anywhere in the register stops every answer, since the line might be a withdrawal.
 - The mistake that's reported is the first line that can't be read, or else the earliest entry that can't
-  have happened, or else the file's first no that's below a later-dated yes. That message names the
-  first such yes.
+  have happened, or else the file's first no that's below a later-dated yes, with the first such
+  yes, or else a missing final line break. So a line that was cut may be reported as one that can't be read.
+- A last line needs its line break even if it's a comment or only spaces. A file with nothing but a
+  byte-order mark is empty.
 - Lines end at LF or CR LF. Any other line break, such as CR alone, is a mistake, even in a comment
   or between quotes, since it could hide an entry.
 - Names are compared exactly. Passages' names are unique across the whole register.

@@ -121,6 +121,10 @@ itself, keeping its date, so that it covers just what was copied:
 Each line says one thing. Put double quotes around anything with a space in it, and begin a comment
 with `#`. Positions are `M:SS` or `H:MM:SS`, and dates are `YYYY-MM-DD`.
 
+End every line with a line break, even the last. A file that doesn't, or that's empty, may have been cut
+short, so it's a mistake. A cut that falls between lines can't be seen: the lines that are left are
+answered as if they were all. After copying a register, see that `check` counts as many entries in the copy.
+
 A line with no date declares a name, and comes before any other declaration that uses that name.
 
 | Line | What it declares |
@@ -283,10 +287,11 @@ goes beyond its recording, and no name is both a use and a purpose.
   earlier one of them gave it and the last doesn't. While a withdrawal stands on any term that the
   community has given for a use, the passage is closed for that use, whatever has been said since.
 
-**A register** that gives an answer, once its lines have been read as entries:
-- No `withdraw`, `close` or `decline` is below a later-dated entry that could undo it: that custodian's
-  `permit`, a `reopen` or an `accept`. The search for such a pair finds the first no that has one, and the
-  first yes above it, and finds nothing otherwise. The line numbers in the message are only tested.
+**A register** that gives an answer:
+- It ends with a line break.
+- Among the entries that were read from it, no `withdraw`, `close` or `decline` is below a later-dated one
+  that could undo it: that custodian's `permit`, a `reopen` or an `accept`. The search for such a pair
+  finds the first no that has one, and the first yes above it, and finds nothing otherwise.
 
 ## What's checked as it runs
 - The limits in package.stet let the command read only the file that it's given and the time zones,
@@ -298,6 +303,7 @@ goes beyond its recording, and no name is both a use and a purpose.
 ## What's only tested
 - Reading the register into a catalog and entries. It's proved only that once a line has been split into
   words and its comment dropped, no name is lost from its list of people, terms or passages.
+- That a register is refused only for a mistake, and which mistake and line are reported
 - The command line, today's date, the lines in `check`'s lists, and everything that's printed
 - The four functions in custodians.stet, each of which only passes its call on, and the example above,
   in a new program that adds the library

@@ -57,7 +57,7 @@ pub type Mistake = register.Mistake
 pub type Problem = register.Problem
 pub type Refusal = refusal.Refusal
 
-// Reads the text of a register. Fails at its first mistake.
+// Reads the text of a register. Fails at its first mistake, or if it doesn't end with a line break.
 pub fn read_register(text: Str) -> History fails Mistake { register.read_register(text) }
 
 // Says which stretches of a recording are open for a purpose or a use, and whom to ask about the

@@ -19,6 +19,7 @@ pub type Problem =
   | expected(form: Text)
   | bad_value(word: Text, wanted: Text)
   | below_later_yes(line: Int)
+  | no_final_line_break
 
 pub data Mistake { line: Int, problem: Problem }
 
@@ -33,6 +34,8 @@ Mistake is Shown {
       :bad_value(word, wanted) => "{word} isn't {wanted}"
       :below_later_yes(line) => "line {line} is above it but dated later, and could undo it. "
         + "Correct a date, remove what's no longer meant, or put the two in date order"
+      :no_final_line_break => "the file may be cut short. "
+        + "If it's whole, end it with a line break, by pressing Enter after this line"
     }
 
     "line {@line}: {reason}"
@@ -138,6 +141,11 @@ pub fn Register.read(text: Str) -> Register fails Mistake {
   if first_clash(entries) is some(clash) {
     problem = Problem.below_later_yes(entry_lines[clash.yes].number)
     fail Mistake { line: entry_lines[clash.no].number, problem }
+  }
+
+  // What's left of a line that was cut may read well, as a permit does without its `through`.
+  if not text.ends_with("\n") {
+    fail Mistake { line: text.count("\n") + 1, problem: :no_final_line_break }
   }
 
   Register { history, entry_lines }

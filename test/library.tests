@@ -142,4 +142,5 @@ test "a caller can tell each failure apart" {
     "reel",
   )
   expect read_register("\nsong") fails Mistake { line: 2, problem: :unknown_keyword("song") }
+  expect read_register("") fails Mistake { line: 1, problem: :no_final_line_break }
 }
