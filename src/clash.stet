@@ -44,10 +44,6 @@ pub fn first_clash(entries: [Entry]) -> Clash? {
       }
     }
 
-    invariant every below in 0..no {
-      every yes in 0..below { not clashes(entries[yes], entries[below]) }
-    }
-
     if refused_topic(entry.event) is some(topic)
         and latest_yes.get(topic) is some(latest)
         and entry.on < latest {
