@@ -216,7 +216,7 @@ in custody.stet, and archive.stet applies events to the whole collection.
 
 ## What's proved
 The proofs start from declarations and a list of entries, and stop at the library's answer. Reading
-those from the register's lines, and printing the answer after it, are only tested. The proofs say that an
+those from the register's lines, and printing the answer, are only tested. The proofs say that an
 answer keeps these rules, and not that the program always finishes with one.
 
 **A catalog** keeps each declaration as it was given, and a later one never changes it. No passage
@@ -271,7 +271,8 @@ goes beyond its recording, and no name is both a use and a purpose.
 - A death begins every mourning term, for its usual length, in each passage where the person has had a
   place that day, even one that an earlier entry of that day took from them. It changes no other passage.
   Each place that they still had falls vacant. Someone who has died is the custodian of nothing.
-  A death is noted as reaching no passage exactly when there's no such passage.
+  A death is noted as reaching no passage exactly when the person has had no place so far that day.
+  Turning those notes into `check`'s list is only tested.
 - A loan is recorded as it was entered, with just the passages that it names, if it names any. It stays
   on the books until the copy is returned.
 - An `accept` or a `decline` replaces that community's word on that use, and no other entry does. It

@@ -1,4 +1,5 @@
 # Reviews
+The owner has since decided gaps 1, 2, 3, 8, 9, 11, 13, 14 and 17 below. README.md has today's rules.
 
 ## 2027-01-07, at b41dc6c
 **No bug found.**

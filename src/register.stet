@@ -58,6 +58,7 @@ pub type Register {
 // An entry, where it is in the file, and the word after its date.
 pub data EntryLine { number: Int, keyword: Text, entry: Entry }
 
+// The line at which a death was entered.
 pub data DeathLine { number: Int, person: Text, on: Date }
 
 // The line at which a copy was lent.
