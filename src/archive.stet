@@ -7,6 +7,7 @@ import ./restriction { Restriction }
 import ./span { Span }
 import ./stance { Stance, has_accepted }
 
+// The `purpose` of a lend may also be a use. That of a permit or a withdrawal may not.
 pub type Event =
   | permit(passage: Text, purpose: Text, custodian: Text, last_day: Date?)
   | withdraw(passage: Text, purpose: Text?, custodian: Text)  // none is every purpose
@@ -52,7 +53,7 @@ pub type Contents =
   | excerpt(Span)
   | passages(List<Text>)  // each from its start to its end, named once and in the order declared
 
-// A copy that's out.
+// A copy that's out. Its `purpose` may also be a use.
 pub data Loan { recording: Text, contents: Contents, purpose: Text, borrower: Text, lent_on: Date }
 
 // Other programs get one only from History.on, and can't move it past a day's entries.
@@ -82,9 +83,9 @@ pub type Archive {
 
   // A passage is closed for any purpose that its own community has no term for.
   claim every name, custody in @custody {
-    every use: Text {
+    every purpose: Text {
       every day: Date {
-        if custody.has_consent(use, day) { @catalog.terms_for(name).purposes.has(use) }
+        if custody.has_consent(purpose, day) { @catalog.terms_for(name).purposes.has(purpose) }
       }
     }
   }
@@ -108,12 +109,12 @@ spec fn Archive.has_had_no_place(self, person: Str) -> Bool {
 
 // A passage is open for a use if its own community accepts that use, it's open for every term
 // accepted, and no withdrawal stands on a term that was left out.
-internal spec fn Archive.is_open(self, name: Str, purpose: Str) -> Bool {
+internal spec fn Archive.is_open(self, name: Str, purpose_or_use: Str) -> Bool {
   opaque
 
   custody = @custody.get(name) else return false
-  if not @catalog.uses.has(purpose) { return custody.is_open(purpose, @day) }
-  stance = @stance_for(name, purpose)
+  if not @catalog.uses.has(purpose_or_use) { return custody.is_open(purpose_or_use, @day) }
+  stance = @stance_for(name, purpose_or_use)
   stance.latest is :accepted(terms)
     and (every term in terms { custody.is_open(term, @day) })
     and every term in stance.given { terms.has(term) or not custody.is_withdrawn(term) }
@@ -180,13 +181,13 @@ spec fn Archive.admits(self, event: Event) -> Bool {
       and (custody.is_disputed() or custody.seats.is_empty())
       and not people.is_empty()
       and @are_living(people)
-    :lend(label, name, excerpt, purpose, _) => not @loans.has(label)
+    :lend(label, name, excerpt, purpose_or_use, _) => not @loans.has(label)
       and @catalog.recordings.get(name) is some(recording)
-      and @catalog.knows_purpose(recording, purpose)
+      and @catalog.knows_purpose_or_use(recording, purpose_or_use)
       and if excerpt is some(span) { span.end <= recording.seconds }
-    :lend_passages(label, name, passages, purpose, _) => not @loans.has(label)
+    :lend_passages(label, name, passages, purpose_or_use, _) => not @loans.has(label)
       and @catalog.recordings.get(name) is some(recording)
-      and @catalog.knows_purpose(recording, purpose)
+      and @catalog.knows_purpose_or_use(recording, purpose_or_use)
       and @catalog.are_passages_of(name, passages)
     :take_back(label) => @loans.has(label)
     :accept(name, use, terms) => @catalog.may_accept(name, use, terms)
@@ -200,8 +201,8 @@ internal fn Archive.new(take catalog: Catalog, day: Date) -> Archive {
   claim result.dead.is_empty() and result.loans.is_empty() and result.handed_over.is_empty()
   claim result.stances.is_empty() and result.died_without_place.is_empty()
   claim every name, custody in result.custody {
-    custody.belongs_to(result.catalog.passages[name].first_custodians) and every use: Text {
-      every on: Date { not custody.has_consent(use, on) }
+    custody.belongs_to(result.catalog.passages[name].first_custodians) and every purpose: Text {
+      every on: Date { not custody.has_consent(purpose, on) }
     }
   }
 
@@ -252,12 +253,12 @@ internal fn Archive.apply(edit self, event: Event) {
 
   // A passage gains consent for a purpose only when one of its custodians permits that purpose.
   claim every name, was in old @custody {
-    every use: Text {
+    every purpose: Text {
       every day: Date {
-        if @custody[name].has_consent(use, day) and not was.has_consent(use, day) {
-          event is :permit(passage, purpose, custodian, _)
+        if @custody[name].has_consent(purpose, day) and not was.has_consent(purpose, day) {
+          event is :permit(passage, permitted, custodian, _)
             and passage == name
-            and purpose == use
+            and permitted == purpose
             and was.is_held_by(custodian)
         }
       }
@@ -274,11 +275,13 @@ internal fn Archive.apply(edit self, event: Event) {
 
   claim if succeeds and event is :dispute(passage, _) { @custody[passage].is_disputed() }
 
-  // A withdrawal that names no purpose covers each of the passage's, and leaves no use of it open.
+  // A withdrawal that names no purpose covers each of the passage's, and leaves it open for none.
   claim if succeeds and event is :withdraw(passage, none, _) {
-    (every use, _ in @catalog.terms_for(passage).purposes { @custody[passage].is_withdrawn(use) })
-      and every use: Text {
-        every day: Date { not @custody[passage].is_open(use, day) }
+    (every purpose, _ in @catalog.terms_for(passage).purposes {
+      @custody[passage].is_withdrawn(purpose)
+    })
+      and every purpose: Text {
+        every day: Date { not @custody[passage].is_open(purpose, day) }
       }
   }
 
@@ -337,15 +340,22 @@ internal fn Archive.apply(edit self, event: Event) {
   }
 
   // A copy that's lent is on the books until it comes back.
-  claim if succeeds and event is :lend(label, recording, excerpt, purpose, borrower) {
+  claim if succeeds and event is :lend(label, recording, excerpt, purpose_or_use, borrower) {
     whole = Span { start: 0, end: @catalog.recordings[recording].seconds }
     contents = Contents.excerpt(excerpt else whole)
-    @loans.get(label) == Loan { recording, contents, purpose, borrower, lent_on: @day }
+    @loans.get(label)
+      == Loan { recording, contents, purpose: purpose_or_use, borrower, lent_on: @day }
   }
 
-  claim if succeeds and event is :lend_passages(label, recording, named, purpose, borrower) {
+  claim if succeeds and event is :lend_passages(label, recording, named, purpose_or_use, borrower) {
     @loans.get(label) is some(loan)
-      and loan == Loan { recording, contents: loan.contents, purpose, borrower, lent_on: @day }
+      and loan == Loan {
+        recording,
+        contents: loan.contents,
+        purpose: purpose_or_use,
+        borrower,
+        lent_on: @day,
+      }
       and loan.contents is :passages(held)
       and every name: Text { held.has(name) == named.has(name) }
   }
@@ -384,13 +394,14 @@ internal fn Archive.apply(edit self, event: Event) {
 
   match event {
     :permit(passage, purpose, custodian, last_day) => {
-      @check_purpose(passage, purpose)
+      @check_own_purpose(passage, purpose)
       spec was = @custody[passage]
       @custody[passage].permit(custodian, purpose, @day, last_day)
-      prove every use: Text {
+      prove every other: Text {
         every day: Date {
-          if @custody[passage].has_consent(use, day) and not was.has_consent(use, day) {
-            Restriction.no_consent(use, day).is_lifted(was, @custody[passage]) and use == purpose
+          if @custody[passage].has_consent(other, day) and not was.has_consent(other, day) {
+            Restriction.no_consent(other, day).is_lifted(was, @custody[passage])
+              and other == purpose
           }
         }
       }
@@ -431,14 +442,14 @@ internal fn Archive.apply(edit self, event: Event) {
       @custody[passage].settle(custodians)
       @note_handover(passage, former)
     }
-    :lend(label, recording, excerpt, purpose, borrower) => {
+    :lend(label, recording, excerpt, purpose_or_use, borrower) => {
       whole = @catalog.recording(recording).whole()
       contents = Contents.excerpt(excerpt else whole)
-      @lend(label, Loan { recording, contents, purpose, borrower, lent_on: @day })
+      @lend(label, Loan { recording, contents, purpose: purpose_or_use, borrower, lent_on: @day })
     }
-    :lend_passages(label, recording, passages, purpose, borrower) => {
+    :lend_passages(label, recording, passages, purpose_or_use, borrower) => {
       contents = Contents.passages(@catalog.select_passages(recording, passages))
-      @lend(label, Loan { recording, contents, purpose, borrower, lent_on: @day })
+      @lend(label, Loan { recording, contents, purpose: purpose_or_use, borrower, lent_on: @day })
     }
     :take_back(label) => if @loans.swap_remove(label) is none { fail Refusal.not_out(label) }
     :accept(community, use, terms) => @accept(community, use, terms)
@@ -496,7 +507,7 @@ fn Archive.lend(edit self, label: Str, take loan: Loan) {
 
   if @loans.has(label) { fail Refusal.already_out(label) }
   if loan.contents is :excerpt(span) { @catalog.check_within(loan.recording, span) }
-  @catalog.check_purpose(@catalog.recording(loan.recording), loan.purpose)
+  @catalog.check_purpose_or_use(@catalog.recording(loan.recording), loan.purpose)
   @loans[label] = loan
 }
 
@@ -517,9 +528,9 @@ fn Archive.note_handover(edit self, passage: Str, people: [Text]) {
 // oversight, or by the order of the day's entries.
 fn Archive.record_death(edit self, person: Str) {
   claim every name, was in old @custody {
-    every use: Text {
+    every purpose: Text {
       every day: Date {
-        if @custody[name].has_consent(use, day) { was.has_consent(use, day) }
+        if @custody[name].has_consent(purpose, day) { was.has_consent(purpose, day) }
       }
     }
   }
@@ -584,9 +595,9 @@ fn mourn(edit custody: Custody, person: Str, community: Community, day: Date) {
     if custody.is_held_by(other) { (old custody).is_held_by(other) }
   }
 
-  claim every use: Text {
+  claim every purpose: Text {
     every on: Date {
-      if custody.has_consent(use, on) { (old custody).has_consent(use, on) }
+      if custody.has_consent(purpose, on) { (old custody).has_consent(purpose, on) }
     }
   }
 
@@ -603,19 +614,24 @@ internal fn Archive.stance(self, community: Str, use: Str) -> read Stance {
 }
 
 // Returns what a purpose or a use comes to for a passage that's in the catalog.
-internal fn Archive.reading(self, passage: Str, purpose: Str) -> Reading {
+internal fn Archive.reading(self, passage: Str, purpose_or_use: Str) -> Reading {
   require @catalog.passages.has(passage)
   claim result.is_complete()
-  claim @custody[passage].is_open_as(result, @day) == @is_open(passage, purpose)
+  claim @custody[passage].is_open_as(result, @day) == @is_open(passage, purpose_or_use)
 
   community = @catalog.passages[passage].community
-  if @catalog.communities[community].purposes.has(purpose) { return :own_term(purpose) }
-  if not @catalog.uses.has(purpose) { return :no_term(:no_such_term(community, purpose)) }
+  if @catalog.communities[community].purposes.has(purpose_or_use) {
+    return :own_term(purpose_or_use)
+  }
 
-  stance = @stance(community, purpose)
+  if not @catalog.uses.has(purpose_or_use) {
+    return :no_term(:no_such_term(community, purpose_or_use))
+  }
+
+  stance = @stance(community, purpose_or_use)
   match stance.latest {
-    :unsaid => :no_term(:unsaid(community, purpose))
-    :declined(on) => :no_term(:declined(community, purpose, on))
+    :unsaid => :no_term(:unsaid(community, purpose_or_use))
+    :declined(on) => :no_term(:declined(community, purpose_or_use, on))
     :accepted(terms) => :accepted(terms, stance.given)
   }
 }
@@ -624,26 +640,27 @@ fn Archive.community_of(self, passage: Str) -> read Community {
   @catalog.community(@catalog.passage(passage).community)
 }
 
-fn Archive.check_purpose(self, passage: Str, purpose: Str) {
+// Custodians speak only of their own community's purposes, so this refuses a use.
+fn Archive.check_own_purpose(self, passage: Str, purpose: Str) {
   if not @community_of(passage).purposes.has(purpose) {
     fail Refusal.unknown_term(@catalog.passage(passage).community, purpose)
   }
 }
 
-fn Archive.withdrawn_purposes(self, passage: Str, purpose: Text?) -> List<Text> {
+fn Archive.withdrawn_purposes(self, passage: Str, withdrawn: Text?) -> List<Text> {
   claim if succeeds {
-    every use: Text {
-      result.has(use)
-        == if purpose is some(named) {
-          use == named
+    every purpose: Text {
+      result.has(purpose)
+        == if withdrawn is some(named) {
+          purpose == named
         } else {
-          @catalog.terms_for(passage).purposes.has(use)
+          @catalog.terms_for(passage).purposes.has(purpose)
         }
     }
   }
 
-  named = purpose else return @community_of(passage).purposes.keys()
-  @check_purpose(passage, named)
+  named = withdrawn else return @community_of(passage).purposes.keys()
+  @check_own_purpose(passage, named)
   [named]
 }
 

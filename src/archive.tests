@@ -2,8 +2,8 @@ import ./custody { Obstacle }
 import ./dates { march }
 import ./sample { open_archive, sample_catalog }
 
-fn Archive.obstacles(self, passage: Str, purpose: Str = "teaching") -> List<Obstacle> {
-  @custody[passage].obstacles(@reading(passage, purpose), @day)
+fn Archive.obstacles(self, passage: Str, purpose_or_use: Str = "teaching") -> List<Obstacle> {
+  @custody[passage].obstacles(@reading(passage, purpose_or_use), @day)
 }
 
 test "a death vacates all of that person's passages, and begins their mourning" {

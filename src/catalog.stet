@@ -1,5 +1,8 @@
 // What doesn't change from day to day: communities and their terms, uses, people, recordings and
 // passages. Every name has to be added before it's used, so a misspelled one is refused.
+//
+// A `purpose` is one community's own word, and a `use` is the center's. A question or a loan may be
+// for either, and that's a `purpose_or_use`, except in the library's public names.
 import time { Date }
 import ./custody { Closure, Inheritance }
 import ./refusal { Refusal }
@@ -106,10 +109,19 @@ pub spec fn Catalog.terms_for(self, name: Str) -> Community {
 }
 
 // It's a use, or the recording's community has this term, or that of one of its passages does.
+internal spec fn Catalog.knows_purpose_or_use(
+  self,
+  recording: Recording,
+  purpose_or_use: Str,
+) -> Bool {
+  @uses.has(purpose_or_use)
+    or (@communities.get(recording.community) is some(own) and own.purposes.has(purpose_or_use))
+    or any name in recording.passages { @terms_for(name).purposes.has(purpose_or_use) }
+}
+
+// The same, by the name that other programs' claims know it by.
 pub spec fn Catalog.knows_purpose(self, recording: Recording, purpose: Str) -> Bool {
-  @uses.has(purpose)
-    or (@communities.get(recording.community) is some(own) and own.purposes.has(purpose))
-    or any name in recording.passages { @terms_for(name).purposes.has(purpose) }
+  @knows_purpose_or_use(recording, purpose)
 }
 
 // The community and the use are known, and the terms are one or more of that community's purposes.
@@ -266,11 +278,11 @@ internal fn Catalog.is_ambiguous(self, recording: Recording, purpose: Str) -> Bo
 }
 
 // Any use can be asked about, and so can a purpose that one of the recording's communities has.
-internal fn Catalog.check_purpose(self, recording: Recording, purpose: Str) {
-  claim succeeds == @knows_purpose(recording, purpose)
+internal fn Catalog.check_purpose_or_use(self, recording: Recording, purpose_or_use: Str) {
+  claim succeeds == @knows_purpose_or_use(recording, purpose_or_use)
 
-  if @uses.has(purpose) { return }
-  if not @communities_in(recording).any(name => @communities[name].purposes.has(purpose)) {
-    fail Refusal.unknown_term(recording.community, purpose)
+  if @uses.has(purpose_or_use) { return }
+  if not @communities_in(recording).any(name => @communities[name].purposes.has(purpose_or_use)) {
+    fail Refusal.unknown_term(recording.community, purpose_or_use)
   }
 }

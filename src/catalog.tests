@@ -66,11 +66,11 @@ test "a community's terms can be asked about once it has a passage in the record
   var catalog = small_catalog()
   catalog.add_community("Bay", "the elders", :lapse)
   catalog.add_purpose("Bay", "radio", "broadcast")
-  expect catalog.check_purpose(catalog.recording("tape"), "radio") fails :unknown_term(
+  expect catalog.check_purpose_or_use(catalog.recording("tape"), "radio") fails :unknown_term(
     "Hill",
     "radio",
   )
 
   catalog.add_passage("chant", Passage { ..song, community: "Bay" })
-  expect catalog.check_purpose(catalog.recording("tape"), "radio") succeeds
+  expect catalog.check_purpose_or_use(catalog.recording("tape"), "radio") succeeds
 }

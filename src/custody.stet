@@ -192,18 +192,19 @@ spec fn Closure.covers(self, day: Date) -> Bool {
 // permit anything.
 spec fn Custody.starts_afresh_from(self, before: Custody) -> Bool {
   every _, seat in @seats {
-    every use: Text {
-      seat.wishes.has_withdrawn(use) == before.is_withdrawn(use)
-        and every day: Date { not seat.wishes.allows(use, day) }
+    every purpose: Text {
+      seat.wishes.has_withdrawn(purpose) == before.is_withdrawn(purpose)
+        and every day: Date { not seat.wishes.allows(purpose, day) }
     }
   }
 }
 
 // The heir keeps every withdrawal, and keeps the permissions exactly if they carry on.
 spec fn inherits(heir: Seat, from: Seat, inheritance: Inheritance) -> Bool {
-  every use: Text {
-    heir.wishes.has_withdrawn(use) == from.wishes.has_withdrawn(use) and every day: Date {
-      heir.wishes.allows(use, day) == (inheritance is :carry_on and from.wishes.allows(use, day))
+  every purpose: Text {
+    heir.wishes.has_withdrawn(purpose) == from.wishes.has_withdrawn(purpose) and every day: Date {
+      heir.wishes.allows(purpose, day)
+        == (inheritance is :carry_on and from.wishes.allows(purpose, day))
     }
   }
 }
@@ -274,17 +275,18 @@ pub fn Custody.permit(edit self, custodian: Str, purpose: Str, on: Date, last_da
 
   // It speaks for nobody else, and for no other purpose.
   claim every person: Text {
-    every use: Text {
-      (person == custodian and use == purpose) or @wish(person, use) == (old self).wish(person, use)
+    every other: Text {
+      (person == custodian and other == purpose)
+        or @wish(person, other) == (old self).wish(person, other)
     }
   }
 
   claim every restriction: Restriction {
     if restriction.is_lifted(old self, self) {
       match restriction {
-        :withdrawal(use) | :no_consent(use, _) => use == purpose
-        :own_withdrawal(person, use) | :no_own_consent(person, use, _) =>
-          person == custodian and use == purpose
+        :withdrawal(about) | :no_consent(about, _) => about == purpose
+        :own_withdrawal(person, about) | :no_own_consent(person, about, _) =>
+          person == custodian and about == purpose
         else => false
       }
     }

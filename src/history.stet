@@ -246,12 +246,17 @@ pub proof fn withdrawal_outlasts_any_word(
 }
 
 // A community's word on a use opens and closes nothing but its own passages, for that use.
-pub proof fn word_reaches_no_further(before: Archive, word: Event, name: Text, purpose: Text) {
+pub proof fn word_reaches_no_further(
+  before: Archive,
+  word: Event,
+  name: Text,
+  purpose_or_use: Text,
+) {
   require word is :accept(_, _, _) | :decline(_, _)
   require before.catalog.passages.get(name) is some(passage)
-    and not word.is_word_on(passage.community, purpose)
+    and not word.is_word_on(passage.community, purpose_or_use)
   claim if after_entry(before, Entry { on: before.day, event: word }) is some(after) {
-    after.is_open(name, purpose) == before.is_open(name, purpose)
+    after.is_open(name, purpose_or_use) == before.is_open(name, purpose_or_use)
   }
 }
 

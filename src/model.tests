@@ -30,10 +30,10 @@ pub data Clan {
 pub data Tape { name: Text, clan: Clan, seconds: Int }
 
 // What a custodian has said about a purpose.
-pub type Word = nothing | yes(through: Int) | no(by: Text, on: Int)
+pub type Wish = nothing | yes(through: Int) | no(by: Text, on: Int)
 
-// `words` is in the order of `purposes`.
-pub data Place { name: Text, is_vacant: Bool = false, words: List<Word> }
+// `wishes` is in the order of `purposes`.
+pub data Place { name: Text, is_vacant: Bool = false, wishes: List<Wish> }
 
 pub data Rest { term: Text, from: Int, through: Int }
 
@@ -72,7 +72,7 @@ fn last_date(day: Int) -> Date? {
 }
 
 pub fn fresh_places(names: [Text]) -> List<Place> {
-  Set.of(names).keys().map(name => Place { name, words: purposes.map(_ => Word.nothing) })
+  Set.of(names).keys().map(name => Place { name, wishes: purposes.map(_ => Wish.nothing) })
 }
 
 fn Term.rest(self, day: Int) -> Rest {
@@ -86,11 +86,11 @@ fn Part.has_voice(self) -> Bool {
 fn Part.is_resting(self, day: Int) -> Bool { @rests.any(rest => day <= rest.through) }
 
 fn Place.agrees(self, purpose: Int, day: Int) -> Bool {
-  @words[purpose] is :yes(through) and day <= through
+  @wishes[purpose] is :yes(through) and day <= through
 }
 
 fn Place.against(self, purpose: Str, day: Int) -> List<Obstacle> {
-  match @words[number_of(purpose)] {
+  match @wishes[number_of(purpose)] {
     :nothing => [:no_permission(@name)]
     :yes(through) => if through < day { [:expired(@name, date(through))] } else { [] }
     :no(by, on) => [:withdrawn(@name, by, date(on))]
@@ -107,25 +107,25 @@ fn Part.is_held_by_just(self, names: [Text]) -> Bool {
 }
 
 // Why the passage's community has nothing that its custodians could permit, if it hasn't.
-fn Model.lack(self, part: Part, purpose: Str) -> Obstacle? {
+fn Model.lack(self, part: Part, purpose_or_use: Str) -> Obstacle? {
   clan = part.clan
-  if clan.purposes.has(purpose) { return none }
-  if not uses.has(purpose) { return :no_such_term(clan.name, purpose) }
-  sayings = @sayings_of(clan, purpose)
-  latest = sayings.last() else return :unsaid(clan.name, purpose)
-  if latest.terms.is_empty() { :declined(clan.name, purpose, date(latest.on)) } else { none }
+  if clan.purposes.has(purpose_or_use) { return none }
+  if not uses.has(purpose_or_use) { return :no_such_term(clan.name, purpose_or_use) }
+  sayings = @sayings_of(clan, purpose_or_use)
+  latest = sayings.last() else return :unsaid(clan.name, purpose_or_use)
+  if latest.terms.is_empty() { :declined(clan.name, purpose_or_use, date(latest.on)) } else { none }
 }
 
 // The reasons that come from one custodian's wishes.
-fn Model.wishes_against(self, part: Part, place: Place, purpose: Str) -> List<Obstacle> {
-  if not uses.has(purpose) { return place.against(purpose, @day) }
+fn Model.wishes_against(self, part: Part, place: Place, purpose_or_use: Str) -> List<Obstacle> {
+  if not uses.has(purpose_or_use) { return place.against(purpose_or_use, @day) }
 
   var found = List<Obstacle>()
-  sayings = @sayings_of(part.clan, purpose)
+  sayings = @sayings_of(part.clan, purpose_or_use)
   for term in part.clan.purposes {
     is_present = sayings.last() is some(latest) and latest.terms.has(term)
     was_given = sayings.any(saying => saying.terms.has(term))
-    if is_present or (was_given and place.words[number_of(term)] is :no(_, _)) {
+    if is_present or (was_given and place.wishes[number_of(term)] is :no(_, _)) {
       found += place.against(term, @day).map(reason => Obstacle.for_term(term, reason))
     }
   }
@@ -134,9 +134,9 @@ fn Model.wishes_against(self, part: Part, place: Place, purpose: Str) -> List<Ob
 }
 
 // Returns them in the order in which they're given.
-pub fn Model.reasons(self, part: Part, purpose: Str) -> List<Obstacle> {
+pub fn Model.reasons(self, part: Part, purpose_or_use: Str) -> List<Obstacle> {
   var found = List<Obstacle>()
-  if @lack(part, purpose) is some(reason) { found.push(reason) }
+  if @lack(part, purpose_or_use) is some(reason) { found.push(reason) }
   for place in part.places {
     if place.is_vacant { found.push(:vacant(place.name)) }
   }
@@ -148,53 +148,53 @@ pub fn Model.reasons(self, part: Part, purpose: Str) -> List<Obstacle> {
     found.push(:closure(Closure { term: rest.term, first_day, last_day }))
   }
 
-  if part.has_voice() and @lack(part, purpose) is none {
-    found += part.places.flat_map(place => @wishes_against(part, place, purpose))
+  if part.has_voice() and @lack(part, purpose_or_use) is none {
+    found += part.places.flat_map(place => @wishes_against(part, place, purpose_or_use))
   }
 
   found
 }
 
-pub fn Model.whom_to_ask(self, part: Part, purpose: Str) -> List<Contact> {
-  if not part.has_voice() or @lack(part, purpose) is not none {
+pub fn Model.whom_to_ask(self, part: Part, purpose_or_use: Str) -> List<Contact> {
+  if not part.has_voice() or @lack(part, purpose_or_use) is not none {
     return [:community(part.clan.name)]
   }
 
   part.places
-    .filter(place => part.is_resting(@day) or @wishes_against(part, place, purpose).size > 0)
+    .filter(place => part.is_resting(@day) or @wishes_against(part, place, purpose_or_use).size > 0)
     .map(place => Contact.custodian(place.name))
 }
 
-pub fn Model.is_open(self, part: Part, purpose: Str) -> Bool {
-  if not uses.has(purpose) { return part.is_open(number_of(purpose), @day) }
-  sayings = @sayings_of(part.clan, purpose)
+pub fn Model.is_open(self, part: Part, purpose_or_use: Str) -> Bool {
+  if not uses.has(purpose_or_use) { return part.is_open(number_of(purpose_or_use), @day) }
+  sayings = @sayings_of(part.clan, purpose_or_use)
   latest = sayings.last() else return false
   left_out = sayings.flat_map(saying => saying.terms).filter(term => not latest.terms.has(term))
   latest.terms.size > 0
     and latest.terms.all(term => part.is_open(number_of(term), @day))
     and not left_out.any(
-      term => part.places.any(place => place.words[number_of(term)] is :no(_, _))
+      term => part.places.any(place => place.wishes[number_of(term)] is :no(_, _))
     )
 }
 
-pub fn Model.access(self, tape: Str, second: Int, purpose: Str) -> Access {
+pub fn Model.access(self, tape: Str, second: Int, purpose_or_use: Str) -> Access {
   var is_assigned = false, closed = List<Text>()
   for part in @parts {
     if part.tape != tape or not part.start <= second < part.end { continue }
     is_assigned = true
-    if not @is_open(part, purpose) { closed.push(part.name) }
+    if not @is_open(part, purpose_or_use) { closed.push(part.name) }
   }
 
   if not is_assigned { :unassigned } else if closed.is_empty() { :open } else { :closed(closed) }
 }
 
 // A stretch goes on for as long as the next second is held too, and reads the same.
-pub fn Model.stretches(self, tape: Str, held: [Int], purpose: Str) -> List<Stretch> {
+pub fn Model.stretches(self, tape: Str, held: [Int], purpose_or_use: Str) -> List<Stretch> {
   var found = List<Stretch>(), length = 0
   for at, second in held {
-    (access, end) = (@access(tape, second, purpose), second + 1)
+    (access, end) = (@access(tape, second, purpose_or_use), second + 1)
     length += 1
-    if held.get(at + 1) == end and @access(tape, end, purpose) == access { continue }
+    if held.get(at + 1) == end and @access(tape, end, purpose_or_use) == access { continue }
     found.push(Stretch { span: Span { start: end - length, end }, access })
     length = 0
   }
@@ -230,14 +230,14 @@ pub fn Model.tape(self, name: Str) -> read Tape {
   @tapes.first_where(tape => tape.name == name) else panic("only the model's tapes are lent")
 }
 
-pub fn Model.knows_purpose(self, tape: Tape, purpose: Str) -> Bool {
-  uses.has(purpose)
-    or tape.clan.purposes.has(purpose)
-    or @parts.any(part => part.tape == tape.name and part.clan.purposes.has(purpose))
+pub fn Model.knows_purpose_or_use(self, tape: Tape, purpose_or_use: Str) -> Bool {
+  uses.has(purpose_or_use)
+    or tape.clan.purposes.has(purpose_or_use)
+    or @parts.any(part => part.tape == tape.name and part.clan.purposes.has(purpose_or_use))
 }
 
 // Of two withdrawals, the first is the one that's reported.
-fn stricter(first: Word, second: Word) -> Word {
+fn stricter(first: Wish, second: Wish) -> Wish {
   if first is :no(_, _) { return first }
   if second is :no(_, _) { return second }
   if first is :yes(one) and second is :yes(other) { :yes(min(one, other)) } else { :nothing }
@@ -245,14 +245,15 @@ fn stricter(first: Word, second: Word) -> Word {
 
 fn Part.pass_on(edit self, at: Int, heirs: [Text]) {
   leaving = @places.remove(at)
-  legacy = leaving.words.map(word => if @clan.carries_on { word } else { stricter(word, :nothing) })
+  legacy =
+    leaving.wishes.map(wish => if @clan.carries_on { wish } else { stricter(wish, :nothing) })
   for heir in Set.of(heirs) {
     if heir == leaving.name {
-      @places.push(Place { name: heir, words: leaving.words })
+      @places.push(Place { name: heir, wishes: leaving.wishes })
     } else if edit @places.first_where(place => place.name == heir) is some(own) {
-      for purpose, word in legacy { own.words[purpose] = stricter(own.words[purpose], word) }
+      for purpose, wish in legacy { own.wishes[purpose] = stricter(own.wishes[purpose], wish) }
     } else {
-      @places.push(Place { name: heir, words: legacy })
+      @places.push(Place { name: heir, wishes: legacy })
     }
   }
 }
@@ -264,8 +265,8 @@ fn Part.settle(edit self, names: [Text]) {
   var next = fresh_places(names)
   for edit place in next {
     for former in @places {
-      for purpose, word in former.words {
-        place.words[purpose] = stricter(place.words[purpose], word)
+      for purpose, wish in former.wishes {
+        place.wishes[purpose] = stricter(place.wishes[purpose], wish)
       }
     }
   }
@@ -344,7 +345,7 @@ fn Part.reopen(edit self, asking: [Text], day: Int, edit rng: Rng) -> (Event, Bo
 // The person steps down, withdraws or permits, which only a sitting custodian can do.
 fn Part.speak(edit self, person: Str, day: Int, edit rng: Rng) -> (Event, Bool) {
   at = @places.find_where(place => place.name == person and not place.is_vacant)
-  use = pick(if rng.below(4) == 0 { purposes + uses } else { @clan.purposes }, edit rng)
+  purpose_or_use = pick(if rng.below(4) == 0 { purposes + uses } else { @clan.purposes }, edit rng)
   kind = rng.below(26)
   if kind == 0 {
     if at is some(place) { @places[place].is_vacant = true }
@@ -352,19 +353,19 @@ fn Part.speak(edit self, person: Str, day: Int, edit rng: Rng) -> (Event, Bool) 
   }
 
   last = if rng.below(3) == 0 { day - 1 + rng.below(8) } else { never_ends }
-  word: Word = if kind <= 4 { :no(person, day) } else { :yes(last) }
-  named: List<Text> = if kind == 1 { @clan.purposes } else { [use] }
+  wish: Wish = if kind <= 4 { :no(person, day) } else { :yes(last) }
+  named: List<Text> = if kind == 1 { @clan.purposes } else { [purpose_or_use] }
   event: Event = match kind {
     1 => :withdraw(@name, none, person)
-    2..=4 => :withdraw(@name, use, person)
-    else => :permit(@name, use, person, last_date(last))
+    2..=4 => :withdraw(@name, purpose_or_use, person)
+    else => :permit(@name, purpose_or_use, person, last_date(last))
   }
 
   place = at else return (event, false)
   if not named.all(one => @clan.purposes.has(one)) { return (event, false) }
-  if word is :yes(through) and through < day { return (event, false) }
+  if wish is :yes(through) and through < day { return (event, false) }
   for purpose, name in purposes {
-    if named.has(name) { @places[place].words[purpose] = word }
+    if named.has(name) { @places[place].wishes[purpose] = wish }
   }
 
   (event, true)
@@ -389,8 +390,8 @@ fn Model.record_death(edit self, person: Str) -> Bool {
 fn Model.hear_clan(edit self, edit rng: Rng) -> (Event, Bool) {
   clan = @clans[rng.below(@clans.size)]
   use = pick(if rng.below(10) == 0 { purposes } else { uses }, edit rng)
-  words = if rng.below(10) == 0 { purposes + uses + terms } else { clan.purposes }
-  named = List.filled_by(rng.below(5), _ => pick(words, edit rng))
+  offered = if rng.below(10) == 0 { purposes + uses + terms } else { clan.purposes }
+  named = List.filled_by(rng.below(5), _ => pick(offered, edit rng))
   can = uses.has(use) and named.all(term => clan.purposes.has(term))
   if can {
     @sayings.push(Saying { clan: clan.name, use, on: @day, terms: named })
@@ -407,8 +408,8 @@ fn Model.move_copy(edit self, label: Str, edit rng: Rng) -> (Event, Bool) {
   }
 
   tape = @tapes[rng.below(@tapes.size)]
-  (purpose, borrower) = (pick(purposes + uses, edit rng), "school {rng.below(9)}")
-  can_lend = not is_out and @knows_purpose(tape, purpose)
+  (purpose_or_use, borrower) = (pick(purposes + uses, edit rng), "school {rng.below(9)}")
+  can_lend = not is_out and @knows_purpose_or_use(tape, purpose_or_use)
   if rng.below(2) == 0 {
     own = @parts.filter(part => part.tape == tape.name).map(part => part.name)
     choices = if own.is_empty() or rng.below(10) == 0 {
@@ -421,10 +422,16 @@ fn Model.move_copy(edit self, label: Str, edit rng: Rng) -> (Event, Bool) {
     named = List.filled_by(count, _ => pick(choices, edit rng))
     can = can_lend and count > 0 and named.all(name => own.has(name))
     if can {
-      @lend(label, tape.name, :passages(own.filter(name => named.has(name))), purpose, borrower)
+      @lend(
+        label,
+        tape.name,
+        :passages(own.filter(name => named.has(name))),
+        purpose_or_use,
+        borrower,
+      )
     }
 
-    return (:lend_passages(label, tape.name, named, purpose, borrower), can)
+    return (:lend_passages(label, tape.name, named, purpose_or_use, borrower), can)
   }
 
   start = rng.below(tape.seconds)
@@ -433,10 +440,10 @@ fn Model.move_copy(edit self, label: Str, edit rng: Rng) -> (Event, Bool) {
   excerpt = asked else Span { start: 0, end: tape.seconds }
   can = can_lend and excerpt.end <= tape.seconds
   if can {
-    @lend(label, tape.name, :excerpt(excerpt), purpose, borrower)
+    @lend(label, tape.name, :excerpt(excerpt), purpose_or_use, borrower)
   }
 
-  (:lend(label, tape.name, asked, purpose, borrower), can)
+  (:lend(label, tape.name, asked, purpose_or_use, borrower), can)
 }
 
 fn Model.lend(
@@ -444,8 +451,13 @@ fn Model.lend(
   label: Str,
   tape: Str,
   take contents: Contents,
-  purpose: Str,
+  purpose_or_use: Str,
   borrower: Str,
 ) {
-  @lent.push((label, Loan { recording: tape, contents, purpose, borrower, lent_on: date(@day) }))
+  @lent.push(
+    (
+      label,
+      Loan { recording: tape, contents, purpose: purpose_or_use, borrower, lent_on: date(@day) },
+    )
+  )
 }

@@ -115,9 +115,9 @@ pub fn catalog_of(model: Model) -> Catalog {
   catalog
 }
 
-fn expect_answer(found: Availability, model: Model, tape: Tape, held: [Int], purpose: Str) {
-  seconds = held.map(second => model.access(tape.name, second, purpose))
-  expect found.stretches == model.stretches(tape.name, held, purpose)
+fn expect_answer(found: Availability, model: Model, tape: Tape, held: [Int], purpose_or_use: Str) {
+  seconds = held.map(second => model.access(tape.name, second, purpose_or_use))
+  expect found.stretches == model.stretches(tape.name, held, purpose_or_use)
 
   names = Set.of(seconds.flat_map(access => if access is :closed(here) { here } else { [] }))
   closed = model.parts.filter(part => names.has(part.name))
@@ -126,9 +126,9 @@ fn expect_answer(found: Availability, model: Model, tape: Tape, held: [Int], pur
   var everyone = Set<Contact>()
   for at, part in closed {
     listed = found.closed_passages[at]
-    expect listed.obstacles == model.reasons(part, purpose)
-    expect listed.ask == model.whom_to_ask(part, purpose)
-    everyone.extend(model.whom_to_ask(part, purpose))
+    expect listed.obstacles == model.reasons(part, purpose_or_use)
+    expect listed.ask == model.whom_to_ask(part, purpose_or_use)
+    everyone.extend(model.whom_to_ask(part, purpose_or_use))
   }
 
   if seconds.has(:unassigned) { everyone.add(:community(tape.clan.name)) }
@@ -138,7 +138,7 @@ fn expect_answer(found: Availability, model: Model, tape: Tape, held: [Int], pur
 fn expect_same(archive: Archive, model: Model) {
   for tape in model.tapes {
     for name in purposes + uses {
-      if model.knows_purpose(tape, name) {
+      if model.knows_purpose_or_use(tape, name) {
         whole = tape.every_second()
         expect_answer(availability(archive, tape.name, name), model, tape, whole, name)
       } else {
@@ -218,7 +218,7 @@ fn rarities(event: Event, model: Model) -> List<Text> {
   var found = List<Text>()
   for part in model.parts {
     mourning = part.clan.terms.filter(term => term.is_mourning).map(term => term.name)
-    has_withdrawal = part.places.any(place => place.words.any(word => word is :no(_, _)))
+    has_withdrawal = part.places.any(place => place.wishes.any(wish => wish is :no(_, _)))
     is_foreign = part.clan.purposes != model.tape(part.tape).clan.purposes
     for use in uses { found += rarities_of_use(model, part, use) }
     match event {

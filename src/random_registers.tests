@@ -20,7 +20,9 @@ fn declarations(model: Model) -> List<Text> {
   for clan in model.clans {
     permissions = if clan.carries_on { "carry-on" } else { "lapse" }
     lines.push("community {clan.name} ask \"{clan.name} council\" permissions {permissions}")
-    lines += clan.purposes.map(use => "purpose {clan.name} {use} \"{clan.meanings[use]}\"")
+    lines += clan.purposes.map(
+      purpose => "purpose {clan.name} {purpose} \"{clan.meanings[purpose]}\""
+    )
     for term in clan.terms {
       keyword = if term.is_mourning { "mourning" } else { "closure" }
       length = if term.days is some(days) { days.with_noun("day", "days") } else { "" }
@@ -43,8 +45,8 @@ fn declarations(model: Model) -> List<Text> {
 
 fn words_for(event: Event) -> Text {
   match event {
-    :permit(part, use, person, last) => "permit \"{part}\" {use} by {person}{through(last)}"
-    :withdraw(part, use, person) => "withdraw \"{part}\" {use else ""} by {person}"
+    :permit(part, purpose, person, last) => "permit \"{part}\" {purpose} by {person}{through(last)}"
+    :withdraw(part, purpose, person) => "withdraw \"{part}\" {purpose else ""} by {person}"
     :close(part, term, last) => "close \"{part}\" {term}{through(last)}"
     :reopen(part, term, names) => "reopen \"{part}\" {term} by {names.join(" ")}"
     :death(person) => "death {person}"
@@ -52,13 +54,13 @@ fn words_for(event: Event) -> Text {
     :succession(part, from, names) => "succession \"{part}\" from {from} to {names.join(" ")}"
     :dispute(part, names) => "dispute \"{part}\" by {names.join(" ")}"
     :settle(part, names) => "settle \"{part}\" on {names.join(" ")}"
-    :lend(label, tape, excerpt, use, borrower) => {
+    :lend(label, tape, excerpt, purpose_or_use, borrower) => {
       span = excerpt.map(it => "{position(it.start)}-{position(it.end)}") else ""
-      "lend \"{label}\" \"{tape}\" {span} for {use} to \"{borrower}\""
+      "lend \"{label}\" \"{tape}\" {span} for {purpose_or_use} to \"{borrower}\""
     }
-    :lend_passages(label, tape, parts, use, borrower) => {
+    :lend_passages(label, tape, parts, purpose_or_use, borrower) => {
       names = parts.map(part => "\"{part}\"").join(" ")
-      "lend \"{label}\" \"{tape}\" only {names} for {use} to \"{borrower}\""
+      "lend \"{label}\" \"{tape}\" only {names} for {purpose_or_use} to \"{borrower}\""
     }
     :take_back(label) => "return \"{label}\""
     :accept(clan, use, terms) => "accept {clan} {use} as {terms.join(" ")}"
@@ -245,9 +247,14 @@ fn first_pair_out_of_order(entries: [Entry]) -> (Int, Int)? {
 }
 
 // The lines that an answer about these seconds has to have, for its stretches and for whom to ask.
-fn expected_lines(model: Model, tape: Tape, held: [Int], purpose: Str) -> (List<Text>, Set<Text>) {
+fn expected_lines(
+  model: Model,
+  tape: Tape,
+  held: [Int],
+  purpose_or_use: Str,
+) -> (List<Text>, Set<Text>) {
   var stretches = List<Text>(), closed = Set<Text>(), has_gap = false
-  for stretch in model.stretches(tape.name, held, purpose) {
+  for stretch in model.stretches(tape.name, held, purpose_or_use) {
     (span, access) = (stretch.span, stretch.access)
     stretches.push(
       "{position(span.start)}-{position(span.end)}  " + match access {
@@ -263,7 +270,7 @@ fn expected_lines(model: Model, tape: Tape, held: [Int], purpose: Str) -> (List<
 
   var topics = Map<Text, List<Text>>()
   for part in model.parts.filter(part => closed.has(part.name)) {
-    for contact in model.whom_to_ask(part, purpose) {
+    for contact in model.whom_to_ask(part, purpose_or_use) {
       address = match contact {
         :custodian(name) => "{name} ({name}'s house)"
         :community(name) => "{name} ({name} council)"
@@ -281,16 +288,16 @@ fn expected_lines(model: Model, tape: Tape, held: [Int], purpose: Str) -> (List<
   (stretches, Set.of(topics.map((address, about) => "{address}, about {about.join(", ")}")))
 }
 
-fn expect_printed(page: Str, model: Model, tape: Tape, held: [Int], purpose: Str) {
+fn expect_printed(page: Str, model: Model, tape: Tape, held: [Int], purpose_or_use: Str) {
   lines = page.lines().map(line => "{line.trim().trim_prefix("Ask ")}")
-  (stretches, contacts) = expected_lines(model, tape, held, purpose)
+  (stretches, contacts) = expected_lines(model, tape, held, purpose_or_use)
   expect lines.filter(line => line.starts_with("0:")) == stretches
   expect Set.of(lines.filter(line => line.contains(", about "))) == contacts
 
   // Each reason has a line, and a closure's has the meaning that the passage's community gives it.
   for part in model.parts {
     is_here = part.tape == tape.name and held.any(second => part.start <= second < part.end)
-    reasons = if is_here { model.reasons(part, purpose) } else { [] }
+    reasons = if is_here { model.reasons(part, purpose_or_use) } else { [] }
     printed = lines.filter(line => line.starts_with("{part.name}: "))
     expect printed.size == reasons.size
     for reason in reasons {
@@ -312,14 +319,14 @@ fn expect_printed(page: Str, model: Model, tape: Tape, held: [Int], purpose: Str
 }
 
 // Each community that has a part in the tape says what it means by the purpose, and no other does.
-fn expect_meanings(page: Str, model: Model, tape: Tape, purpose: Str) {
+fn expect_meanings(page: Str, model: Model, tape: Tape, purpose_or_use: Str) {
   for clan in model.clans {
-    line = if uses.has(purpose) {
-      expected_stance(model, clan, purpose)
-    } else if clan.purposes.has(purpose) {
-      "For {clan.name}, {purpose} means: {clan.meanings[purpose]}\n"
+    line = if uses.has(purpose_or_use) {
+      expected_stance(model, clan, purpose_or_use)
+    } else if clan.purposes.has(purpose_or_use) {
+      "For {clan.name}, {purpose_or_use} means: {clan.meanings[purpose_or_use]}\n"
     } else {
-      "{clan.name} has no such term as {purpose}\n"
+      "{clan.name} has no such term as {purpose_or_use}\n"
     }
 
     has_part = model.parts.any(part => part.tape == tape.name and part.clan == clan)
@@ -334,7 +341,7 @@ test "what's printed for a random register is what the model says" (seed: u64) {
   archive = read_register(text).on(date(model.day))
   for tape in model.tapes {
     for name in purposes + uses {
-      if not model.knows_purpose(tape, name) { continue }
+      if not model.knows_purpose_or_use(tape, name) { continue }
       page = availability_report(archive, tape.name, name)
       expect_meanings(page, model, tape, name)
       expect_printed(page, model, tape, tape.every_second(), name)

@@ -4,7 +4,7 @@ import ./availability { Availability, excerpt_availability, may_use, may_use_all
 import ./span { Span, are_apart, is_in_any, merge }
 import ./stretches { are_in_order, is_covered }
 
-// `availability` is that of what's on the copy, for the purpose that it was lent for.
+// `availability` is that of what's on the copy, for the purpose or use that it was lent for.
 pub data Recall { label: Text, loan: Loan, availability: Availability }
 
 // The copy's excerpt, or all of each passage that it names.
@@ -15,7 +15,7 @@ pub spec fn spans_on(archive: Archive, loan: Loan) -> [Span] {
   }
 }
 
-// Every second on the copy may still be used for the purpose that it was lent for.
+// Every second on the copy may still be used for the purpose or use that it was lent for.
 pub spec fn may_keep(archive: Archive, loan: Loan) -> Bool {
   may_use_all(archive, loan.recording, loan.purpose, spans_on(archive, loan))
 }

@@ -40,13 +40,13 @@ fn summary(history: History) -> Text {
   "The register is in order: {recordings}, {passages} and {entries}."
 }
 
-pub fn availability_report(archive: Archive, name: Str, purpose: Str) -> Text {
-  found = availability(archive, name, purpose)
+pub fn availability_report(archive: Archive, name: Str, purpose_or_use: Str) -> Text {
+  found = availability(archive, name, purpose_or_use)
   catalog = archive.catalog
   recording = catalog.recording(name)
 
-  var lines: List<Text> = ["{name} ({recording.title}) for {purpose} on {archive.day}"]
-  lines += indented(meaning_lines(archive, catalog.communities_in(recording), purpose))
+  var lines: List<Text> = ["{name} ({recording.title}) for {purpose_or_use} on {archive.day}"]
+  lines += indented(meaning_lines(archive, catalog.communities_in(recording), purpose_or_use))
   lines += [""] + stretch_lines(found)
   if not found.closed_passages.is_empty() {
     lines += ["", "Why passages are closed"] + indented(reason_lines(catalog, found))
@@ -91,17 +91,17 @@ pub fn uses_report(archive: Archive) -> Text {
   page(lines)
 }
 
-fn meaning_lines(archive: Archive, communities: [Text], purpose: Str) -> List<Text> {
+fn meaning_lines(archive: Archive, communities: [Text], purpose_or_use: Str) -> List<Text> {
   catalog = archive.catalog
-  if catalog.uses.get(purpose) is some(meaning) {
-    return ["{purpose} means: {meaning}"] + communities.flat_map(community => {
-      stance_lines(catalog, community, purpose, archive.stance(community, purpose))
+  if catalog.uses.get(purpose_or_use) is some(meaning) {
+    return ["{purpose_or_use} means: {meaning}"] + communities.flat_map(community => {
+      stance_lines(catalog, community, purpose_or_use, archive.stance(community, purpose_or_use))
     })
   }
 
-  communities.map(community => match catalog.communities[community].purposes.get(purpose) {
-    some(meaning) => "For {community}, {purpose} means: {meaning}"
-    none => no_such_term(community, purpose)
+  communities.map(community => match catalog.communities[community].purposes.get(purpose_or_use) {
+    some(meaning) => "For {community}, {purpose_or_use} means: {meaning}"
+    none => no_such_term(community, purpose_or_use)
   })
 }
 

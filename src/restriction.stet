@@ -54,16 +54,16 @@ pub spec fn Restriction.begins_with(
     (:close(passage, term, none), :closure(closure)) => passage == name
       and terms.closures.get(term) is some(usual)
       and closure == usual.closure(term, day)
-    (:withdraw(passage, purpose, _), :withdrawal(use)) =>
-      passage == name and covers(purpose, use, terms)
-    (:withdraw(passage, purpose, custodian), :own_withdrawal(person, use)) =>
-      passage == name and custodian == person and covers(purpose, use, terms)
+    (:withdraw(passage, withdrawn, _), :withdrawal(purpose)) =>
+      passage == name and covers(withdrawn, purpose, terms)
+    (:withdraw(passage, withdrawn, custodian), :own_withdrawal(person, purpose)) =>
+      passage == name and custodian == person and covers(withdrawn, purpose, terms)
     else => false
   }
 }
 
-spec fn covers(withdrawn: Text?, use: Str, terms: Community) -> Bool {
-  if withdrawn is some(purpose) { purpose == use } else { terms.purposes.has(use) }
+spec fn covers(withdrawn: Text?, purpose: Str, terms: Community) -> Bool {
+  if withdrawn is some(named) { named == purpose } else { terms.purposes.has(purpose) }
 }
 
 // The only events that may lift this restriction from the passage `name`. A person's own withdrawal
@@ -73,12 +73,12 @@ pub spec fn Restriction.may_end_with(self, event: Event, name: Str) -> Bool {
     (:settle(passage, _), :no_custodian | :vacancy(_) | :dispute) => passage == name
     (:succession(passage, from, _), :vacancy(former)) => passage == name and from == former
     (:reopen(passage, term, _), :closure(closure)) => passage == name and term == closure.term
-    (:permit(passage, purpose, _, _), :withdrawal(use) | :no_consent(use, _)) =>
-      passage == name and purpose == use
+    (:permit(passage, permitted, _, _), :withdrawal(purpose) | :no_consent(purpose, _)) =>
+      passage == name and permitted == purpose
     (
-      :permit(passage, purpose, custodian, _),
-      :own_withdrawal(person, use) | :no_own_consent(person, use, _),
-    ) => passage == name and custodian == person and purpose == use
+      :permit(passage, permitted, custodian, _),
+      :own_withdrawal(person, purpose) | :no_own_consent(person, purpose, _),
+    ) => passage == name and custodian == person and permitted == purpose
     (:succession(passage, _, heirs), :no_own_consent(person, _, _)) =>
       passage == name and heirs.has(person)
     (:succession(passage, from, heirs), :own_withdrawal(person, _)) =>
@@ -90,17 +90,22 @@ pub spec fn Restriction.may_end_with(self, event: Event, name: Str) -> Bool {
 }
 
 // A passage is never open while a restriction on that purpose and day holds.
-pub proof fn restriction_closes(restriction: Restriction, custody: Custody, use: Text, day: Date) {
+pub proof fn restriction_closes(
+  restriction: Restriction,
+  custody: Custody,
+  purpose: Text,
+  day: Date,
+) {
   require restriction.holds_in(custody)
   require match restriction {
     :no_custodian | :vacancy(_) | :dispute => true
     :closure(closure) =>
       closure.first_day <= day and not (closure.last_day is some(last) and last < day)
-    :withdrawal(purpose) | :own_withdrawal(_, purpose) => purpose == use
-    :no_consent(purpose, on) => purpose == use and on == day
-    :no_own_consent(person, purpose, on) =>
-      custody.seats.has(person) and purpose == use and on == day
+    :withdrawal(about) | :own_withdrawal(_, about) => about == purpose
+    :no_consent(about, on) => about == purpose and on == day
+    :no_own_consent(person, about, on) =>
+      custody.seats.has(person) and about == purpose and on == day
   }
 
-  claim not custody.is_open(use, day)
+  claim not custody.is_open(purpose, day)
 }
