@@ -5,7 +5,7 @@ import ./custody { Closure, Custody, Reading, has_passed_on, has_same_places, is
 import ./refusal { Refusal }
 import ./restriction { Restriction }
 import ./span { Span }
-import ./stance { Stance, has_accepted }
+import ./stance { Stance, has_accepted, has_declined }
 
 // The `purpose` of a lend may also be a use. That of a permit or a withdrawal may not.
 pub type Event =
@@ -114,19 +114,20 @@ internal spec fn Archive.is_open(self, name: Str, purpose_or_use: Str) -> Bool {
 
   custody = @custody.get(name) else return false
   if not @catalog.uses.has(purpose_or_use) { return custody.is_open(purpose_or_use, @day) }
-  stance = @stance_for(name, purpose_or_use)
+  stance = @stance_of_passage(name, purpose_or_use)
   stance.latest is :accepted(terms)
     and (every term in terms { custody.is_open(term, @day) })
     and every term in stance.given { terms.has(term) or not custody.is_withdrawn(term) }
 }
 
 // What the passage's own community has said about the use.
-internal spec fn Archive.stance_for(self, name: Str, use: Str) -> Stance {
+internal spec fn Archive.stance_of_passage(self, name: Str, use: Str) -> Stance {
   passage = @catalog.passages.get(name) else return Stance {}
-  @stance_of(passage.community, use)
+  @stance_of_community(passage.community, use)
 }
 
-internal spec fn Archive.stance_of(self, community: Str, use: Str) -> Stance {
+// What the community has said about the use.
+internal spec fn Archive.stance_of_community(self, community: Str, use: Str) -> Stance {
   @stances.get((community, use)) else Stance {}
 }
 
@@ -372,12 +373,16 @@ internal fn Archive.apply(edit self, event: Event) {
 
   // A community's word replaces its last one on that use, and the terms that it gave are kept.
   claim if succeeds and event is :accept(community, use, terms) {
-    has_accepted(@stance_of(community, use), (old self).stance_of(community, use), terms)
+    has_accepted(
+      @stance_of_community(community, use),
+      (old self).stance_of_community(community, use),
+      terms,
+    )
   }
 
   claim if succeeds and event is :decline(community, use) {
-    was = (old self).stance_of(community, use)
-    identical(@stance_of(community, use), Stance { ..was, latest: :declined(@day) })
+    was = (old self).stance_of_community(community, use)
+    has_declined(@stance_of_community(community, use), was, @day)
   }
 
   // It changes nothing else, and nothing else changes it.
@@ -388,7 +393,10 @@ internal fn Archive.apply(edit self, event: Event) {
   claim every community: Text {
     every use: Text {
       event.is_word_on(community, use)
-        or identical(@stance_of(community, use), (old self).stance_of(community, use))
+        or identical(
+          @stance_of_community(community, use),
+          (old self).stance_of_community(community, use),
+        )
     }
   }
 
@@ -415,12 +423,12 @@ internal fn Archive.apply(edit self, event: Event) {
       @custody[passage].close(Closure { ..usual, last_day: last_day else usual.last_day })
     }
     :reopen(passage, term, custodians) => {
-      _ = @closure_term(passage, term)
+      @check_closure_term(passage, term)
       @custody[passage].reopen(term, custodians, @day)
     }
     :death(person) => @record_death(person)
     :step_down(passage, custodian) => {
-      _ = @catalog.passage(passage)
+      @catalog.check_passage(passage)
       @custody[passage].vacate(custodian)
     }
     :succession(passage, from, heirs) => {
@@ -430,12 +438,12 @@ internal fn Archive.apply(edit self, event: Event) {
       @note_handover(passage, [from])
     }
     :dispute(passage, claimants) => {
-      _ = @catalog.passage(passage)
+      @catalog.check_passage(passage)
       @check_living(claimants)
       @custody[passage].dispute(claimants)
     }
     :settle(passage, custodians) => {
-      _ = @catalog.passage(passage)
+      @catalog.check_passage(passage)
       @check_living(custodians)
       former = @custody[passage].seats.keys()
       prove every person: Text { former.has(person) == @custody[passage].seats.has(person) }
@@ -462,7 +470,7 @@ fn Archive.accept(edit self, name: Str, use: Str, terms: [Text]) {
   claim succeeds == @catalog.may_accept(name, use, terms)
   claim keeps_other_stances(self, old self, name, use)
   claim if succeeds {
-    has_accepted(@stance_of(name, use), (old self).stance_of(name, use), terms)
+    has_accepted(@stance_of_community(name, use), (old self).stance_of_community(name, use), terms)
   }
 
   community = @catalog.community(name)
@@ -480,13 +488,12 @@ fn Archive.decline(edit self, name: Str, use: Str) {
   claim succeeds == (@catalog.communities.has(name) and @catalog.uses.has(use))
   claim keeps_other_stances(self, old self, name, use)
   claim if succeeds {
-    was = (old self).stance_of(name, use)
-    identical(@stance_of(name, use), Stance { ..was, latest: :declined(@day) })
+    has_declined(@stance_of_community(name, use), (old self).stance_of_community(name, use), @day)
   }
 
-  _ = @catalog.community(name)
+  @catalog.check_community(name)
   @catalog.check_use(use)
-  @stances.get_or_insert((name, use), Stance {}).latest = :declined(@day)
+  @stances.get_or_insert((name, use), Stance {}).decline(@day)
 }
 
 // Every stance is as it was, except perhaps this community's on this use.
@@ -494,7 +501,10 @@ spec fn keeps_other_stances(now: Archive, was: Archive, name: Str, use: Str) -> 
   every community: Text {
     every other: Text {
       (community == name and other == use)
-        or identical(now.stance_of(community, other), was.stance_of(community, other))
+        or identical(
+          now.stance_of_community(community, other),
+          was.stance_of_community(community, other),
+        )
     }
   }
 }
@@ -609,7 +619,8 @@ fn mourn(edit custody: Custody, person: Str, community: Community, day: Date) {
 
 const unsaid = Stance {}
 
-internal fn Archive.stance(self, community: Str, use: Str) -> read Stance {
+// The code calls this, and claims compare its answers with `stance_of_community`.
+internal fn Archive.look_up_stance(self, community: Str, use: Str) -> read Stance {
   @stances.get((community, use)) else unsaid
 }
 
@@ -628,7 +639,7 @@ internal fn Archive.reading(self, passage: Str, purpose_or_use: Str) -> Reading 
     return :no_term(:no_such_term(community, purpose_or_use))
   }
 
-  stance = @stance(community, purpose_or_use)
+  stance = @look_up_stance(community, purpose_or_use)
   match stance.latest {
     :unsaid => :no_term(:unsaid(community, purpose_or_use))
     :declined(on) => :no_term(:declined(community, purpose_or_use, on))
@@ -668,6 +679,8 @@ fn Archive.closure_term(self, passage: Str, term: Str) -> read ClosureTerm {
   @community_of(passage).closures.get(term)
     else fail Refusal.unknown_term(@catalog.passage(passage).community, term)
 }
+
+fn Archive.check_closure_term(self, passage: Str, term: Str) { _ = @closure_term(passage, term) }
 
 fn Archive.check_living(self, people: [Text]) {
   claim succeeds == @are_living(people)

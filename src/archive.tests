@@ -104,16 +104,17 @@ test "someone who has died can't inherit, claim or be given a passage" {
 test "a community's word replaces its last, and the terms that it gave are remembered" {
   var archive = open_archive()
   archive.apply(:accept("Hill", "lesson", ["radio", "radio"]))
-  expect archive.stance("Hill", "lesson")
+  expect archive.look_up_stance("Hill", "lesson")
     == Stance { latest: :accepted(Set.of(["radio"])), given: Set.of(["radio"]) }
 
   archive.apply(:decline("Hill", "lesson"))
-  expect archive.stance("Hill", "lesson").latest == :declined(march(1))
+  expect archive.look_up_stance("Hill", "lesson").latest == :declined(march(1))
 
   archive.apply(:accept("Hill", "lesson", ["teaching"]))
-  expect archive.stance("Hill", "lesson").latest == :accepted(Set.of(["teaching"]))
-  expect archive.stance("Hill", "lesson").given.keys() == ["teaching", "radio"]
-  expect archive.stance("Bay", "lesson") == Stance {} and archive.custody == open_archive().custody
+  expect archive.look_up_stance("Hill", "lesson").latest == :accepted(Set.of(["teaching"]))
+  expect archive.look_up_stance("Hill", "lesson").given.keys() == ["teaching", "radio"]
+  expect archive.look_up_stance("Bay", "lesson") == Stance {}
+    and archive.custody == open_archive().custody
 }
 
 test "an accept with no term, or with a wrong one, changes nothing" {

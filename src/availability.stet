@@ -92,13 +92,13 @@ pub spec fn closes_part_of(
 // The passage's own community has this purpose, or accepts this use.
 spec fn has_a_term(archive: Archive, name: Str, purpose_or_use: Str) -> Bool {
   archive.catalog.terms_for(name).purposes.has(purpose_or_use)
-    or archive.stance_for(name, purpose_or_use).latest is :accepted(_)
+    or archive.stance_of_passage(name, purpose_or_use).latest is :accepted(_)
 }
 
 // The custodian hasn't permitted the purpose, or some term that the use counts as, or is bound by a
 // withdrawal of one that it once counted as.
 spec fn has_a_reason(archive: Archive, name: Str, wishes: Wishes, purpose_or_use: Str) -> Bool {
-  stance = archive.stance_for(name, purpose_or_use)
+  stance = archive.stance_of_passage(name, purpose_or_use)
   :accepted(terms) = stance.latest else return not wishes.allows(purpose_or_use, archive.day)
   (any term in terms { not wishes.allows(term, archive.day) })
     or any term in stance.given { wishes.has_withdrawn(term) }

@@ -198,7 +198,7 @@ pub fn Catalog.add_recording(edit self, name: Str, community: Str, seconds: Int,
   }
 
   if @recordings.has(name) { fail Refusal.duplicate(:recording, name) }
-  _ = @community(community)
+  @check_community(community)
   if seconds <= 0 { fail Refusal.empty_recording }
   @recordings[name] = Recording { title, community, seconds, passages: [] }
 }
@@ -208,7 +208,7 @@ pub fn Catalog.add_passage(edit self, name: Str, take passage: Passage) fails Re
 
   if @passages.has(name) { fail Refusal.duplicate(:passage, name) }
   @check_within(passage.recording, passage.span)
-  _ = @community(passage.community)
+  @check_community(passage.community)
   for custodian in passage.first_custodians { @check_person(custodian) }
 
   @recordings[passage.recording].passages.push(name)
@@ -225,6 +225,14 @@ internal fn Catalog.recording(self, name: Str) -> read Recording {
 
 internal fn Catalog.passage(self, name: Str) -> read Passage {
   @passages.get(name) else fail Refusal.unknown(:passage, name)
+}
+
+internal fn Catalog.check_community(self, name: Str) {
+  if not @communities.has(name) { fail Refusal.unknown(:community, name) }
+}
+
+internal fn Catalog.check_passage(self, name: Str) {
+  if not @passages.has(name) { fail Refusal.unknown(:passage, name) }
 }
 
 internal fn Catalog.check_person(self, name: Str) {

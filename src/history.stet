@@ -140,7 +140,7 @@ pub spec fn has_stances_from(archive: Archive, entries: [Entry]) -> Bool {
 
   every community: Text {
     every use: Text {
-      stance = archive.stance_of(community, use)
+      stance = archive.stance_of_community(community, use)
       is_latest_word(stance.latest, entries, community, use) and every term: Text {
         stance.given.has(term) == was_given(entries, community, use, term)
       }
@@ -240,7 +240,7 @@ pub proof fn withdrawal_outlasts_any_word(
   require is_left_by(past, :withdrawal(term), name, archive.catalog.terms_for(name))
   claim not archive.is_open(name, use)
 
-  prove archive.stance_for(name, use).given.has(term)
+  prove archive.stance_of_passage(name, use).given.has(term)
   prove Restriction.withdrawal(term).holds_in(archive.custody[name])
   prove archive.custody[name].is_withdrawn(term)
 }

@@ -95,7 +95,12 @@ fn meaning_lines(archive: Archive, communities: [Text], purpose_or_use: Str) -> 
   catalog = archive.catalog
   if catalog.uses.get(purpose_or_use) is some(meaning) {
     return ["{purpose_or_use} means: {meaning}"] + communities.flat_map(community => {
-      stance_lines(catalog, community, purpose_or_use, archive.stance(community, purpose_or_use))
+      stance_lines(
+        catalog,
+        community,
+        purpose_or_use,
+        archive.look_up_stance(community, purpose_or_use),
+      )
     })
   }
 

@@ -31,7 +31,12 @@ pub spec fn has_accepted(now: Stance, was: Stance, terms: [Text]) -> Bool {
   }
 }
 
-// Replaces the latest word.
+// The latest word is a decline on that day, and no term that was given before is forgotten.
+pub spec fn has_declined(now: Stance, was: Stance, day: Date) -> Bool {
+  identical(now, Stance { ..was, latest: :declined(day) })
+}
+
+// This and `decline` each replace the latest word.
 internal fn Stance.accept(edit self, terms: [Text], community: Community) {
   proved require @is_in_terms_of(community) and not terms.is_empty()
   proved require every term in terms { community.purposes.has(term) }
@@ -40,4 +45,10 @@ internal fn Stance.accept(edit self, terms: [Text], community: Community) {
   accepted = Set.of(terms)
   @given = Set.of(community.purposes.keys().filter(term => accepted.has(term) or @given.has(term)))
   @latest = :accepted(accepted)
+}
+
+internal fn Stance.decline(edit self, day: Date) {
+  claim has_declined(self, old self, day)
+
+  @latest = :declined(day)
 }

@@ -10,7 +10,7 @@ pub fn surveys(archive: Archive) -> List<Survey> {
   claim result.map(survey => survey.use) == archive.catalog.uses.keys()
   claim every survey in result {
     every community, _ in archive.catalog.communities {
-      identical(survey.stances.get(community), archive.stance_of(community, survey.use))
+      identical(survey.stances.get(community), archive.stance_of_community(community, survey.use))
     }
   }
 
@@ -18,6 +18,6 @@ pub fn surveys(archive: Archive) -> List<Survey> {
   archive.catalog.uses.map((use, meaning) => Survey {
     use,
     meaning,
-    stances: Map.of(communities, community => (community, archive.stance(community, use))),
+    stances: Map.of(communities, community => (community, archive.look_up_stance(community, use))),
   })
 }
