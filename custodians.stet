@@ -6,6 +6,7 @@ import ./src/archive
 import ./src/availability as answers
 import ./src/catalog
 import ./src/custody
+import ./src/event
 import ./src/history
 import ./src/recall
 import ./src/refusal
@@ -29,7 +30,7 @@ pub type Span = span.Span
 
 // What has happened.
 pub type Entry = history.Entry
-pub type Event = archive.Event
+pub type Event = event.Event
 pub type History = history.History
 
 // The state on one day.

@@ -1,60 +1,15 @@
-// The state of the whole collection on one day, and the events that change it.
+// The state of the whole collection on one day, and the one function that applies an event to it.
+// Each kind of event has its rules in one of the parts.
+part archive/passages, archive/mourning, archive/loans, archive/words
+
 import time { Date }
 import ./catalog { Catalog, ClosureTerm, Community }
 import ./custody { Closure, Custody, Reading, has_passed_on, has_same_places, is_settled_on }
+import ./event { Event }
 import ./refusal { Refusal }
 import ./restriction { Restriction }
 import ./span { Span }
 import ./stance { Stance, has_accepted, has_declined }
-
-// The `purpose` of a lend may also be a use. That of a permit or a withdrawal may not.
-pub type Event =
-  | permit(passage: Text, purpose: Text, custodian: Text, last_day: Date?)
-  | withdraw(passage: Text, purpose: Text?, custodian: Text)  // none is every purpose
-  | close(passage: Text, term: Text, last_day: Date?)         // none is the term's usual length
-  | reopen(passage: Text, term: Text, custodians: List<Text>)
-  | death(person: Text)
-  | step_down(passage: Text, custodian: Text)
-  | succession(passage: Text, from: Text, heirs: List<Text>)
-  | dispute(passage: Text, claimants: List<Text>)
-  | settle(passage: Text, custodians: List<Text>)
-  | lend(label: Text, recording: Text, excerpt: Span?, purpose: Text, borrower: Text)
-  | lend_passages(label: Text, recording: Text, passages: List<Text>, purpose: Text, borrower: Text)
-  | take_back(label: Text)
-  | accept(community: Text, use: Text, terms: List<Text>)
-  | decline(community: Text, use: Text)
-
-// Whether the event is about the custody of this passage, which it names.
-spec fn Event.is_about(self, name: Str) -> Bool {
-  match self {
-    :permit(passage, _, _, _)
-      | :withdraw(passage, _, _)
-      | :close(passage, _, _)
-      | :reopen(passage, _, _) => passage == name
-    :step_down(passage, _)
-      | :succession(passage, _, _)
-      | :dispute(passage, _)
-      | :settle(passage, _) => passage == name
-    :lend(_, _, _, _, _) | :lend_passages(_, _, _, _, _) | :take_back(_) => false
-    :death(_) | :accept(_, _, _) | :decline(_, _) => false
-  }
-}
-
-// Whether the event is this community's accept or decline of this use.
-pub spec fn Event.is_word_on(self, community: Str, use: Str) -> Bool {
-  match self {
-    :accept(by, about, _) | :decline(by, about) => by == community and about == use
-    else => false
-  }
-}
-
-// What a copy holds of its recording.
-pub type Contents =
-  | excerpt(Span)
-  | passages(List<Text>)  // each from its start to its end, named once and in the order declared
-
-// A copy that's out. Its `purpose` may also be a use.
-pub data Loan { recording: Text, contents: Contents, purpose: Text, borrower: Text, lent_on: Date }
 
 // Other programs get one only from History.on, and can't move it past a day's entries.
 pub type Archive {
@@ -96,60 +51,6 @@ pub type Archive {
       and @catalog.communities.get(key.0) is some(community)
       and stance.is_in_terms_of(community)
   }
-
-// The person has a place in the passage, vacant or not, or had one earlier on the archive's day.
-internal spec fn Archive.has_had_place(self, person: Str, passage: Str) -> Bool {
-  (@custody.get(passage) is some(custody) and custody.seats.has(person))
-    or (@handed_over.get(person) is some(passages) and passages.has(passage))
-}
-
-spec fn Archive.has_had_no_place(self, person: Str) -> Bool {
-  every name, _ in @custody { not @has_had_place(person, name) }
-}
-
-// A passage is open for a use if its own community accepts that use, it's open for every term
-// accepted, and no withdrawal stands on a term that was left out.
-internal spec fn Archive.is_open(self, name: Str, purpose_or_use: Str) -> Bool {
-  opaque
-
-  custody = @custody.get(name) else return false
-  if not @catalog.uses.has(purpose_or_use) { return custody.is_open(purpose_or_use, @day) }
-  stance = @stance_of_passage(name, purpose_or_use)
-  stance.latest is :accepted(terms)
-    and (every term in terms { custody.is_open(term, @day) })
-    and every term in stance.given { terms.has(term) or not custody.is_withdrawn(term) }
-}
-
-// What the passage's own community has said about the use.
-internal spec fn Archive.stance_of_passage(self, name: Str, use: Str) -> Stance {
-  passage = @catalog.passages.get(name) else return Stance {}
-  @stance_of_community(passage.community, use)
-}
-
-// What the community has said about the use.
-internal spec fn Archive.stance_of_community(self, community: Str, use: Str) -> Stance {
-  @stances.get((community, use)) else Stance {}
-}
-
-// The person's place is vacant if they still had it, and otherwise no place has changed. Each of
-// the community's mourning terms began on that day for its usual length, and the passage has lost
-// none of its restrictions.
-pub spec fn mourns(now: Custody, was: Custody, person: Str, terms: Community, day: Date) -> Bool {
-  opaque
-
-  has_left = if was.seats.has(person) {
-    now.seats.get(person) is some(seat) and seat.is_vacant
-  } else {
-    identical(now.seats, was.seats)
-  }
-
-  has_left
-    and has_same_places(now, was)
-    and (every name, term in terms.closures {
-      if term.is_mourning { now.closures.has(term.closure(name, day)) }
-    })
-    and every restriction: Restriction { not restriction.is_lifted(was, now) }
-}
 
 // These people are in the catalog, and none of them has died.
 spec fn Archive.are_living(self, people: [Text]) -> Bool {
@@ -464,223 +365,6 @@ internal fn Archive.apply(edit self, event: Event) {
     :decline(community, use) => @decline(community, use)
   }
 }
-
-fn Archive.accept(edit self, name: Str, use: Str, terms: [Text]) {
-  claim if fails { identical(self, old self) }
-  claim succeeds == @catalog.may_accept(name, use, terms)
-  claim keeps_other_stances(self, old self, name, use)
-  claim if succeeds {
-    has_accepted(@stance_of_community(name, use), (old self).stance_of_community(name, use), terms)
-  }
-
-  community = @catalog.community(name)
-  @catalog.check_use(use)
-  if terms.is_empty() { fail Refusal.no_term_named }
-  for term in terms {
-    if not community.purposes.has(term) { fail Refusal.unknown_term(name, term) }
-  }
-
-  @stances.get_or_insert((name, use), Stance {}).accept(terms, community)
-}
-
-fn Archive.decline(edit self, name: Str, use: Str) {
-  claim if fails { identical(self, old self) }
-  claim succeeds == (@catalog.communities.has(name) and @catalog.uses.has(use))
-  claim keeps_other_stances(self, old self, name, use)
-  claim if succeeds {
-    has_declined(@stance_of_community(name, use), (old self).stance_of_community(name, use), @day)
-  }
-
-  @catalog.check_community(name)
-  @catalog.check_use(use)
-  @stances.get_or_insert((name, use), Stance {}).decline(@day)
-}
-
-// Every stance is as it was, except perhaps this community's on this use.
-spec fn keeps_other_stances(now: Archive, was: Archive, name: Str, use: Str) -> Bool {
-  every community: Text {
-    every other: Text {
-      (community == name and other == use)
-        or identical(
-          now.stance_of_community(community, other),
-          was.stance_of_community(community, other),
-        )
-    }
-  }
-}
-
-// A copy of something closed isn't refused. It's out either way, and has to reach the recall list.
-fn Archive.lend(edit self, label: Str, take loan: Loan) {
-  proved require if loan.contents is :passages(names) {
-    @catalog.are_passages_of(loan.recording, names)
-  }
-
-  if @loans.has(label) { fail Refusal.already_out(label) }
-  if loan.contents is :excerpt(span) { @catalog.check_within(loan.recording, span) }
-  @catalog.check_purpose_or_use(@catalog.recording(loan.recording), loan.purpose)
-  @loans[label] = loan
-}
-
-// Remembers that these people had places in the passage today, in case one of them dies today.
-fn Archive.note_handover(edit self, passage: Str, people: [Text]) {
-  claim identical(self, Archive { ..old self, handed_over: @handed_over })
-  claim every person: Text {
-    every name: Text {
-      @has_had_place(person, name)
-        == ((old self).has_had_place(person, name) or (name == passage and people.has(person)))
-    }
-  }
-
-  for person in people { @handed_over.get_or_insert(person, Set()).add(passage) }
-}
-
-// One entry reaches every passage in which the person has had a place today, so none stays open by
-// oversight, or by the order of the day's entries.
-fn Archive.record_death(edit self, person: Str) {
-  claim every name, was in old @custody {
-    every purpose: Text {
-      every day: Date {
-        if @custody[name].has_consent(purpose, day) { was.has_consent(purpose, day) }
-      }
-    }
-  }
-
-  claim if fails { identical(self, old self) }
-  claim succeeds == (@catalog.people.has(person) and not (old @dead).has(person))
-  claim if succeeds { @dead.has(person) }
-  claim every other in old @dead { @dead.has(other) }
-  claim every name, was in old @custody { has_same_places(@custody[name], was) }
-  claim every name, was in old @custody {
-    every restriction: Restriction { not restriction.is_lifted(was, @custody[name]) }
-  }
-
-  claim if succeeds {
-    every name, was in old @custody {
-      if (old self).has_had_place(person, name) {
-        mourns(@custody[name], was, person, @catalog.terms_for(name), @day)
-      } else {
-        identical(@custody[name], was)
-      }
-    }
-  }
-
-  claim every other: Text {
-    @died_without_place.has(other)
-      == ((old @died_without_place).has(other)
-        or (succeeds and other == person and (old self).has_had_no_place(person)))
-  }
-
-  @check_living([person])
-  spec before = self
-  handed_over = @handed_over.get(person)
-  var had_place = false
-  for passage, edit custody in @custody {
-    invariant every name, was in before.custody {
-      @custody.get(name) is some(now)
-        and if before.has_had_place(person, name) and not _rest.has(name) {
-          mourns(now, was, person, @catalog.terms_for(name), @day)
-        } else {
-          identical(now, was)
-        }
-    }
-
-    invariant had_place == any name, _ in before.custody {
-      before.has_had_place(person, name) and not _rest.has(name)
-    }
-
-    if custody.seats.has(person) or (handed_over is some(passages) and passages.has(passage)) {
-      had_place = true
-      mourn(edit custody, person, @catalog.communities[@catalog.passages[passage].community], @day)
-    }
-  }
-
-  @dead.add(person)
-  if not had_place { @died_without_place.add(person) }
-}
-
-fn mourn(edit custody: Custody, person: Str, community: Community, day: Date) {
-  claim succeeds and mourns(custody, old custody, person, community, day)
-  claim not custody.is_held_by(person)
-  claim every other: Text {
-    if custody.is_held_by(other) { (old custody).is_held_by(other) }
-  }
-
-  claim every purpose: Text {
-    every on: Date {
-      if custody.has_consent(purpose, on) { (old custody).has_consent(purpose, on) }
-    }
-  }
-
-  if custody.is_held_by(person) { custody.vacate(person) }
-  for name, term in community.closures {
-    if term.is_mourning { custody.close(term.closure(name, day)) }
-  }
-}
-
-const unsaid = Stance {}
-
-// The code calls this, and claims compare its answers with `stance_of_community`.
-internal fn Archive.look_up_stance(self, community: Str, use: Str) -> read Stance {
-  @stances.get((community, use)) else unsaid
-}
-
-// Returns what a purpose or a use comes to for a passage that's in the catalog.
-internal fn Archive.reading(self, passage: Str, purpose_or_use: Str) -> Reading {
-  require @catalog.passages.has(passage)
-  claim result.is_complete()
-  claim @custody[passage].is_open_as(result, @day) == @is_open(passage, purpose_or_use)
-
-  community = @catalog.passages[passage].community
-  if @catalog.communities[community].purposes.has(purpose_or_use) {
-    return :own_term(purpose_or_use)
-  }
-
-  if not @catalog.uses.has(purpose_or_use) {
-    return :no_term(:no_such_term(community, purpose_or_use))
-  }
-
-  stance = @look_up_stance(community, purpose_or_use)
-  match stance.latest {
-    :unsaid => :no_term(:unsaid(community, purpose_or_use))
-    :declined(on) => :no_term(:declined(community, purpose_or_use, on))
-    :accepted(terms) => :accepted(terms, stance.given)
-  }
-}
-
-fn Archive.community_of(self, passage: Str) -> read Community {
-  @catalog.community(@catalog.passage(passage).community)
-}
-
-// Custodians speak only of their own community's purposes, so this refuses a use.
-fn Archive.check_own_purpose(self, passage: Str, purpose: Str) {
-  if not @community_of(passage).purposes.has(purpose) {
-    fail Refusal.unknown_term(@catalog.passage(passage).community, purpose)
-  }
-}
-
-fn Archive.withdrawn_purposes(self, passage: Str, withdrawn: Text?) -> List<Text> {
-  claim if succeeds {
-    every purpose: Text {
-      result.has(purpose)
-        == if withdrawn is some(named) {
-          purpose == named
-        } else {
-          @catalog.terms_for(passage).purposes.has(purpose)
-        }
-    }
-  }
-
-  named = withdrawn else return @community_of(passage).purposes.keys()
-  @check_own_purpose(passage, named)
-  [named]
-}
-
-fn Archive.closure_term(self, passage: Str, term: Str) -> read ClosureTerm {
-  @community_of(passage).closures.get(term)
-    else fail Refusal.unknown_term(@catalog.passage(passage).community, term)
-}
-
-fn Archive.check_closure_term(self, passage: Str, term: Str) { _ = @closure_term(passage, term) }
 
 fn Archive.check_living(self, people: [Text]) {
   claim succeeds == @are_living(people)

@@ -1,7 +1,7 @@
 // Finds a no that was entered below a yes, but is dated before it. Date order would let the yes
 // stand, though the no may be the newer wish, or have a mistyped year.
 import time { Date }
-import ./archive { Event }
+import ./event { Event }
 import ./history { Entry }
 
 // The positions of two entries in the list that was given.

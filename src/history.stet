@@ -1,7 +1,8 @@
 // A catalog and its dated entries, from which the state on any day can be worked out.
 import time { Date }
-import ./archive { Archive, Event, mourns }
+import ./archive { Archive, mourns }
 import ./catalog { Catalog, Community }
+import ./event { Event }
 import ./refusal { Refusal }
 import ./restriction { Restriction }
 import ./stance { Word }

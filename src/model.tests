@@ -2,10 +2,11 @@
 // numbers and looks at one second at a time. random_histories.tests compares the library with it.
 import random { Rng }
 import time { Date }
-import ./archive { Contents, Event, Loan }
+import ./archive { Contents, Loan }
 import ./availability { Contact }
 import ./custody { Closure, Obstacle }
 import ./dates { march }
+import ./event { Event }
 import ./span { Span }
 import ./stretches { Access, Stretch }
 

@@ -1,8 +1,9 @@
 // Compares the library with the plain model in model.tests, on random histories.
 import random { Rng }
-import ./archive { Archive, Event, Loan }
+import ./archive { Archive, Loan }
 import ./availability { Availability, Contact, availability }
 import ./catalog { Catalog, ClosureTerm, Passage }
+import ./event { Event }
 import ./history { Entry, History }
 import ./model {
   Clan, Model, Part, Tape, Term, date, fresh_places, people, pick, purposes, terms, uses,

@@ -1,7 +1,7 @@
 // Writes the model's random histories as registers, and checks what's read and printed.
 import random { Rng }
 import time { Date }
-import ./archive { Event }
+import ./event { Event }
 import ./history { Entry }
 import ./model { Clan, Model, Tape, date, people, pick, purposes, uses }
 import ./random_histories { catalog_of, random_model }

@@ -2,10 +2,11 @@
 // thing. README.md describes the format.
 import scan
 import time { Date }
-import ./archive { Archive, Event }
+import ./archive { Archive }
 import ./catalog { Catalog, ClosureTerm, Days, Passage }
 import ./clash { first_clash }
 import ./custody { Inheritance }
+import ./event { Event }
 import ./history { Entry, History }
 import ./refusal { Refusal }
 import ./restriction { Restriction }

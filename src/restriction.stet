@@ -1,9 +1,9 @@
 // The words in which Archive.apply and History.on claim that a restriction lasts: what begins each
 // kind, and what may end it. Only proofs use them.
 import time { Date }
-import ./archive { Event }
 import ./catalog { Community }
 import ./custody { Closure, Custody }
+import ./event { Event }
 
 // Something that keeps one passage closed.
 pub spec type Restriction =
