@@ -128,7 +128,8 @@ internal fn Archive.advance_to(edit self, day: Date) {
   @day = day
 }
 
-// Records something that happened on the archive's day, or fails with a Refusal.
+// Records something that happened on the archive's day, or fails with a Refusal. The rules that
+// its claims name are spelled out in the parts.
 internal fn Archive.apply(edit self, event: Event) {
   claim if fails { identical(self, old self) }
   claim identical(@catalog, old @catalog) and @day == old @day
@@ -136,170 +137,25 @@ internal fn Archive.apply(edit self, event: Event) {
   // No family's word is turned away, and nobody else's is taken for it.
   claim succeeds == (old self).admits(event)
 
-  // A restriction begins with its event, and lasts until one that may end it.
-  claim if succeeds {
-    every name, now in @custody {
-      every restriction: Restriction {
-        if restriction.begins_with(event, name, @catalog.terms_for(name), @day) {
-          restriction.holds_in(now)
-        }
-      }
-    }
-  }
+  // Passages
+  claim if succeeds { begins_its_restrictions(self, event) } by { cases event }
+  claim lifts_only_what_it_may(self, old self, event)
+  claim gains_consent_only_by_permit(self, old self, event)
+  claim if succeeds { changes_its_passage(self, old self, event) }
+  claim keeps_other_passages(self, old self, event)
 
-  claim every name, was in old @custody {
-    every restriction: Restriction {
-      if restriction.is_lifted(was, @custody[name]) { restriction.may_end_with(event, name) }
-    }
-  }
+  // Deaths
+  claim remembers_places(self, old self)
+  claim if succeeds and event is :death(person) { mourns_everywhere(self, old self, person) }
+  claim if succeeds { lists_the_dead(self, old self, event) }
 
-  // A passage gains consent for a purpose only when one of its custodians permits that purpose.
-  claim every name, was in old @custody {
-    every purpose: Text {
-      every day: Date {
-        if @custody[name].has_consent(purpose, day) and not was.has_consent(purpose, day) {
-          event is :permit(passage, permitted, custodian, _)
-            and passage == name
-            and permitted == purpose
-            and was.is_held_by(custodian)
-        }
-      }
-    }
-  }
+  // Loans
+  claim if succeeds { records_its_loan(self, event) }
+  claim keeps_other_loans(self, old self, event)
 
-  claim every person in old @dead { @dead.has(person) }
-
-  // A death, a withdrawal and a dispute each take effect at once.
-  claim if succeeds and event is :death(person) { @dead.has(person) }
-  claim if succeeds and event is :withdraw(passage, some(purpose), _) {
-    @custody[passage].is_withdrawn(purpose)
-  }
-
-  claim if succeeds and event is :dispute(passage, _) { @custody[passage].is_disputed() }
-
-  // A withdrawal that names no purpose covers each of the passage's, and leaves it open for none.
-  claim if succeeds and event is :withdraw(passage, none, _) {
-    (every purpose, _ in @catalog.terms_for(passage).purposes {
-      @custody[passage].is_withdrawn(purpose)
-    })
-      and every purpose: Text {
-        every day: Date { not @custody[passage].is_open(purpose, day) }
-      }
-  }
-
-  // A succession, a settlement and a reopening follow the rules for the passage that they name.
-  claim if succeeds and event is :succession(passage, from, heirs) {
-    inheritance = @catalog.terms_for(passage).inheritance
-    has_passed_on(@custody[passage], (old @custody)[passage], from, heirs, inheritance)
-  }
-
-  claim if succeeds and event is :settle(passage, custodians) {
-    is_settled_on(@custody[passage], (old @custody)[passage], custodians)
-  }
-
-  claim if succeeds and event is :reopen(passage, _, custodians) {
-    (old @custody)[passage].belongs_to(custodians) and not (old @custody)[passage].is_disputed()
-  }
-
-  claim if succeeds and event is :reopen(passage, term, _) {
-    every closure in @custody[passage].closures { closure.term != term }
-  }
-
-  // A permission ends when its entry says.
-  claim if succeeds and event is :permit(passage, purpose, custodian, last_day) {
-    @custody[passage].wish(custodian, purpose) == :permitted(last_day)
-  }
-
-  // Only a death reaches a passage that it doesn't name.
-  claim every name, was in old @custody {
-    event is :death(_) or event.is_about(name) or identical(@custody[name], was)
-  }
-
-  // Nobody who has had a place today is forgotten, and nobody is counted who hasn't had one.
-  claim every name, now in @custody {
-    every person: Text {
-      @has_had_place(person, name)
-        == ((old self).has_had_place(person, name) or now.seats.has(person))
-    }
-  }
-
-  // A death reaches every passage in which the person has had a place today, and no other.
-  claim if succeeds and event is :death(person) {
-    every name, was in old @custody {
-      if (old self).has_had_place(person, name) {
-        mourns(@custody[name], was, person, @catalog.terms_for(name), @day)
-      } else {
-        identical(@custody[name], was)
-      }
-    }
-  }
-
-  // A death that reaches no passage is noted, and no other is.
-  claim every person: Text {
-    @died_without_place.has(person)
-      == ((old @died_without_place).has(person)
-        or (succeeds and event == :death(person) and (old self).has_had_no_place(person)))
-  }
-
-  // A copy that's lent is on the books until it comes back.
-  claim if succeeds and event is :lend(label, recording, excerpt, purpose_or_use, borrower) {
-    whole = Span { start: 0, end: @catalog.recordings[recording].seconds }
-    contents = Contents.excerpt(excerpt else whole)
-    @loans.get(label)
-      == Loan { recording, contents, purpose: purpose_or_use, borrower, lent_on: @day }
-  }
-
-  claim if succeeds and event is :lend_passages(label, recording, named, purpose_or_use, borrower) {
-    @loans.get(label) is some(loan)
-      and loan == Loan {
-        recording,
-        contents: loan.contents,
-        purpose: purpose_or_use,
-        borrower,
-        lent_on: @day,
-      }
-      and loan.contents is :passages(held)
-      and every name: Text { held.has(name) == named.has(name) }
-  }
-
-  claim if succeeds and event is :take_back(label) { not @loans.has(label) }
-  claim every label, _ in @loans {
-    (old @loans).has(label)
-      or (event is :lend(lent, _, _, _, _) | :lend_passages(lent, _, _, _, _) and lent == label)
-  }
-
-  claim every label, loan in old @loans {
-    @loans.get(label) == loan or (event is :take_back(returned) and returned == label)
-  }
-
-  // A community's word replaces its last one on that use, and the terms that it gave are kept.
-  claim if succeeds and event is :accept(community, use, terms) {
-    has_accepted(
-      @stance_of_community(community, use),
-      (old self).stance_of_community(community, use),
-      terms,
-    )
-  }
-
-  claim if succeeds and event is :decline(community, use) {
-    was = (old self).stance_of_community(community, use)
-    has_declined(@stance_of_community(community, use), was, @day)
-  }
-
-  // It changes nothing else, and nothing else changes it.
-  claim if event is :accept(_, _, _) | :decline(_, _) {
-    identical(self, Archive { ..old self, stances: @stances })
-  }
-
-  claim every community: Text {
-    every use: Text {
-      event.is_word_on(community, use)
-        or identical(
-          @stance_of_community(community, use),
-          (old self).stance_of_community(community, use),
-        )
-    }
-  }
+  // Communities' words
+  claim if succeeds { records_its_word(self, old self, event) }
+  claim keeps_words_apart(self, old self, event)
 
   match event {
     :permit(passage, purpose, custodian, last_day) => {

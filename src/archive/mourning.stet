@@ -11,6 +11,39 @@ spec fn Archive.has_had_no_place(self, person: Str) -> Bool {
   every name, _ in @custody { not @has_had_place(person, name) }
 }
 
+// Nobody who has had a place today is forgotten, and nobody is counted who hasn't had one.
+spec fn remembers_places(now: Archive, was: Archive) -> Bool {
+  every name, custody in now.custody {
+    every person: Text {
+      now.has_had_place(person, name)
+        == (was.has_had_place(person, name) or custody.seats.has(person))
+    }
+  }
+}
+
+// A death reaches every passage in which the person has had a place today, and no other.
+spec fn mourns_everywhere(now: Archive, was: Archive, person: Str) -> Bool {
+  every name, before in was.custody {
+    if was.has_had_place(person, name) {
+      mourns(now.custody[name], before, person, now.catalog.terms_for(name), now.day)
+    } else {
+      identical(now.custody[name], before)
+    }
+  }
+}
+
+// A death takes effect at once, and for good. One that reaches no passage is noted, and no other
+// is.
+spec fn lists_the_dead(now: Archive, was: Archive, event: Event) -> Bool {
+  (if event is :death(person) { now.dead.has(person) })
+    and (every person in was.dead { now.dead.has(person) })
+    and every person: Text {
+      now.died_without_place.has(person)
+        == (was.died_without_place.has(person)
+          or (event == :death(person) and was.has_had_no_place(person)))
+    }
+}
+
 // The person's place is vacant if they still had it, and otherwise no place has changed. Each of
 // the community's mourning terms began on that day for its usual length, and the passage has lost
 // none of its restrictions.
@@ -47,37 +80,23 @@ fn Archive.note_handover(edit self, passage: Str, people: [Text]) {
 // One entry reaches every passage in which the person has had a place today, so none stays open by
 // oversight, or by the order of the day's entries.
 fn Archive.record_death(edit self, person: Str) {
+  claim if fails { identical(self, old self) }
+  claim succeeds == (@catalog.people.has(person) and not (old @dead).has(person))
+  claim if succeeds { mourns_everywhere(self, old self, person) }
+  claim if succeeds { lists_the_dead(self, old self, :death(person)) }
+
+  // It gives nobody a place, lifts no restriction and gives no consent.
+  claim every name, was in old @custody { has_same_places(@custody[name], was) }
+  claim every name, was in old @custody {
+    every restriction: Restriction { not restriction.is_lifted(was, @custody[name]) }
+  }
+
   claim every name, was in old @custody {
     every purpose: Text {
       every day: Date {
         if @custody[name].has_consent(purpose, day) { was.has_consent(purpose, day) }
       }
     }
-  }
-
-  claim if fails { identical(self, old self) }
-  claim succeeds == (@catalog.people.has(person) and not (old @dead).has(person))
-  claim if succeeds { @dead.has(person) }
-  claim every other in old @dead { @dead.has(other) }
-  claim every name, was in old @custody { has_same_places(@custody[name], was) }
-  claim every name, was in old @custody {
-    every restriction: Restriction { not restriction.is_lifted(was, @custody[name]) }
-  }
-
-  claim if succeeds {
-    every name, was in old @custody {
-      if (old self).has_had_place(person, name) {
-        mourns(@custody[name], was, person, @catalog.terms_for(name), @day)
-      } else {
-        identical(@custody[name], was)
-      }
-    }
-  }
-
-  claim every other: Text {
-    @died_without_place.has(other)
-      == ((old @died_without_place).has(other)
-        or (succeeds and other == person and (old self).has_had_no_place(person)))
   }
 
   @check_living([person])

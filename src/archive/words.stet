@@ -19,6 +19,43 @@ internal fn Archive.look_up_stance(self, community: Str, use: Str) -> read Stanc
   @stances.get((community, use)) else unsaid
 }
 
+// A community's word replaces its last one on that use, and the terms that it gave are kept.
+spec fn records_its_word(now: Archive, was: Archive, event: Event) -> Bool {
+  match event {
+    :accept(name, use, terms) =>
+      has_accepted(now.stance_of_community(name, use), was.stance_of_community(name, use), terms)
+    :decline(name, use) =>
+      has_declined(now.stance_of_community(name, use), was.stance_of_community(name, use), now.day)
+    else => true
+  }
+}
+
+// A community's word changes nothing but its stance on that use, and nothing else changes that.
+spec fn keeps_words_apart(now: Archive, was: Archive, event: Event) -> Bool {
+  (if event is :accept(_, _, _) | :decline(_, _) {
+    identical(now, Archive { ..was, stances: now.stances })
+  })
+    and every name: Text {
+      every use: Text {
+        event.is_word_on(name, use)
+          or identical(now.stance_of_community(name, use), was.stance_of_community(name, use))
+      }
+    }
+}
+
+// Every stance is as it was, except perhaps this community's on this use.
+spec fn keeps_other_stances(now: Archive, was: Archive, name: Str, use: Str) -> Bool {
+  every community: Text {
+    every other: Text {
+      (community == name and other == use)
+        or identical(
+          now.stance_of_community(community, other),
+          was.stance_of_community(community, other),
+        )
+    }
+  }
+}
+
 fn Archive.accept(edit self, name: Str, use: Str, terms: [Text]) {
   claim if fails { identical(self, old self) }
   claim succeeds == @catalog.may_accept(name, use, terms)
@@ -48,19 +85,6 @@ fn Archive.decline(edit self, name: Str, use: Str) {
   @catalog.check_community(name)
   @catalog.check_use(use)
   @stances.get_or_insert((name, use), Stance {}).decline(@day)
-}
-
-// Every stance is as it was, except perhaps this community's on this use.
-spec fn keeps_other_stances(now: Archive, was: Archive, name: Str, use: Str) -> Bool {
-  every community: Text {
-    every other: Text {
-      (community == name and other == use)
-        or identical(
-          now.stance_of_community(community, other),
-          was.stance_of_community(community, other),
-        )
-    }
-  }
 }
 
 // A passage is open for a use if its own community accepts that use, it's open for every term
