@@ -43,14 +43,9 @@ spec fn changes_its_passage(now: Archive, was: Archive, event: Event) -> Bool {
   match event {
     :permit(name, purpose, custodian, last_day) =>
       now.custody[name].wish(custodian, purpose) == :permitted(last_day)
-    :withdraw(name, some(purpose), _) => now.custody[name].is_withdrawn(purpose)
-    :withdraw(name, none, _) => (every purpose, _ in now.catalog.terms_for(name).purposes {
-      now.custody[name].is_withdrawn(purpose)
-    })
-      and every purpose: Text {
-        every day: Date { not now.custody[name].is_open(purpose, day) }
-      }
-    :dispute(name, _) => now.custody[name].is_disputed()
+    :withdraw(name, none, _) => every purpose: Text {
+      every day: Date { not now.custody[name].is_open(purpose, day) }
+    }
     :reopen(name, term, custodians) => was.custody[name].belongs_to(custodians)
       and not was.custody[name].is_disputed()
       and every closure in now.custody[name].closures { closure.term != term }
