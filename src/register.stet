@@ -2,7 +2,6 @@
 // thing. README.md describes the format.
 import scan
 import time { Date }
-import ./archive { Archive }
 import ./catalog { Catalog, ClosureTerm, Days, Passage }
 import ./clash { first_clash }
 import ./custody { Inheritance }
@@ -58,12 +57,6 @@ pub type Register {
 
 // An entry, where it is in the file, and the word after its date.
 pub data EntryLine { number: Int, keyword: Text, entry: Entry }
-
-// The line at which a death was entered.
-pub data DeathLine { number: Int, person: Text, on: Date }
-
-// The line at which a copy was lent.
-pub data LoanLine { number: Int, label: Text, purpose: Text }
 
 // `yes` is dated later, and may lift the custodian's own withdrawal, the closure or the decline
 // that `no` began.
@@ -151,42 +144,6 @@ pub fn Register.read(text: Str) -> Register fails Mistake {
   }
 
   Register { history, entry_lines }
-}
-
-// Returns the lines of the entries that aren't yet in effect on that day.
-pub fn Register.waiting_on(self, day: Date) -> List<EntryLine> {
-  @entry_lines.filter(line => line.entry.on > day)
-}
-
-// Given this register's state on some day, returns the deaths so far that reached no passage, in
-// the order of the file.
-pub fn Register.deaths_without_place(self, archive: Archive) -> List<DeathLine> {
-  @entry_lines.filter_map(line => {
-    :death(person) = line.entry.event else return none
-    if not archive.died_without_place.has(person) { return none }
-    DeathLine { number: line.number, person, on: line.entry.on }
-  })
-}
-
-// Given this register's state on some day, returns the copies that are out for a purpose on whose
-// meaning their recording's communities differ, in the order of the file.
-pub fn Register.ambiguous_loans(self, archive: Archive) -> List<LoanLine> {
-  // A label can be used again, even on the same day, and then its last line of that day counts.
-  var numbers = Map<Text, Int>()
-  for line in @entry_lines {
-    if line.entry.event is :lend(label, _, _, _, _) | :lend_passages(label, _, _, _, _)
-        and archive.loans.get(label)?.lent_on == line.entry.on {
-      numbers[label] = line.number
-    }
-  }
-
-  catalog = archive.catalog
-  archive.loans
-    .filter_map((label, loan) => {
-      if not catalog.is_ambiguous(catalog.recordings[loan.recording], loan.purpose) { return none }
-      LoanLine { number: numbers[label], label, purpose: loan.purpose }
-    })
-    .sorted_by(line => line.number)
 }
 
 // Adds a declaration to the catalog, or returns a dated line's entry and the word after its date.

@@ -8,18 +8,19 @@ import ./custody { Obstacle }
 import ./history { History }
 import ./recall { recalls }
 import ./register { Register }
+import ./second_look { second_look }
 import ./stance { Stance }
 import ./stretches { Access }
 import ./survey { surveys }
 
 pub fn check_report(register: Register, day: Date) -> Text {
-  archive = register.history.on(day)
-  waiting = register.waiting_on(day)
-    .map(line => "line {line.number}: {line.keyword}, dated {line.entry.on}")
-  deaths = register.deaths_without_place(archive)
-    .map(line => "line {line.number}: {line.person}, dated {line.on}")
-  copies = register.ambiguous_loans(archive)
-    .map(line => "line {line.number}: {line.label}, lent for {line.purpose}")
+  found = second_look(register, day)
+  waiting =
+    found.not_yet_in_effect.map(line => "line {line.number}: {line.keyword}, dated {line.entry.on}")
+  deaths =
+    found.deaths_without_place.map(line => "line {line.number}: {line.person}, dated {line.on}")
+  copies =
+    found.ambiguous_loans.map(line => "line {line.number}: {line.label}, lent for {line.purpose}")
   page(
     [summary(register.history)]
       + section("Not yet in effect on {day}", waiting)
