@@ -13,6 +13,9 @@ type Topic =
   | closure(passage: Str, term: Str)
   | word(community: Str, use: Str)
 
+// The rule as README.md gives it, by the names in the two entries. `could_undo` in register.stet
+// says instead what a yes would do to a no, and Register's claim proves that this rule covers all
+// of that.
 pub spec fn clashes(yes: Entry, no: Entry) -> Bool {
   no.on < yes.on and match (yes.event, no.event) {
     (:permit(passage, purpose, custodian, _), :withdraw(name, withdrawn, by)) =>
@@ -39,21 +42,21 @@ pub fn first_clash(entries: [Entry]) -> Clash? {
   var latest_yes = Map<Topic, Date>()
   for no, entry in entries {
     invariant every above in entries[..no] {
-      every topic in allowed_topics(above.event) {
+      every topic in topics_of_yes(above.event) {
         latest_yes.get(topic) is some(latest) and above.on <= latest
       }
     }
 
-    if refused_topic(entry.event) is some(topic)
+    if topic_of_no(entry.event) is some(topic)
         and latest_yes.get(topic) is some(latest)
         and entry.on < latest {
       yes = entries[..no].find_where(
-        above => entry.on < above.on and allowed_topics(above.event).has(topic)
+        above => entry.on < above.on and topics_of_yes(above.event).has(topic)
       ) else panic("each date came from an entry above")
       return Clash { yes, no }
     }
 
-    keep_latest(edit latest_yes, allowed_topics(entry.event), entry.on)
+    keep_latest(edit latest_yes, topics_of_yes(entry.event), entry.on)
   }
 
   none
@@ -71,8 +74,8 @@ fn keep_latest(edit dates: Map<Topic, Date>, topics: [Topic], day: Date) {
   }
 }
 
-// Returns the topics of the noes that the event could undo.
-fn allowed_topics(event: Event) -> List<Topic> {
+// Returns the topics of the noes that the event could undo, which is none unless it's a yes.
+fn topics_of_yes(event: Event) -> List<Topic> {
   match event {
     :permit(passage, purpose, custodian, _) => [
       :wish(passage, custodian, purpose),
@@ -84,7 +87,8 @@ fn allowed_topics(event: Event) -> List<Topic> {
   }
 }
 
-fn refused_topic(event: Event) -> Topic? {
+// Returns what the event says no to, if it's a no.
+fn topic_of_no(event: Event) -> Topic? {
   match event {
     :withdraw(passage, purpose, custodian) => :wish(passage, custodian, purpose)
     :close(passage, term, _) => :closure(passage, term)

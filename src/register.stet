@@ -59,7 +59,9 @@ pub type Register {
 pub data EntryLine { number: Int, keyword: Text, entry: Entry }
 
 // `yes` is dated later, and may lift the custodian's own withdrawal, the closure or the decline
-// that `no` began.
+// that `no` began. This is the harm, in the words of Archive.apply's claims. `clashes` in
+// clash.stet is the rule that staff are given, which only compares the names in two lines. The two
+// are kept apart so that Register's claim proves that the rule prevents the harm.
 spec fn could_undo(yes: Entry, no: Entry, catalog: Catalog) -> Bool {
   no.on < yes.on and match yes.event {
     :permit(name, _, _, _) | :reopen(name, _, _) => any restriction: Restriction {
