@@ -78,7 +78,7 @@ pub fn Custody.allows(self, reading: Reading, day: Date) -> Bool {
 
   proof is_open_when_all_agree(self, reading, day)
   if @seats.is_empty() or @is_disputed() { return false }
-  if @closures.any(closure => closure.is_in_force(day)) { return false }
+  if @is_under_closure(day) { return false }
   @seats.all((name, seat) => {
     not seat.is_vacant and objections(name, seat.wishes, reading, day).is_empty()
   })
@@ -89,9 +89,7 @@ pub fn Custody.obstacles(self, reading: Reading, day: Date) -> List<Obstacle> {
   claim if reading.is_complete() { result.is_empty() == @is_open_as(reading, day) }
 
   proof is_open_when_all_agree(self, reading, day)
-  closures: List<Obstacle> = @closures.filter_map(closure => {
-    if closure.is_in_force(day) { :closure(closure) } else { none }
-  })
+  closures = @closure_obstacles(day)
 
   // Nobody's wishes are reported until it's known whose they should be, and on which term.
   unsettled = @custodianship_obstacles()
@@ -127,10 +125,24 @@ pub fn Custody.referral(self, reading: Reading, day: Date) -> Referral {
 
   proof is_open_when_all_agree(self, reading, day)
   if reading is :no_term(_) or not @custodianship_obstacles().is_empty() { return :community }
-  if @closures.any(closure => closure.is_in_force(day)) { return :custodians(@seats.keys()) }
+  if @is_under_closure(day) { return :custodians(@seats.keys()) }
   :custodians(@seats.keys().filter(name => {
     not objections(name, @seats[name].wishes, reading, day).is_empty()
   }))
+}
+
+// This stops at the first closure and builds no list, since it runs for every passage of every
+// copy.
+fn Custody.is_under_closure(self, day: Date) -> Bool {
+  claim result == @has_closure_on(day)
+
+  @closures.any(closure => closure.is_in_force(day))
+}
+
+fn Custody.closure_obstacles(self, day: Date) -> List<Obstacle> {
+  claim result.is_empty() == not @has_closure_on(day)
+
+  @closures.filter_map(closure => if closure.is_in_force(day) { :closure(closure) } else { none })
 }
 
 fn Custody.custodianship_obstacles(self) -> List<Obstacle> {
