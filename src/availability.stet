@@ -199,10 +199,6 @@ pub fn availability(archive: Archive, recording: Str, purpose_or_use: Str) -> Av
   }
 
   claim if succeeds {
-    every passage in result.closed_passages { has_someone_to_ask(archive, passage) }
-  }
-
-  claim if succeeds {
     whole = Span { start: 0, end: archive.catalog.recordings[recording].seconds }
     says_whom_to_ask(result, archive, recording, [whole], purpose_or_use)
   }
@@ -242,7 +238,6 @@ pub fn excerpt_availability(
   claim result.stretches.all(stretch => stretch.access is :open)
     == may_use_all(archive, recording, purpose_or_use, excerpts)
 
-  claim every passage in result.closed_passages { has_someone_to_ask(archive, passage) }
   claim says_whom_to_ask(result, archive, recording, excerpts, purpose_or_use)
 
   rulings = rulings_for(archive, recording, purpose_or_use)

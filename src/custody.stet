@@ -265,10 +265,9 @@ pub fn Custody.vacate(edit self, custodian: Str) {
 pub fn Custody.pass_on(edit self, from: Str, heirs: [Text], inheritance: Inheritance) {
   claim succeeds == (old self).may_pass_on(from, heirs)
   claim if fails { identical(self, old self) }
-  claim if succeeds {
-    every heir in heirs { @is_held_by(heir) }
-  }
+  claim if succeeds { has_passed_on(self, old self, from, heirs, inheritance) }
 
+  // Nobody but an heir becomes a custodian.
   claim every person: Text {
     if @is_held_by(person) { heirs.has(person) or (old self).is_held_by(person) }
   }
@@ -278,14 +277,6 @@ pub fn Custody.pass_on(edit self, from: Str, heirs: [Text], inheritance: Inherit
     name == from or (@seats.get(name) is some(now) and now.is_vacant == seat.is_vacant)
   }
 
-  // Each heir is bound by the restrictions of the one they succeed.
-  claim if succeeds {
-    every heir in heirs {
-      @seats[heir].wishes.is_as_strict_as((old @seats)[from].wishes)
-    }
-  }
-
-  claim if succeeds { has_passed_on(self, old self, from, heirs, inheritance) }
   claim every restriction: Restriction {
     if restriction.is_lifted(old self, self) {
       match restriction {
@@ -383,14 +374,6 @@ pub fn Custody.dispute(edit self, claimants: [Text]) {
 pub fn Custody.settle(edit self, custodians: [Text]) {
   claim if fails { identical(self, old self) }
   claim succeeds == (custodians.size > 0 and ((old self).is_disputed() or (old @seats).is_empty()))
-  claim if succeeds {
-    not @is_disputed() and every name in custodians { @is_held_by(name) }
-  }
-
-  claim if succeeds {
-    every name, _ in @seats { custodians.has(name) }
-  }
-
   claim if succeeds { is_settled_on(self, old self, custodians) }
   claim every restriction: Restriction {
     if restriction.is_lifted(old self, self) {
