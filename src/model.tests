@@ -1,6 +1,5 @@
-// A plain model of the rules, which makes up its own events. It has its own catalog, counts days as
-// numbers and looks at one second at a time. random_histories.tests compares the library with it.
-import random { Rng }
+// A plain model of the rules. It has its own catalog, counts days as numbers and looks at one
+// second at a time. random_histories.tests compares the library with it.
 import time { Date }
 import ./archive { Contents, Loan }
 import ./availability { Contact }
@@ -65,6 +64,9 @@ pub data Model {
 }
 
 pub fn date(day: Int) -> Date { march(1).plus_days(day - 1) else panic("a history is short") }
+
+// Returns the model's number for a date. 1 March is day 1.
+pub fn day_of(on: Date) -> Int { on.day_number() - march(1).day_number() + 1 }
 
 fn number_of(purpose: Str) -> Int { purposes.find(purpose) else panic("it's one of the three") }
 
@@ -244,7 +246,92 @@ fn stricter(first: Wish, second: Wish) -> Wish {
   if first is :yes(one) and second is :yes(other) { :yes(min(one, other)) } else { :nothing }
 }
 
-fn Part.pass_on(edit self, at: Int, heirs: [Text]) {
+// Returns whether the event can happen on the model's day. If it can, the model takes it.
+pub fn Model.apply(edit self, event: Event) -> Bool {
+  for edit part in @parts {
+    for place in part.places { part.roll.add((place.name, @day)) }
+  }
+
+  day = @day
+  match event {
+    :permit(name, purpose, person, last) => {
+      through = last.map(day_of) else never_ends
+      day <= through and @part(name).record_wish(person, [purpose], :yes(through))
+    }
+    :withdraw(name, purpose, person) => {
+      named: List<Text> = if purpose is some(one) { [one] } else { @part(name).clan.purposes }
+      @part(name).record_wish(person, named, :no(person, day))
+    }
+    :close(name, term, last) => @part(name).close(term, day, last.map(day_of))
+    :reopen(name, term, asking) => @part(name).reopen(term, asking, day)
+    :death(person) => @record_death(person)
+    :step_down(name, person) => @part(name).step_down(person)
+    :succession(name, from, heirs) => @are_living(heirs) and @part(name).pass_on(from, heirs)
+    :dispute(name, claimants) => {
+      if not @are_living(claimants) { return false }
+      edit part = @part(name)
+      part.claimants = Set.of(part.claimants + claimants).keys()
+      true
+    }
+    :settle(name, chosen) => @are_living(chosen) and @part(name).settle(chosen)
+    :lend(label, tape, asked, purpose_or_use, borrower) => {
+      excerpt = asked else Span { start: 0, end: @tape(tape).seconds }
+      excerpt.end <= @tape(tape).seconds
+        and @lend(label, tape, :excerpt(excerpt), purpose_or_use, borrower)
+    }
+    :lend_passages(label, tape, named, purpose_or_use, borrower) => {
+      own = @names_on(tape)
+      if named.is_empty() or not named.all(name => own.has(name)) { return false }
+      @lend(label, tape, :passages(own.filter(name => named.has(name))), purpose_or_use, borrower)
+    }
+    :take_back(label) => {
+      was_out = @is_out(label)
+      @lent.retain(((out, _)) => out != label)
+      was_out
+    }
+    :accept(clan, use, named) => @hear_clan(clan, use, named)
+    :decline(clan, use) => @hear_clan(clan, use, [])
+  }
+}
+
+fn Model.part(self, name: Str) -> edit Part {
+  @parts.first_where(part => part.name == name) else panic("events name only the model's parts")
+}
+
+// Returns the names of the tape's parts.
+pub fn Model.names_on(self, tape: Str) -> List<Text> {
+  @parts.filter(part => part.tape == tape).map(part => part.name)
+}
+
+fn Model.are_living(self, names: [Text]) -> Bool { names.all(name => not @dead.has(name)) }
+
+fn Model.is_out(self, label: Str) -> Bool { @lent.any(((out, _)) => out == label) }
+
+fn Part.sitting(self, person: Str) -> Int? {
+  @places.find_where(place => place.name == person and not place.is_vacant)
+}
+
+// From here on, each method that returns a Bool does for one kind of event what `apply` does.
+fn Part.record_wish(edit self, person: Str, named: [Text], wish: Wish) -> Bool {
+  at = @sitting(person) else return false
+  if not named.all(purpose => @clan.purposes.has(purpose)) { return false }
+  for purpose in named { @places[at].wishes[number_of(purpose)] = wish }
+  true
+}
+
+fn Part.step_down(edit self, person: Str) -> Bool {
+  at = @sitting(person) else return false
+  @places[at].is_vacant = true
+  true
+}
+
+fn Part.pass_on(edit self, from: Str, heirs: [Text]) -> Bool {
+  at = @places.find_where(place => place.name == from) else return false
+  if not @claimants.is_empty() { return false }
+  if @places.any(place => place.is_vacant and place.name != from and heirs.has(place.name)) {
+    return false
+  }
+
   leaving = @places.remove(at)
   legacy =
     leaving.wishes.map(wish => if @clan.carries_on { wish } else { stricter(wish, :nothing) })
@@ -257,11 +344,14 @@ fn Part.pass_on(edit self, at: Int, heirs: [Text]) {
       @places.push(Place { name: heir, wishes: legacy })
     }
   }
+
+  true
 }
 
-fn Part.settle(edit self, names: [Text]) {
+fn Part.settle(edit self, names: [Text]) -> Bool {
+  if @claimants.is_empty() and not @places.is_empty() { return false }
   @claimants = []
-  if @is_held_by_just(names) { return }
+  if @is_held_by_just(names) { return true }
 
   var next = fresh_places(names)
   for edit place in next {
@@ -273,103 +363,22 @@ fn Part.settle(edit self, names: [Text]) {
   }
 
   @places = next
+  true
 }
 
-pub fn pick(names: [Text], edit rng: Rng) -> Text { names[rng.below(names.size)] }
-
-// Makes up an event, and returns it with whether it can happen. If it can, the model takes it.
-pub fn Model.step(edit self, edit rng: Rng) -> (Event, Bool) {
-  for edit part in @parts {
-    for place in part.places { part.roll.add((place.name, @day)) }
-  }
-
-  named = List.filled_by(1 + rng.below(3), _ => pick(people, edit rng))
-  are_living = named.all(name => not @dead.has(name))
-  day = @day
-  kind = rng.below(56)
-  if kind >= 50 { return @hear_clan(edit rng) }
-  if kind == 0 { return (:death(named[0]), @record_death(named[0])) }
-  if kind < 8 { return @move_copy("copy {rng.below(3)}", edit rng) }
-
-  edit part = @parts[rng.below(@parts.size)]
-  insiders = part.places.map(place => place.name)
-  person = pick(if insiders.is_empty() or rng.below(10) == 0 { people } else { insiders }, edit rng)
-  match kind {
-    8 => {
-      if are_living { part.claimants = Set.of(part.claimants + named).keys() }
-      (:dispute(part.name, named), are_living)
-    }
-    9..=12 => {
-      chosen = if insiders.size > 0 and rng.below(3) == 0 { insiders } else { named }
-      can = chosen.all(name => not @dead.has(name))
-        and (part.claimants.size > 0 or insiders.is_empty())
-      if can { part.settle(chosen) }
-      (:settle(part.name, chosen), can)
-    }
-    13..=17 => {
-      at = insiders.find(person) else return (:succession(part.name, person, named), false)
-      can = are_living and part.claimants.is_empty() and not part.places.any(place => {
-        place.is_vacant and place.name != person and named.has(place.name)
-      })
-
-      if can { part.pass_on(at, named) }
-      (:succession(part.name, person, named), can)
-    }
-    18..=19 => part.close(day, edit rng)
-    20..=23 => {
-      asking = if insiders.is_empty() or rng.below(3) == 0 { named } else { insiders }
-      part.reopen(asking, day, edit rng)
-    }
-    else => part.speak(person, day, edit rng)
-  }
-}
-
-fn Part.close(edit self, day: Int, edit rng: Rng) -> (Event, Bool) {
-  name = pick(terms, edit rng)
-  last: Int? = if rng.below(2) == 0 { day - 1 + rng.below(8) } else { none }
-  event = Event.close(@name, name, last.map(through => date(through)))
-  term = @clan.terms.first_where(term => term.name == name) else return (event, false)
+fn Part.close(edit self, name: Str, day: Int, last: Int?) -> Bool {
+  term = @clan.terms.first_where(term => term.name == name) else return false
   rest = Rest { term: name, from: day, through: last else term.rest(day).through }
-  if rest.through >= day { @rests.push(rest) }
-  (event, rest.through >= day)
+  if rest.through < day { return false }
+  @rests.push(rest)
+  true
 }
 
-fn Part.reopen(edit self, asking: [Text], day: Int, edit rng: Rng) -> (Event, Bool) {
-  term = pick(if @rests.is_empty() { terms } else { @rests.map(rest => rest.term) }, edit rng)
-  can = @rests.any(rest => rest.term == term and day <= rest.through)
-    and @has_voice()
-    and @is_held_by_just(asking)
-  if can { @rests.retain(rest => rest.term != term) }
-  (:reopen(@name, term, asking), can)
-}
-
-// The person steps down, withdraws or permits, which only a sitting custodian can do.
-fn Part.speak(edit self, person: Str, day: Int, edit rng: Rng) -> (Event, Bool) {
-  at = @places.find_where(place => place.name == person and not place.is_vacant)
-  purpose_or_use = pick(if rng.below(4) == 0 { purposes + uses } else { @clan.purposes }, edit rng)
-  kind = rng.below(26)
-  if kind == 0 {
-    if at is some(place) { @places[place].is_vacant = true }
-    return (:step_down(@name, person), at is not none)
-  }
-
-  last = if rng.below(3) == 0 { day - 1 + rng.below(8) } else { never_ends }
-  wish: Wish = if kind <= 4 { :no(person, day) } else { :yes(last) }
-  named: List<Text> = if kind == 1 { @clan.purposes } else { [purpose_or_use] }
-  event: Event = match kind {
-    1 => :withdraw(@name, none, person)
-    2..=4 => :withdraw(@name, purpose_or_use, person)
-    else => :permit(@name, purpose_or_use, person, last_date(last))
-  }
-
-  place = at else return (event, false)
-  if not named.all(one => @clan.purposes.has(one)) { return (event, false) }
-  if wish is :yes(through) and through < day { return (event, false) }
-  for purpose, name in purposes {
-    if named.has(name) { @places[place].wishes[purpose] = wish }
-  }
-
-  (event, true)
+fn Part.reopen(edit self, term: Str, asking: [Text], day: Int) -> Bool {
+  if not @rests.any(rest => rest.term == term and day <= rest.through) { return false }
+  if not @has_voice() or not @is_held_by_just(asking) { return false }
+  @rests.retain(rest => rest.term != term)
+  true
 }
 
 fn Model.record_death(edit self, person: Str) -> Bool {
@@ -387,64 +396,11 @@ fn Model.record_death(edit self, person: Str) -> Bool {
   true
 }
 
-// A community accepts or declines a use. Now and then, the entry has a wrong name in it.
-fn Model.hear_clan(edit self, edit rng: Rng) -> (Event, Bool) {
-  clan = @clans[rng.below(@clans.size)]
-  use = pick(if rng.below(10) == 0 { purposes } else { uses }, edit rng)
-  offered = if rng.below(10) == 0 { purposes + uses + terms } else { clan.purposes }
-  named = List.filled_by(rng.below(5), _ => pick(offered, edit rng))
-  can = uses.has(use) and named.all(term => clan.purposes.has(term))
-  if can {
-    @sayings.push(Saying { clan: clan.name, use, on: @day, terms: named })
-  }
-
-  (if named.is_empty() { :decline(clan.name, use) } else { :accept(clan.name, use, named) }, can)
-}
-
-fn Model.move_copy(edit self, label: Str, edit rng: Rng) -> (Event, Bool) {
-  is_out = @lent.any(((out, _)) => out == label)
-  if rng.below(3) == 0 {
-    @lent.retain(((out, _)) => out != label)
-    return (:take_back(label), is_out)
-  }
-
-  tape = @tapes[rng.below(@tapes.size)]
-  (purpose_or_use, borrower) = (pick(purposes + uses, edit rng), "school {rng.below(9)}")
-  can_lend = not is_out and @knows_purpose_or_use(tape, purpose_or_use)
-  if rng.below(2) == 0 {
-    own = @parts.filter(part => part.tape == tape.name).map(part => part.name)
-    choices = if own.is_empty() or rng.below(10) == 0 {
-      @parts.map(part => part.name) + ["typo"]
-    } else {
-      own
-    }
-
-    count = if rng.below(10) == 0 { 0 } else { 1 + rng.below(4) }
-    named = List.filled_by(count, _ => pick(choices, edit rng))
-    can = can_lend and count > 0 and named.all(name => own.has(name))
-    if can {
-      @lend(
-        label,
-        tape.name,
-        :passages(own.filter(name => named.has(name))),
-        purpose_or_use,
-        borrower,
-      )
-    }
-
-    return (:lend_passages(label, tape.name, named, purpose_or_use, borrower), can)
-  }
-
-  start = rng.below(tape.seconds)
-  part = Span { start, end: start + 1 + rng.below(1 + tape.seconds / 3) }
-  asked: Span? = if rng.below(5) == 0 { none } else { part }
-  excerpt = asked else Span { start: 0, end: tape.seconds }
-  can = can_lend and excerpt.end <= tape.seconds
-  if can {
-    @lend(label, tape.name, :excerpt(excerpt), purpose_or_use, borrower)
-  }
-
-  (:lend(label, tape.name, asked, purpose_or_use, borrower), can)
+fn Model.hear_clan(edit self, name: Str, use: Str, named: [Text]) -> Bool {
+  clan = @clans.first_where(clan => clan.name == name) else panic("only the model's clans speak")
+  if not uses.has(use) or not named.all(term => clan.purposes.has(term)) { return false }
+  @sayings.push(Saying { clan: name, use, on: @day, terms: named })
+  true
 }
 
 fn Model.lend(
@@ -454,11 +410,9 @@ fn Model.lend(
   take contents: Contents,
   purpose_or_use: Str,
   borrower: Str,
-) {
-  @lent.push(
-    (
-      label,
-      Loan { recording: tape, contents, purpose: purpose_or_use, borrower, lent_on: date(@day) },
-    )
-  )
+) -> Bool {
+  if @is_out(label) or not @knows_purpose_or_use(@tape(tape), purpose_or_use) { return false }
+  loan = Loan { recording: tape, contents, purpose: purpose_or_use, borrower, lent_on: date(@day) }
+  @lent.push((label, loan))
+  true
 }

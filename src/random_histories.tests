@@ -5,9 +5,8 @@ import ./availability { Availability, Contact, availability }
 import ./catalog { Catalog, ClosureTerm, Passage }
 import ./event { Event }
 import ./history { Entry, History }
-import ./model {
-  Clan, Model, Part, Tape, Term, date, fresh_places, people, pick, purposes, terms, uses,
-}
+import ./model { Clan, Model, Part, Tape, Term, date, fresh_places, people, purposes, uses }
+import ./model_draws { random_model, step }
 import ./recall { recalls }
 import ./sample { sample_catalog }
 import ./span { Span }
@@ -41,39 +40,6 @@ fn sample_model() -> Model {
 
 fn on_tape(name: Str, start: Int, end: Int, clan: Clan, custodians: [Text]) -> Part {
   Part { name, tape: "tape", start, end, clan, places: fresh_places(custodians) }
-}
-
-// Three communities with terms of their own, and up to three short recordings that share up to five
-// passages. A recording may have no passage, and a passage may have no custodian.
-pub fn random_model(edit rng: Rng) -> Model {
-  clans = ["Hill", "Bay", "Cape"].map(name => random_clan(name, edit rng))
-  tapes = List.filled_by(1 + rng.below(3), i => {
-    Tape { name: "tape {i}", clan: clans[rng.below(3)], seconds: 1 + rng.below(12) }
-  })
-
-  parts = List.filled_by(1 + rng.below(5), i => {
-    tape = tapes[rng.below(tapes.size)]
-    start = if rng.below(2) == 0 { 0 } else { rng.below(tape.seconds) }
-    end = if rng.below(2) == 0 { tape.seconds } else { start + 1 + rng.below(tape.seconds - start) }
-    places = fresh_places(List.filled_by(rng.below(4), _ => pick(people, edit rng)))
-    Part { name: "part {i}", tape: tape.name, start, end, clan: clans[rng.below(3)], places }
-  })
-
-  Model { clans, tapes, parts }
-}
-
-fn random_clan(name: Str, edit rng: Rng) -> Clan {
-  own_terms = terms.filter(_ => rng.below(4) > 0).map(term => {
-    days: Int? = if rng.below(4) == 0 { none } else { 1 + rng.below(5) }
-    Term { name: term, days, is_mourning: rng.below(2) == 0 }
-  })
-
-  own_purposes = Set.of(List.filled_by(3, _ => pick(purposes, edit rng))).keys()
-  meanings = Map.of(own_purposes, purpose => {
-    (purpose, pick(["any {purpose}", "Any {purpose}", "{name} {purpose}"], edit rng))
-  })
-
-  Clan { name, carries_on: rng.below(2) == 0, purposes: own_purposes, terms: own_terms, meanings }
 }
 
 pub fn catalog_of(model: Model) -> Catalog {
@@ -169,7 +135,7 @@ fn compare_each_day(
     archive.advance_to(date(day))
     var today = List<Entry>()
     for _ in 0..rng.below(10) {
-      (event, can_happen) = model.step(edit rng)
+      (event, can_happen) = step(edit model, edit rng)
       if can_happen {
         archive.apply(event)
         today.push(Entry { on: date(day), event })
@@ -205,10 +171,10 @@ test "so does a random history of a random catalog" (seed: u64) {
 test "so does a history of three crowded days, after each death" (seed: u64) {
   var rng = random.new(seed), model = random_model(edit rng)
   var archive = Archive.new(catalog_of(model), date(1))
-  for step in 0..150 {
-    model.day = 1 + step / 50
+  for count in 0..150 {
+    model.day = 1 + count / 50
     archive.advance_to(date(model.day))
-    (event, can_happen) = model.step(edit rng)
+    (event, can_happen) = step(edit model, edit rng)
     if can_happen { archive.apply(event) }
     if event is :death(_) { expect_same(archive, model) }
   }
@@ -288,10 +254,10 @@ test "the random histories reach the rare cases" {
   var seen = Set<Text>()
   for seed in 0..40 {
     var rng = random.new(u64(seed)), model = random_model(edit rng)
-    for step in 0..100 {
-      model.day = 1 + step / 4
+    for count in 0..100 {
+      model.day = 1 + count / 4
       before = model
-      (event, can_happen) = model.step(edit rng)
+      (event, can_happen) = step(edit model, edit rng)
       if can_happen { seen.extend(rarities(event, before)) }
     }
   }

@@ -3,8 +3,9 @@ import random { Rng }
 import time { Date }
 import ./event { Event }
 import ./history { Entry }
-import ./model { Clan, Model, Tape, date, people, pick, purposes, uses }
-import ./random_histories { catalog_of, random_model }
+import ./model { Clan, Model, Tape, date, day_of, people, purposes, uses }
+import ./model_draws { live, pick, random_model, step }
+import ./random_histories { catalog_of }
 import ./register { Mistake, read_register }
 import ./report { availability_report, recall_report, uses_report }
 
@@ -68,18 +69,6 @@ fn words_for(event: Event) -> Text {
   }
 }
 
-// Takes some steps, four to a day, and returns the entries that could happen.
-fn Model.live(edit self, steps: Int, edit rng: Rng) -> List<Entry> {
-  var entries = List<Entry>()
-  for step in 0..steps {
-    @day = 1 + step / 4
-    (event, can_happen) = @step(edit rng)
-    if can_happen { entries.push(Entry { on: date(@day), event }) }
-  }
-
-  entries
-}
-
 fn line_for(entry: Entry) -> Text { "{entry.on} {words_for(entry.event)}" }
 
 pub fn file_of(lines: [Text]) -> Text { lines.join("\n") + "\n" }
@@ -121,7 +110,7 @@ pub data Drawn { lines: List<Text>, entries: Map<Int, Entry>, model: Model }
 // A register of up to 25 days that are mixed up, with empty lines and comments among its entries.
 pub fn shuffled_register(edit rng: Rng) -> Drawn {
   var model = random_model(edit rng), lines = declarations(model), entries = Map<Int, Entry>()
-  history = model.live(rng.below(100), edit rng)
+  history = live(edit model, rng.below(100), edit rng)
   for entry in arranged(history, size => rng.below(size + 1)) {
     if rng.below(4) == 0 { lines.push(pick(["", "# 2062-01-12 death Lei"], edit rng)) }
     lines.push(line_for(entry))
@@ -148,7 +137,7 @@ pub fn Drawn.stray_deaths(self, day: Date) -> List<Text> {
   var found = List<Text>()
   for number, entry in @entries {
     :death(person) = entry.event else continue
-    had_place = @model.parts.any(part => part.roll.has((person, entry.on.day)))
+    had_place = @model.parts.any(part => part.roll.has((person, day_of(entry.on))))
     if entry.on <= day and not had_place { found.push("line {number}: {person}, dated {entry.on}") }
   }
 
@@ -193,7 +182,7 @@ test "the random registers fill each of check's lists" {
 test "a random register reads back as its catalog and entries" (seed: u64) {
   var rng = random.new(seed), model = random_model(edit rng)
   start = model
-  entries = model.live(100, edit rng)
+  entries = live(edit model, 100, edit rng)
   history = read_register(file_of(register_lines(start, entries)))
   expect history.catalog == catalog_of(start)
   expect history.entries == entries
@@ -202,9 +191,9 @@ test "a random register reads back as its catalog and entries" (seed: u64) {
 test "an entry that can't have happened stops the reading, at its line" (seed: u64) {
   var rng = random.new(seed), model = random_model(edit rng)
   start = model
-  var lines = register_lines(start, model.live(rng.below(100), edit rng))
+  var lines = register_lines(start, live(edit model, rng.below(100), edit rng))
   loop {
-    (event, can_happen) = model.step(edit rng)
+    (event, can_happen) = step(edit model, edit rng)
     lines.push("{date(model.day)} {words_for(event)}")
     if not can_happen { break }
   }
@@ -219,8 +208,8 @@ test "the first no that's below a later yes is refused, and nothing else is" (se
   var rng = random.new(seed), model = random_model(edit rng)
   start = declarations(model)
   ranks = List.filled_by(26, _ => rng.below(100))
-  history = model.live(rng.below(100), edit rng)
-  var entries = history.sorted_by(entry => ranks[entry.on.day])
+  history = live(edit model, rng.below(100), edit rng)
+  var entries = history.sorted_by(entry => ranks[day_of(entry.on)])
   loop {
     text = file_of(start + entries.map(line_for))
     (above, below) = first_pair_out_of_order(entries) else {
@@ -337,7 +326,7 @@ fn expect_meanings(page: Str, model: Model, tape: Tape, purpose_or_use: Str) {
 test "what's printed for a random register is what the model says" (seed: u64) {
   var rng = random.new(seed), model = random_model(edit rng)
   start = model
-  text = file_of(register_lines(start, model.live(rng.below(100), edit rng)))
+  text = file_of(register_lines(start, live(edit model, rng.below(100), edit rng)))
   archive = read_register(text).on(date(model.day))
   for tape in model.tapes {
     for name in purposes + uses {
@@ -378,7 +367,7 @@ fn expected_stance(model: Model, clan: Clan, use: Str) -> Text {
 test "the uses of a random register are printed as the model says" (seed: u64) {
   var rng = random.new(seed), model = random_model(edit rng)
   start = model
-  text = file_of(register_lines(start, model.live(rng.below(100), edit rng)))
+  text = file_of(register_lines(start, live(edit model, rng.below(100), edit rng)))
   var expected = "Uses on {date(model.day)}\n"
   for use in uses {
     expected.add("\n{use} means: any {use}\n")
