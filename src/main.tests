@@ -3,7 +3,9 @@ import random
 import tasks
 import server/scenarios { CommandResult, run_command, start_command, write_file }
 import ./model { date }
-import ./random_registers { file_of, shuffled_register }
+import ./model_draws { shuffled_register }
+import ./model_pages { ambiguous_loans, deaths_without_place, not_yet_in_effect }
+import ./model_writing { file_of }
 import ./register { Mistake, read_register }
 
 const sample: [u8] = embed "../sample/register.txt"
@@ -626,9 +628,9 @@ test "each of check's lists has all that belongs there, and nothing else" (seed:
   var rng = random.new(seed)
   register = shuffled_register(edit rng)
   day = date(rng.below(27))
-  lists = listed("Not yet in effect on {day}", register.waiting(day))
-    + listed("Deaths that reached no passage", register.stray_deaths(day))
-    + listed("Copies out for a word with different meanings", register.doubtful_copies(day))
+  lists = listed("Not yet in effect on {day}", not_yet_in_effect(register, day))
+    + listed("Deaths that reached no passage", deaths_without_place(register, day))
+    + listed("Copies out for a word with different meanings", ambiguous_loans(register, day))
   with_tool(() => {
     write_file("register", file_of(register.lines))
     checked = run_command("check register --on {day}")

@@ -1,5 +1,12 @@
 // A plain model of the rules. It has its own catalog, counts days as numbers and looks at one
-// second at a time. random_histories.tests compares the library with it.
+// second at a time. The random tests are laid out like this:
+//
+//     model             takes events, and gives the answers that the library should
+//     model_draws       draws catalogs, events and registers
+//     model_writing     writes them as the library takes them
+//     model_pages       works out what should be printed
+//     random_histories  compares the library's answers with the model's
+//     random_registers  compares what's read and printed
 import time { Date }
 import ./archive { Contents, Loan }
 import ./availability { Contact }

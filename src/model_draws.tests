@@ -1,10 +1,11 @@
-// Draws the random catalogs and events that the model and the library are both given. Some events
-// can't happen, since a refusal has to be compared too.
+// Draws the random catalogs, events and registers that the model and the library are both given.
+// Some events can't happen, since a refusal has to be compared too.
 import random { Rng }
 import time { Date }
 import ./event { Event }
 import ./history { Entry }
 import ./model { Clan, Model, Part, Tape, Term, date, fresh_places, people, purposes, terms, uses }
+import ./model_writing { arranged, declarations, line_for }
 import ./span { Span }
 
 // The weights decide which cases the histories reach, so after changing one, run the test "the
@@ -190,4 +191,20 @@ fn random_passages(model: Model, tape: Tape, edit rng: Rng) -> List<Text> {
 
   count = if one_in(10, edit rng) { 0 } else { 1 + rng.below(4) }
   List.filled_by(count, _ => pick(choices, edit rng))
+}
+
+// `entries` are by their line numbers, and `model` has lived through all of them.
+pub data DrawnRegister { lines: List<Text>, entries: Map<Int, Entry>, model: Model }
+
+// A register of up to 25 days that are mixed up, with empty lines and comments among its entries.
+pub fn shuffled_register(edit rng: Rng) -> DrawnRegister {
+  var model = random_model(edit rng), lines = declarations(model), entries = Map<Int, Entry>()
+  history = live(edit model, rng.below(100), edit rng)
+  for entry in arranged(history, size => rng.below(size + 1)) {
+    if one_in(4, edit rng) { lines.push(pick(["", "# 2062-01-12 death Lei"], edit rng)) }
+    lines.push(line_for(entry))
+    entries[lines.size] = entry
+  }
+
+  DrawnRegister { lines, entries, model }
 }

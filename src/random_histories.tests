@@ -2,14 +2,14 @@
 import random { Rng }
 import ./archive { Archive, Loan }
 import ./availability { Availability, Contact, availability }
-import ./catalog { Catalog, ClosureTerm, Passage }
+import ./catalog { Catalog }
 import ./event { Event }
 import ./history { Entry, History }
-import ./model { Clan, Model, Part, Tape, Term, date, fresh_places, people, purposes, uses }
+import ./model { Clan, Model, Part, Tape, Term, date, fresh_places, purposes, uses }
 import ./model_draws { random_model, step }
+import ./model_writing { catalog_of }
 import ./recall { recalls }
 import ./sample { sample_catalog }
-import ./span { Span }
 
 // The model's own copy of the sample catalog.
 fn sample_model() -> Model {
@@ -40,46 +40,6 @@ fn sample_model() -> Model {
 
 fn on_tape(name: Str, start: Int, end: Int, clan: Clan, custodians: [Text]) -> Part {
   Part { name, tape: "tape", start, end, clan, places: fresh_places(custodians) }
-}
-
-pub fn catalog_of(model: Model) -> Catalog {
-  var catalog = Catalog.new()
-  for clan in model.clans {
-    catalog.add_community(
-      clan.name,
-      "{clan.name} council",
-      if clan.carries_on { :carry_on } else { :lapse },
-    )
-    for purpose in clan.purposes {
-      catalog.add_purpose(clan.name, purpose, clan.meanings[purpose])
-    }
-
-    for term in clan.terms {
-      meaning = "{clan.name} {term.name}"
-      catalog.add_closure(clan.name, term.name, ClosureTerm {
-        meaning,
-        usual_days: term.days,
-        is_mourning: term.is_mourning,
-      })
-    }
-  }
-
-  for use in uses { catalog.add_use(use, "any {use}") }
-  for person in people { catalog.add_person(person, "{person}'s house") }
-  for tape in model.tapes {
-    catalog.add_recording(tape.name, tape.clan.name, tape.seconds, "Songs")
-  }
-
-  for part in model.parts {
-    catalog.add_passage(part.name, Passage {
-      recording: part.tape,
-      span: Span { start: part.start, end: part.end },
-      community: part.clan.name,
-      first_custodians: part.places.map(place => place.name),
-    })
-  }
-
-  catalog
 }
 
 fn expect_answer(found: Availability, model: Model, tape: Tape, held: [Int], purpose_or_use: Str) {
@@ -159,7 +119,7 @@ test "a random history gives the model's answers on each of its days" (seed: u64
   expect_same(History.new(sample_catalog(), entries).on(date(past.day)), past)
 }
 
-test "so does a random history of a random catalog" (seed: u64) {
+test "a random history of a random catalog gives the model's answers on each day" (seed: u64) {
   var rng = random.new(seed)
   model = random_model(edit rng)
   (entries, days) = compare_each_day(model, catalog_of(model), edit rng)
@@ -168,7 +128,7 @@ test "so does a random history of a random catalog" (seed: u64) {
 }
 
 // Deaths are rare, so a short day seldom has one of someone whose place has just changed hands.
-test "so does a history of three crowded days, after each death" (seed: u64) {
+test "a history of three crowded days gives the model's answers after each death" (seed: u64) {
   var rng = random.new(seed), model = random_model(edit rng)
   var archive = Archive.new(catalog_of(model), date(1))
   for count in 0..150 {
