@@ -2,29 +2,31 @@
 import random
 import tasks
 import server/scenarios { CommandResult, run_command, start_command, write_file }
+import ./command/registers { lent_tape, sample_register, tape_with_overlap, tape_with_pauses }
 import ./model { date }
 import ./model_draws { shuffled_register }
 import ./model_pages { ambiguous_loans, deaths_without_place, not_yet_in_effect }
 import ./model_writing { file_of }
 import ./register { Mistake, read_register }
 
-const sample: [u8] = embed "../sample/register.txt"
-
-fn with_tool(scene: fn()) {
+// Runs the scene on a machine that has the command, and this text in a file named register.
+pub fn with_register(register: Str, scene: fn()) {
   scenarios.run(main, autostart: false, () => {
-    write_file("register", sample)
+    write_file("register", register)
     scene()
   })
 }
 
-fn expect_output(arguments: Str, lines: Str) {
-  with_tool(() => {
+// The command prints just these lines, and exits with 0.
+pub fn expect_output(register: Str, arguments: Str, lines: Str) {
+  with_register(register, () => {
     expect run_command(arguments) == CommandResult { stdout: "{lines}\n" }
   })
 }
 
 test "check counts what's in the register, and lists the copy lent for skul" with scenarios {
   expect_output(
+    sample_register,
     "check register",
     """
       The register is in order: 1 recording, 3 passages and 15 entries.
@@ -37,6 +39,7 @@ test "check counts what's in the register, and lists the copy lent for skul" wit
 
 test "mourning goes on after the succession" with scenarios {
   expect_output(
+    sample_register,
     "available register tape-14 skul --on 2026-03-01",
     """
       tape-14 (An evening of stories and songs) for skul on 2026-03-01
@@ -59,6 +62,7 @@ test "mourning goes on after the succession" with scenarios {
 
 test "an inherited withdrawal, an expired permission and a dispute" with scenarios {
   expect_output(
+    sample_register,
     "available register tape-14 redio --on 2026-06-01",
     """
       tape-14 (An evening of stories and songs) for redio on 2026-06-01
@@ -88,6 +92,7 @@ test "an inherited withdrawal, an expired permission and a dispute" with scenari
 
 test "the sample's use counts as a different term in each community" with scenarios {
   expect_output(
+    sample_register,
     "available register tape-14 lesson --on 2025-08-01",
     """
       tape-14 (An evening of stories and songs) for lesson on 2025-08-01
@@ -110,8 +115,13 @@ test "the sample's use counts as a different term in each community" with scenar
 }
 
 test "a withdrawal recalls the copy lent for that purpose, from that day on" with scenarios {
-  expect_output("recall register --on 2025-09-19", "0 copies to recall on 2025-09-19, of 2 out")
   expect_output(
+    sample_register,
+    "recall register --on 2025-09-19",
+    "0 copies to recall on 2025-09-19, of 2 out",
+  )
+  expect_output(
+    sample_register,
     "recall register --on 2025-09-20",
     """
       1 copy to recall on 2025-09-20, of 2 out
@@ -127,7 +137,7 @@ test "a withdrawal recalls the copy lent for that purpose, from that day on" wit
 }
 
 test "a death recalls every copy that's out, and names the community to ask" with scenarios {
-  with_tool(() => {
+  with_register(sample_register, () => {
     lines = run_command("recall register --on 2026-01-12").stdout.lines().map(line => "{line}")
     expect lines.filter(line => line.starts_with("Recall"))
       == ["Recall usb-1 from Hilltop School", "Recall cd-7 from Island Radio"]
@@ -137,13 +147,12 @@ test "a death recalls every copy that's out, and names the community to ask" wit
 }
 
 test "an unknown custodian, a closure with no end and several claimants" with scenarios {
-  with_tool(() => {
-    more = """
-      passage opening tape-14 0:00-0:30 Saltwater
-      2026-09-01 close yam-song tabu
-      2026-09-02 dispute canoe-song by Kalo Tari
-      """
-    write_file("register", concat([sample, more, "\n"]))
+  register = sample_register + file_of([
+    "passage opening tape-14 0:00-0:30 Saltwater",
+    "2026-09-01 close yam-song tabu",
+    "2026-09-02 dispute canoe-song by Kalo Tari",
+  ])
+  with_register(register, () => {
     page = run_command("available register tape-14 skul --on 2026-09-02").stdout
     expect page.ends_with("""
       Why passages are closed
@@ -159,37 +168,14 @@ test "an unknown custodian, a closure with no end and several claimants" with sc
   })
 }
 
-// Lei holds two songs, and a school has a copy of both. The next line is the 13th.
-const two_songs = """
-  community Hill ask "the chiefs" permissions carry-on
-  purpose Hill skul "played in school"
-  mourning Hill sori "songs rest" 100 days
-  person Lei "upper village"
-  person Sera "by the church"
-  person Tari "the clinic"
-  recording tape Hill 10:00 Songs
-  passage eel tape 0:00-6:00 Hill Lei
-  passage yam tape 6:00-10:00 Hill Lei
-  2025-02-03 permit eel skul by Lei
-  2025-02-03 permit yam skul by Lei
-  2025-04-01 lend usb tape for skul to School
-  """
-
-fn expect_output_after(entries: [Str], arguments: Str, lines: Str) {
-  with_tool(() => {
-    write_file("register", "{two_songs}\n{entries.join("\n")}\n")
-    expect run_command(arguments) == CommandResult { stdout: "{lines}\n" }
-  })
-}
-
 test "a death recalls a copy, before or after that day's successions" with scenarios {
-  var entries: List<Str> = [
+  var entries: List<Text> = [
     "2026-01-12 succession eel from Lei to Sera",
     "2026-01-12 succession yam from Lei to Sera",
   ]
   entries.insert(each(0..3), "2026-01-12 death Lei")
-  expect_output_after(
-    entries,
+  expect_output(
+    lent_tape + file_of(entries),
     "recall register --on 2026-01-13",
     """
       1 copy to recall on 2026-01-13, of 1 out
@@ -206,12 +192,12 @@ test "a death recalls a copy, before or after that day's successions" with scena
 }
 
 test "a place that was passed on the day before a death begins no mourning" with scenarios {
-  expect_output_after(
-    [
+  expect_output(
+    lent_tape + file_of([
       "2026-01-11 succession eel from Lei to Sera",
       "2026-01-12 succession yam from Lei to Tari",
       "2026-01-12 death Lei",
-    ],
+    ]),
     "available register tape skul --on 2026-04-21",
     """
       tape (Songs) for skul on 2026-04-21
@@ -230,14 +216,14 @@ test "a place that was passed on the day before a death begins no mourning" with
 }
 
 test "a place that was gained on the day of a death is mourned once, kept or not" with scenarios {
-  expect_output_after(
-    [
+  expect_output(
+    lent_tape + file_of([
       "2026-01-12 succession eel from Lei to Sera",
       "2026-01-12 succession eel from Sera to Tari",
       "2026-01-12 succession yam from Lei to Sera",
       "2026-01-12 succession yam from Sera to Sera Tari",
       "2026-01-12 death Sera",
-    ],
+    ]),
     "available register tape skul --on 2026-01-12",
     """
       tape (Songs) for skul on 2026-01-12
@@ -260,14 +246,14 @@ test "a place that was gained on the day of a death is mourned once, kept or not
 
 test "so is a vacant place that was filled that day, and one that a settlement took"
     with scenarios {
-  expect_output_after(
-    [
+  expect_output(
+    lent_tape + file_of([
       "2025-06-01 step-down eel by Lei",
       "2025-07-01 dispute yam by Tari",
       "2026-01-12 succession eel from Lei to Sera",
       "2026-01-12 settle yam on Tari",
       "2026-01-12 death Lei",
-    ],
+    ]),
     "available register tape skul --on 2026-02-01",
     """
       tape (Songs) for skul on 2026-02-01
@@ -289,13 +275,13 @@ test "so is a vacant place that was filled that day, and one that a settlement t
 }
 
 test "mourning for a place that was passed on is lifted like any other" with scenarios {
-  expect_output_after(
-    [
+  expect_output(
+    lent_tape + file_of([
       "2026-01-12 succession eel from Lei to Sera",
       "2026-01-12 succession yam from Lei to Tari",
       "2026-01-12 death Lei",
       "2026-02-01 reopen eel sori by Sera",
-    ],
+    ]),
     "available register tape skul --on 2026-02-01",
     """
       tape (Songs) for skul on 2026-02-01
@@ -314,57 +300,26 @@ test "mourning for a place that was passed on is lifted like any other" with sce
 }
 
 test "one reopen ends the mourning for two people, unless a close follows it" with scenarios {
-  entries = """
-    2026-01-12 succession eel from Lei to Sera
-    2026-01-12 death Lei
-    2026-02-01 succession eel from Sera to Tari
-    2026-02-01 death Sera
-    2026-03-01 reopen eel sori by Tari
-    """
-  with_tool(() => {
-    question = "available register tape skul --on 2026-03-01"
-    write_file("register", "{two_songs}\n{entries}\n")
+  register = lent_tape + file_of([
+    "2026-01-12 succession eel from Lei to Sera",
+    "2026-01-12 death Lei",
+    "2026-02-01 succession eel from Sera to Tari",
+    "2026-02-01 death Sera",
+    "2026-03-01 reopen eel sori by Tari",
+  ])
+  question = "available register tape skul --on 2026-03-01"
+  with_register(register, () => {
     expect run_command(question).stdout.contains("0:00-6:00   open\n")
+  })
 
-    write_file("register", "{two_songs}\n{entries}\n2026-03-01 close eel sori through 2026-05-11\n")
+  with_register(register + "2026-03-01 close eel sori through 2026-05-11\n", () => {
     expect run_command(question).stdout.contains("eel: sori from 2026-03-01 through 2026-05-11")
   })
 }
 
-// Hill and Bay have different words for a lesson, and their passages overlap. The next line is the
-// 20th.
-const two_communities = """
-  community Hill ask "the chiefs" permissions carry-on
-  purpose Hill skul "played in school"
-  purpose Hill redio "on the radio"
-  purpose Hill kopi "kept by the listener"
-  mourning Hill sori "songs rest" 100 days
-  community Bay ask "the fieldworker" permissions lapse
-  purpose Bay tijim "taught to children"
-  closure Bay tabu "set apart"
-  use lesson "played to a class"
-  person Lei "upper village"
-  person Sera "by the church"
-  person Tari "the clinic"
-  person Vira "Friday boat"
-  recording tape Hill 10:00 Songs
-  passage eel tape 0:00-6:00 Hill Lei Tari
-  passage canoe tape 5:00-10:00 Bay Vira
-  2025-02-03 permit eel skul by Lei
-  2025-02-03 permit eel skul by Tari
-  2025-02-03 permit canoe tijim by Vira
-  """
-
-fn expect_answer_after(entries: [Str], arguments: Str, lines: Str) {
-  with_tool(() => {
-    write_file("register", "{two_communities}\n{entries.join("\n")}\n")
-    expect run_command(arguments) == CommandResult { stdout: "{lines}\n" }
-  })
-}
-
 test "a community is asked about a purpose that it lacks, and not its custodians" with scenarios {
-  expect_answer_after(
-    [],
+  expect_output(
+    tape_with_overlap,
     "available register tape skul --on 2026-03-01",
     """
       tape (Songs) for skul on 2026-03-01
@@ -384,8 +339,9 @@ test "a community is asked about a purpose that it lacks, and not its custodians
 }
 
 test "an overlap opens for a use that each community accepts in its own word" with scenarios {
-  expect_answer_after(
-    ["2025-03-01 accept Hill lesson as skul", "2025-03-01 accept Bay lesson as tijim"],
+  expect_output(
+    tape_with_overlap
+      + file_of(["2025-03-01 accept Hill lesson as skul", "2025-03-01 accept Bay lesson as tijim"]),
     "available register tape lesson --on 2025-03-01",
     """
       tape (Songs) for lesson on 2025-03-01
@@ -400,13 +356,13 @@ test "an overlap opens for a use that each community accepts in its own word" wi
 
 test "each custodian's reasons for a use name their terms, and an accept waits for its day"
     with scenarios {
-  expect_answer_after(
-    [
+  expect_output(
+    tape_with_overlap + file_of([
       "2025-03-01 accept Hill lesson as kopi skul kopi",
       "2025-04-01 withdraw eel skul by Tari",
       "2025-04-01 permit eel kopi by Lei through 2025-12-31",
       "2026-01-02 accept Bay lesson as tijim",
-    ],
+    ]),
     "available register tape lesson --on 2026-01-01",
     """
       tape (Songs) for lesson on 2026-01-01
@@ -434,15 +390,15 @@ test "each custodian's reasons for a use name their terms, and an accept waits f
 }
 
 test "a decline recalls the copies that hold that community's passages" with scenarios {
-  expect_answer_after(
-    [
+  expect_output(
+    tape_with_overlap + file_of([
       "2025-03-01 accept Hill lesson as skul",
       "2025-03-01 accept Bay lesson as tijim",
       "2025-04-01 lend usb tape for lesson to School",
       "2025-04-01 lend cd tape 0:00-5:00 for lesson to College",
       "2026-01-20 close canoe tabu",
       "2026-02-01 decline Bay lesson",
-    ],
+    ]),
     "recall register --on 2026-02-01",
     """
       1 copy to recall on 2026-02-01, of 2 out
@@ -460,15 +416,15 @@ test "a decline recalls the copies that hold that community's passages" with sce
 
 test "an inherited withdrawal of a left-out term closes a passage, even after a decline"
     with scenarios {
-  expect_answer_after(
-    [
+  expect_output(
+    tape_with_overlap + file_of([
       "2025-03-01 accept Bay lesson as tijim",
       "2025-03-01 accept Hill lesson as redio kopi",
       "2025-05-01 withdraw eel redio by Lei",
       "2025-06-01 succession eel from Lei to Sera",
       "2025-07-01 decline Hill lesson",
       "2025-08-01 accept Hill lesson as skul",
-    ],
+    ]),
     "available register tape lesson --on 2026-03-01",
     """
       tape (Songs) for lesson on 2026-03-01
@@ -492,14 +448,14 @@ test "an inherited withdrawal of a left-out term closes a passage, even after a 
 
 test "a permission lifts the withdrawal of a left-out term, even once it has run out"
     with scenarios {
-  expect_answer_after(
-    [
+  expect_output(
+    tape_with_overlap + file_of([
       "2025-03-01 accept Bay lesson as tijim",
       "2025-03-01 accept Hill lesson as redio skul",
       "2025-05-01 withdraw eel redio by Lei",
       "2025-08-01 accept Hill lesson as skul",
       "2025-09-01 permit eel redio by Lei through 2025-09-30",
-    ],
+    ]),
     "available register tape lesson --on 2026-03-01",
     """
       tape (Songs) for lesson on 2026-03-01
@@ -515,8 +471,9 @@ test "a permission lifts the withdrawal of a left-out term, even once it has run
 
 test "a use can be asked about on a recording whose communities haven't heard of it"
     with scenarios {
-  expect_answer_after(
-    ["community Cove ask pastor permissions lapse", "recording reel Cove 1:00 Talk"],
+  expect_output(
+    tape_with_overlap
+      + file_of(["community Cove ask pastor permissions lapse", "recording reel Cove 1:00 Talk"]),
     "available register reel lesson --on 2026-03-01",
     """
       reel (Talk) for lesson on 2026-03-01
@@ -532,8 +489,8 @@ test "a use can be asked about on a recording whose communities haven't heard of
 }
 
 test "uses shows what each community has said by that day" with scenarios {
-  expect_answer_after(
-    [
+  expect_output(
+    tape_with_overlap + file_of([
       "use archive \"sent abroad\"",
       "community Cove ask \"the pastor\" permissions lapse",
       "2025-03-01 accept Hill lesson as skul",
@@ -542,7 +499,7 @@ test "uses shows what each community has said by that day" with scenarios {
       "2026-02-01 decline Bay lesson",
       "2026-02-01 decline Cove archive",
       "2026-03-02 accept Hill archive as kopi",
-    ],
+    ]),
     "uses register --on 2026-03-01",
     """
       Uses on 2026-03-01
@@ -562,57 +519,55 @@ test "uses shows what each community has said by that day" with scenarios {
 }
 
 test "uses is for today unless a day is given, and a register needn't have any" with scenarios {
-  expect_output_after([], "uses register", "Uses on 2027-03-01")
+  register = lent_tape.replace("use lesson \"played to a class\"\n", "")
+  expect_output(register, "uses register", "Uses on 2027-03-01")
 }
 
 test "an accept in another community's term stops every answer" with scenarios {
-  with_tool(() => {
-    entries = "2025-03-01 accept Hill lesson as skul\n2025-03-01 accept Bay lesson as skul"
-    write_file("register", "{two_communities}\n{entries}\n")
-    stderr = "custodians: line 21: Bay has no such term as skul\n"
-    for command in ["check", "recall", "uses"] {
-      expect run_command("{command} register --on 2025-01-01")
-        == CommandResult { exit_code: 1, stderr }
-    }
-  })
+  expect_mistake(
+    tape_with_overlap
+      + file_of(["2025-03-01 accept Hill lesson as skul", "2025-03-01 accept Bay lesson as skul"]),
+    "line 22: Bay has no such term as skul",
+  )
 }
 
 test "check shows a withdrawal whose year was mistyped" with scenarios {
-  expect_output_after(
-    ["2062-01-12 withdraw eel skul by Lei"],
+  expect_output(
+    lent_tape + file_of(["2062-01-12 withdraw eel skul by Lei"]),
     "check register",
     """
       The register is in order: 1 recording, 2 passages and 4 entries.
 
       Not yet in effect on 2027-03-01
-        line 13: withdraw, dated 2062-01-12
+        line 21: withdraw, dated 2062-01-12
       """,
   )
 }
 
 test "check lists the entries after a given day, in the order of the file" with scenarios {
-  expect_output_after(
-    [
+  expect_output(
+    lent_tape + file_of([
       "2062-01-12 withdraw eel skul by Lei",
       "",
       "# Agreed ahead of time",
       "2026-03-02 close yam sori",
       "2026-03-01 return usb",
-    ],
+    ]),
     "check register --on 2026-03-01",
     """
       The register is in order: 1 recording, 2 passages and 6 entries.
 
       Not yet in effect on 2026-03-01
-        line 13: withdraw, dated 2062-01-12
-        line 16: close, dated 2026-03-02
+        line 21: withdraw, dated 2062-01-12
+        line 24: close, dated 2026-03-02
       """,
   )
 }
 
 test "an entry of that very day isn't waiting, whenever it ends" with scenarios {
-  expect_output_after(
-    [each("2026-03-01 return usb", "2026-03-01 close yam sori through 2062-01-01")],
+  expect_output(
+    lent_tape
+      + file_of([each("2026-03-01 return usb", "2026-03-01 close yam sori through 2062-01-01")]),
     "check register --on 2026-03-01",
     "The register is in order: 1 recording, 2 passages and 4 entries.",
   )
@@ -631,8 +586,7 @@ test "each of check's lists has all that belongs there, and nothing else" (seed:
   lists = listed("Not yet in effect on {day}", not_yet_in_effect(register, day))
     + listed("Deaths that reached no passage", deaths_without_place(register, day))
     + listed("Copies out for a word with different meanings", ambiguous_loans(register, day))
-  with_tool(() => {
-    write_file("register", file_of(register.lines))
+  with_register(file_of(register.lines), () => {
     checked = run_command("check register --on {day}")
     expect checked.exit_code == 0
     expect checked.stdout.cut('\n').1 == lists
@@ -640,53 +594,19 @@ test "each of check's lists has all that belongs there, and nothing else" (seed:
 }
 
 test "a mistake in an entry that's waiting is still a mistake" with scenarios {
-  with_tool(() => {
-    write_file("register", "{two_songs}\n2062-01-12 withdraw eel skul by Sera\n")
-    stderr = "custodians: line 13: Sera isn't a custodian of this passage on that day\n"
-    expect run_command("check register --on 2026-03-01") == CommandResult { exit_code: 1, stderr }
-  })
-}
-
-// The tape has four songs, most with a pause between them. The next line is the 23rd.
-const four_songs = """
-  community Hill ask "the chiefs" permissions carry-on
-  purpose Hill skul "played in school"
-  mourning Hill sori "songs rest" 100 days
-  community Bay ask "the fieldworker" permissions lapse
-  purpose Bay tijim "taught to children"
-  use lesson "played to a class"
-  person Lei "upper village"
-  person Tari "the clinic"
-  person Vira "Friday boat"
-  recording tape Hill 15:00 Songs
-  passage eel tape 0:10-3:00 Hill Lei
-  passage yam tape 3:05-6:00 Hill Tari
-  passage moon tape 9:00-12:00 Hill Lei
-  passage canoe tape 6:05-9:00 Bay Vira
-  recording reel Hill 5:00 Stories
-  passage rat reel 0:00-5:00 Hill Tari
-  2025-02-03 permit eel skul by Lei
-  2025-02-03 permit moon skul by Lei
-  2025-02-03 permit yam skul by Tari
-  2025-02-03 permit canoe tijim by Vira through 2025-12-31
-  2025-03-01 accept Hill lesson as skul
-  2025-03-01 accept Bay lesson as tijim
-  """
-
-fn expect_recall_after(entries: [Str], day: Str, lines: Str) {
-  with_tool(() => {
-    write_file("register", "{four_songs}\n{entries.join("\n")}\n")
-    expect run_command("recall register --on {day}") == CommandResult { stdout: "{lines}\n" }
-  })
+  expect_mistake(
+    lent_tape + "2062-01-12 withdraw eel skul by Sera\n",
+    "line 21: Sera isn't a custodian of this passage on that day",
+  )
 }
 
 test "a pause recalls an excerpt, but not a copy of named songs" with scenarios {
-  expect_recall_after(
-    [
+  expect_output(
+    tape_with_pauses + file_of([
       "2025-04-01 lend usb tape only eel yam canoe moon for lesson to School",
       "2025-04-01 lend cd tape 0:10-6:00 for lesson to College",
-    ],
-    "2025-04-01",
+    ]),
+    "recall register --on 2025-04-01",
     """
       1 copy to recall on 2025-04-01, of 2 out
 
@@ -701,12 +621,12 @@ test "a pause recalls an excerpt, but not a copy of named songs" with scenarios 
 }
 
 test "a song that was left off a copy doesn't recall it" with scenarios {
-  expect_recall_after(
-    [
+  expect_output(
+    tape_with_pauses + file_of([
       "2025-04-01 lend usb tape only eel moon for skul to School",
       "2025-05-01 withdraw yam by Tari",
-    ],
-    "2025-06-01",
+    ]),
+    "recall register --on 2025-06-01",
     """
       0 copies to recall on 2025-06-01, of 1 out
       """,
@@ -714,12 +634,12 @@ test "a song that was left off a copy doesn't recall it" with scenarios {
 }
 
 test "a recall names a copy's songs once each, and shows just their stretches" with scenarios {
-  expect_recall_after(
-    [
+  expect_output(
+    tape_with_pauses + file_of([
       "2025-04-01 lend usb tape only canoe eel canoe for lesson to School",
       "2025-05-01 withdraw yam by Tari",
-    ],
-    "2026-01-01",
+    ]),
+    "recall register --on 2026-01-01",
     """
       1 copy to recall on 2026-01-01, of 1 out
 
@@ -735,14 +655,14 @@ test "a recall names a copy's songs once each, and shows just their stretches" w
 
 test "songs are named as declared and shown by position, and open ones that meet are joined"
     with scenarios {
-  expect_recall_after(
-    [
+  expect_output(
+    tape_with_pauses + file_of([
       "2025-04-01 lend usb tape only canoe moon yam for lesson to School",
       "2025-04-01 lend cd tape only yam for skul to College",
       "2025-05-01 death Tari",
       "2025-05-20 return cd",
-    ],
-    "2025-06-01",
+    ]),
+    "recall register --on 2025-06-01",
     """
       1 copy to recall on 2025-06-01, of 1 out
 
@@ -758,9 +678,10 @@ test "songs are named as declared and shown by position, and open ones that meet
 }
 
 test "a copy that names a closed song goes straight on the recall list" with scenarios {
-  expect_recall_after(
-    ["2025-04-01 lend usb tape only eel yam canoe moon for skul to School"],
-    "2025-04-01",
+  expect_output(
+    tape_with_pauses
+      + file_of(["2025-04-01 lend usb tape only eel yam canoe moon for skul to School"]),
+    "recall register --on 2025-04-01",
     """
       1 copy to recall on 2025-04-01, of 1 out
 
@@ -779,54 +700,20 @@ test "a copy that names a closed song goes straight on the recall list" with sce
 test "it's a mistake to lend no song, or one from another recording" with scenarios {
   (songs, reason) =
     each(("eel rat", "rat isn't a passage of tape"), ("", "at least one passage has to be named"))
-  with_tool(() => {
-    entry = "2025-04-01 lend usb tape only {songs} for skul to School"
-    write_file("register", "{four_songs}\n{entry}\n")
-    expect run_command("check register --on 2025-06-01")
-      == CommandResult { exit_code: 1, stderr: "custodians: line 23: {reason}\n" }
-  })
-}
-
-// A school has a copy of Lei's song and Kalo's, from line 15.
-const lent_songs = """
-  community Hill ask council permissions carry-on
-  purpose Hill skul school
-  purpose Hill redio radio
-  closure Hill tabu apart
-  mourning Hill sori mourning 100 days
-  use lesson class
-  person Lei home
-  person Sera town
-  person Kalo bay
-  recording tape Hill 10:00 Songs
-  passage eel tape 0:00-5:00 Hill Lei
-  passage yam tape 5:05-10:00 Hill Kalo
-  2025-01-01 permit eel skul by Lei
-  2025-01-01 permit yam skul by Kalo
-  2025-04-01 lend usb tape only eel yam for skul to School
-  """
-
-fn lent_songs_and(lines: [Str]) -> Text { "{lent_songs}\n{lines.join("\n")}\n" }
-
-fn expect_page(register: Str, command: Str, lines: Str) {
-  with_tool(() => {
-    write_file("register", register)
-    expect run_command("{command} register --on 2026-01-13")
-      == CommandResult { stdout: "{lines}\n" }
-  })
+  entry = "2025-04-01 lend usb tape only {songs} for skul to School\n"
+  expect_mistake(tape_with_pauses + entry, "line 28: {reason}")
 }
 
 // No command answers, even for a day before the mistake.
 fn expect_mistake(register: Str, message: Str) {
-  with_tool(() => {
-    write_file("register", register)
+  with_register(register, () => {
     for command in [
       "check register",
       "available register tape skul",
       "recall register",
       "uses register",
     ] {
-      for day in ["2025-02-01", "2026-01-13"] {
+      for day in ["2025-01-01", "2026-03-01"] {
         expect run_command("{command} --on {day}")
           == CommandResult { exit_code: 1, stderr: "custodians: {message}\n" }
       }
@@ -834,9 +721,9 @@ fn expect_mistake(register: Str, message: Str) {
   })
 }
 
-fn expect_clash(lines: [Str], line: Int, above: Int) {
+fn expect_clash(register: Str, line: Int, above: Int) {
   expect_mistake(
-    lent_songs_and(lines),
+    register,
     "line {line}: line {above} is above it but dated later, and could undo it. "
       + "Correct a date, remove what's no longer meant, or put the two in date order",
   )
@@ -845,176 +732,183 @@ fn expect_clash(lines: [Str], line: Int, above: Int) {
 test "a permission agreed ahead of time doesn't undo a withdrawal that was entered since"
     with scenarios {
   expect_clash(
-    [
+    lent_tape + file_of([
       "2026-01-01 permit eel skul by Lei",
-      "2025-06-01 permit yam redio by Kalo",
+      "2025-06-01 permit yam redio by Lei",
       "2025-12-01 withdraw eel by Lei",
-    ],
-    line: 18,
-    above: 16,
+    ]),
+    line: 23,
+    above: 21,
   )
 }
 
 test "nor does an old permission undo a withdrawal whose year was mistyped" with scenarios {
-  expect_clash(["2016-01-12 withdraw yam skul by Kalo"], line: 16, above: 14)
+  expect_clash(lent_tape + file_of(["2016-01-12 withdraw yam skul by Lei"]), line: 21, above: 19)
 }
 
 test "nor a reopen a close, which is reported as the first of two clashes" with scenarios {
   expect_clash(
-    [
-      "2025-05-01 close eel tabu",
+    lent_tape + file_of([
+      "2025-05-01 close eel tabu through 2026-12-31",
       "2026-01-01 reopen eel tabu by Lei",
       "2025-11-20 close eel tabu through 2030-01-01",
-      "2016-01-12 withdraw yam skul by Kalo",
-    ],
-    line: 18,
-    above: 17,
+      "2016-01-12 withdraw yam skul by Lei",
+    ]),
+    line: 23,
+    above: 22,
   )
 }
 
 test "nor an accept a decline" with scenarios {
   expect_clash(
-    ["2026-01-01 accept Hill lesson as skul", "2025-12-01 decline Hill lesson"],
-    line: 17,
-    above: 16,
+    lent_tape
+      + file_of(["2026-01-01 accept Hill lesson as skul", "2025-12-01 decline Hill lesson"]),
+    line: 22,
+    above: 21,
   )
 }
 
 test "other late news goes anywhere" with scenarios {
-  expect_page(
-    lent_songs_and([
+  expect_output(
+    tape_with_pauses + file_of([
+      "2025-04-01 lend usb tape only eel yam for skul to School",
       "2026-01-01 permit eel redio by Lei",
       "2025-12-01 withdraw eel skul by Lei",
-      "2025-07-01 succession yam from Kalo to Kalo Sera",
+      "2025-07-01 succession yam from Tari to Tari Sera",
       "2025-08-01 withdraw yam skul by Sera",
       "2026-01-05 permit yam skul by Sera",
-      "2025-12-05 permit yam skul by Kalo",
-      "2025-12-05 withdraw yam skul by Kalo",
+      "2025-12-05 permit yam skul by Tari",
+      "2025-12-05 withdraw yam skul by Tari",
     ]),
-    "recall",
+    "recall register --on 2026-01-13",
     """
       1 copy to recall on 2026-01-13, of 1 out
 
       Recall usb from School
         It holds eel, yam from tape, lent for skul on 2025-04-01
-        0:00-5:00   closed: eel
-        5:05-10:00  closed: yam
+        0:10-3:00  closed: eel
+        3:05-6:00  closed: yam
         eel: Lei withdrew permission on 2025-12-01
-        yam: Kalo withdrew permission on 2025-12-05
-        Ask Lei (home), about eel
-        Ask Kalo (bay), about yam
+        yam: Tari withdrew permission on 2025-12-05
+        Ask Lei (upper village), about eel
+        Ask Tari (the clinic), about yam
       """,
   )
 }
 
 test "a copy holds its passages as now declared, so a split recalls it once its lend is corrected"
     with scenarios {
-  split = lent_songs_and([
-    "passage rite tape 3:00-5:00 Hill Sera",
+  shortened = tape_with_pauses.replace("eel tape 0:10-3:00", "eel tape 0:10-2:00")
+  split = shortened + file_of([
+    "2025-04-01 lend usb tape only eel yam for skul to School",
+    "passage rite tape 2:00-3:00 Hill Sera",
     "2026-01-12 withdraw rite by Sera",
-  ]).replace("eel tape 0:00-5:00", "eel tape 0:00-3:00")
-  expect_page(split, "recall", "0 copies to recall on 2026-01-13, of 1 out")
-  expect_page(
+  ])
+  expect_output(
+    split,
+    "recall register --on 2026-01-13",
+    "0 copies to recall on 2026-01-13, of 1 out",
+  )
+  expect_output(
     split.replace("only eel yam", "only eel rite yam"),
-    "recall",
+    "recall register --on 2026-01-13",
     """
       1 copy to recall on 2026-01-13, of 1 out
 
       Recall usb from School
         It holds eel, yam, rite from tape, lent for skul on 2025-04-01
-        0:00-3:00   open
-        3:00-5:00   closed: rite
-        5:05-10:00  open
+        0:10-2:00  open
+        2:00-3:00  closed: rite
+        3:05-6:00  open
         rite: Sera withdrew permission on 2026-01-12
-        Ask Sera (town), about rite
+        Ask Sera (by the church), about rite
       """,
   )
 }
 
 test "a closed passage that a copy doesn't name recalls it for their shared seconds"
     with scenarios {
-  expect_page(
-    lent_songs_and(["passage z tape 4:59-5:05 Hill Sera"]),
-    "recall",
+  expect_output(
+    tape_with_pauses + file_of([
+      "2025-04-01 lend usb tape only eel yam for skul to School",
+      "passage z tape 2:59-3:05 Hill Sera",
+    ]),
+    "recall register --on 2026-01-13",
     """
       1 copy to recall on 2026-01-13, of 1 out
 
       Recall usb from School
         It holds eel, yam from tape, lent for skul on 2025-04-01
-        0:00-4:59   open
-        4:59-5:00   closed: z
-        5:05-10:00  open
+        0:10-2:59  open
+        2:59-3:00  closed: z
+        3:05-6:00  open
         z: Sera hasn't given permission
-        Ask Sera (town), about z
+        Ask Sera (by the church), about z
       """,
   )
 }
 
 test "check lists each copy that's out for a word with different meanings" with scenarios {
-  expect_page(
-    lent_songs_and([
-      "community Bay ask chiefs permissions lapse",
+  expect_output(
+    tape_with_pauses + file_of([
+      "2025-04-01 lend usb tape only eel yam for skul to School",
       "purpose Bay skul \"taught by an elder\"",
-      "purpose Bay redio radio",
-      "person Vira boat",
-      "passage canoe tape 5:00-5:05 Bay Vira",
-      "recording reel Hill 5:00 Stories",
+      "purpose Bay redio \"on the radio\"",
       "2025-05-01 lend cd tape for skul to College",
       "2025-06-01 return cd",
-      "2025-03-01 lend card tape 4:00-6:00 for skul to Library",
+      "2025-03-01 lend card tape 5:00-7:00 for skul to Library",
       "2025-07-01 lend cd tape for redio to Radio",
       "2025-07-01 lend dvd tape for lesson to College",
       "2025-07-01 lend disk reel for skul to College",
       "2026-02-01 return card",
       "2025-10-01 death Sera",
     ]),
-    "check",
+    "check register --on 2026-01-13",
     """
-      The register is in order: 2 recordings, 3 passages and 11 entries.
+      The register is in order: 2 recordings, 5 passages and 15 entries.
 
       Not yet in effect on 2026-01-13
-        line 28: return, dated 2026-02-01
+        line 37: return, dated 2026-02-01
 
       Deaths that reached no passage
-        line 29: Sera, dated 2025-10-01
+        line 38: Sera, dated 2025-10-01
 
       Copies out for a word with different meanings
-        line 15: usb, lent for skul
-        line 24: card, lent for skul
+        line 28: usb, lent for skul
+        line 33: card, lent for skul
       """,
   )
 }
 
 test "a label that was used again is listed once, at the line of the loan that's out"
     with scenarios {
-  expect_page(
-    lent_songs_and([
-      "community Bay ask chiefs permissions lapse",
-      "purpose Bay skul School",
+  expect_output(
+    lent_tape + file_of([
+      "purpose Bay skul \"Played in school\"",
       "passage canoe tape 5:00-5:05 Bay",
       "2025-04-01 return usb",
       "2025-04-01 lend usb tape for skul to College",
       "2025-02-01 lend usb tape for skul to College",
       "2025-03-01 return usb",
     ]),
-    "check",
+    "check register --on 2026-01-13",
     """
       The register is in order: 1 recording, 3 passages and 7 entries.
 
       Copies out for a word with different meanings
-        line 20: usb, lent for skul
+        line 24: usb, lent for skul
       """,
   )
 }
 
 test "check lists each death of someone who had no place that day" with scenarios {
-  expect_page(
-    lent_songs_and([
+  expect_output(
+    lent_tape + file_of([
       "person lei home",
-      "person Tari clinic",
-      "person Vira boat",
+      "person Kalo bay",
       "person Noa store",
       "2026-01-12 death lei",
+      "2025-05-01 succession yam from Lei to Kalo",
       "2025-06-01 succession yam from Kalo to Tari",
       "2025-06-02 death Kalo",
       "2025-07-01 succession yam from Tari to Vira",
@@ -1023,36 +917,33 @@ test "check lists each death of someone who had no place that day" with scenario
       "2025-09-01 death Vira",
       "2026-01-14 death Noa",
     ]),
-    "check",
+    "check register --on 2026-01-13",
     """
-      The register is in order: 1 recording, 2 passages and 11 entries.
+      The register is in order: 1 recording, 2 passages and 12 entries.
 
       Not yet in effect on 2026-01-13
-        line 27: death, dated 2026-01-14
+        line 32: death, dated 2026-01-14
 
       Deaths that reached no passage
-        line 20: lei, dated 2026-01-12
-        line 22: Kalo, dated 2025-06-02
+        line 24: lei, dated 2026-01-12
+        line 27: Kalo, dated 2025-06-02
       """,
   )
 }
 
 test "a claimant has no place, but a custodian whose community doesn't mourn has" with scenarios {
-  expect_page(
-    lent_songs_and([
-      "community Bay ask chiefs permissions lapse",
-      "person Vira boat",
-      "passage canoe tape 5:00-5:05 Bay Vira",
+  expect_output(
+    tape_with_overlap + file_of([
       "2025-06-01 dispute eel by Sera",
       "2026-01-13 death Vira",
       "2026-01-13 death Sera",
     ]),
-    "check",
+    "check register --on 2026-01-13",
     """
-      The register is in order: 1 recording, 3 passages and 6 entries.
+      The register is in order: 1 recording, 2 passages and 6 entries.
 
       Deaths that reached no passage
-        line 21: Sera, dated 2026-01-13
+        line 23: Sera, dated 2026-01-13
       """,
   )
 }
@@ -1060,7 +951,7 @@ test "a claimant has no place, but a custodian whose community doesn't mourn has
 const may_be_cut = "the file may be cut short. If it's whole, end it with a line break, by pressing Enter after this line"
 
 test "a permission that was cut before its last day isn't read as endless" with scenarios {
-  expect_mistake("{lent_songs}\n2025-04-01 permit eel skul by Lei", "line 16: {may_be_cut}")
+  expect_mistake(lent_tape + "2025-04-01 permit eel skul by Lei", "line 21: {may_be_cut}")
 }
 
 test "an empty file is a mistake, with or without a byte-order mark" with scenarios {
@@ -1068,11 +959,11 @@ test "an empty file is a mistake, with or without a byte-order mark" with scenar
 }
 
 test "so is a last line with no line break that says nothing" with scenarios {
-  expect_mistake("{lent_songs}\n{each("# visited Lei", " ")}", "line 16: {may_be_cut}")
+  expect_mistake(lent_tape + each("# visited Lei", " "), "line 21: {may_be_cut}")
 }
 
 test "a register that's cut at any byte gives an answer just if it's cut between lines" {
-  whole = sample.utf8_lossy().replace("\n", each("\n", "\r\n"))
+  whole = sample_register.replace("\n", each("\n", "\r\n"))
   for size in 0..=whole.size {
     text = whole[..size]
     if text.ends_with("\n") {
@@ -1084,40 +975,36 @@ test "a register that's cut at any byte gives an answer just if it's cut between
 }
 
 test "a line that can't be read is reported first, then an impossible entry, a clash and a cut" {
-  clash = "{lent_songs}\n2016-01-12 withdraw eel by Lei"
+  clash = lent_tape + "2016-01-12 withdraw eel by Lei"
   impossible = "{clash}\n2026-01-01 return cd"
   expect read_register("{impossible}\n2026-01-01 perm") fails Mistake {
-    line: 18,
+    line: 23,
     problem: :unknown_keyword("perm"),
   }
 
-  expect read_register(impossible) fails Mistake { line: 17, problem: :refused(:not_out("cd")) }
+  expect read_register(impossible) fails Mistake { line: 22, problem: :refused(:not_out("cd")) }
   expect read_register("{clash}\n# visited Lei") fails Mistake {
-    line: 16,
-    problem: :below_later_yes(13),
+    line: 21,
+    problem: :below_later_yes(18),
   }
 }
 
 test "the day is today unless another is given" with scenarios {
-  with_tool(() => {
+  with_register(sample_register, () => {
     expect run_command("available register tape-14 skul").stdout.contains("on 2027-03-01\n")
   })
 }
 
 test "a recall is for today too, so a permission can run out with no new entry" with scenarios {
-  with_tool(() => {
-    write_file("register", concat([
-      sample,
-      "2026-09-01 permit yam-song skul by Tari through 2027-02-28\n",
-    ]))
+  register = sample_register + "2026-09-01 permit yam-song skul by Tari through 2027-02-28\n"
+  with_register(register, () => {
     expect run_command("recall register").stdout.starts_with("1 copy to recall on 2027-03-01,")
     expect run_command("recall register --on 2027-02-28").stdout.starts_with("0 copies")
   })
 }
 
 test "a mistake in the register stops every answer, even one for an earlier day" with scenarios {
-  with_tool(() => {
-    write_file("register", concat([sample, "2026-09-01 withdraw yam-song by Kalo\n"]))
+  with_register(sample_register + "2026-09-01 withdraw yam-song by Kalo\n", () => {
     stderr = "custodians: line 41: Kalo isn't a custodian of this passage on that day\n"
     for arguments in ["check register", "available register tape-14 skul --on 2025-06-01"] {
       expect run_command(arguments) == CommandResult { exit_code: 1, stderr }
@@ -1126,7 +1013,7 @@ test "a mistake in the register stops every answer, even one for an earlier day"
 }
 
 test "a wrong question or a missing file is reported" with scenarios {
-  with_tool(() => {
+  with_register(sample_register, () => {
     expect run_command("available register tape-15 skul")
       == CommandResult { exit_code: 1, stderr: "custodians: there's no recording named tape-15\n" }
     expect run_command("available register tape-14 film")
@@ -1139,18 +1026,17 @@ test "a wrong question or a missing file is reported" with scenarios {
 }
 
 test "a control character in the register doesn't reach the terminal" with scenarios {
-  with_tool(() => {
-    write_file("register", sample.replace("at the clinic", "\u{1b}[2A"))
+  with_register(sample_register.replace("at the clinic", "\u{1b}[2A"), () => {
     expect run_command("available register tape-14 redio").stdout.contains("(ask \u{fffd}[2A)")
   })
 }
 
 test "nor does one in a recall list or a mistake" with scenarios {
-  with_tool(() => {
-    write_file("register", sample.replace("Island Radio", "\u{1b}[2A"))
+  with_register(sample_register.replace("Island Radio", "\u{1b}[2A"), () => {
     expect run_command("recall register --on 2025-09-20").stdout.contains("from \u{fffd}[2A\n")
+  })
 
-    write_file("register", "\u{1b}[2A")
+  with_register("\u{1b}[2A", () => {
     expect run_command("check register").stderr
       == "custodians: line 1: \\x1b[2A isn't a kind of line\n"
   })
@@ -1159,7 +1045,7 @@ test "nor does one in a recall list or a mistake" with scenarios {
 // Changes one byte of the sample, or cuts it off there. A loop that stops making progress runs into
 // the limits and fails this test.
 test "a damaged register doesn't hang or crash the program" (position: u16, new_byte: u8?) {
-  var input = copy sample
+  var input = copy sample_register.bytes
   index = Int(position) % input.size
   if new_byte is some(byte) { input[index] = byte } else { input.truncate(index) }
   input.push('\n')  // Otherwise a cut would be refused before any answer was tried.
@@ -1174,7 +1060,7 @@ test "a damaged register doesn't hang or crash the program" (position: u16, new_
 }
 
 test "a reader that goes away ends the tool with 141" with scenarios {
-  with_tool(() => {
+  with_register(sample_register, () => {
     process = start_command("check register")
     process.close_output()
     expect process.wait_for_exit(1m) == 141
