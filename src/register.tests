@@ -1,3 +1,4 @@
+import ./command/registers { sample_register }
 import ./dates { march }
 import ./sample { sample_catalog }
 
@@ -44,7 +45,7 @@ test "a comment can't hide an entry that an editor shows on a line of its own" {
     == "line 21: it has an unusual line break in it, which could hide an entry"
 }
 
-test "nor can a stray pair of quotes" {
+test "a stray pair of quotes can't hide an entry that an editor shows on its own line" {
   lines = "person Sam \"at home\r2026-03-01 withdraw story by Lei\rperson Kalo away\""
   expect read_register("{declarations}\n{lines}\n") fails Mistake { line: 21, .. }
 }
@@ -190,4 +191,31 @@ test "an entry that can't have happened is reported at its own line" {
     == "line 21: Lei isn't a custodian of this passage on that day"
   expect complaint("2026-03-09 death Lei\n\n2026-03-01 return c1")
     == "line 23: the copy c1 isn't out on that day"
+}
+
+test "a register that's cut at any byte gives an answer just if it's cut between lines" {
+  whole = sample_register.replace("\n", each("\n", "\r\n"))
+  for size in 0..=whole.size {
+    text = whole[..size]
+    if text.ends_with("\n") {
+      _ = read_register(text)
+    } else {
+      expect read_register(text) fails Mistake { line, .. } and line == text.count("\n") + 1
+    }
+  }
+}
+
+test "a line that can't be read is reported first, then an impossible entry, a clash and a cut" {
+  clash = "{declarations}\n2026-03-09 permit song radio by Lei\n2026-03-01 withdraw song by Lei"
+  impossible = "{clash}\n2026-01-01 return cd"
+  expect read_register("{impossible}\n2026-01-01 perm") fails Mistake {
+    line: 24,
+    problem: :unknown_keyword("perm"),
+  }
+
+  expect read_register(impossible) fails Mistake { line: 23, problem: :refused(:not_out("cd")) }
+  expect read_register("{clash}\n# visited Lei") fails Mistake {
+    line: 22,
+    problem: :below_later_yes(21),
+  }
 }
