@@ -2,7 +2,7 @@
 import server/scenarios { CommandResult, run_command }
 import ../main { expect_output, with_register }
 import ../model_writing { file_of }
-import ./registers { lent_tape, sample_register, tape_with_overlap, tape_with_pauses }
+import ./registers { lent_tape, long_tape, sample_register, tape_with_overlap, tape_with_pauses }
 
 // No command answers, even for a day before the mistake.
 fn expect_mistake(register: Str, message: Str) {
@@ -50,6 +50,24 @@ test "it's a mistake to lend no song, or one from another recording" with scenar
     each(("eel rat", "rat isn't a passage of tape"), ("", "at least one passage has to be named"))
   entry = "2025-04-01 lend usb tape only {songs} for skul to School\n"
   expect_mistake(tape_with_pauses + entry, "line 28: {reason}")
+}
+
+test "it's a mistake for one of two custodians to reopen a passage" with scenarios {
+  expect_mistake(
+    long_tape + file_of(["2025-04-01 close eel tabu", "2025-04-10 reopen eel tabu by Lei"]),
+    "line 23: a closure is lifted only by all of the passage's custodians, with no vacancy or dispute",
+  )
+}
+
+test "a date that can't be read is reported before an impossible entry above it" with scenarios {
+  expect_mistake(
+    long_tape + file_of([
+      "2025-05-01 succession eel from Lei to Sera",
+      "2025-04-01 dispute eel by Vira",
+      "2025-02-30 step-down canoe by Vira",
+    ]),
+    "line 24: 2025-02-30 isn't a date like 2026-03-01",
+  )
 }
 
 fn expect_clash(register: Str, line: Int, above: Int) {

@@ -2,7 +2,7 @@
 import server/scenarios { run_command }
 import ../main { expect_output, with_register }
 import ../model_writing { file_of }
-import ./registers { sample_register, tape_with_pauses }
+import ./registers { long_tape, sample_register, tape_with_pauses }
 
 test "a withdrawal recalls the copy lent for that purpose, from that day on" with scenarios {
   expect_output(
@@ -180,5 +180,58 @@ test "a copy holds its passages as now declared, so a split recalls it once its 
         rite: Sera withdrew permission on 2026-01-12
         Ask Sera (by the church), about rite
       """,
+  )
+}
+
+// Four excerpts go out, and a short closure of eel is entered during a longer one.
+const lent_and_closed = long_tape + """
+  2025-03-05 lend usb-2 tape 29:59-1:00:00 for skul to College
+  2025-03-05 lend usb-10 tape 0:00-1:00 for skul to School
+  2025-03-01 lend zip tape 10:00-20:00 for skul to "Island Library"
+  2025-03-01 lend cd tape 30:00-1:10:00 for skul to Museum
+  2025-04-01 close eel tabu
+  2025-04-10 close eel tabu through 2025-04-12
+
+  """
+
+test "a closure recalls copies through its last day, by date of loan and then label"
+    with scenarios {
+  expect_output(
+    lent_and_closed,
+    "recall register --on 2025-04-30",
+    """
+      3 copies to recall on 2025-04-30, of 4 out
+
+      Recall zip from Island Library
+        It holds tape 10:00-20:00, lent for skul on 2025-03-01
+        10:00-20:00  closed: eel
+        eel: tabu from 2025-04-01 through 2025-04-30 (set apart)
+        Ask Lei (upper village), about eel
+        Ask Tari (the clinic), about eel
+
+      Recall usb-10 from School
+        It holds tape 0:00-1:00, lent for skul on 2025-03-05
+        0:00-1:00  closed: eel
+        eel: tabu from 2025-04-01 through 2025-04-30 (set apart)
+        Ask Lei (upper village), about eel
+        Ask Tari (the clinic), about eel
+
+      Recall usb-2 from College
+        It holds tape 29:59-1:00:00, lent for skul on 2025-03-05
+        29:59-30:00    closed: eel
+        30:00-1:00:00  open
+        eel: tabu from 2025-04-01 through 2025-04-30 (set apart)
+        Ask Lei (upper village), about eel
+        Ask Tari (the clinic), about eel
+      """,
+  )
+}
+
+test "copies leave the list once a closure ends, in a file from a Windows editor too"
+    with scenarios {
+  expect_output(
+    each(lent_and_closed, "\u{feff}" + lent_and_closed.replace("\n", "\r\n")),
+    "recall register --on 2025-05-01",
+    "0 copies to recall on 2025-05-01, of 4 out",
   )
 }

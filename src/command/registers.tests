@@ -64,3 +64,15 @@ pub const tape_with_pauses = terms_and_people + """
   2025-03-01 accept Bay lesson as tijim
 
   """
+
+// It lasts over an hour, and Bay has Hill's word too. The next line is the 22nd.
+pub const long_tape = terms_and_people + """
+  purpose Bay skul "played in school"
+  recording tape Hill 1:10:00 Songs
+  passage eel tape 0:00-30:00 Hill Lei Tari
+  passage canoe tape 30:00-1:10:00 Bay Vira
+  2025-02-03 permit eel skul by Lei
+  2025-02-03 permit eel skul by Tari
+  2025-02-03 permit canoe skul by Vira
+
+  """
