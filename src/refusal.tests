@@ -1,6 +1,6 @@
 fn wording(refusal: Refusal) -> Text { "{refusal}" }
 
-// The other refusals are tested where they're printed, in register.tests and main.tests.
+// The other refusals are tested where they're printed, in register.tests and command/.
 test wording {
   :ends_before_it_starts      => "the last day is before the entry's own date"
   :nobody_named               => "at least one person has to be named"
