@@ -52,7 +52,6 @@ pub proof fn is_mourned_in_any_order(start: Archive, between: [Entry], name: Tex
   place_is_remembered(start, between, name, person)
   if replayed(start, between) is some(before)
       and after_entry(before, Entry { on: start.day, event: :death(person) }) is some(after) {
-    prove before.custody.has(name) and before.has_had_place(person, name)
     terms = start.catalog.terms_for(name)
     prove mourns(after.custody[name], before.custody[name], person, terms, start.day)
   }
